@@ -1,0 +1,14 @@
+# Notes
+
+## Open questions
+- **Does a crash lose the disk?** The spec doesn't say, so both happen. A node that *crashes* keeps its disk. One that's *destroyed* never returns, and a blank node with a new name may take its place.
+- **Who is "up to date"?** A node that has caught up, for as long as nothing is acknowledged by a chain that it isn't in. If no such node is running, uploads and reads wait. The others don't guess, even about takes that they hold.
+- **What makes an upload a retry?** It has the same narrator, chapter and take number. Narrators are trusted never to give two recordings the same name.
+
+## Rules that must always hold
+1. My upload is acknowledged only after every node of the chain has stored it.
+2. Once my take is acknowledged, I can read it for as long as one up-to-date node survives.
+3. Nobody who asks for my take after it was acknowledged is told that it doesn't exist.
+4. A node that comes back doesn't answer reads or count as a copy until it has caught up.
+5. However often I retry an upload, there's one take.
+6. A read gives back the bytes that I uploaded.
