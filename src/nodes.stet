@@ -1,0 +1,72 @@
+// The rules that each storage node follows. A node has no clock and no network of its own: it's
+// handed messages and ticks, and returns the letters to send.
+import ./chains { Chain, NodeId }
+import ./mail { Announcement, ForNode, Hop, Letter }
+import ./shelves { Shelf }
+
+pub type Node {
+  // These are on disk, and are written before the letters that depend on them are sent.
+  pub readonly id: NodeId,
+  pub readonly shelf: Shelf = Shelf(),
+  pub readonly chain: Chain = Chain {},
+
+  // These are lost in a crash.
+  pub readonly awaiting_receipt: List<Letter> = [],
+}
+
+pub fn Node.new(id: NodeId) -> Node { Node { id } }
+
+// Starts the node again after a crash.
+pub fn Node.restart(edit self) { @awaiting_receipt.clear() }
+
+// Sends again whatever hasn't been answered.
+pub fn Node.tick(self) -> List<Letter> { @awaiting_receipt }
+
+pub fn Node.receive(edit self, message: ForNode) -> List<Letter> {
+  match message {
+    :announcement(announcement) => {
+      @hear(announcement)
+      []
+    }
+    :upload(recording) => @pass_on(Hop { recording, epoch: @chain.epoch, position: 0 })
+    :store(hop) => @pass_on(hop)
+    :stored(id, epoch) => {
+      @awaiting_receipt.retain(letter => not letter.carries(id, epoch))
+      []
+    }
+  }
+}
+
+fn Node.hear(edit self, announcement: Announcement) {
+  if announcement.chain.epoch > @chain.epoch {
+    @chain = announcement.chain
+    @awaiting_receipt.clear()  // The narrators' retries will take these down the new chain.
+  }
+}
+
+// Stores a take and copies it to the next node, or acknowledges it if this is the tail.
+fn Node.pass_on(edit self, hop: Hop) -> List<Letter> {
+  // A take has to pass every member within one epoch. Otherwise a change of order could let it
+  // skip one.
+  if hop.epoch != @chain.epoch or not @chain.is_at(hop.position, @id) { return [] }
+  id = hop.recording.id
+  @shelf.store(hop.recording)
+  if @shelf.audio.get(id) != hop.recording.audio { return [] }  // Another recording has this name.
+
+  var letters = List<Letter>()
+  if @chain.members.get(hop.position - 1) is some(previous) {
+    letters.push(:to_node(previous.node, :stored(id, hop.epoch)))
+  }
+
+  if @chain.members.get(hop.position + 1) is some(next) {
+    onward = Letter.to_node(next.node, :store(Hop { ..hop, position: hop.position + 1 }))
+    if not @awaiting_receipt.any(letter => letter.carries(id, hop.epoch)) {
+      @awaiting_receipt.push(onward)
+      letters.push(onward)
+    }
+  } else {
+    letters.push(:answer(:saved(id, hop.epoch)))
+  }
+
+  letters
+}

@@ -1,0 +1,65 @@
+import ./chains { Epoch, Member }
+import ./samples { sample }
+import ./takes
+
+fn chain_of(epoch: Epoch, order: [NodeId]) -> Chain {
+  Chain { epoch, members: order.map(node => Member { node }) }
+}
+
+fn Node.adopt(edit self, chain: Chain) { _ = @receive(:announcement(Announcement { chain })) }
+
+// One of the nodes of the chain 0, 1, 2 in epoch 1.
+fn member(id: NodeId) -> Node {
+  var node = Node(id)
+  node.adopt(chain_of(1, [0, 1, 2]))
+  node
+}
+
+fn hop_to(position: Size) -> ForNode { :store(Hop { recording: sample(1), epoch: 1, position }) }
+
+test "a take is copied from node to node, and only the tail acknowledges it" {
+  var head = member(0), middle = member(1), tail = member(2)
+  id = sample(1).id
+  expect head.receive(:upload(sample(1))) == [:to_node(1, hop_to(1))]
+  expect middle.receive(hop_to(1)) == [:to_node(0, :stored(id, 1)), :to_node(2, hop_to(2))]
+  expect tail.receive(hop_to(2)) == [:to_node(1, :stored(id, 1)), :answer(:saved(id, 1))]
+  expect [head, middle, tail].all(node => node.shelf.get(id) == sample(1))
+}
+
+test "only the head takes uploads" {
+  var node = member(each(1, 2, 3))
+  expect node.receive(:upload(sample(1))) == []
+  expect node.shelf.ids == []
+}
+
+test "a repeated take is acknowledged again and stored once" {
+  var tail = member(2)
+  first = tail.receive(hop_to(2))
+  expect tail.receive(hop_to(2)) == first
+  expect tail.shelf.ids == [sample(1).id]
+}
+
+test "other audio under a stored take's name goes no further" {
+  var head = member(0)
+  _ = head.receive(:upload(sample(1)))
+  _ = head.receive(:stored(sample(1).id, 1))
+  expect head.receive(:upload(takes.Take { ..sample(1), audio: [0] })) == []
+}
+
+test "a copy is sent on each tick until its own receipt comes" {
+  var head = member(0)
+  _ = head.receive(:upload(sample(1)))
+  _ = head.receive(:stored(sample(1).id, 0))
+  _ = head.receive(:stored(sample(2).id, 1))
+  expect head.tick().has(:to_node(1, hop_to(1)))
+  _ = head.receive(:stored(sample(1).id, 1))
+  expect not head.tick().has(:to_node(1, hop_to(1)))
+}
+
+test "a node never goes back to an older order, even after a crash" {
+  var tail = member(2)
+  tail.adopt(chain_of(2, [3, 1, 2]))
+  tail.restart()
+  tail.adopt(chain_of(1, [0, 1, 2]))
+  expect tail.receive(hop_to(2)) == []
+}
