@@ -2,18 +2,30 @@
 import ./chains { Chain, Epoch, NodeId }
 import ./takes { Take, TakeId }
 
-pub type Letter = to_node(NodeId, ForNode) | answer(Answer)
+pub type Letter =
+  | to_node(NodeId, ForNode)
+  | to_coordinator(ForCoordinator)
+  | order_for_narrators(Chain)  // They share one notice board.
+  | answer(Answer)
 
 // A take on its way down the chain of one epoch, to the node at `position`.
 pub data Hop { recording: Take, epoch: Epoch, position: Size }
 
-pub data Announcement { chain: Chain }
+// `boot` counts the node's restarts.
+pub data Heartbeat { node: NodeId, boot: Size }
+
+pub data Announcement {
+  chain: Chain,
+  boot: Size?,  // from the last heartbeat of the node that this is sent to
+}
 
 pub type ForNode =
   | announcement(Announcement)
   | upload(Take)
   | store(Hop)
   | stored(TakeId, Epoch)  // the next node's receipt for a Hop
+
+pub type ForCoordinator = heartbeat(Heartbeat) | which_chain
 
 // What a narrator is told about a take.
 pub type Answer = saved(TakeId, Epoch)

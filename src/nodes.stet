@@ -1,7 +1,7 @@
 // The rules that each storage node follows. A node has no clock and no network of its own: it's
 // handed messages and ticks, and returns the letters to send.
 import ./chains { Chain, NodeId }
-import ./mail { Announcement, ForNode, Hop, Letter }
+import ./mail { Announcement, ForNode, Heartbeat, Hop, Letter }
 import ./shelves { Shelf }
 
 pub type Node {
@@ -9,6 +9,7 @@ pub type Node {
   pub readonly id: NodeId,
   pub readonly shelf: Shelf = Shelf(),
   pub readonly chain: Chain = Chain {},
+  boot: Size = 0,
 
   // These are lost in a crash.
   pub readonly awaiting_receipt: List<Letter> = [],
@@ -17,10 +18,17 @@ pub type Node {
 pub fn Node.new(id: NodeId) -> Node { Node { id } }
 
 // Starts the node again after a crash.
-pub fn Node.restart(edit self) { @awaiting_receipt.clear() }
+pub fn Node.restart(edit self) {
+  @boot += 1
+  @awaiting_receipt.clear()
+}
 
-// Sends again whatever hasn't been answered.
-pub fn Node.tick(self) -> List<Letter> { @awaiting_receipt }
+// Sends a heartbeat, and repeats whatever hasn't been answered.
+pub fn Node.tick(self) -> List<Letter> { @awaiting_receipt + [@heartbeat()] }
+
+fn Node.heartbeat(self) -> Letter {
+  :to_coordinator(:heartbeat(Heartbeat { node: @id, boot: @boot }))
+}
 
 pub fn Node.receive(edit self, message: ForNode) -> List<Letter> {
   match message {

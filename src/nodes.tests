@@ -6,7 +6,9 @@ fn chain_of(epoch: Epoch, order: [NodeId]) -> Chain {
   Chain { epoch, members: order.map(node => Member { node }) }
 }
 
-fn Node.adopt(edit self, chain: Chain) { _ = @receive(:announcement(Announcement { chain })) }
+fn Node.adopt(edit self, chain: Chain) {
+  _ = @receive(:announcement(Announcement { chain, boot: @boot }))
+}
 
 // One of the nodes of the chain 0, 1, 2 in epoch 1.
 fn member(id: NodeId) -> Node {
