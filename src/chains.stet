@@ -6,11 +6,26 @@ pub type NodeId = Size
 // The coordinator gives each new order the next number.
 pub type Epoch = Size
 
-pub data Member { node: NodeId }
+pub data Member {
+  node: NodeId,
+  // The node may have missed takes that were acknowledged in the epochs before this one. From this
+  // one on, it has been in every chain that acknowledged any.
+  present_from: Epoch = 0,
+  // The coordinator has heard that the node has all that it missed.
+  is_copy: Bool = true,
+}
 
 // The head is the first member, and the tail is the last.
 pub data Chain { epoch: Epoch = 0, members: List<Member> = [] }
 
 pub fn Chain.is_at(self, position: Int, node: NodeId) -> Bool {
   0 <= position < @members.size and @members[position].node == node
+}
+
+pub fn Chain.member(self, node: NodeId) -> Member? {
+  @members.first_where(member => member.node == node)
+}
+
+pub fn Chain.without(self, node: NodeId) -> List<Member> {
+  @members.filter(member => member.node != node)
 }

@@ -1,6 +1,10 @@
+import ./samples { sample }
+
 fn Coordinator.order(self) -> List<NodeId> { @chain.members.map(member => member.node) }
 
-fn heartbeat_from(node: NodeId) -> ForCoordinator { :heartbeat(Heartbeat { node, boot: 0 }) }
+fn heartbeat_from(node: NodeId, complete_before: Epoch = 0) -> ForCoordinator {
+  :heartbeat(Heartbeat { node, boot: 0, complete_before })
+}
 
 // Lets some ticks pass in which only these nodes are heard. Returns the letters of the last one.
 fn Coordinator.pass(edit self, ticks: Size, heard: [NodeId]) -> ignorable List<Letter> {
@@ -29,7 +33,7 @@ test "a silent node is removed, and the new order is announced" {
 
 test "a heartbeat is answered with the order, and with its own boot number" {
   var coordinator = Coordinator(2)
-  letters = coordinator.receive(:heartbeat(Heartbeat { node: 1, boot: 7 }))
+  letters = coordinator.receive(:heartbeat(Heartbeat { node: 1, boot: 7, complete_before: 0 }))
   expect letters is [:to_node(1, :announcement(news))]
     and news.chain == coordinator.chain
     and news.boot == 7
@@ -38,4 +42,39 @@ test "a heartbeat is answered with the order, and with its own boot number" {
 test "narrators can ask for the order" {
   var coordinator = Coordinator(2)
   expect coordinator.receive(:which_chain) == [:order_for_narrators(coordinator.chain)]
+}
+
+test "an acknowledgment is passed on only in its own epoch" {
+  var coordinator = Coordinator(2)
+  id = sample(1).id
+  coordinator.pass(11, [0])
+  expect coordinator.receive(:first_save(id, 1)) == []
+  expect coordinator.receive(:first_save(id, 2)) == [:answer(:saved(id, 2))]
+}
+
+test "a node that missed a take waits at the head, and counts as a copy once it has caught up" {
+  var coordinator = Coordinator(3)
+  coordinator.pass(11, [0, 2])
+  _ = coordinator.receive(:first_save(sample(1).id, 2))
+
+  for _ in 0..2 {
+    _ = coordinator.receive(heartbeat_from(1, complete_before: 2))
+  }
+
+  expect coordinator.order() == [1, 0, 2] and coordinator.chain.epoch == 3
+  expect coordinator.chain.member(1) == Member { node: 1, present_from: 3, is_copy: false }
+
+  _ = coordinator.receive(heartbeat_from(1, complete_before: 3))
+  _ = coordinator.receive(heartbeat_from(1, complete_before: 2))  // This one was delayed.
+  expect coordinator.order() == [0, 2, 1] and coordinator.chain.epoch == 4
+  expect coordinator.chain.member(1)?.is_copy == true
+}
+
+test "a node that missed nothing counts as a copy, even if no other is left" {
+  var coordinator = Coordinator(2)
+  _ = coordinator.receive(:first_save(sample(1).id, 1))
+  coordinator.pass(11, [1])
+  coordinator.pass(11, [])
+  _ = coordinator.receive(heartbeat_from(0, complete_before: 2))
+  expect coordinator.chain.members == [Member { node: 0, present_from: 2, is_copy: true }]
 }

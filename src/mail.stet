@@ -11,12 +11,16 @@ pub type Letter =
 // A take on its way down the chain of one epoch, to the node at `position`.
 pub data Hop { recording: Take, epoch: Epoch, position: Size }
 
-// `boot` counts the node's restarts.
-pub data Heartbeat { node: NodeId, boot: Size }
+pub data Heartbeat {
+  node: NodeId,
+  boot: Size,  // counts the node's restarts
+  complete_before: Epoch,
+}
 
 pub data Announcement {
   chain: Chain,
-  boot: Size?,  // from the last heartbeat of the node that this is sent to
+  boot: Size?,      // from the last heartbeat of the node that this is sent to
+  is_in_use: Bool,  // this chain has acknowledged a take
 }
 
 pub type ForNode =
@@ -25,7 +29,10 @@ pub type ForNode =
   | store(Hop)
   | stored(TakeId, Epoch)  // the next node's receipt for a Hop
 
-pub type ForCoordinator = heartbeat(Heartbeat) | which_chain
+pub type ForCoordinator =
+  | heartbeat(Heartbeat)
+  | which_chain
+  | first_save(TakeId, Epoch)  // an acknowledgment, to pass on if that epoch is still current
 
 // What a narrator is told about a take.
 pub type Answer = saved(TakeId, Epoch)

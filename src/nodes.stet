@@ -1,25 +1,35 @@
 // The rules that each storage node follows. A node has no clock and no network of its own: it's
 // handed messages and ticks, and returns the letters to send.
-import ./chains { Chain, NodeId }
+import ./chains { Chain, Epoch, NodeId }
 import ./mail { Announcement, ForNode, Heartbeat, Hop, Letter }
 import ./shelves { Shelf }
+import ./takes { TakeId }
 
 pub type Node {
   // These are on disk, and are written before the letters that depend on them are sent.
   pub readonly id: NodeId,
   pub readonly shelf: Shelf = Shelf(),
   pub readonly chain: Chain = Chain {},
+  // The shelf has every take that was, or ever will be, acknowledged in an epoch before this one.
+  pub readonly complete_before: Epoch = 0,
   boot: Size = 0,
 
   // These are lost in a crash.
   pub readonly awaiting_receipt: List<Letter> = [],
+  pub readonly is_chain_in_use: Bool = false,
 }
 
 pub fn Node.new(id: NodeId) -> Node { Node { id } }
 
+// True if this node is in the last chain that it heard of, and has all that it missed.
+pub fn Node.is_caught_up(self) -> Bool {
+  @chain.members.any(member => member.node == @id and member.present_from <= @complete_before)
+}
+
 // Starts the node again after a crash.
 pub fn Node.restart(edit self) {
   @boot += 1
+  @is_chain_in_use = false
   @awaiting_receipt.clear()
 }
 
@@ -27,7 +37,11 @@ pub fn Node.restart(edit self) {
 pub fn Node.tick(self) -> List<Letter> { @awaiting_receipt + [@heartbeat()] }
 
 fn Node.heartbeat(self) -> Letter {
-  :to_coordinator(:heartbeat(Heartbeat { node: @id, boot: @boot }))
+  :to_coordinator(:heartbeat(Heartbeat {
+    node: @id,
+    boot: @boot,
+    complete_before: @complete_before,
+  }))
 }
 
 pub fn Node.receive(edit self, message: ForNode) -> List<Letter> {
@@ -47,9 +61,14 @@ pub fn Node.receive(edit self, message: ForNode) -> List<Letter> {
 
 fn Node.hear(edit self, announcement: Announcement) {
   if announcement.chain.epoch > @chain.epoch {
+    // The old chain may still acknowledge a take, but only one that has already passed this node.
+    if @is_caught_up() { @complete_before = max(@complete_before, @chain.epoch + 1) }
     @chain = announcement.chain
+    @is_chain_in_use = false
     @awaiting_receipt.clear()  // The narrators' retries will take these down the new chain.
   }
+
+  if announcement.chain.epoch == @chain.epoch and announcement.is_in_use { @is_chain_in_use = true }
 }
 
 // Stores a take and copies it to the next node, or acknowledges it if this is the tail.
@@ -72,9 +91,16 @@ fn Node.pass_on(edit self, hop: Hop) -> List<Letter> {
       @awaiting_receipt.push(onward)
       letters.push(onward)
     }
-  } else {
-    letters.push(:answer(:saved(id, hop.epoch)))
+  } else if @is_caught_up() {
+    letters.push(@acknowledgment(id))
   }
 
   letters
+}
+
+// The first acknowledgment of an epoch goes through the coordinator. That's how it knows whether a
+// node that it removed has missed anything.
+fn Node.acknowledgment(self, id: TakeId) -> Letter {
+  if @is_chain_in_use { return :answer(:saved(id, @chain.epoch)) }
+  :to_coordinator(:first_save(id, @chain.epoch))
 }

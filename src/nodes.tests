@@ -1,13 +1,12 @@
-import ./chains { Epoch, Member }
+import ./chains { Member }
 import ./samples { sample }
-import ./takes
 
 fn chain_of(epoch: Epoch, order: [NodeId]) -> Chain {
   Chain { epoch, members: order.map(node => Member { node }) }
 }
 
-fn Node.adopt(edit self, chain: Chain) {
-  _ = @receive(:announcement(Announcement { chain, boot: @boot }))
+fn Node.adopt(edit self, chain: Chain, is_in_use: Bool = true) {
+  _ = @receive(:announcement(Announcement { chain, boot: @boot, is_in_use }))
 }
 
 // One of the nodes of the chain 0, 1, 2 in epoch 1.
@@ -64,4 +63,20 @@ test "a node never goes back to an older order, even after a crash" {
   tail.restart()
   tail.adopt(chain_of(1, [0, 1, 2]))
   expect tail.receive(hop_to(2)) == []
+}
+
+test "a new chain acknowledges through the coordinator until it's known to be in use" {
+  var node = member(0)
+  node.adopt(chain_of(2, [0]), is_in_use: false)
+  node.adopt(chain_of(1, [0, 1, 2]))  // This one was delayed.
+  expect node.receive(:upload(sample(1))) == [:to_coordinator(:first_save(sample(1).id, 2))]
+  node.adopt(chain_of(2, [0]))
+  expect node.receive(:upload(sample(1))) == [:answer(:saved(sample(1).id, 2))]
+}
+
+test "a node that's behind acknowledges nothing, even as the only member" {
+  var node = member(0)
+  node.adopt(Chain { epoch: 4, members: [Member { node: 0, present_from: 3, is_copy: false }] })
+  expect node.complete_before == 2 and not node.is_caught_up()
+  expect node.receive(:upload(sample(1))) == []
 }
