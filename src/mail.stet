@@ -23,11 +23,18 @@ pub data Announcement {
   is_in_use: Bool,  // this chain has acknowledged a take
 }
 
+// One page of the ids on an up-to-date node's shelf, starting at the position `from`.
+pub data Listing { source: NodeId, epoch: Epoch, from: Size, ids: List<TakeId>, is_last: Bool }
+
 pub type ForNode =
   | announcement(Announcement)
   | upload(Take)
   | store(Hop)
   | stored(TakeId, Epoch)  // the next node's receipt for a Hop
+  | list(asker: NodeId, from: Size)
+  | listing(Listing)
+  | fetch(asker: NodeId, ids: List<TakeId>)
+  | fetched(List<Take>)
 
 pub type ForCoordinator =
   | heartbeat(Heartbeat)

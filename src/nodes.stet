@@ -1,9 +1,11 @@
 // The rules that each storage node follows. A node has no clock and no network of its own: it's
 // handed messages and ticks, and returns the letters to send.
 import ./chains { Chain, Epoch, NodeId }
-import ./mail { Announcement, ForNode, Heartbeat, Hop, Letter }
+import ./mail { Announcement, ForNode, Heartbeat, Hop, Letter, Listing }
 import ./shelves { Shelf }
-import ./takes { TakeId }
+import ./takes { Take, TakeId }
+
+part catch_up
 
 pub type Node {
   // These are on disk, and are written before the letters that depend on them are sent.
@@ -12,6 +14,8 @@ pub type Node {
   pub readonly chain: Chain = Chain {},
   // The shelf has every take that was, or ever will be, acknowledged in an epoch before this one.
   pub readonly complete_before: Epoch = 0,
+  // How many takes from the start of each other node's shelf are known to be on this one.
+  pub readonly compared: Map<NodeId, Size> = Map(),
   boot: Size = 0,
 
   // These are lost in a crash.
@@ -34,7 +38,7 @@ pub fn Node.restart(edit self) {
 }
 
 // Sends a heartbeat, and repeats whatever hasn't been answered.
-pub fn Node.tick(self) -> List<Letter> { @awaiting_receipt + [@heartbeat()] }
+pub fn Node.tick(self) -> List<Letter> { @awaiting_receipt + @request_listing() + [@heartbeat()] }
 
 fn Node.heartbeat(self) -> Letter {
   :to_coordinator(:heartbeat(Heartbeat {
@@ -56,6 +60,10 @@ pub fn Node.receive(edit self, message: ForNode) -> List<Letter> {
       @awaiting_receipt.retain(letter => not letter.carries(id, epoch))
       []
     }
+    :list(asker, from) => @list(asker, from)
+    :listing(listing) => @compare(listing)
+    :fetch(asker, ids) => @fetch(asker, ids)
+    :fetched(recordings) => @store_fetched(recordings)
   }
 }
 

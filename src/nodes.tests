@@ -80,3 +80,75 @@ test "a node that's behind acknowledges nothing, even as the only member" {
   expect node.complete_before == 2 and not node.is_caught_up()
   expect node.receive(:upload(sample(1))) == []
 }
+
+// Node 0 has returned at the head, having missed epoch 2, and node 1 is up to date.
+fn returned_and_source(held: [Size], saved: [Size]) -> List<Node> {
+  var pair: List<Node> = [member(0), member(1)]
+  for number in held { pair[0].shelf.store(sample(number)) }
+  for number in saved { pair[1].shelf.store(sample(number)) }
+  for edit node in pair { node.adopt(rejoining_chain(3)) }
+  pair
+}
+
+fn rejoining_chain(epoch: Epoch) -> Chain {
+  Chain {
+    epoch,
+    members: [Member { node: 0, present_from: epoch, is_copy: false }, Member { node: 1 }],
+  }
+}
+
+// Ticks node 0, and delivers letters between the nodes until there are none. Returns them all.
+fn converse(edit pair: List<Node>) -> List<Letter> {
+  var letters = pair[0].tick(), delivered = 0
+  while delivered < letters.size {
+    if letters[delivered] is :to_node(node, message) { letters += pair[node].receive(message) }
+    delivered += 1
+  }
+
+  letters
+}
+
+fn fetched_ids(letters: [Letter]) -> List<TakeId> {
+  var ids = List<TakeId>()
+  for letter in letters {
+    if letter is :to_node(_, :fetched(recordings)) { ids += recordings.map(each => each.id) }
+  }
+
+  ids
+}
+
+test "a returning node fetches just what it missed" {
+  saved =
+    List.filled_by(each(0, 1, page_size - 1, page_size, page_size + 1, 3 * page_size), n => Size(n))
+  var pair = returned_and_source(saved.filter(number => number % 3 == 1), saved)
+  expect not pair[0].is_caught_up()
+
+  letters = converse(edit pair)
+  expect pair[0].is_caught_up()
+  expect fetched_ids(letters) == saved.filter(number => number % 3 != 1).map(n => sample(n).id)
+  expect saved.all(number => pair[0].shelf.get(sample(number).id) == sample(number))
+}
+
+test "a second catch-up starts where the first one ended" {
+  var pair = returned_and_source([], [1, 2])
+  _ = converse(edit pair)
+  pair[0].restart()
+  pair[1].shelf.store(sample(3))
+  for edit node in pair { node.adopt(rejoining_chain(6)) }
+
+  letters = converse(edit pair)
+  expect letters.has(:to_node(1, :list(0, 2))) and fetched_ids(letters) == [sample(3).id]
+  expect pair[0].is_caught_up()
+}
+
+test "a listing isn't enough without its takes, or without the pages before it" {
+  var pair = returned_and_source([2], [1, 2])
+  [:to_node(0, listing)] = pair[1].receive(:list(0, each(0, 1, 2))) else panic("no listing")
+  _ = pair[0].receive(listing)
+  expect not pair[0].is_caught_up()
+}
+
+test "nobody catches up from a node that's behind" {
+  var pair = returned_and_source([], [1])
+  expect pair[0].receive(:list(2, 0)) == []
+}

@@ -1,0 +1,51 @@
+// How a returning node catches up. It asks an up-to-date node to list its takes a page at a time,
+// and fetches those that it lacks. Meanwhile it's in the chain, so it can't fall further behind.
+part of nodes
+
+const page_size = 64
+
+fn Node.compared_with(self, source: NodeId) -> Size { @compared.get(source) else 0 }
+
+fn Node.request_listing(self) -> List<Letter> {
+  if @is_caught_up() { return [] }
+  source = @chain.members.first_where(member => member.is_copy) else return []
+  [:to_node(source.node, :list(@id, @compared_with(source.node)))]
+}
+
+fn Node.list(self, asker: NodeId, from: Size) -> List<Letter> {
+  if not @is_caught_up() or from > @shelf.ids.size { return [] }
+  end = min(from + page_size, @shelf.ids.size)
+  listing = Listing {
+    source: @id,
+    epoch: @chain.epoch,
+    from,
+    ids: copy @shelf.ids[from..end],
+    is_last: end == @shelf.ids.size,
+  }
+
+  [:to_node(asker, :listing(listing))]
+}
+
+// Moves past a page only once all of its takes are here.
+fn Node.compare(edit self, listing: Listing) -> List<Letter> {
+  if listing.from != @compared_with(listing.source) { return [] }
+  missed = listing.ids.filter(id => not @shelf.has(id))
+  if not missed.is_empty() { return [:to_node(listing.source, :fetch(@id, missed))] }
+
+  @compared[listing.source] = listing.from + listing.ids.size
+  if not listing.is_last { return @request_listing() }
+  @complete_before = max(@complete_before, listing.epoch)
+  [@heartbeat()]
+}
+
+fn Node.fetch(self, asker: NodeId, ids: [TakeId]) -> List<Letter> {
+  [:to_node(asker, :fetched(ids.filter_map(id => @shelf.get(id))))]
+}
+
+fn Node.store_fetched(edit self, recordings: [Take]) -> List<Letter> {
+  held = @shelf.ids.size
+  for recording in recordings { @shelf.store(recording) }
+
+  // A repeated reply mustn't start a second exchange beside the first.
+  if @shelf.ids.size == held { [] } else { @request_listing() }
+}
