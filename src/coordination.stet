@@ -46,6 +46,10 @@ pub fn Coordinator.receive(edit self, message: ForCoordinator) -> List<Letter> {
       @unused_from = epoch + 1
       [:answer(:saved(id, epoch))]
     }
+    :not_here(request, epoch) => {
+      if epoch != @chain.epoch { return [] }
+      [:answer(:no_such_take(request))]
+    }
   }
 }
 

@@ -1,4 +1,4 @@
-import ./samples { sample }
+import ./samples { read_of, sample }
 
 fn Coordinator.order(self) -> List<NodeId> { @chain.members.map(member => member.node) }
 
@@ -77,4 +77,11 @@ test "a node that missed nothing counts as a copy, even if no other is left" {
   coordinator.pass(11, [])
   _ = coordinator.receive(heartbeat_from(0, complete_before: 2))
   expect coordinator.chain.members == [Member { node: 0, present_from: 2, is_copy: true }]
+}
+
+test "a tail that has been removed can't tell anyone that a take doesn't exist" {
+  var coordinator = Coordinator(2)
+  expect coordinator.receive(:not_here(read_of(1), 1)) == [:answer(:no_such_take(read_of(1)))]
+  coordinator.pass(11, [0])
+  expect coordinator.receive(:not_here(read_of(1), 1)) == []
 }

@@ -1,6 +1,6 @@
 // What the parties say to each other. Any message may be lost, delayed or repeated.
 import ./chains { Chain, Epoch, NodeId }
-import ./takes { Take, TakeId }
+import ./takes { NarratorId, Take, TakeId }
 
 pub type Letter =
   | to_node(NodeId, ForNode)
@@ -26,9 +26,13 @@ pub data Announcement {
 // One page of the ids on an up-to-date node's shelf, starting at the position `from`.
 pub data Listing { source: NodeId, epoch: Epoch, from: Size, ids: List<TakeId>, is_last: Bool }
 
+// One request for a take. A retry has the same number, and a later request has another.
+pub data Read { reader: NarratorId, number: Size, id: TakeId }
+
 pub type ForNode =
   | announcement(Announcement)
   | upload(Take)
+  | download(Read)
   | store(Hop)
   | stored(TakeId, Epoch)  // the next node's receipt for a Hop
   | list(asker: NodeId, from: Size)
@@ -40,9 +44,10 @@ pub type ForCoordinator =
   | heartbeat(Heartbeat)
   | which_chain
   | first_save(TakeId, Epoch)  // an acknowledgment, to pass on if that epoch is still current
+  | not_here(Read, Epoch)      // the same, for the answer that there's no such take
 
 // What a narrator is told about a take.
-pub type Answer = saved(TakeId, Epoch)
+pub type Answer = saved(TakeId, Epoch) | found(Read, List<u8>) | no_such_take(Read)
 
 // True if this letter asks a node to store that take in that epoch.
 pub fn Letter.carries(self, id: TakeId, epoch: Epoch) -> Bool {

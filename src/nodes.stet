@@ -1,7 +1,7 @@
 // The rules that each storage node follows. A node has no clock and no network of its own: it's
 // handed messages and ticks, and returns the letters to send.
 import ./chains { Chain, Epoch, NodeId }
-import ./mail { Announcement, ForNode, Heartbeat, Hop, Letter, Listing }
+import ./mail { Announcement, ForNode, Heartbeat, Hop, Letter, Listing, Read }
 import ./shelves { Shelf }
 import ./takes { Take, TakeId }
 
@@ -21,6 +21,7 @@ pub type Node {
   // These are lost in a crash.
   pub readonly awaiting_receipt: List<Letter> = [],
   pub readonly is_chain_in_use: Bool = false,
+  has_checked_in: Bool = false,  // the coordinator has answered a heartbeat of this boot
 }
 
 pub fn Node.new(id: NodeId) -> Node { Node { id } }
@@ -33,6 +34,7 @@ pub fn Node.is_caught_up(self) -> Bool {
 // Starts the node again after a crash.
 pub fn Node.restart(edit self) {
   @boot += 1
+  @has_checked_in = false
   @is_chain_in_use = false
   @awaiting_receipt.clear()
 }
@@ -55,6 +57,7 @@ pub fn Node.receive(edit self, message: ForNode) -> List<Letter> {
       []
     }
     :upload(recording) => @pass_on(Hop { recording, epoch: @chain.epoch, position: 0 })
+    :download(request) => @answer(request)
     :store(hop) => @pass_on(hop)
     :stored(id, epoch) => {
       @awaiting_receipt.retain(letter => not letter.carries(id, epoch))
@@ -77,6 +80,7 @@ fn Node.hear(edit self, announcement: Announcement) {
   }
 
   if announcement.chain.epoch == @chain.epoch and announcement.is_in_use { @is_chain_in_use = true }
+  if announcement.boot == @boot { @has_checked_in = true }
 }
 
 // Stores a take and copies it to the next node, or acknowledges it if this is the tail.
@@ -111,4 +115,13 @@ fn Node.pass_on(edit self, hop: Hop) -> List<Letter> {
 fn Node.acknowledgment(self, id: TakeId) -> Letter {
   if @is_chain_in_use { return :answer(:saved(id, @chain.epoch)) }
   :to_coordinator(:first_save(id, @chain.epoch))
+}
+
+fn Node.answer(self, request: Read) -> List<Letter> {
+  is_tail = @chain.is_at(@chain.members.size - 1, @id)
+  if not (is_tail and @has_checked_in and @is_caught_up()) { return [] }
+  if @shelf.audio.get(request.id) is some(audio) { return [:answer(:found(request, audio))] }
+
+  // This node may have been removed without knowing it, and the take saved by a later chain.
+  [:to_coordinator(:not_here(request, @chain.epoch))]
 }

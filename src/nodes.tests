@@ -1,5 +1,5 @@
 import ./chains { Member }
-import ./samples { sample }
+import ./samples { read_of, sample }
 
 fn chain_of(epoch: Epoch, order: [NodeId]) -> Chain {
   Chain { epoch, members: order.map(node => Member { node }) }
@@ -151,4 +151,30 @@ test "a listing isn't enough without its takes, or without the pages before it" 
 test "nobody catches up from a node that's behind" {
   var pair = returned_and_source([], [1])
   expect pair[0].receive(:list(2, 0)) == []
+}
+
+test "the tail gives out a take that it has, and refers one that it lacks to the coordinator" {
+  var head = member(0), tail = member(2)
+  _ = head.receive(:upload(sample(1)))
+  _ = tail.receive(hop_to(2))
+  expect tail.receive(:download(read_of(1))) == [:answer(:found(read_of(1), sample(1).audio))]
+  expect tail.receive(:download(read_of(2))) == [:to_coordinator(:not_here(read_of(2), 1))]
+  expect head.receive(:download(read_of(1))) == []
+}
+
+test "after a crash, a node answers no reads until the coordinator has answered it" {
+  var tail = member(2)
+  _ = tail.receive(hop_to(2))
+  tail.restart()
+  _ = tail.receive(:announcement(Announcement { chain: tail.chain, boot: 0, is_in_use: true }))
+  expect tail.receive(:download(read_of(1))) == []
+  tail.adopt(tail.chain)
+  expect tail.receive(:download(read_of(1))) is [:answer(:found(_, _))]
+}
+
+test "a node that's behind answers no reads" {
+  var node = member(0)
+  node.shelf.store(sample(1))
+  node.adopt(Chain { epoch: 4, members: [Member { node: 0, present_from: 3, is_copy: false }] })
+  expect node.receive(:download(read_of(each(1, 2)))) == []
 }
