@@ -1,0 +1,71 @@
+import random
+import ./mail { Answer }
+import ./samples { read_of, sample }
+import ./takes { TakeId }
+
+// Delivers every letter in the order that it was sent, and returns the answers to narrators.
+fn Cluster.drain(edit self, is_running: fn(NodeId) -> Bool) -> ignorable List<Answer> {
+  var answers = List<Answer>()
+  while @in_flight.keys().min() is some(ticket) {
+    is_lost = @in_flight[ticket] is :to_node(node, _) and not is_running(node)
+    if not is_lost and @deliver(ticket) is :answer(answer) { answers.push(answer) }
+    @discard(ticket)
+  }
+
+  answers
+}
+
+test "an upload is acknowledged, and can then be read" {
+  var cluster = Cluster(3)
+  for node in 0..3 { cluster.tick_node(node) }
+  cluster.drain(_ => true)
+  cluster.submit(:download(2, read_of(1)))
+  expect cluster.drain(_ => true) == [:no_such_take(read_of(1))]
+  cluster.submit(:upload(0, sample(1)))
+  expect cluster.drain(_ => true) == [:saved(sample(1).id, 1)]
+  cluster.submit(:download(2, read_of(1)))
+  expect cluster.drain(_ => true) == [:found(read_of(1), sample(1).audio)]
+}
+
+// Takes one step at random, with no regard for what timers would allow. Returns any take that it
+// acknowledges.
+fn Cluster.lurch(edit self, edit rng: random.Rng, newest_take: Size) -> TakeId? {
+  node = rng.below(@nodes.size)
+  match rng.below(100) {
+    0 => @restart(node)
+    1..=3 => for _ in 0..rng.below(12) { @tick_coordinator() }
+    4..=13 => @tick_node(node)
+    14..=19 => @submit(:upload(node, sample(rng.below(newest_take + 1))))
+    else => {
+      // One letter in eight is held back, so that it arrives many epochs late.
+      ticket = try rng.choice(@in_flight.keys().filter(each => each % 8 != 0 or rng.chance(0.01)))
+      letter = @deliver(ticket)
+      if rng.chance(0.9) { @discard(ticket) }
+      if letter is :answer(:saved(id, _)) { return id }
+    }
+  }
+
+  none
+}
+
+test "after any order of events, any one copy can serve every acknowledged take" (seed: Int) {
+  var cluster = Cluster(3), rng = random.new(seed), saved = Set<TakeId>(), steps = 0
+  while steps < 1500 or not cluster.coordinator.chain.members.any(member => member.is_copy) {
+    if cluster.lurch(edit rng, steps / 20) is some(id) { saved.add(id) }
+    steps += 1
+  }
+
+  copies = cluster.coordinator.chain.members.filter(member => member.is_copy)
+  survivor = copies[rng.below(copies.size)].node
+  for _ in 0..15 {
+    cluster.tick_node(survivor)
+    cluster.tick_coordinator()
+    cluster.drain(node => node == survivor)
+  }
+
+  for id in saved {
+    cluster.submit(:download(survivor, read_of(id.number)))
+    expect cluster.drain(node => node == survivor)
+      == [:found(read_of(id.number), sample(id.number).audio)]
+  }
+}
