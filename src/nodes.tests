@@ -1,9 +1,5 @@
 import ./chains { Member }
-import ./samples { read_of, sample }
-
-fn chain_of(epoch: Epoch, order: [NodeId]) -> Chain {
-  Chain { epoch, members: order.map(node => Member { node }) }
-}
+import ./samples { chain_of, read_of, sample }
 
 fn Node.adopt(edit self, chain: Chain, is_in_use: Bool = true) {
   _ = @receive(:announcement(Announcement { chain, boot: @boot, is_in_use }))

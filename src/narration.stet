@@ -1,0 +1,84 @@
+// The narrators' side: they send uploads to the head and reads to the tail, and retry each one
+// until it's answered.
+import ./chains { Chain }
+import ./clusters { Request }
+import ./mail { Answer, Read }
+import ./takes { NarratorId, Take, TakeId }
+
+const retry_after = 500ms
+
+// Further jobs wait their turn, so that an outage doesn't end in a flood of retries.
+const max_open_jobs = 64
+
+type Job = upload(Take) | download(Read)
+data OpenJob { job: Job, sent_at: Duration? = none }
+
+pub type Narrators {
+  pub readonly uploads: Size = 0,
+  pub readonly reads: Size = 0,
+  pub readonly retries: Size = 0,
+  chain: Chain,
+  waiting: Deque<Job> = Deque(),
+  open: List<OpenJob> = [],
+}
+
+pub fn Narrators.new(chain: Chain) -> Narrators { Narrators { chain } }
+
+pub fn Narrators.unanswered(self) -> Int { @waiting.size + @open.size }
+
+pub fn Narrators.upload(edit self, take recording: Take) {
+  @waiting.push_back(:upload(recording))
+  @uploads += 1
+}
+
+pub fn Narrators.download(edit self, reader: NarratorId, id: TakeId) {
+  @waiting.push_back(:download(Read { reader, number: @reads, id }))
+  @reads += 1
+}
+
+pub fn Narrators.hear_order(edit self, chain: Chain) {
+  if chain.epoch > @chain.epoch { @chain = chain }
+}
+
+// Closes the job that this answers. Returns false if there's none, as when an answer is repeated.
+pub fn Narrators.hear_answer(edit self, answer: Answer) -> Bool {
+  position = @open.find_where(open => open.job.is_answered_by(answer)) else return false
+  @open.remove(position)
+  true
+}
+
+// Returns the first attempts and the retries that are due.
+pub fn Narrators.requests(edit self, now: Duration) -> List<Request> {
+  while @open.size < max_open_jobs and @waiting.pop_front() is some(job) {
+    @open.push(OpenJob { job })
+  }
+
+  var requests = List<Request>(), is_order_in_doubt = false
+  for edit open in @open {
+    if open.sent_at is some(sent_at) {
+      if now - sent_at < retry_after { continue }
+      @retries += 1
+      is_order_in_doubt = true
+    }
+
+    open.sent_at = now
+    if open.job.request(@chain) is some(request) { requests.push(request) }
+  }
+
+  if is_order_in_doubt { requests.push(:which_chain) }
+  requests
+}
+
+fn Job.request(self, chain: Chain) -> Request? {
+  match self {
+    :upload(recording) => :upload((try chain.members.first()).node, recording)
+    :download(wanted) => :download((try chain.members.last()).node, wanted)
+  }
+}
+
+fn Job.is_answered_by(self, answer: Answer) -> Bool {
+  match answer {
+    :saved(id, _) => self is :upload(recording) and recording.id == id
+    :found(wanted, _) | :no_such_take(wanted) => self == :download(wanted)
+  }
+}

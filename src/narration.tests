@@ -1,0 +1,43 @@
+import ./samples { chain_of, read_of, sample }
+
+test "an upload is retried unchanged, at the newest head, until it's acknowledged" {
+  var narrators = Narrators(chain_of(1, [0, 1, 2]))
+  narrators.upload(sample(1))
+  expect narrators.requests(0s) == [:upload(0, sample(1))]
+  expect narrators.requests(499ms) == []
+
+  narrators.hear_order(chain_of(3, [2]))
+  narrators.hear_order(chain_of(2, [1, 2]))
+  expect not narrators.hear_answer(:saved(sample(2).id, 1))
+  expect narrators.requests(500ms) == [:upload(2, sample(1)), :which_chain]
+
+  expect narrators.hear_answer(:saved(sample(1).id, 3))
+  expect not narrators.hear_answer(:saved(sample(1).id, 3))
+  expect narrators.requests(1h) == [] and narrators.unanswered() == 0
+}
+
+test "a late answer to an earlier read doesn't answer a later one" {
+  var narrators = Narrators(chain_of(1, [0, 1, 2]))
+  narrators.download(1, sample(1).id)
+  expect narrators.requests(0s) == [:download(2, read_of(1))]
+  expect narrators.hear_answer(:no_such_take(read_of(1)))
+
+  narrators.download(1, sample(1).id)
+  _ = narrators.requests(1s)
+  expect not narrators.hear_answer(:no_such_take(read_of(1)))
+}
+
+test "with an empty chain, narrators keep asking for the order" {
+  var narrators = Narrators(chain_of(2, []))
+  narrators.upload(sample(1))
+  expect narrators.requests(0s) == []
+  expect narrators.requests(1s) == [:which_chain]
+}
+
+test "a job waits until there's room for it" {
+  var narrators = Narrators(chain_of(1, [0]))
+  for number in 0..=max_open_jobs { narrators.upload(sample(number)) }
+  expect narrators.requests(0s).size == max_open_jobs
+  expect narrators.hear_answer(:saved(sample(0).id, 1))
+  expect narrators.requests(0s) == [:upload(0, sample(max_open_jobs))]
+}
