@@ -43,20 +43,17 @@ pub fn Cluster.submit(edit self, request: Request) {
   }
 }
 
-// Hands a letter to its node or the coordinator, and returns it in case it's for a narrator. It
-// stays in flight, and can be delivered again, until it's discarded.
-pub fn Cluster.deliver(edit self, ticket: Ticket) -> Letter {
+// Hands a letter over. It stays in flight, and can be delivered again, until it's discarded.
+pub fn Cluster.deliver(edit self, ticket: Ticket) {
   require @in_flight.has(ticket)
 
-  letter = @in_flight[ticket]
-  replies = match letter {
+  replies = match @in_flight[ticket] {
     :to_node(node, message) => @nodes[node].receive(message)
     :to_coordinator(message) => @coordinator.receive(message)
     :order_for_narrators(_) | :answer(_) => List<Letter>()
   }
 
   @post(replies)
-  letter
 }
 
 pub fn Cluster.discard(edit self, ticket: Ticket) { _ = @in_flight.swap_remove(ticket) }

@@ -8,7 +8,8 @@ fn Cluster.drain(edit self, is_running: fn(NodeId) -> Bool) -> ignorable List<An
   var answers = List<Answer>()
   while @in_flight.keys().min() is some(ticket) {
     is_lost = @in_flight[ticket] is :to_node(node, _) and not is_running(node)
-    if not is_lost and @deliver(ticket) is :answer(answer) { answers.push(answer) }
+    if not is_lost { @deliver(ticket) }
+    if @in_flight[ticket] is :answer(answer) { answers.push(answer) }
     @discard(ticket)
   }
 
@@ -39,7 +40,8 @@ fn Cluster.lurch(edit self, edit rng: random.Rng, newest_take: Size) -> TakeId? 
     else => {
       // One letter in eight is held back, so that it arrives many epochs late.
       ticket = try rng.choice(@in_flight.keys().filter(each => each % 8 != 0 or rng.chance(0.01)))
-      letter = @deliver(ticket)
+      letter = @in_flight[ticket]
+      @deliver(ticket)
       if rng.chance(0.9) { @discard(ticket) }
       if letter is :answer(:saved(id, _)) { return id }
     }

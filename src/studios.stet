@@ -1,0 +1,187 @@
+// A simulated studio: a cluster, its narrators and a network, run on one simulated clock.
+import random { Rng }
+import ./chains { NodeId }
+import ./clusters { Cluster, Ticket }
+import ./mail { Answer, Letter }
+import ./names { narrator_name, node_name, order_text, take_name }
+import ./narration { Narrators }
+import ./networks { Network }
+import ./takes { NarratorId, Take, TakeId }
+
+const tick_interval = 50ms
+
+pub table Status | text: Str {
+  running        | "running"
+  cut_off        | "cut off"  // from the coordinator alone, so it's removed while others can still reach it
+  crashed        | "crashed"
+  destroyed      | "destroyed"
+}
+
+pub table Event | leads_to: Status | text: Str {
+  crash         | :crashed         | "crashes"
+  restart       | :running         | "restarts"
+  cut           | :cut_off         | "is cut off from the coordinator"
+  reconnect     | :running         | "is reconnected"
+  destroy       | :destroyed       | "is destroyed, with its disk"
+}
+
+pub table can_happen(event: Event, status: Status) -> Bool {
+  _          | :destroyed           => false
+  :destroy   | _                    => true
+  :crash     | :running or :cut_off => true
+  :restart   | :crashed             => true
+  :cut       | :running             => true
+  :reconnect | :cut_off             => true
+  _          | _                    => false
+}
+
+pub data Entry { at: Duration, text: Text }
+
+pub type Studio {
+  pub network: Network,
+  pub readonly now: Duration = 0s,
+  pub readonly cluster: Cluster,
+  pub readonly statuses: List<Status>,
+  pub readonly narrators: Narrators,
+  pub readonly timeline: List<Entry> = [],
+  pub readonly tally: Tally = Tally {},
+  next_tick: Duration = 0s,
+  next_unsent: Ticket = 0,
+}
+
+pub data Tally { saved: Int = 0, found: Int = 0, not_found: Int = 0, events: List<Event> = [] }
+
+pub fn Studio.new(nodes: Size, take rng: Rng) -> Studio {
+  cluster = Cluster(nodes)
+  var studio = Studio {
+    network: Network(rng),
+    statuses: List.filled(nodes, Status.running),
+    narrators: Narrators(cluster.coordinator.chain),
+    cluster,
+  }
+
+  studio.note_order()
+  studio
+}
+
+pub fn Studio.upload(edit self, id: TakeId) {
+  @note("{narrator_name(id.narrator)} uploads {take_name(id)}")
+  @narrators.upload(Take.made_up(id))
+  @submit_requests()
+}
+
+pub fn Studio.download(edit self, reader: NarratorId, id: TakeId) {
+  @note("{narrator_name(reader)} asks for {take_name(id)}")
+  @narrators.download(reader, id)
+  @submit_requests()
+}
+
+pub fn Studio.inflict(edit self, event: Event, node: NodeId) {
+  require node < @statuses.size and can_happen(event, @statuses[node])
+
+  @note("{node_name(node)} {event.text}")
+  @tally.events.push(event)
+  @statuses[node] = event.leads_to
+  if event is :restart { @cluster.restart(node) }
+}
+
+pub fn Studio.add_node(edit self) {
+  @note("{node_name(@statuses.size)} starts with a blank disk")
+  @statuses.push(:running)
+  @cluster.add_node()
+}
+
+// Lets time pass.
+pub fn Studio.wait(edit self, length: Duration) {
+  end = @now + length
+  loop {
+    if @network.next_by(min(@next_tick, end)) is some(arrival) {
+      @now = arrival.at
+      @deliver(arrival.ticket)
+      if arrival.is_last { @cluster.discard(arrival.ticket) }
+    } else if @next_tick <= end {
+      @now = @next_tick
+      @next_tick += tick_interval
+      @tick()
+    } else {
+      @now = end
+      return
+    }
+  }
+}
+
+fn Studio.tick(edit self) {
+  for node in 0..@statuses.size {
+    if @statuses[node] is :running | :cut_off {
+      @act(node, (edit cluster) => cluster.tick_node(node))
+    }
+  }
+
+  @act(none, (edit cluster) => cluster.tick_coordinator())
+  @submit_requests()
+}
+
+fn Studio.submit_requests(edit self) {
+  for request in @narrators.requests(@now) { @act(none, (edit cluster) => cluster.submit(request)) }
+}
+
+fn Studio.deliver(edit self, ticket: Ticket) {
+  match @cluster.in_flight[ticket] {
+    :to_node(node, message) => {
+      status = @statuses[node]
+      if status is :running or (status is :cut_off and message is not :announcement(_)) {
+        @act(node, (edit cluster) => cluster.deliver(ticket))
+      }
+    }
+    :to_coordinator(_) => @act(none, (edit cluster) => cluster.deliver(ticket))
+    :order_for_narrators(chain) => @narrators.hear_order(chain)
+    :answer(answer) => {
+      heard = copy answer
+      @cluster.deliver(ticket)
+      @hear_answer(heard)
+    }
+  }
+}
+
+// Takes one step of the cluster, and gives the network the letters that it posts. `actor` is the
+// node that takes the step, if it's a node.
+fn Studio.act(edit self, actor: NodeId?, step: fn(edit Cluster)) {
+  epoch = @cluster.coordinator.chain.epoch
+  step(edit @cluster)
+  if @cluster.coordinator.chain.epoch != epoch { @note_order() }
+
+  is_cut_off = actor is some(node) and @statuses[node] is :cut_off
+  for ticket in @next_unsent..@cluster.next_ticket {
+    is_blocked = is_cut_off and @cluster.in_flight[ticket] is :to_coordinator(_)
+    if is_blocked or not @network.send(ticket, @now) { @cluster.discard(ticket) }
+  }
+
+  @next_unsent = @cluster.next_ticket
+}
+
+fn Studio.hear_answer(edit self, answer: Answer) {
+  if not @narrators.hear_answer(answer) { return }
+  match answer {
+    :saved(id, _) => {
+      @tally.saved += 1
+      @note("{take_name(id)} is acknowledged")
+    }
+    :found(wanted, audio) => {
+      @tally.found += 1
+      @note("{narrator_name(wanted.reader)} gets {take_name(wanted.id)}, {audio.size} bytes")
+    }
+    :no_such_take(wanted) => {
+      @tally.not_found += 1
+      @note("{narrator_name(wanted.reader)} is told that there's no {take_name(wanted.id)}")
+    }
+  }
+
+  @submit_requests()
+}
+
+fn Studio.note_order(edit self) {
+  chain = @cluster.coordinator.chain
+  @note("chain {chain.epoch} is {order_text(chain)}")
+}
+
+fn Studio.note(edit self, take text: Text) { @timeline.push(Entry { at: @now, text }) }

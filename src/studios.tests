@@ -1,0 +1,87 @@
+import random
+
+const first = TakeId { narrator: 0, chapter: 1, number: 1 }
+const second = TakeId { narrator: 0, chapter: 1, number: 2 }
+
+// Three nodes on a healthy network, which have saved the first take.
+fn with_one_take(seed: Int) -> Studio {
+  var studio = Studio(3, random.new(seed))
+  studio.upload(first)
+  studio.wait(2s)
+  expect studio.tally.saved == 1
+  studio
+}
+
+fn Studio.can_read(edit self, id: TakeId) -> Bool {
+  found = @tally.found
+  @download(1, id)
+  @wait(3s)
+  @tally.found == found + 1
+}
+
+test "any one node is enough to read an acknowledged take" (seed: Int) {
+  var studio = with_one_take(seed)
+  survivor = each(0..3)
+  for node in 0..3 {
+    if node != survivor { studio.inflict(:destroy, node) }
+  }
+
+  expect studio.can_read(first)
+}
+
+test "an upload gets through once, whenever and wherever a crash interrupts it" (seed: Int) {
+  var studio = with_one_take(seed)
+  node = each(0..3)
+  studio.upload(second)
+  studio.wait(each(0..8) * 2ms)
+  studio.inflict(:crash, node)
+  studio.wait(each(1ms, 3s))
+  studio.inflict(:restart, node)
+  studio.wait(3s)
+  expect studio.tally.saved == 2
+  expect studio.cluster.nodes.all(stored => stored.shelf.ids == [first, second])
+}
+
+test "a node that's behind stays silent until an up-to-date one returns" (seed: Int) {
+  var studio = with_one_take(seed)
+  studio.inflict(:crash, 2)
+  studio.upload(second)
+  studio.wait(3s)
+  for node in 0..2 { studio.inflict(:crash, node) }
+  studio.inflict(:restart, 2)
+  expect not studio.can_read(second) and studio.tally.not_found == 0
+
+  studio.inflict(:restart, 0)
+  studio.wait(3s)
+  expect studio.tally.found == 1
+  studio.inflict(:destroy, 0)
+  expect studio.can_read(second)
+}
+
+test "a removed node that missed nothing can be the only survivor" (seed: Int) {
+  var studio = with_one_take(seed)
+  studio.inflict(:crash, 0)
+  studio.wait(3s)
+  for node in 1..3 { studio.inflict(:destroy, node) }
+  studio.inflict(:restart, 0)
+  expect studio.can_read(first)
+}
+
+test "a take outlives all of the nodes that first stored it" (seed: Int) {
+  var studio = with_one_take(seed)
+  for node in 0..3 {
+    studio.inflict(:destroy, node)
+    studio.add_node()
+    studio.wait(2s)
+  }
+
+  expect studio.can_read(first)
+}
+
+test "a node that's cut off is removed without knowing it" (seed: Int) {
+  var studio = with_one_take(seed)
+  studio.inflict(:cut, 2)
+  studio.wait(1s)
+  expect order_text(studio.cluster.coordinator.chain) == "n1 > n2"
+  expect order_text(studio.cluster.nodes[2].chain) == "n1 > n2 > n3"
+}
