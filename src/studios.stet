@@ -1,5 +1,6 @@
 // A simulated studio: a cluster, its narrators and a network, run on one simulated clock.
 import random { Rng }
+import ./audits { Audit }
 import ./chains { NodeId }
 import ./clusters { Cluster, Ticket }
 import ./mail { Answer, Letter }
@@ -43,6 +44,7 @@ pub type Studio {
   pub readonly cluster: Cluster,
   pub readonly statuses: List<Status>,
   pub readonly narrators: Narrators,
+  pub readonly audit: Audit,
   pub readonly timeline: List<Entry> = [],
   pub readonly tally: Tally = Tally {},
   next_tick: Duration = 0s,
@@ -57,6 +59,7 @@ pub fn Studio.new(nodes: Size, take rng: Rng) -> Studio {
     network: Network(rng),
     statuses: List.filled(nodes, Status.running),
     narrators: Narrators(cluster.coordinator.chain),
+    audit: Audit(cluster.coordinator.chain),
     cluster,
   }
 
@@ -82,14 +85,21 @@ pub fn Studio.inflict(edit self, event: Event, node: NodeId) {
   @note("{node_name(node)} {event.text}")
   @tally.events.push(event)
   @statuses[node] = event.leads_to
-  if event is :restart { @cluster.restart(node) }
+  if event is :restart {
+    @cluster.restart(node)
+    @audit.see_restart(node)
+  }
 }
 
 pub fn Studio.add_node(edit self) {
   @note("{node_name(@statuses.size)} starts with a blank disk")
   @statuses.push(:running)
   @cluster.add_node()
+  @audit.add_node()
 }
+
+// Makes the checks that wait for the end of a run.
+pub fn Studio.finish(edit self) { @audit.check_disks(@cluster.nodes) }
 
 // Lets time pass.
 pub fn Studio.wait(edit self, length: Duration) {
@@ -152,6 +162,7 @@ fn Studio.act(edit self, actor: NodeId?, step: fn(edit Cluster)) {
 
   is_cut_off = actor is some(node) and @statuses[node] is :cut_off
   for ticket in @next_unsent..@cluster.next_ticket {
+    @audit.see(@cluster.nodes, actor, @cluster.in_flight[ticket])
     is_blocked = is_cut_off and @cluster.in_flight[ticket] is :to_coordinator(_)
     if is_blocked or not @network.send(ticket, @now) { @cluster.discard(ticket) }
   }

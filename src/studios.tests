@@ -16,6 +16,7 @@ fn Studio.can_read(edit self, id: TakeId) -> Bool {
   found = @tally.found
   @download(1, id)
   @wait(3s)
+  expect @audit.violations.is_empty()
   @tally.found == found + 1
 }
 

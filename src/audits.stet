@@ -1,0 +1,130 @@
+// Watches every letter of a run, and checks the rules in NOTES.md against what's really on the
+// disks. It takes no node's word for being up to date.
+import ./chains { Chain, Epoch, NodeId }
+import ./mail { Letter, Read }
+import ./names { node_name, take_name }
+import ./nodes { Node }
+import ./takes { Take, TakeId }
+
+pub type Violation =
+  | acknowledged_early(TakeId, NodeId)
+  | copy_lacks(TakeId, NodeId)
+  | denied(TakeId)
+  | answered_while_behind(TakeId, NodeId)
+  | extra_take(TakeId, NodeId)
+  | wrong_audio(TakeId)
+
+pub fn Violation.text(self) -> Text {
+  match self {
+    :acknowledged_early(id, node) =>
+      "{take_name(id)} was acknowledged before {node_name(node)} had it"
+    :copy_lacks(id, node) => "{node_name(node)} counted as a copy without {take_name(id)}"
+    :denied(id) => "{take_name(id)} was saved, and then said not to exist"
+    :answered_while_behind(id, node) =>
+      "{node_name(node)} answered a read before it had {take_name(id)}"
+    :extra_take(id, node) => "{node_name(node)} has one {take_name(id)} too many"
+    :wrong_audio(id) => "{take_name(id)} was read with the wrong bytes"
+  }
+}
+
+pub type Audit {
+  pub readonly violations: Set<Violation> = Set(),
+  chains: Map<Epoch, Chain>,
+  epoch: Epoch,
+  uploaded: Map<TakeId, Take> = Map(),
+  // An acknowledgment counts from when it's sent, even if it's then lost.
+  saved: Set<TakeId> = Set(),
+  // For each node, the saved takes that haven't been seen on its disk yet, oldest first.
+  unseen: List<Deque<Saved>> = [],
+  // How many takes had been saved when each node last started.
+  saved_at_start: List<Size> = [],
+  // Whether each read's take had been saved when it was first asked for.
+  was_saved: Map<Read, Bool> = Map(),
+}
+
+// `serial` counts the takes that were saved before this one.
+data Saved { id: TakeId, serial: Size }
+
+pub fn Audit.new(first: Chain) -> Audit {
+  var audit = Audit { chains: Map.of_pairs([(first.epoch, first)]), epoch: first.epoch }
+  for _ in first.members { audit.add_node() }
+  audit
+}
+
+pub fn Audit.add_node(edit self) {
+  var unseen = Deque<Saved>()
+  for serial, id in @saved.keys() { unseen.push_back(Saved { id, serial }) }
+  @unseen.push(unseen)
+  @saved_at_start.push(@saved.size)
+}
+
+pub fn Audit.see_restart(edit self, node: NodeId) { @saved_at_start[node] = @saved.size }
+
+// Checks a letter as it's sent. `sender` is none unless a node sent it.
+pub fn Audit.see(edit self, nodes: [Node], sender: NodeId?, letter: Letter) {
+  match letter {
+    :to_node(_, :upload(recording)) => _ = @uploaded.get_or_insert(recording.id, recording)
+    :to_node(_, :download(wanted)) => _ = @was_saved.get_or_insert(wanted, @saved.has(wanted.id))
+    :order_for_narrators(chain) => if chain.epoch > @epoch {
+      @epoch = chain.epoch
+      @chains[chain.epoch] = chain
+      @check_copies(nodes)
+    }
+    :answer(:saved(id, epoch)) => @see_save(nodes, id, epoch)
+    :answer(:found(wanted, audio)) => {
+      if @uploaded.get(wanted.id)?.audio != audio { @violations.add(:wrong_audio(wanted.id)) }
+      if sender is some(node) { @check_answerer(nodes[node]) }
+    }
+    :to_coordinator(:not_here(_, _)) => if sender is some(node) { @check_answerer(nodes[node]) }
+    :answer(:no_such_take(wanted)) => if @was_saved[wanted] { @violations.add(:denied(wanted.id)) }
+    :to_node(_, _) | :to_coordinator(_) => {}
+  }
+}
+
+// Checks that each disk has at most one take for each upload.
+pub fn Audit.check_disks(edit self, nodes: [Node]) {
+  for node in nodes {
+    var seen = Set<TakeId>()
+    for id in node.shelf.ids {
+      if seen.has(id) or not @uploaded.has(id) { @violations.add(:extra_take(id, node.id)) }
+      seen.add(id)
+    }
+  }
+}
+
+fn Audit.see_save(edit self, nodes: [Node], id: TakeId, epoch: Epoch) {
+  for member in @chains[epoch].members {
+    if not @is_on(nodes[member.node], id) { @violations.add(:acknowledged_early(id, member.node)) }
+  }
+
+  if @saved.has(id) { return }
+  for edit unseen in @unseen { unseen.push_back(Saved { id, serial: @saved.size }) }
+  @saved.add(id)
+  @check_copies(nodes)
+}
+
+fn Audit.check_copies(edit self, nodes: [Node]) {
+  for member in @chains[@epoch].members.filter(member => member.is_copy) {
+    if @oldest_missing(nodes[member.node]) is some(missing) {
+      @violations.add(:copy_lacks(missing.id, member.node))
+    }
+  }
+}
+
+fn Audit.check_answerer(edit self, node: Node) {
+  if @oldest_missing(node) is some(missing) and missing.serial < @saved_at_start[node.id] {
+    @violations.add(:answered_while_behind(missing.id, node.id))
+  }
+}
+
+fn Audit.oldest_missing(edit self, node: Node) -> Saved? {
+  loop {
+    oldest = copy try @unseen[node.id].first()
+    if not @is_on(node, oldest.id) { return oldest }
+    _ = @unseen[node.id].pop_front()
+  }
+}
+
+fn Audit.is_on(self, node: Node, id: TakeId) -> Bool {
+  @uploaded.get(id) is some(recording) and node.shelf.audio.get(id) == recording.audio
+}
