@@ -98,8 +98,26 @@ pub fn Studio.add_node(edit self) {
   @audit.add_node()
 }
 
-// Makes the checks that wait for the end of a run.
-pub fn Studio.finish(edit self) { @audit.check_disks(@cluster.nodes) }
+// True if every request has its answer, and the chain is just the running nodes, all caught up.
+pub fn Studio.is_settled(self) -> Bool {
+  members = @cluster.coordinator.chain.members
+  @narrators.unanswered() == 0
+    and members.size == @statuses.count(status => status is :running)
+    and members.all(member => member.is_copy and @statuses[member.node] is :running)
+}
+
+// Waits until it's settled, or for far longer than that would take on a healthy network.
+pub fn Studio.settle(edit self) {
+  jobs = @narrators.uploads + @narrators.reads
+  deadline = @now + 10s + 10ms * jobs * @statuses.size
+  while not @is_settled() and @now < deadline { @wait(tick_interval) }
+}
+
+// Lets it settle, and makes the checks that wait for the end of a run.
+pub fn Studio.finish(edit self) {
+  @settle()
+  @audit.check_disks(@cluster.nodes)
+}
 
 // Lets time pass.
 pub fn Studio.wait(edit self, length: Duration) {

@@ -1,0 +1,130 @@
+// A random run. Narrators upload and read through a storm of faults. Then the network heals, the
+// nodes come back, and every take is read once more.
+import random { Rng }
+import ./chains { NodeId }
+import ./networks { Conditions, Delay, Percent }
+import ./studios { Event, Studio }
+import ./takes { TakeId }
+
+pub type Count = Size where it >= 1, "must be at least 1"
+
+pub data Settings {
+  seed: Int = 1,          // the same seed and options give the same run
+  nodes: Count = 3,       // how many nodes the chain starts with
+  narrators: Count = 3,   // how many narrators there are
+  takes: Size = 100,      // how many takes they upload in all
+  duration: Delay = 60s,  // how long the storm lasts, in simulated time
+  faults: Size = 20,      // how many times a node crashes, is cut off or is destroyed
+  loss: Percent = 10,     // the percentage of messages that are lost
+  repeat: Percent = 5,    // the percentage that arrive twice
+  late: Percent = 2,      // the percentage that take 100 times as long
+  delay: Delay = 20ms,    // the longest that any other message takes
+}
+
+const takes_per_chapter = 3
+const longest_outage = 4s
+
+// Takes and faults are numbered from 0.
+type Cue = upload(Size) | download(Size) | strike(Size) | repair(Size)
+
+pub fn run(settings: Settings) -> Studio {
+  var studio = storm(settings)
+  studio.network.conditions = Conditions {}
+  studio.settle()
+  for number in 0..settings.takes { studio.download(0, settings.take_id(number)) }
+  studio.finish()
+  studio
+}
+
+fn storm(settings: Settings) -> Studio {
+  var rng = random.stream(settings.seed, 0), victims = Map<Size, NodeId>()
+  var studio = Studio(settings.nodes, random.stream(settings.seed, 1))
+  studio.network.conditions = Conditions {
+    loss: settings.loss,
+    repeat: settings.repeat,
+    late: settings.late,
+    max_delay: settings.delay,
+  }
+
+  for (at, cue) in plan(settings, edit rng) {
+    studio.wait(at - studio.now)
+    match cue {
+      :upload(number) => studio.upload(settings.take_id(number))
+      :download(number) => studio.download(rng.below(settings.narrators), settings.take_id(number))
+      :strike(fault) => if strike(edit studio, edit rng) is some(node) { victims[fault] = node }
+      :repair(fault) => if victims.swap_remove(fault) is some(node) { repair(edit studio, node) }
+    }
+  }
+
+  studio.wait(settings.duration - studio.now)
+  studio
+}
+
+fn plan(settings: Settings, edit rng: Rng) -> List<(Duration, Cue)> {
+  var cues = List<(Duration, Cue)>()
+  end = settings.duration
+  upload_times = List.filled_by(settings.takes, _ => up_to(end, edit rng)).sorted()
+  for number, at in upload_times {
+    cues.push((at, :upload(number)))
+
+    // One read races the upload, and another comes at any time, perhaps before it.
+    cues.push((min(at + up_to(1s, edit rng), end), :download(number)))
+    cues.push((up_to(end, edit rng), :download(number)))
+
+    // An anxious narrator uploads it again, whether or not it was acknowledged.
+    if rng.below(10) == 0 { cues.push((at + up_to(end - at, edit rng), :upload(number))) }
+  }
+
+  for fault in 0..settings.faults {
+    at = up_to(end, edit rng)
+    cues.push((at, :strike(fault)))
+    cues.push((min(at + up_to(longest_outage, edit rng), end), :repair(fault)))
+  }
+
+  cues.sort_by(((at, _)) => at)
+  cues
+}
+
+fn up_to(limit: Duration, edit rng: Rng) -> Duration {
+  Duration.from_ms(rng.between(0, limit.ms()))
+}
+
+// The narrators take turns.
+fn Settings.take_id(self, number: Size) -> TakeId {
+  turn = number / @narrators
+  TakeId {
+    narrator: number % @narrators,
+    chapter: turn / takes_per_chapter + 1,
+    number: turn % takes_per_chapter + 1,
+  }
+}
+
+// Returns the node that it struck, or none if no node was running.
+fn strike(edit studio: Studio, edit rng: Rng) -> NodeId? {
+  all = studio.cluster.nodes.map(node => node.id)
+  victim = try rng.choice(all.filter(node => studio.statuses[node] is :running))
+  event: Event = match rng.below(5) {
+    0 if has_another_copy(studio, victim) => :destroy
+    1 => :cut
+    else => :crash
+  }
+
+  studio.inflict(event, victim)
+  victim
+}
+
+// The spec promises nothing once the last up-to-date node is gone, so a storm spares its disk.
+fn has_another_copy(studio: Studio, node: NodeId) -> Bool {
+  studio.cluster.coordinator.chain.members.any(member => {
+    member.is_copy and member.node != node and studio.statuses[member.node] is not :destroyed
+  })
+}
+
+fn repair(edit studio: Studio, node: NodeId) {
+  match studio.statuses[node] {
+    :crashed => studio.inflict(:restart, node)
+    :cut_off => studio.inflict(:reconnect, node)
+    :destroyed => studio.add_node()
+    :running => panic("a node is repaired once for each time that it's struck")
+  }
+}

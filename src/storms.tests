@@ -1,0 +1,46 @@
+type Few = Int where 1 <= it <= 5
+
+fn expect_all_kept(settings: Settings) {
+  studio = run(settings)
+  expect studio.audit.violations.keys() == []
+  expect studio.is_settled()
+  expect studio.tally.saved == studio.narrators.uploads and studio.tally.found >= settings.takes
+
+  survivors = studio.cluster.nodes.filter(node => studio.statuses[node.id] is :running)
+  expect survivors.size == settings.nodes
+  for node in survivors {
+    expect node.shelf.ids.size == settings.takes
+    expect node.shelf.ids.all(id => node.shelf.get(id) == takes.Take.made_up(id))
+  }
+}
+
+test "the rules hold through a storm" (seed: Int, nodes: Few) {
+  expect_all_kept(Settings { seed, nodes, takes: 30, duration: 15s, faults: 10 })
+}
+
+test "the rules hold on any network" (
+  seed: Int,
+  nodes: Few,
+  loss: Percent,
+  repeat: Percent,
+  late: Percent,
+) {
+  expect_all_kept(Settings { seed, nodes, loss, repeat, late, takes: 10, duration: 8s, faults: 4 })
+}
+
+test "the rules hold while nodes catch up on many pages" {
+  expect_all_kept(Settings { seed: each(1..=3), takes: 600, duration: 20s, faults: 12 })
+}
+
+test "a storm has every kind of fault, and its seed repeats it" {
+  studio = run(Settings {})
+  expect Event.all.all(event => studio.tally.events.has(event))
+  expect studio.network.lost > 0 and studio.network.repeated > 0 and studio.narrators.retries > 0
+  expect studio.tally.not_found > 0 and studio.narrators.uploads > 100
+  expect run(Settings {}).timeline == studio.timeline
+  expect run(Settings { seed: 2 }).timeline != studio.timeline
+}
+
+test "most uploads are acknowledged while the storm is still blowing" {
+  expect storm(Settings { seed: each(1..=3) }).tally.saved > 80
+}
