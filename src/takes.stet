@@ -8,9 +8,14 @@ pub data TakeId { narrator: NarratorId, chapter: Size, number: Size }
 
 pub data Take { id: TakeId, audio: List<u8> }
 
-// The same id always gets the same bytes.
+// The audio is a slate and then noise. The same id always gets the same bytes, and no other does.
 pub fn Take.made_up(id: TakeId) -> Take {
-  var rng = random.stream((i128(id.narrator) << 64) + id.chapter, id.number)
+  var rng = random.stream(id.narrator + id.chapter, id.number)
   size = rng.between(32, 256)
-  Take { id, audio: rng.bytes(size) }
+  Take { id, audio: concat(["{id.narrator} {id.chapter} {id.number} ", rng.bytes(size)]) }
+}
+
+test "different takes have different audio" (a: TakeId, b: TakeId) {
+  other = each(b, TakeId { ..a, narrator: b.narrator })
+  expect (Take.made_up(a).audio == Take.made_up(other).audio) == (a == other)
 }
