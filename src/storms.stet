@@ -1,12 +1,13 @@
 // A random run. Narrators upload and read through a storm of faults. Then the network heals, the
 // nodes come back, and every take is read once more.
+import cli
 import random { Rng }
 import ./chains { NodeId }
 import ./networks { Conditions, Delay, Percent }
 import ./studios { Event, Studio }
 import ./takes { TakeId }
 
-pub type Count = Size where it >= 1, "must be at least 1"
+pub type Count = Int where 1 <= it <= 1 << 56  // any Size but 0
 
 pub data Settings {
   seed: Int = 1,          // the same seed and options give the same run
@@ -20,6 +21,8 @@ pub data Settings {
   late: Percent = 2,      // the percentage that take 100 times as long
   delay: Delay = 20ms,    // the longest that any other message takes
 }
+
+pub Settings is cli.Cli
 
 const takes_per_chapter = 3
 const longest_outage = 4s

@@ -1,0 +1,51 @@
+// What's printed about a finished run.
+import ./names { node_name, order_text }
+import ./studios { Event, Studio }
+
+pub fn timeline(studio: Studio) -> List<Text> {
+  studio.timeline.map(entry => "{seconds(entry.at).pad_start(8)}  {entry.text}")
+}
+
+pub fn summary(studio: Studio) -> List<Text> {
+  network = studio.network
+  narrators = studio.narrators
+  tally = studio.tally
+  chain = studio.cluster.coordinator.chain
+  var lines: List<Text> = [
+    "time      {seconds(studio.now)} simulated",
+    "messages  {network.sent.with_commas()} sent, {network.lost.with_commas()} lost, {network.repeated.with_commas()} repeated",
+    "faults    {faults(tally.events)}",
+    "uploads   {narrators.uploads.with_commas()} made, {tally.saved.with_commas()} acknowledged",
+    "reads     {narrators.reads.with_commas()} made, {tally.found.with_commas()} found, {tally.not_found.with_commas()} not found",
+    "retries   {narrators.retries.with_commas()}",
+    "chain     {order_text(chain)}, after {(chain.epoch - 1).with_noun("change", "changes")}",
+    "disks     {disks(studio)}",
+  ]
+
+  for violation in studio.audit.violations { lines.push("BROKEN    {violation.text()}") }
+  if studio.audit.violations.is_empty() { lines.push("audit     no rule was broken") }
+  if narrators.unanswered() > 0 {
+    lines.push("waiting   {narrators.unanswered().with_noun("request", "requests")} had no answer")
+  }
+
+  lines
+}
+
+fn faults(events: [Event]) -> Text {
+  crashes = events.count(event => event is :crash)
+  cuts = events.count(event => event is :cut)
+  losses = events.count(event => event is :destroy)
+  "{crashes} crashed, {cuts} cut off, {losses} destroyed"
+}
+
+fn disks(studio: Studio) -> Text {
+  var parts = List<Text>()
+  for node in studio.cluster.nodes {
+    if studio.statuses[node.id] is :destroyed { continue }
+    parts.push("{node_name(node.id)} has {node.shelf.ids.size.with_noun("take", "takes")}")
+  }
+
+  if parts.is_empty() { "none are left" } else { parts.join(", ") }
+}
+
+fn seconds(time: Duration) -> Text { "{time.float_seconds().to_fixed(3)}s" }
