@@ -1,6 +1,9 @@
 // The command. It exits with 1 if a run goes wrong, and with 2 if it's asked for something invalid.
 import cli
+import io
+import system
 import ./reports
+import ./stories
 import ./storms { Count, Settings }
 import ./studios { Studio }
 
@@ -9,6 +12,12 @@ type Command =
   | run(Settings)                 // run a random storm of faults, and sum it up
   | trace(Settings)               // the same, and list all that happened
   | sweep(runs: Count, Settings)  // run many storms, counting up from the seed
+  | play(story: cli.File, Stage)  // run the steps in a file
+
+data Stage {
+  seed: Int = 1,     // decides how long each message takes
+  nodes: Count = 3,  // how many nodes the chain starts with
+}
 
 Command is cli.Cli
 
@@ -46,11 +55,22 @@ fn sweep(runs: Count, settings: Settings) -> u8 {
   if failures == 0 { 0 } else { 1 }
 }
 
+fn play(path: Path, stage: Stage) -> u8 {
+  story = io.read_text(path) catch e { return io.report(2, "keeper: {e}") }
+  studio = stories.play(story, stage.nodes, stage.seed) catch e {
+    return io.report(2, "keeper: line {e.number}: {system.unquoted_line(e.problem)}")
+  }
+
+  print_lines(reports.timeline(studio) + [""] + reports.summary(studio))
+  if studio.audit.violations.is_empty() { 0 } else { 1 }
+}
+
 fn main() -> u8 {
   command = cli.read<Command>("keeper") catch e { return cli.report(e) }
   match command {
     :run(settings) => run_storm(settings, shows_timeline: false)
     :trace(settings) => run_storm(settings, shows_timeline: true)
     :sweep(runs, settings) => sweep(runs, settings)
+    :play(story, stage) => play(story.path(), stage)
   }
 }

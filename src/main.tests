@@ -2,7 +2,17 @@
 import server/scenarios { CommandResult, run_command }
 import ./takes
 
-fn with_tool(scene: fn()) { scenarios.run(main, autostart: false, scene) }
+const rejoin_story: Str = embed "../stories/rejoin.txt"
+const rejoin_output: Str = embed "../test/rejoin.out"
+
+fn with_tool(scene: fn()) {
+  scenarios.run(
+    main,
+    autostart: false,
+    files: [("rejoin", rejoin_story), ("bad", "crash n4")],
+    scene,
+  )
+}
 
 test "run sums up a storm, and trace lists its events first" with scenarios {
   with_tool(() => {
@@ -49,4 +59,15 @@ test "a run that leaves a request unanswered hasn't passed" {
   studio.download(0, takes.TakeId { narrator: 0, chapter: 1, number: 1 })
   studio.finish()
   expect not has_passed(studio)
+}
+
+test "play prints what happened in a story, or what's wrong with it" with scenarios {
+  with_tool(() => {
+    expect run_command("play rejoin") == CommandResult { stdout: rejoin_output }
+    expect run_command("play bad --nodes 4").exit_code == 0
+    expect run_command("play bad")
+      == CommandResult { exit_code: 2, stderr: "keeper: line 1: expected a node from n1 to n3\n" }
+    expect run_command("play x")
+      == CommandResult { exit_code: 2, stderr: "keeper: \"x\": no such file or folder\n" }
+  })
 }

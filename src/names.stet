@@ -23,4 +23,27 @@ pub fn order_text(chain: Chain) -> Text {
     .join(" > ")
 }
 
+// Returns none unless it's one of the first `count` nodes.
+pub fn parse_node(name: Str, count: Size) -> NodeId? {
+  number = try parse_numbered(name, "n")
+  if 1 <= number <= count { number - 1 } else { none }
+}
+
+pub fn parse_narrator(name: Str) -> NarratorId? { cast.find_where(each => each == name) }
+
+pub fn parse_take(name: Str) -> TakeId? {
+  [narrator, chapter, number] = name.split('/').list() else return none
+  TakeId {
+    narrator: try parse_narrator(narrator),
+    chapter: try parse_numbered(chapter, "ch"),
+    number: try parse_numbered(number, "take"),
+  }
+}
+
+fn parse_numbered(word: Str, prefix: Str) -> Size? {
+  digits = try word.strip_prefix(prefix)
+  Size.of(try digits.parse_digits(10))
+}
+
+expect parse_take("bo/ch3/take1") == TakeId { narrator: 1, chapter: 3, number: 1 }
 expect take_name(TakeId { narrator: 9, chapter: 3, number: 1 }) == "bo2/ch3/take1"

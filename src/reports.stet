@@ -13,10 +13,12 @@ pub fn summary(studio: Studio) -> List<Text> {
   chain = studio.cluster.coordinator.chain
   var lines: List<Text> = [
     "time      {seconds(studio.now)} simulated",
-    "messages  {network.sent.with_commas()} sent, {network.lost.with_commas()} lost, {network.repeated.with_commas()} repeated",
+    "messages  "
+      + counts([(network.sent, "sent"), (network.lost, "lost"), (network.repeated, "repeated")]),
     "faults    {faults(tally.events)}",
-    "uploads   {narrators.uploads.with_commas()} made, {tally.saved.with_commas()} acknowledged",
-    "reads     {narrators.reads.with_commas()} made, {tally.found.with_commas()} found, {tally.not_found.with_commas()} not found",
+    "uploads   " + counts([(narrators.uploads, "made"), (tally.saved, "acknowledged")]),
+    "reads     "
+      + counts([(narrators.reads, "made"), (tally.found, "found"), (tally.not_found, "not found")]),
     "retries   {narrators.retries.with_commas()}",
     "chain     {order_text(chain)}, after {(chain.epoch - 1).with_noun("change", "changes")}",
     "disks     {disks(studio)}",
@@ -29,6 +31,10 @@ pub fn summary(studio: Studio) -> List<Text> {
   }
 
   lines
+}
+
+fn counts(items: [(Int, Text)]) -> Text {
+  items.map(((count, label)) => "{count.with_commas()} {label}").join(", ")
 }
 
 fn faults(events: [Event]) -> Text {

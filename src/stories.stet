@@ -1,0 +1,61 @@
+// A story is a run that someone has written out, with one step on each line.
+import random
+import time
+import ./names { node_name, parse_narrator, parse_node, parse_take }
+import ./studios { Event, Studio, can_happen }
+import ./takes { TakeId }
+
+pub data BadLine { number: Int, problem: Text }
+data BadStep { problem: Text }
+
+// Plays a story on a healthy network, and then lets the studio settle.
+pub fn play(story: Str, nodes: Size, seed: Int) -> Studio {
+  var studio = Studio(nodes, random.new(seed))
+  for index, line in story.lines() {
+    (step, _) = line.cut('#')
+    perform(edit studio, step.words().list()) catch e {
+      fail BadLine { number: index + 1, problem: e.problem }
+    }
+  }
+
+  studio.finish()
+  studio
+}
+
+fn perform(edit studio: Studio, words: [Str]) {
+  match words {
+    [] => {}
+    ["upload", name] => studio.upload(take_named(name))
+    ["read", name, "by", reader] => {
+      narrator = parse_narrator(reader) else fail expected("a narrator, such as ann or bo")
+      studio.download(narrator, take_named(name))
+    }
+    ["wait", length] => studio.wait(parse_wait(length))
+    ["add"] => studio.add_node()
+    [verb, name] if Event.from_name(verb) is some(event) => inflict(edit studio, event, name)
+    else =>
+      fail expected("upload TAKE, read TAKE by NARRATOR, wait TIME, add, or an event and a node")
+  }
+}
+
+fn inflict(edit studio: Studio, event: Event, name: Str) {
+  count = studio.statuses.size
+  node = parse_node(name, count) else fail expected("a node from n1 to n{count}")
+  status = studio.statuses[node]
+  if not can_happen(event, status) {
+    fail BadStep { problem: "can't {event.name} {node_name(node)}, which is {status.text}" }
+  }
+
+  studio.inflict(event, node)
+}
+
+fn take_named(name: Str) -> TakeId {
+  parse_take(name) else fail expected("a take, such as ann/ch1/take2")
+}
+
+fn parse_wait(text: Str) -> Duration {
+  if time.parse_duration(text) is some(length) and length >= 0s { return length }
+  fail expected("a time, such as 20ms or 2s")
+}
+
+fn expected(what: Str) -> BadStep { BadStep { problem: "expected {what}" } }

@@ -1,0 +1,24 @@
+fn problem_in(story: Str) -> Text {
+  _ = play(story, 3, 1) catch e { return "{e.number}: {e.problem}" }
+  "none"
+}
+
+test problem_in {
+  ""                                      => "none"
+  "add\ncut n4 # comment\n\nreconnect n4" => "none"
+  "\ncrash n4"                            => "2: expected a node from n1 to n3"
+  "crash n0"                              => "1: expected a node from n1 to n3"
+  "restart n1"                            => "1: can't restart n1, which is running"
+  "destroy n1\nrestart n1"                => "2: can't restart n1, which is destroyed"
+  "upload ann/ch1"                        => "1: expected a take, such as ann/ch1/take2"
+  "upload ann/ch1/take99999999999999999"  => "1: expected a take, such as ann/ch1/take2"
+  "read ann/ch1/take1 by zed"             => "1: expected a narrator, such as ann or bo"
+  "wait -1s"                              => "1: expected a time, such as 20ms or 2s"
+  "dance n1"                              => "1: expected upload TAKE, read TAKE by NARRATOR, wait TIME, add, or an event and a node"
+}
+
+test "with every up-to-date node destroyed, a read waits and the take isn't denied" (seed: Int) {
+  studio = play("upload ann/ch1/take1\nwait 2s\ndestroy n1\nadd\nread ann/ch1/take1 by bo", 1, seed)
+  expect studio.tally.saved == 1 and studio.narrators.unanswered() == 1
+  expect studio.audit.violations.is_empty()
+}
