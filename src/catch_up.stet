@@ -4,15 +4,19 @@ part of nodes
 
 const page_size = 64
 
-fn Node.compared_with(self, source: NodeId) -> Size { @compared.get(source) else 0 }
+pub fn Node.compared_with(self, source: NodeId) -> Size { @compared.get(source) else 0 }
 
 fn Node.request_listing(self) -> List<Letter> {
+  claim every letter in result { letter is :to_node(_, :list(_, _)) }
+
   if @is_caught_up() { return [] }
   source = @chain.members.first_where(member => member.is_copy) else return []
   [:to_node(source.node, :list(@id, @compared_with(source.node)))]
 }
 
 fn Node.list(self, asker: NodeId, from: Size) -> List<Letter> {
+  claim every letter in result { @may_send(some(:list(asker, from)), letter) }
+
   if not @is_caught_up() or from > @shelf.ids.size { return [] }
   end = min(from + page_size, @shelf.ids.size)
   listing = Listing {
@@ -28,6 +32,8 @@ fn Node.list(self, asker: NodeId, from: Size) -> List<Letter> {
 
 // Moves past a page only once all of its takes are here.
 fn Node.compare(edit self, listing: Listing) -> List<Letter> {
+  claim @has_handled(old self, some(:listing(listing)), result)
+
   if listing.from != @compared_with(listing.source) { return [] }
   missed = listing.ids.filter(id => not @shelf.has(id))
   if not missed.is_empty() { return [:to_node(listing.source, :fetch(@id, missed))] }
@@ -38,11 +44,15 @@ fn Node.compare(edit self, listing: Listing) -> List<Letter> {
   [@heartbeat()]
 }
 
-fn Node.fetch(self, asker: NodeId, ids: [TakeId]) -> List<Letter> {
+fn Node.fetch(self, asker: NodeId, ids: List<TakeId>) -> List<Letter> {
+  claim every letter in result { @may_send(some(:fetch(asker, ids)), letter) }
+
   [:to_node(asker, :fetched(ids.filter_map(id => @shelf.get(id))))]
 }
 
-fn Node.store_fetched(edit self, recordings: [Take]) -> List<Letter> {
+fn Node.store_fetched(edit self, recordings: List<Take>) -> List<Letter> {
+  claim @has_handled(old self, some(:fetched(recordings)), result)
+
   held = @shelf.ids.size
   for recording in recordings { @shelf.store(recording) }
 

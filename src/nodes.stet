@@ -5,7 +5,7 @@ import ./mail { Announcement, ForNode, Heartbeat, Hop, Letter, Listing, Read }
 import ./shelves { Shelf }
 import ./takes { Take, TakeId }
 
-part catch_up
+part catch_up, node_conduct
 
 pub type Node {
   // These are on disk, and are written before the letters that depend on them are sent.
@@ -22,7 +22,13 @@ pub type Node {
   pub readonly awaiting_receipt: List<Letter> = [],
   pub readonly is_chain_in_use: Bool = false,
   has_checked_in: Bool = false,  // the coordinator has answered a heartbeat of this boot
+
+  // The takes that it has passed on or acknowledged, and in which epochs.
+  passed: ProofOnly<SpecSet<(Epoch, TakeId)>> = proof_only(SpecSet<(Epoch, TakeId)>()),
 }
+  claim every epoch: Epoch, id: TakeId {
+    if @passed.has((epoch, id)) { @shelf.has(id) }
+  }
 
 pub fn Node.new(id: NodeId) -> Node { Node { id } }
 
@@ -33,6 +39,8 @@ pub fn Node.is_caught_up(self) -> Bool {
 
 // Starts the node again after a crash.
 pub fn Node.restart(edit self) {
+  claim @has_handled(old self, none, [])
+
   @boot += 1
   @has_checked_in = false
   @is_chain_in_use = false
@@ -40,7 +48,11 @@ pub fn Node.restart(edit self) {
 }
 
 // Sends a heartbeat, and repeats whatever hasn't been answered.
-pub fn Node.tick(self) -> List<Letter> { @awaiting_receipt + @request_listing() + [@heartbeat()] }
+pub fn Node.tick(self) -> List<Letter> {
+  claim every letter in result { @awaiting_receipt.has(letter) or @may_send(none, letter) }
+
+  @awaiting_receipt + @request_listing() + [@heartbeat()]
+}
 
 fn Node.heartbeat(self) -> Letter {
   :to_coordinator(:heartbeat(Heartbeat {
@@ -51,6 +63,8 @@ fn Node.heartbeat(self) -> Letter {
 }
 
 pub fn Node.receive(edit self, message: ForNode) -> List<Letter> {
+  claim @has_handled(old self, message, result)
+
   match message {
     :announcement(announcement) => {
       @hear(announcement)
@@ -71,6 +85,8 @@ pub fn Node.receive(edit self, message: ForNode) -> List<Letter> {
 }
 
 fn Node.hear(edit self, announcement: Announcement) {
+  claim @has_handled(old self, some(:announcement(announcement)), [])
+
   if announcement.chain.epoch > @chain.epoch {
     // The old chain may still acknowledge a take, but only one that has already passed this node.
     if @is_caught_up() { @complete_before = max(@complete_before, @chain.epoch + 1) }
@@ -85,12 +101,16 @@ fn Node.hear(edit self, announcement: Announcement) {
 
 // Stores a take and copies it to the next node, or acknowledges it if this is the tail.
 fn Node.pass_on(edit self, hop: Hop) -> List<Letter> {
+  claim @has_handled(old self, some(:store(hop)), result)
+  claim if hop.position == 0 { @has_handled(old self, some(:upload(hop.recording)), result) }
+
   // A take has to pass every member within one epoch. Otherwise a change of order could let it
   // skip one.
   if hop.epoch != @chain.epoch or not @chain.is_at(hop.position, @id) { return [] }
   id = hop.recording.id
   @shelf.store(hop.recording)
   if @shelf.audio.get(id) != hop.recording.audio { return [] }  // Another recording has this name.
+  @passed = proof_only(@passed.with_key((hop.epoch, id)))
 
   var letters = List<Letter>()
   if @chain.members.get(hop.position - 1) is some(previous) {
@@ -118,6 +138,8 @@ fn Node.acknowledgment(self, id: TakeId) -> Letter {
 }
 
 fn Node.answer(self, request: Read) -> List<Letter> {
+  claim every letter in result { @may_send(some(:download(request)), letter) }
+
   is_tail = @chain.is_at(@chain.members.size - 1, @id)
   if not (is_tail and @has_checked_in and @is_caught_up()) { return [] }
   if @shelf.audio.get(request.id) is some(audio) { return [:answer(:found(request, audio))] }

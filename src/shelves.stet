@@ -15,6 +15,15 @@ pub fn Shelf.has(self, id: TakeId) -> Bool { @audio.has(id) }
 
 pub fn Shelf.get(self, id: TakeId) -> Take? { Take { id, audio: try @audio.get(id) } }
 
+pub spec fn Shelf.lists(self, from: Size, ids: [TakeId]) -> Bool {
+  from + ids.size <= @ids.size and every at in 0..ids.size { @ids[from + at] == ids[at] }
+}
+
+// Every take of the earlier shelf is here, in the same place and with the same audio.
+pub spec fn Shelf.follows(self, earlier: Shelf) -> Bool {
+  earlier.ids.is_prefix_of(@ids) and every id, audio in earlier.audio { @audio.get(id) == audio }
+}
+
 // Stores a take, unless there's already one with its id.
 pub fn Shelf.store(edit self, recording: Take) {
   claim if (old self).has(recording.id) {
@@ -23,6 +32,7 @@ pub fn Shelf.store(edit self, recording: Take) {
     @ids == old @ids + [recording.id] and @audio.get(recording.id) == recording.audio
   }
 
+  claim @follows(old self)
   claim every id: TakeId { id == recording.id or @audio.get(id) == (old @audio).get(id) }
 
   if @has(recording.id) { return }

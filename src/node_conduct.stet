@@ -1,0 +1,119 @@
+// What one step of a node may change and send. Each of a node's methods is proved to keep to this,
+// and it's all that the proof about the whole cluster knows of them.
+part of nodes
+
+// A node forgets nothing, and passes on nothing more in an epoch that it has left.
+pub spec fn Node.follows(self, earlier: Node) -> Bool {
+  @id == earlier.id
+    and @chain.epoch >= earlier.chain.epoch
+    and @complete_before >= earlier.complete_before
+    and @shelf.follows(earlier.shelf)
+    and (every epoch: Epoch, id: TakeId {
+      (if earlier.has_passed(epoch, id) { @has_passed(epoch, id) })
+        and (if @has_passed(epoch, id) and epoch < earlier.chain.epoch {
+          earlier.has_passed(epoch, id)
+        })
+    })
+}
+
+pub spec fn Node.has_passed(self, epoch: Epoch, id: TakeId) -> Bool { @passed.has((epoch, id)) }
+
+// Whatever is new in this node has its grounds in the message.
+pub spec fn Node.has_learned(self, earlier: Node, message: ForNode?) -> Bool {
+  (@chain == earlier.chain or (message is some(:announcement(news)) and @chain == news.chain))
+    and (if @is_chain_in_use { @knows_chain_is_in_use(earlier, message) })
+    and @knows_complete_before(earlier, message)
+    and (every source: NodeId { @knows_compared(earlier, message, source) })
+    and (every id, audio in @shelf.audio {
+      earlier.shelf.audio.get(id) == audio or brings(message, Take { id, audio })
+    })
+    and (every letter in @awaiting_receipt {
+      earlier.awaiting_receipt.has(letter) or @may_send(message, letter)
+    })
+}
+
+spec fn Node.knows_chain_is_in_use(self, earlier: Node, message: ForNode?) -> Bool {
+  (earlier.is_chain_in_use and @chain.epoch == earlier.chain.epoch)
+    or (message is some(:announcement(news))
+      and news.is_in_use
+      and news.chain.epoch == @chain.epoch)
+}
+
+spec fn Node.knows_complete_before(self, earlier: Node, message: ForNode?) -> Bool {
+  @complete_before == earlier.complete_before
+    or (earlier.is_caught_up()
+      and @complete_before == earlier.chain.epoch + 1
+      and @complete_before <= @chain.epoch)
+    or (message is some(:listing(page))
+      and page.is_last
+      and @complete_before == page.epoch
+      and @compared_with(page.source) == page.from + page.ids.size)
+}
+
+spec fn Node.knows_compared(self, earlier: Node, message: ForNode?, source: NodeId) -> Bool {
+  @compared_with(source) == earlier.compared_with(source)
+    or (message is some(:listing(page))
+      and page.source == source
+      and earlier.compared_with(source) == page.from
+      and @compared_with(source) == page.from + page.ids.size
+      and (every id in page.ids { @shelf.has(id) }))
+}
+
+spec fn brings(message: ForNode?, recording: Take) -> Bool {
+  match message {
+    some(:upload(uploaded)) => uploaded == recording
+    some(:store(hop)) => hop.recording == recording
+    some(:fetched(recordings)) => recordings.has(recording)
+    else => false
+  }
+}
+
+// `message` is the one that the node has just handled, if any.
+pub spec fn Node.may_send(self, message: ForNode?, letter: Letter) -> Bool {
+  match letter {
+    :to_node(_, :store(hop)) => brings(message, hop.recording)
+      and @has_relayed(message, hop.recording.id, hop.epoch, hop.position - 1)
+    :to_coordinator(:first_save(id, epoch)) => @may_acknowledge(message, id, epoch)
+    :answer(:saved(id, epoch)) => @is_chain_in_use and @may_acknowledge(message, id, epoch)
+    :answer(:found(request, audio)) => @is_caught_up() and @shelf.audio.get(request.id) == audio
+    :to_coordinator(:not_here(request, epoch)) => message == some(:download(request))
+      and @is_caught_up()
+      and epoch == @chain.epoch
+      and not @shelf.has(request.id)
+    :to_coordinator(:heartbeat(beat)) =>
+      beat.node == @id and beat.complete_before == @complete_before
+    :to_node(_, :listing(page)) => @is_caught_up()
+      and page.source == @id
+      and page.epoch == @chain.epoch
+      and @shelf.lists(page.from, page.ids)
+      and page.is_last == (page.from + page.ids.size == @shelf.ids.size)
+    :to_node(_, :fetched(recordings)) => every each in recordings {
+      @shelf.audio.get(each.id) == each.audio
+    }
+    :to_node(_, :stored(_, _) | :list(_, _) | :fetch(_, _)) => true
+    else => false
+  }
+}
+
+spec fn Node.may_acknowledge(self, message: ForNode?, id: TakeId, epoch: Epoch) -> Bool {
+  @is_caught_up() and @has_relayed(message, id, epoch, @chain.members.size - 1)
+}
+
+// The message brought the take to this node's position in the chain, and the node stored it.
+spec fn Node.has_relayed(self, message: ForNode?, id: TakeId, epoch: Epoch, position: Int) -> Bool {
+  epoch == @chain.epoch
+    and @chain.is_at(position, @id)
+    and @has_passed(epoch, id)
+    and match message {
+      some(:upload(_)) => position == 0
+      some(:store(hop)) =>
+        hop.recording.id == id and hop.epoch == epoch and hop.position == position
+      else => false
+    }
+}
+
+pub spec fn Node.has_handled(self, earlier: Node, message: ForNode?, letters: [Letter]) -> Bool {
+  @follows(earlier)
+    and @has_learned(earlier, message)
+    and (every letter in letters { @may_send(message, letter) })
+}
