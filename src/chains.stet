@@ -29,3 +29,7 @@ pub fn Chain.member(self, node: NodeId) -> Member? {
 pub fn Chain.without(self, node: NodeId) -> List<Member> {
   @members.filter(member => member.node != node)
 }
+
+pub spec fn Chain.has(self, node: NodeId) -> Bool {
+  any member in @members { member.node == node }
+}

@@ -3,6 +3,8 @@
 import ./chains { Chain, Epoch, Member, NodeId }
 import ./mail { Announcement, ForCoordinator, Heartbeat, Letter }
 
+part coordinator_conduct
+
 // A member is removed after this many ticks without a heartbeat. It may only be slow or cut off,
 // so no rule relies on its having stopped.
 const max_silent_ticks = 10
@@ -14,10 +16,33 @@ pub type Coordinator {
   // No take has been acknowledged in this epoch or a later one.
   unused_from: Epoch = 0,
   contacts: Map<NodeId, Contact> = Map(),
+
+  // Every epoch's chain, and the epochs that have acknowledged a take.
+  pub readonly history: ProofOnly<List<Chain>> = proof_only([Chain {}]),
+  pub readonly used: ProofOnly<SpecSet<Epoch>> = proof_only(SpecSet<Epoch>()),
 }
+  claim @history.size == @chain.epoch + 1 and @history[@chain.epoch] == @chain
+  claim every epoch: Epoch {
+    if @used.has(epoch) { epoch < @unused_from }
+  }
+  claim @unused_from <= @chain.epoch + 1
+  claim if @chain.epoch < @unused_from { @used.has(@chain.epoch) }
+  // Each member's `present_from` means what it says.
+  claim every later in 0..@history.size {
+    every member in @history[later].members {
+      every epoch: Epoch {
+        if member.present_from <= epoch <= later and @used.has(epoch) {
+          @history[epoch].has(member.node)
+        }
+      }
+    }
+  }
 
 // The first chain has the nodes numbered below `founders`.
 pub fn Coordinator.new(founders: Size) -> Coordinator {
+  claim every member in result.chain.members { member.node < founders and member.present_from == 0 }
+  claim result.has_announced(Chain {})
+
   var coordinator = Coordinator {}
   coordinator.reorder(List.filled_by(founders, node => Member { node }))
   coordinator
@@ -25,6 +50,8 @@ pub fn Coordinator.new(founders: Size) -> Coordinator {
 
 // Removes the members that have been silent for too long.
 pub fn Coordinator.tick(edit self) -> List<Letter> {
+  claim @has_handled(old self, none, result)
+
   var remaining = List<Member>()
   for member in @chain.members {
     edit contact = @contacts.get_or_insert(member.node, Contact {})
@@ -38,12 +65,15 @@ pub fn Coordinator.tick(edit self) -> List<Letter> {
 }
 
 pub fn Coordinator.receive(edit self, message: ForCoordinator) -> List<Letter> {
+  claim @has_handled(old self, message, result)
+
   match message {
     :heartbeat(heartbeat) => @hear(heartbeat)
     :which_chain => [:order_for_narrators(@chain)]
     :first_save(id, epoch) => {
       if epoch != @chain.epoch { return [] }
       @unused_from = epoch + 1
+      @used = proof_only(@used.with_key(epoch))
       [:answer(:saved(id, epoch))]
     }
     :not_here(request, epoch) => {
@@ -55,6 +85,8 @@ pub fn Coordinator.receive(edit self, message: ForCoordinator) -> List<Letter> {
 
 // Every heartbeat is answered, which makes up for any announcement that was lost.
 fn Coordinator.hear(edit self, heartbeat: Heartbeat) -> List<Letter> {
+  claim @has_handled(old self, some(:heartbeat(heartbeat)), result)
+
   @contacts[heartbeat.node] = Contact { boot: heartbeat.boot }
   known = @chain.member(heartbeat.node)
   present_from = known?.present_from else @unused_from
@@ -72,10 +104,22 @@ fn Coordinator.hear(edit self, heartbeat: Heartbeat) -> List<Letter> {
 }
 
 fn Coordinator.reorder(edit self, take members: List<Member>) {
+  // A member keeps its `present_from`, and a newcomer has to catch up on every epoch that was used.
+  proved require every member in members {
+    member.present_from == @unused_from or any known in @chain.members {
+      known.node == member.node and known.present_from == member.present_from
+    }
+  }
+
+  claim @follows(old self) and @chain.members == old members
+
   @chain = Chain { epoch: @chain.epoch + 1, members }
+  @history = proof_only(@history + [@chain])
 }
 
 fn Coordinator.announcements(self) -> List<Letter> {
+  claim every letter in result { @may_send(none, letter) }
+
   @chain.members.map(member => @announcement(member.node)) + [:order_for_narrators(@chain)]
 }
 

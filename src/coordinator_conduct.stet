@@ -1,0 +1,49 @@
+// What one step of the coordinator may change and send, as node_conduct.stet says of a node.
+part of coordination
+
+pub spec fn Coordinator.has_announced(self, chain: Chain) -> Bool {
+  chain.epoch < @history.size and @history[chain.epoch] == chain
+}
+
+// The past doesn't change: an epoch that ended unused stays so.
+pub spec fn Coordinator.follows(self, earlier: Coordinator) -> Bool {
+  @chain.epoch >= earlier.chain.epoch
+    and earlier.history.is_prefix_of(@history)
+    and (every epoch: Epoch {
+      (if earlier.used.has(epoch) { @used.has(epoch) })
+        and (if @used.has(epoch) and epoch < earlier.chain.epoch { earlier.used.has(epoch) })
+    })
+}
+
+// `message` is the one that the coordinator has just handled, if any.
+pub spec fn Coordinator.may_send(self, message: ForCoordinator?, letter: Letter) -> Bool {
+  match letter {
+    :to_node(_, :announcement(news)) =>
+      news.chain == @chain and (if news.is_in_use { @used.has(@chain.epoch) })
+    :order_for_narrators(chain) => chain == @chain
+    :answer(:saved(id, epoch)) => message == some(:first_save(id, epoch)) and @used.has(epoch)
+    :answer(:no_such_take(request)) => message == some(:not_here(request, @chain.epoch))
+    else => false
+  }
+}
+
+pub spec fn shows_caught_up(message: ForCoordinator?, member: Member) -> Bool {
+  message is some(:heartbeat(beat))
+    and beat.node == member.node
+    and member.present_from <= beat.complete_before
+}
+
+pub spec fn Coordinator.has_handled(
+  self,
+  earlier: Coordinator,
+  message: ForCoordinator?,
+  letters: [Letter],
+) -> Bool {
+  @follows(earlier)
+    and (every member in @chain.members {
+      if member.is_copy {
+        earlier.chain.members.has(member) or shows_caught_up(message, member)
+      }
+    })
+    and (every letter in letters { @may_send(message, letter) })
+}
