@@ -1,0 +1,149 @@
+// Why the protocol is safe. Nothing here runs.
+//
+// A world is *sound* if all that its nodes believe, and all that its letters say, is true. Each of
+// those facts stays true once it's true, which is why a letter may arrive at any time, or twice.
+import ./chains { Chain, Epoch, Member, NodeId }
+import ./coordination { Coordinator }
+import ./mail { ForCoordinator, ForNode, Letter, Listing, Read }
+import ./nodes { Node }
+import ./takes { Take, TakeId }
+
+part lasting_facts
+
+// What the narrators have done and heard.
+pub spec data Record {
+  uploaded: SpecSet<Take> = SpecSet<Take>(),
+  acknowledged: SpecMap<TakeId, Epoch> = SpecMap<TakeId, Epoch>(),
+  // The reads that were sent before their take was acknowledged.
+  early_reads: SpecSet<Read> = SpecSet<Read>(),
+}
+
+pub spec data World { nodes: List<Node>, coordinator: Coordinator, record: Record }
+
+pub spec fn World.epoch(self) -> Int { @coordinator.chain.epoch }
+
+pub spec fn World.members(self, epoch: Epoch) -> [Member] {
+  if epoch < @coordinator.history.size { @coordinator.history[epoch].members } else { [] }
+}
+
+spec fn World.has_passed(self, node: NodeId, epoch: Epoch, id: TakeId) -> Bool {
+  node < @nodes.size and @nodes[node].has_passed(epoch, id)
+}
+
+// Every member before this position stored the take and passed it on, within the epoch.
+spec fn World.has_reached(self, id: TakeId, epoch: Epoch, position: Int) -> Bool {
+  epoch <= @epoch() and every at, member in @members(epoch) {
+    if at < position { @has_passed(member.node, epoch, id) }
+  }
+}
+
+pub spec fn World.is_saved(self, id: TakeId, epoch: Epoch) -> Bool {
+  @coordinator.used.has(epoch) and @has_reached(id, epoch, @members(epoch).size)
+}
+
+// An old chain may go on working, if its members haven't heard that it was replaced. But it can't
+// save a take once any of them has left the epoch without passing that take on.
+spec fn World.may_be_saved(self, id: TakeId, epoch: Epoch) -> Bool {
+  opaque
+  @coordinator.used.has(epoch) and every member in @members(epoch) {
+    member.node >= @nodes.size
+      or @nodes[member.node].chain.epoch <= epoch
+      or @has_passed(member.node, epoch, id)
+  }
+}
+
+spec fn World.is_complete(self, node: Node, limit: Int) -> Bool {
+  limit <= @epoch() and every id: TakeId, epoch: Epoch {
+    if epoch < limit and @may_be_saved(id, epoch) { node.shelf.has(id) }
+  }
+}
+
+spec fn World.is_true_listing(self, page: Listing) -> Bool {
+  opaque
+  page.source < @nodes.size
+    and page.epoch <= @epoch()
+    and @nodes[page.source].shelf.lists(page.from, page.ids)
+    and every id: TakeId, epoch: Epoch {
+      if page.is_last and epoch < page.epoch and @may_be_saved(id, epoch) {
+        @nodes[page.source].shelf.ids[..page.from + page.ids.size].has(id)
+      }
+    }
+}
+
+pub spec fn World.is_true_for_node(self, message: ForNode) -> Bool {
+  opaque
+  match message {
+    :announcement(news) => @coordinator.has_announced(news.chain)
+      and (if news.is_in_use { @coordinator.used.has(news.chain.epoch) })
+    :upload(recording) => @record.uploaded.has(recording)
+    :download(request) => @record.early_reads.has(request) or @record.acknowledged.has(request.id)
+    :store(hop) => @record.uploaded.has(hop.recording)
+      and @has_reached(hop.recording.id, hop.epoch, hop.position)
+    :listing(page) => @is_true_listing(page)
+    :fetched(recordings) => every recording in recordings { @record.uploaded.has(recording) }
+    :stored(_, _) | :list(_, _) | :fetch(_, _) => true
+  }
+}
+
+pub spec fn World.is_true_for_coordinator(self, message: ForCoordinator) -> Bool {
+  match message {
+    :heartbeat(beat) =>
+      beat.node < @nodes.size and beat.complete_before <= @nodes[beat.node].complete_before
+    :first_save(id, epoch) => @has_reached(id, epoch, @members(epoch).size)
+    :not_here(request, epoch) => @record.early_reads.has(request) or epoch < @epoch()
+    :which_chain => true
+  }
+}
+
+pub spec fn World.is_true(self, letter: Letter) -> Bool {
+  opaque
+  match letter {
+    :to_node(_, message) => @is_true_for_node(message)
+    :to_coordinator(message) => @is_true_for_coordinator(message)
+    :order_for_narrators(_) => true
+    :answer(:saved(id, epoch)) => @is_saved(id, epoch)
+    :answer(:found(request, audio)) => @record.uploaded.has(Take { id: request.id, audio })
+    :answer(:no_such_take(request)) => @record.early_reads.has(request)
+  }
+}
+
+spec fn World.has_compared(self, node: Node, source: NodeId) -> Bool {
+  opaque
+  count = node.compared_with(source)
+  count == 0
+    or (source < @nodes.size
+      and count <= @nodes[source].shelf.ids.size
+      and every at in 0..count { node.shelf.has(@nodes[source].shelf.ids[at]) })
+}
+
+// All that this node believes is true.
+pub spec fn World.is_right(self, node: Node) -> Bool {
+  opaque
+  @coordinator.has_announced(node.chain)
+    and (if node.is_chain_in_use { @coordinator.used.has(node.chain.epoch) })
+    and @is_complete(node, node.complete_before)
+    and (every source: NodeId { @has_compared(node, source) })
+    and (every id, audio in node.shelf.audio { @record.uploaded.has(Take { id, audio }) })
+    and (every letter in node.awaiting_receipt { @is_true(letter) })
+}
+
+pub spec fn World.is_sound(self) -> Bool {
+  opaque
+  (every at, node in @nodes { node.id == at and @is_right(node) })
+    and (every member in @coordinator.chain.members {
+      if member.is_copy {
+        member.node < @nodes.size and member.present_from <= @nodes[member.node].complete_before
+      }
+    })
+    and (every id, epoch in @record.acknowledged { @is_saved(id, epoch) })
+}
+
+// What every step keeps to, whoever takes it.
+pub spec fn World.follows(self, earlier: World) -> Bool {
+  @nodes.size >= earlier.nodes.size
+    and (every at, node in earlier.nodes { @nodes[at].follows(node) })
+    and @coordinator.follows(earlier.coordinator)
+    and @record.uploaded.has_all(earlier.record.uploaded)
+    and @record.early_reads.has_all(earlier.record.early_reads)
+    and (every id, _ in earlier.record.acknowledged { @record.acknowledged.has(id) })
+}
