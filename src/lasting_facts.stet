@@ -62,7 +62,7 @@ proof fn comparison_lasts(earlier: World, later: World, node: Node, source: Node
   claim later.has_compared(node, source)
 }
 
-pub proof fn node_stays_right(earlier: World, later: World, node: Node) {
+proof fn node_stays_right(earlier: World, later: World, node: Node) {
   require later.follows(earlier), earlier.is_right(node)
   claim later.is_right(node)
 

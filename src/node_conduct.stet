@@ -28,7 +28,8 @@ pub spec fn Node.has_learned(self, earlier: Node, message: ForNode?) -> Bool {
       earlier.shelf.audio.get(id) == audio or brings(message, Take { id, audio })
     })
     and (every letter in @awaiting_receipt {
-      earlier.awaiting_receipt.has(letter) or @may_send(message, letter)
+      earlier.awaiting_receipt.has(letter)
+        or (letter is :to_node(_, :store(_)) and @may_send(message, letter))
     })
 }
 

@@ -8,7 +8,7 @@ import ./mail { ForCoordinator, ForNode, Letter, Listing, Read }
 import ./nodes { Node }
 import ./takes { Take, TakeId }
 
-part lasting_facts
+part lasting_facts, sound_steps
 
 // What the narrators have done and heard.
 pub spec data Record {
@@ -127,13 +127,15 @@ pub spec fn World.is_right(self, node: Node) -> Bool {
     and (every letter in node.awaiting_receipt { @is_true(letter) })
 }
 
+pub spec fn World.has_caught_up(self, member: Member) -> Bool {
+  member.node < @nodes.size and member.present_from <= @nodes[member.node].complete_before
+}
+
 pub spec fn World.is_sound(self) -> Bool {
   opaque
   (every at, node in @nodes { node.id == at and @is_right(node) })
     and (every member in @coordinator.chain.members {
-      if member.is_copy {
-        member.node < @nodes.size and member.present_from <= @nodes[member.node].complete_before
-      }
+      if member.is_copy { @has_caught_up(member) }
     })
     and (every id, epoch in @record.acknowledged { @is_saved(id, epoch) })
 }

@@ -1,0 +1,247 @@
+// A step of a node or of the coordinator keeps a world sound, and sends only true letters.
+part of worlds
+
+// The heart of the argument. A member that has caught up fetched what was saved before its
+// `present_from`, and nothing could be saved since then without passing it.
+proof fn caught_up_member_has(
+  world: World,
+  member: Member,
+  current: Epoch,
+  id: TakeId,
+  epoch: Epoch,
+) {
+  require world.members(current).has(member), member.node < world.nodes.size
+  require world.is_complete(world.nodes[member.node], member.present_from)
+  require epoch <= current
+  require world.is_saved(id, epoch)
+    or (world.may_be_saved(id, epoch) and epoch < world.nodes[member.node].chain.epoch)
+  claim world.nodes[member.node].shelf.has(id)
+
+  unfold world.may_be_saved(id, epoch)
+  prove world.may_be_saved(id, epoch)
+  if epoch >= member.present_from {
+    prove world.coordinator.history[epoch].has(member.node)
+    prove world.has_passed(member.node, epoch, id)
+  }
+}
+
+// `earlier` is the node at this position, as it is now or as it once was.
+proof fn caught_up_node_has(world: World, earlier: Node, id: TakeId, epoch: Epoch) {
+  require earlier.id < world.nodes.size, world.nodes[earlier.id].follows(earlier)
+  require world.is_right(earlier), earlier.is_caught_up(), epoch <= earlier.chain.epoch
+  require world.is_saved(id, epoch)
+    or (world.may_be_saved(id, epoch) and epoch < world.nodes[earlier.id].chain.epoch)
+  claim world.nodes[earlier.id].shelf.has(id)
+
+  unfold world.is_right(earlier)
+  prove every member in earlier.chain.members {
+    if member.node == earlier.id and member.present_from <= earlier.complete_before {
+      world.nodes[earlier.id].shelf.has(id)
+    }
+  } by {
+    caught_up_member_has(world, member, earlier.chain.epoch, id, epoch)
+  }
+}
+
+pub proof fn copy_has(world: World, member: Member, id: TakeId) {
+  require world.is_sound(), world.record.acknowledged.has(id)
+  require world.coordinator.chain.members.has(member), member.is_copy
+  claim member.node < world.nodes.size and world.nodes[member.node].shelf.has(id)
+
+  unfold world.is_sound()
+  unfold world.is_right(world.nodes[member.node])
+  caught_up_member_has(
+    world,
+    member,
+    world.coordinator.chain.epoch,
+    id,
+    world.record.acknowledged[id],
+  )
+}
+
+spec fn World.includes(self, node: Node) -> Bool {
+  node.id < @nodes.size and identical(@nodes[node.id], node)
+}
+
+proof fn node_sends_truth(world: World, node: Node, message: ForNode?, letter: Letter) {
+  require world.includes(node), world.coordinator.has_announced(node.chain)
+  require if message is some(heard) { world.is_true_for_node(heard) }
+  require node.may_send(message, letter)
+
+  // A Hop needs less, since the node isn't known to be right until the Hops that it keeps are true.
+  require letter is :to_node(_, :store(_)) or world.is_sound()
+  claim world.is_true(letter)
+
+  unfold world.is_sound()
+  unfold world.is_right(node)
+  unfold world.is_true(letter)
+  if message is some(heard) { unfold world.is_true_for_node(heard) }
+  if letter is :to_node(_, sent) { unfold world.is_true_for_node(sent) }
+  if letter is :to_node(_, :listing(page)) {
+    prove every id: TakeId, epoch: Epoch {
+      if epoch < page.epoch and world.may_be_saved(id, epoch) { node.shelf.has(id) }
+    } by {
+      caught_up_node_has(world, node, id, epoch)
+    }
+
+    prove world.is_true_listing(page)
+  }
+
+  if letter is :to_coordinator(:not_here(request, epoch))
+      and epoch == world.epoch()
+      and world.record.acknowledged.get(request.id) is some(saved_in) {
+    caught_up_node_has(world, node, request.id, saved_in)
+  }
+}
+
+proof fn comparison_advances(
+  world: World,
+  earlier: Node,
+  node: Node,
+  message: ForNode?,
+  source: NodeId,
+) {
+  require world.has_compared(earlier, source),
+    node.follows(earlier),
+    node.has_learned(earlier, message)
+  require if message is some(:listing(page)) { world.is_true_listing(page) }
+  claim world.has_compared(node, source)
+
+  unfold world.has_compared(earlier, source)
+  unfold world.has_compared(node, source)
+  if message is some(:listing(page)) {
+    unfold world.is_true_listing(page)
+    prove every at in page.from..page.from + page.ids.size {
+      world.nodes[page.source].shelf.ids[at] == page.ids[at - page.from]
+    }
+  }
+}
+
+proof fn node_learns_truth(world: World, earlier: Node, node: Node, message: ForNode?) {
+  require world.includes(node), world.is_right(earlier)
+  require if message is some(heard) { world.is_true_for_node(heard) }
+  require node.follows(earlier), node.has_learned(earlier, message)
+  claim world.is_right(node)
+
+  unfold world.is_right(earlier)
+  if message is some(heard) { unfold world.is_true_for_node(heard) }
+  prove world.coordinator.has_announced(node.chain)
+  prove every source: NodeId { world.has_compared(node, source) } by {
+    comparison_advances(world, earlier, node, message, source)
+  }
+
+  if message is some(:listing(page)) {
+    unfold world.is_true_listing(page)
+    unfold world.has_compared(node, page.source)
+  }
+
+  prove every id: TakeId, epoch: Epoch {
+    if epoch < node.complete_before and world.may_be_saved(id, epoch) { node.shelf.has(id) }
+  } by {
+    if earlier.is_caught_up() and epoch <= earlier.chain.epoch and epoch < node.chain.epoch {
+      caught_up_node_has(world, earlier, id, epoch)
+    }
+  }
+
+  prove every letter in node.awaiting_receipt { world.is_true(letter) } by {
+    if not earlier.awaiting_receipt.has(letter) { node_sends_truth(world, node, message, letter) }
+  }
+
+  prove every id, audio in node.shelf.audio { world.record.uploaded.has(Take { id, audio }) }
+}
+
+// A later world is sound if whatever is new in it is right.
+pub proof fn stays_sound(earlier: World, later: World) {
+  require earlier.is_sound(), later.follows(earlier)
+  require every at, node in later.nodes {
+    (at < earlier.nodes.size and identical(node, earlier.nodes[at]))
+      or (node.id == at and later.is_right(node))
+  }
+
+  require every member in later.coordinator.chain.members {
+    if member.is_copy and not earlier.coordinator.chain.members.has(member) {
+      later.has_caught_up(member)
+    }
+  }
+
+  require every id, epoch in later.record.acknowledged {
+    earlier.record.acknowledged.get(id) == epoch or earlier.is_saved(id, epoch)
+  }
+
+  claim later.is_sound()
+
+  unfold earlier.is_sound()
+  prove every node in earlier.nodes { later.is_right(node) } by {
+    node_stays_right(earlier, later, node)
+  }
+
+  prove every id, epoch in later.record.acknowledged { later.is_saved(id, epoch) } by {
+    progress_lasts(earlier, later, id, epoch, earlier.members(epoch).size)
+  }
+}
+
+pub proof fn node_step_is_sound(
+  earlier: World,
+  later: World,
+  at: NodeId,
+  message: ForNode?,
+  letters: [Letter],
+) {
+  require earlier.is_sound(), at < earlier.nodes.size, later.nodes.size == earlier.nodes.size
+  require identical(later.coordinator, earlier.coordinator), identical(later.record, earlier.record)
+  require every other, node in later.nodes { other == at or identical(node, earlier.nodes[other]) }
+  require later.nodes[at].has_handled(earlier.nodes[at], message, letters)
+  require if message is some(heard) { earlier.is_true_for_node(heard) }
+  claim later.follows(earlier), later.is_sound()
+  claim every letter in letters { later.is_true(letter) }
+
+  unfold earlier.is_sound()
+  prove later.follows(earlier)
+  if message is some(heard) { message_stays_true(earlier, later, heard) }
+  node_stays_right(earlier, later, earlier.nodes[at])
+  node_learns_truth(later, earlier.nodes[at], later.nodes[at], message)
+  stays_sound(earlier, later)
+  unfold later.is_right(later.nodes[at])
+  prove every letter in letters { later.is_true(letter) } by {
+    node_sends_truth(later, later.nodes[at], message, letter)
+  }
+}
+
+pub proof fn tick_sends_truth(world: World, at: NodeId, letter: Letter) {
+  require world.is_sound(), at < world.nodes.size
+  require world.nodes[at].awaiting_receipt.has(letter) or world.nodes[at].may_send(none, letter)
+  claim world.is_true(letter)
+
+  unfold world.is_sound()
+  unfold world.is_right(world.nodes[at])
+  if world.nodes[at].may_send(none, letter) {
+    node_sends_truth(world, world.nodes[at], none, letter)
+  }
+}
+
+pub proof fn coordinator_step_is_sound(
+  earlier: World,
+  later: World,
+  message: ForCoordinator?,
+  letters: [Letter],
+) {
+  require earlier.is_sound(),
+    identical(later.nodes, earlier.nodes),
+    identical(later.record, earlier.record)
+  require later.coordinator.has_handled(earlier.coordinator, message, letters)
+  require if message is some(heard) { earlier.is_true_for_coordinator(heard) }
+  claim later.follows(earlier), later.is_sound()
+  claim every letter in letters { later.is_true(letter) }
+
+  prove later.follows(earlier)
+
+  stays_sound(earlier, later)
+  if message is some(:first_save(id, epoch)) {
+    progress_lasts(earlier, later, id, epoch, earlier.members(epoch).size)
+  }
+
+  prove every letter in letters { later.is_true(letter) } by {
+    unfold later.is_true(letter)
+    if letter is :to_node(_, sent) { unfold later.is_true_for_node(sent) }
+  }
+}
