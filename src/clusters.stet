@@ -5,6 +5,7 @@ import ./coordination { Coordinator }
 import ./mail { Letter, Read }
 import ./nodes { Node }
 import ./takes { Take }
+import ./worlds { Record, World }
 
 // Names a letter that's in flight. The network only handles tickets, so it can't alter a letter.
 pub type Ticket = Size
@@ -17,48 +18,100 @@ pub type Cluster {
   pub readonly coordinator: Coordinator,
   pub readonly in_flight: Map<Ticket, Letter> = Map(),
   pub readonly next_ticket: Ticket = 0,
+  pub readonly record: ProofOnly<Record> = proof_only(Record {}),
+}
+  // The guarantees in guarantees.stet follow from these two.
+  claim world_of(@nodes, @coordinator, @record).is_sound()
+  claim every _, letter in @in_flight { world_of(@nodes, @coordinator, @record).is_true(letter) }
+
+pub spec fn Cluster.world(self) -> World { world_of(@nodes, @coordinator, @record) }
+
+spec fn world_of(nodes: [Node], coordinator: Coordinator, record: Record) -> World {
+  World { nodes, coordinator, record }
 }
 
 pub fn Cluster.new(founders: Size) -> Cluster {
-  Cluster { nodes: List.filled_by(founders, id => Node(id)), coordinator: Coordinator(founders) }
+  nodes = List.filled_by(founders, id => Node(id))
+  coordinator = Coordinator(founders)
+  proof worlds.starts_sound(world_of(nodes, coordinator, Record {}))
+  Cluster { nodes, coordinator }
 }
 
 // Adds a blank node, which asks to join with its first heartbeat.
-pub fn Cluster.add_node(edit self) { @nodes.push(Node(@nodes.size)) }
+pub fn Cluster.add_node(edit self) {
+  spec earlier = @world()
+  @nodes.push(Node(@nodes.size))
+  proof worlds.stays_sound(earlier, world_of(@nodes, @coordinator, @record))
+}
 
-pub fn Cluster.restart(edit self, node: NodeId) { @nodes[node].restart() }
+pub fn Cluster.restart(edit self, node: NodeId) {
+  spec earlier = @world()
+  @nodes[node].restart()
+  proof worlds.node_step_is_sound(earlier, world_of(@nodes, @coordinator, @record), node, none, [])
+}
 
-pub fn Cluster.tick_node(edit self, node: NodeId) { @post(@nodes[node].tick()) }
+pub fn Cluster.tick_node(edit self, node: NodeId) {
+  letters = @nodes[node].tick()
+  prove every letter in letters { @world().is_true(letter) } by {
+    worlds.tick_sends_truth(@world(), node, letter)
+  }
+
+  @post(letters)
+}
 
 pub fn Cluster.tick_coordinator(edit self) {
+  spec earlier = @world()
   letters = @coordinator.tick()
+  spec later = world_of(@nodes, @coordinator, @record)
+  proof worlds.coordinator_step_is_sound(earlier, later, none, letters)
   @post(letters)
 }
 
 pub fn Cluster.submit(edit self, request: Request) {
-  match request {
-    :upload(node, recording) => @post([:to_node(node, :upload(recording))])
-    :download(node, wanted) => @post([:to_node(node, :download(wanted))])
-    :which_chain => @post([:to_coordinator(:which_chain)])
+  letter: Letter = match request {
+    :upload(node, recording) => :to_node(node, :upload(recording))
+    :download(node, wanted) => :to_node(node, :download(wanted))
+    :which_chain => :to_coordinator(:which_chain)
   }
+
+  spec earlier = @world()
+  @record = proof_only(@record.after_sending(letter))
+  proof worlds.stays_sound(earlier, world_of(@nodes, @coordinator, @record))
+  @post([letter])
 }
 
 // Hands a letter over. It stays in flight, and can be delivered again, until it's discarded.
 pub fn Cluster.deliver(edit self, ticket: Ticket) {
   require @in_flight.has(ticket)
 
-  replies = match @in_flight[ticket] {
-    :to_node(node, message) => @nodes[node].receive(message)
-    :to_coordinator(message) => @coordinator.receive(message)
-    :order_for_narrators(_) | :answer(_) => List<Letter>()
+  spec earlier = @world()
+  proof unfold earlier.is_true(@in_flight[ticket])
+  match @in_flight[ticket] {
+    :to_node(node, message) => {
+      replies = @nodes[node].receive(message)
+      spec later = world_of(@nodes, @coordinator, @record)
+      proof worlds.node_step_is_sound(earlier, later, node, message, replies)
+      @post(replies)
+    }
+    :to_coordinator(message) => {
+      replies = @coordinator.receive(message)
+      spec later = world_of(@nodes, @coordinator, @record)
+      proof worlds.coordinator_step_is_sound(earlier, later, message, replies)
+      @post(replies)
+    }
+    :answer(answer) => {
+      @record = proof_only(@record.after_hearing(answer))
+      proof worlds.stays_sound(earlier, world_of(@nodes, @coordinator, @record))
+    }
+    :order_for_narrators(_) => {}
   }
-
-  @post(replies)
 }
 
 pub fn Cluster.discard(edit self, ticket: Ticket) { _ = @in_flight.swap_remove(ticket) }
 
 fn Cluster.post(edit self, take letters: List<Letter>) {
+  proved require every letter in letters { @world().is_true(letter) }
+
   for letter in take letters {
     @in_flight[@next_ticket] = letter
     @next_ticket += 1

@@ -46,7 +46,7 @@ proof fn message_stays_true(earlier: World, later: World, message: ForNode) {
   if message is :listing(page) { listing_stays_true(earlier, later, page) }
 }
 
-pub proof fn letter_stays_true(earlier: World, later: World, letter: Letter) {
+proof fn letter_stays_true(earlier: World, later: World, letter: Letter) {
   require later.follows(earlier), earlier.is_true(letter)
   claim later.is_true(letter)
 

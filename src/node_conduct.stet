@@ -16,6 +16,15 @@ pub spec fn Node.follows(self, earlier: Node) -> Bool {
     })
 }
 
+pub spec fn Node.is_blank(self) -> Bool {
+  @chain == Chain {}
+    and @complete_before == 0
+    and not @is_chain_in_use
+    and @shelf.audio.is_empty()
+    and @compared.is_empty()
+    and @awaiting_receipt.is_empty()
+}
+
 pub spec fn Node.has_passed(self, epoch: Epoch, id: TakeId) -> Bool { @passed.has((epoch, id)) }
 
 // Whatever is new in this node has its grounds in the message.

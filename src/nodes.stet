@@ -30,7 +30,11 @@ pub type Node {
     if @passed.has((epoch, id)) { @shelf.has(id) }
   }
 
-pub fn Node.new(id: NodeId) -> Node { Node { id } }
+pub fn Node.new(id: NodeId) -> Node {
+  claim result.id == id and result.is_blank()
+
+  Node { id }
+}
 
 // True if this node is in the last chain that it heard of, and has all that it missed.
 pub fn Node.is_caught_up(self) -> Bool {

@@ -150,12 +150,30 @@ proof fn node_learns_truth(world: World, earlier: Node, node: Node, message: For
   prove every id, audio in node.shelf.audio { world.record.uploaded.has(Take { id, audio }) }
 }
 
+proof fn blank_nodes_are_right(world: World) {
+  require world.coordinator.has_announced(Chain {})
+  claim every node in world.nodes {
+    if node.is_blank() { world.is_right(node) }
+  } by {
+    unfold world.is_right(node)
+  }
+}
+
+pub proof fn starts_sound(world: World) {
+  require world.coordinator.has_announced(Chain {}), world.record.acknowledged.is_empty()
+  require every at, node in world.nodes { node.id == at and node.is_blank() }
+  require every member in world.coordinator.chain.members { world.has_caught_up(member) }
+  claim world.is_sound()
+
+  blank_nodes_are_right(world)
+}
+
 // A later world is sound if whatever is new in it is right.
 pub proof fn stays_sound(earlier: World, later: World) {
   require earlier.is_sound(), later.follows(earlier)
   require every at, node in later.nodes {
     (at < earlier.nodes.size and identical(node, earlier.nodes[at]))
-      or (node.id == at and later.is_right(node))
+      or (node.id == at and (node.is_blank() or later.is_right(node)))
   }
 
   require every member in later.coordinator.chain.members {
@@ -169,8 +187,14 @@ pub proof fn stays_sound(earlier: World, later: World) {
   }
 
   claim later.is_sound()
+  claim every letter: Letter {
+    if earlier.is_true(letter) { later.is_true(letter) }
+  } by {
+    letter_stays_true(earlier, later, letter)
+  }
 
   unfold earlier.is_sound()
+  blank_nodes_are_right(later)
   prove every node in earlier.nodes { later.is_right(node) } by {
     node_stays_right(earlier, later, node)
   }
@@ -192,7 +216,11 @@ pub proof fn node_step_is_sound(
   require every other, node in later.nodes { other == at or identical(node, earlier.nodes[other]) }
   require later.nodes[at].has_handled(earlier.nodes[at], message, letters)
   require if message is some(heard) { earlier.is_true_for_node(heard) }
-  claim later.follows(earlier), later.is_sound()
+  claim later.is_sound()
+  claim every letter: Letter {
+    if earlier.is_true(letter) { later.is_true(letter) }
+  }
+
   claim every letter in letters { later.is_true(letter) }
 
   unfold earlier.is_sound()
@@ -230,7 +258,11 @@ pub proof fn coordinator_step_is_sound(
     identical(later.record, earlier.record)
   require later.coordinator.has_handled(earlier.coordinator, message, letters)
   require if message is some(heard) { earlier.is_true_for_coordinator(heard) }
-  claim later.follows(earlier), later.is_sound()
+  claim later.is_sound()
+  claim every letter: Letter {
+    if earlier.is_true(letter) { later.is_true(letter) }
+  }
+
   claim every letter in letters { later.is_true(letter) }
 
   prove later.follows(earlier)

@@ -4,7 +4,7 @@
 // those facts stays true once it's true, which is why a letter may arrive at any time, or twice.
 import ./chains { Chain, Epoch, Member, NodeId }
 import ./coordination { Coordinator }
-import ./mail { ForCoordinator, ForNode, Letter, Listing, Read }
+import ./mail { Answer, ForCoordinator, ForNode, Letter, Listing, Read }
 import ./nodes { Node }
 import ./takes { Take, TakeId }
 
@@ -16,6 +16,22 @@ pub spec data Record {
   acknowledged: SpecMap<TakeId, Epoch> = SpecMap<TakeId, Epoch>(),
   // The reads that were sent before their take was acknowledged.
   early_reads: SpecSet<Read> = SpecSet<Read>(),
+}
+
+pub spec fn Record.after_sending(self, letter: Letter) -> Record {
+  match letter {
+    :to_node(_, :upload(recording)) => Record { ..self, uploaded: @uploaded.with_key(recording) }
+    :to_node(_, :download(request)) if not @acknowledged.has(request.id) => Record {
+      ..self,
+      early_reads: @early_reads.with_key(request),
+    }
+    else => self
+  }
+}
+
+pub spec fn Record.after_hearing(self, answer: Answer) -> Record {
+  :saved(id, epoch) = answer else return self
+  Record { ..self, acknowledged: @acknowledged.with_entry(id, epoch) }
 }
 
 pub spec data World { nodes: List<Node>, coordinator: Coordinator, record: Record }
@@ -133,7 +149,8 @@ pub spec fn World.has_caught_up(self, member: Member) -> Bool {
 
 pub spec fn World.is_sound(self) -> Bool {
   opaque
-  (every at, node in @nodes { node.id == at and @is_right(node) })
+  @coordinator.has_announced(Chain {})
+    and (every at, node in @nodes { node.id == at and @is_right(node) })
     and (every member in @coordinator.chain.members {
       if member.is_copy { @has_caught_up(member) }
     })

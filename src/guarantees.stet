@@ -1,0 +1,58 @@
+// What's true of every Cluster, and so after any series of steps, with any number of nodes.
+import ./clusters { Cluster }
+import ./takes { Take }
+import ./worlds
+
+pub proof fn every_member_stores_a_take_before_it_is_acknowledged(cluster: Cluster) {
+  claim every _, letter in cluster.in_flight {
+    if letter is :answer(:saved(id, epoch)) {
+      epoch < cluster.coordinator.history.size
+        and every member in cluster.coordinator.history[epoch].members {
+          member.node < cluster.nodes.size and cluster.nodes[member.node].shelf.audio.has(id)
+        }
+    }
+  } by {
+    unfold cluster.world().is_true(letter)
+  }
+}
+
+pub proof fn every_copy_has_every_acknowledged_take(cluster: Cluster) {
+  claim every id, _ in cluster.record.acknowledged {
+    every member in cluster.coordinator.chain.members {
+      if member.is_copy {
+        member.node < cluster.nodes.size and cluster.nodes[member.node].shelf.audio.has(id)
+      }
+    }
+  } by {
+    worlds.copy_has(cluster.world(), member, id)
+  }
+}
+
+// Only a read that was sent before the acknowledgment came can be told that there's no such take.
+pub proof fn no_saved_take_is_denied(cluster: Cluster) {
+  claim every _, letter in cluster.in_flight {
+    if letter is :answer(:no_such_take(request)) { cluster.record.early_reads.has(request) }
+  } by {
+    unfold cluster.world().is_true(letter)
+  }
+}
+
+pub proof fn a_read_gets_what_was_uploaded(cluster: Cluster) {
+  claim every _, letter in cluster.in_flight {
+    if letter is :answer(:found(request, audio)) {
+      cluster.record.uploaded.has(Take { id: request.id, audio })
+    }
+  } by {
+    unfold cluster.world().is_true(letter)
+  }
+}
+
+// A Shelf has each id once, so with this, retries can't make a second take under any name.
+pub proof fn nodes_hold_only_what_was_uploaded(cluster: Cluster) {
+  claim every node in cluster.nodes {
+    every id, audio in node.shelf.audio { cluster.record.uploaded.has(Take { id, audio }) }
+  } by {
+    unfold cluster.world().is_sound()
+    unfold cluster.world().is_right(node)
+  }
+}
