@@ -68,6 +68,13 @@ pub fn Cluster.tick_coordinator(edit self) {
 }
 
 pub fn Cluster.submit(edit self, request: Request) {
+  // A read that begins after its take was acknowledged never counts as early.
+  claim every wanted: Read {
+    if @record.early_reads.has(wanted) and @record.acknowledged.has(wanted.id) {
+      (old @record).early_reads.has(wanted)
+    }
+  }
+
   letter: Letter = match request {
     :upload(node, recording) => :to_node(node, :upload(recording))
     :download(node, wanted) => :to_node(node, :download(wanted))
@@ -83,6 +90,7 @@ pub fn Cluster.submit(edit self, request: Request) {
 // Hands a letter over. It stays in flight, and can be delivered again, until it's discarded.
 pub fn Cluster.deliver(edit self, ticket: Ticket) {
   require @in_flight.has(ticket)
+  claim if (old @in_flight)[ticket] is :answer(:saved(id, _)) { @record.acknowledged.has(id) }
 
   spec earlier = @world()
   proof unfold earlier.is_true(@in_flight[ticket])

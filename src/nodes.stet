@@ -41,9 +41,13 @@ pub fn Node.is_caught_up(self) -> Bool {
   @chain.members.any(member => member.node == @id and member.present_from <= @complete_before)
 }
 
+pub spec fn Node.serves_reads(self) -> Bool {
+  @has_checked_in and @is_caught_up() and @chain.members.last()?.node == @id
+}
+
 // Starts the node again after a crash.
 pub fn Node.restart(edit self) {
-  claim @has_handled(old self, none, [])
+  claim @has_handled(old self, none, []) and not @serves_reads()
 
   @boot += 1
   @has_checked_in = false
@@ -68,6 +72,15 @@ fn Node.heartbeat(self) -> Letter {
 
 pub fn Node.receive(edit self, message: ForNode) -> List<Letter> {
   claim @has_handled(old self, message, result)
+  claim if message is :download(request) {
+    if not @serves_reads() {
+      result.is_empty()
+    } else if @shelf.audio.get(request.id) is some(audio) {
+      result == [:answer(:found(request, audio))]
+    } else {
+      result == [:to_coordinator(:not_here(request, @chain.epoch))]
+    }
+  }
 
   match message {
     :announcement(announcement) => {
