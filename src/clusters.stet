@@ -33,6 +33,8 @@ spec fn world_of(nodes: [Node], coordinator: Coordinator, record: Record) -> Wor
 pub fn Cluster.new(founders: Size) -> Cluster {
   nodes = List.filled_by(founders, id => Node(id))
   coordinator = Coordinator(founders)
+
+  // Nothing has been saved, so blank nodes are up to date.
   proof worlds.starts_sound(world_of(nodes, coordinator, Record {}))
   Cluster { nodes, coordinator }
 }
@@ -53,6 +55,7 @@ pub fn Cluster.restart(edit self, node: NodeId) {
 pub fn Cluster.tick_node(edit self, node: NodeId) {
   letters = @nodes[node].tick()
   prove every letter in letters { @world().is_true(letter) } by {
+    // A letter that's sent again is as true as it was the first time.
     worlds.tick_sends_truth(@world(), node, letter)
   }
 

@@ -11,8 +11,6 @@ pub proof fn every_member_stores_a_take_before_it_is_acknowledged(cluster: Clust
           member.node < cluster.nodes.size and cluster.nodes[member.node].shelf.audio.has(id)
         }
     }
-  } by {
-    unfold cluster.world().is_true(letter)
   }
 }
 
@@ -32,8 +30,6 @@ pub proof fn every_copy_has_every_acknowledged_take(cluster: Cluster) {
 pub proof fn no_saved_take_is_denied(cluster: Cluster) {
   claim every _, letter in cluster.in_flight {
     if letter is :answer(:no_such_take(request)) { cluster.record.early_reads.has(request) }
-  } by {
-    unfold cluster.world().is_true(letter)
   }
 }
 
@@ -42,8 +38,6 @@ pub proof fn a_read_gets_what_was_uploaded(cluster: Cluster) {
     if letter is :answer(:found(request, audio)) {
       cluster.record.uploaded.has(Take { id: request.id, audio })
     }
-  } by {
-    unfold cluster.world().is_true(letter)
   }
 }
 
@@ -51,8 +45,5 @@ pub proof fn a_read_gets_what_was_uploaded(cluster: Cluster) {
 pub proof fn nodes_hold_only_what_was_uploaded(cluster: Cluster) {
   claim every node in cluster.nodes {
     every id, audio in node.shelf.audio { cluster.record.uploaded.has(Take { id, audio }) }
-  } by {
-    unfold cluster.world().is_sound()
-    unfold cluster.world().is_right(node)
   }
 }

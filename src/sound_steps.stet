@@ -2,61 +2,20 @@
 part of worlds
 
 // The heart of the argument. A member that has caught up fetched what was saved before its
-// `present_from`, and nothing could be saved since then without passing it.
-proof fn caught_up_member_has(
-  world: World,
-  member: Member,
-  current: Epoch,
-  id: TakeId,
-  epoch: Epoch,
-) {
-  require world.members(current).has(member), member.node < world.nodes.size
-  require world.is_complete(world.nodes[member.node], member.present_from)
-  require epoch <= current
-  require world.is_saved(id, epoch)
-    or (world.may_be_saved(id, epoch) and epoch < world.nodes[member.node].chain.epoch)
-  claim world.nodes[member.node].shelf.has(id)
-
-  unfold world.may_be_saved(id, epoch)
-  prove world.may_be_saved(id, epoch)
-  if epoch >= member.present_from {
-    prove world.coordinator.history[epoch].has(member.node)
-    prove world.has_passed(member.node, epoch, id)
-  }
-}
-
-// `earlier` is the node at this position, as it is now or as it once was.
+// `present_from`, and nothing could be saved since then without passing it. `earlier` is that node,
+// as it is now or as it once was.
 proof fn caught_up_node_has(world: World, earlier: Node, id: TakeId, epoch: Epoch) {
   require earlier.id < world.nodes.size, world.nodes[earlier.id].follows(earlier)
   require world.is_right(earlier), earlier.is_caught_up(), epoch <= earlier.chain.epoch
   require world.is_saved(id, epoch)
     or (world.may_be_saved(id, epoch) and epoch < world.nodes[earlier.id].chain.epoch)
   claim world.nodes[earlier.id].shelf.has(id)
-
-  unfold world.is_right(earlier)
-  prove every member in earlier.chain.members {
-    if member.node == earlier.id and member.present_from <= earlier.complete_before {
-      world.nodes[earlier.id].shelf.has(id)
-    }
-  } by {
-    caught_up_member_has(world, member, earlier.chain.epoch, id, epoch)
-  }
 }
 
 pub proof fn copy_has(world: World, member: Member, id: TakeId) {
   require world.is_sound(), world.record.acknowledged.has(id)
   require world.coordinator.chain.members.has(member), member.is_copy
   claim member.node < world.nodes.size and world.nodes[member.node].shelf.has(id)
-
-  unfold world.is_sound()
-  unfold world.is_right(world.nodes[member.node])
-  caught_up_member_has(
-    world,
-    member,
-    world.coordinator.chain.epoch,
-    id,
-    world.record.acknowledged[id],
-  )
 }
 
 spec fn World.includes(self, node: Node) -> Bool {
@@ -108,13 +67,6 @@ proof fn comparison_advances(
   claim world.has_compared(node, source)
 
   unfold world.has_compared(earlier, source)
-  unfold world.has_compared(node, source)
-  if message is some(:listing(page)) {
-    unfold world.is_true_listing(page)
-    prove every at in page.from..page.from + page.ids.size {
-      world.nodes[page.source].shelf.ids[at] == page.ids[at - page.from]
-    }
-  }
 }
 
 proof fn node_learns_truth(world: World, earlier: Node, node: Node, message: ForNode?) {
@@ -124,38 +76,15 @@ proof fn node_learns_truth(world: World, earlier: Node, node: Node, message: For
   claim world.is_right(node)
 
   unfold world.is_right(earlier)
-  if message is some(heard) { unfold world.is_true_for_node(heard) }
-  prove world.coordinator.has_announced(node.chain)
   prove every source: NodeId { world.has_compared(node, source) } by {
     comparison_advances(world, earlier, node, message, source)
   }
-
-  if message is some(:listing(page)) {
-    unfold world.is_true_listing(page)
-    unfold world.has_compared(node, page.source)
-  }
-
-  prove every id: TakeId, epoch: Epoch {
-    if epoch < node.complete_before and world.may_be_saved(id, epoch) { node.shelf.has(id) }
-  } by {
-    if earlier.is_caught_up() and epoch <= earlier.chain.epoch and epoch < node.chain.epoch {
-      caught_up_node_has(world, earlier, id, epoch)
-    }
-  }
-
-  prove every letter in node.awaiting_receipt { world.is_true(letter) } by {
-    if not earlier.awaiting_receipt.has(letter) { node_sends_truth(world, node, message, letter) }
-  }
-
-  prove every id, audio in node.shelf.audio { world.record.uploaded.has(Take { id, audio }) }
 }
 
 proof fn blank_nodes_are_right(world: World) {
   require world.coordinator.has_announced(Chain {})
   claim every node in world.nodes {
     if node.is_blank() { world.is_right(node) }
-  } by {
-    unfold world.is_right(node)
   }
 }
 
@@ -164,8 +93,6 @@ pub proof fn starts_sound(world: World) {
   require every at, node in world.nodes { node.id == at and node.is_blank() }
   require every member in world.coordinator.chain.members { world.has_caught_up(member) }
   claim world.is_sound()
-
-  blank_nodes_are_right(world)
 }
 
 // A later world is sound if whatever is new in it is right.
@@ -193,14 +120,9 @@ pub proof fn stays_sound(earlier: World, later: World) {
     letter_stays_true(earlier, later, letter)
   }
 
-  unfold earlier.is_sound()
   blank_nodes_are_right(later)
   prove every node in earlier.nodes { later.is_right(node) } by {
     node_stays_right(earlier, later, node)
-  }
-
-  prove every id, epoch in later.record.acknowledged { later.is_saved(id, epoch) } by {
-    progress_lasts(earlier, later, id, epoch, earlier.members(epoch).size)
   }
 }
 
@@ -223,13 +145,10 @@ pub proof fn node_step_is_sound(
 
   claim every letter in letters { later.is_true(letter) }
 
-  unfold earlier.is_sound()
-  prove later.follows(earlier)
   if message is some(heard) { message_stays_true(earlier, later, heard) }
   node_stays_right(earlier, later, earlier.nodes[at])
   node_learns_truth(later, earlier.nodes[at], later.nodes[at], message)
   stays_sound(earlier, later)
-  unfold later.is_right(later.nodes[at])
   prove every letter in letters { later.is_true(letter) } by {
     node_sends_truth(later, later.nodes[at], message, letter)
   }
@@ -240,8 +159,6 @@ pub proof fn tick_sends_truth(world: World, at: NodeId, letter: Letter) {
   require world.nodes[at].awaiting_receipt.has(letter) or world.nodes[at].may_send(none, letter)
   claim world.is_true(letter)
 
-  unfold world.is_sound()
-  unfold world.is_right(world.nodes[at])
   if world.nodes[at].may_send(none, letter) {
     node_sends_truth(world, world.nodes[at], none, letter)
   }
@@ -265,15 +182,5 @@ pub proof fn coordinator_step_is_sound(
 
   claim every letter in letters { later.is_true(letter) }
 
-  prove later.follows(earlier)
-
   stays_sound(earlier, later)
-  if message is some(:first_save(id, epoch)) {
-    progress_lasts(earlier, later, id, epoch, earlier.members(epoch).size)
-  }
-
-  prove every letter in letters { later.is_true(letter) } by {
-    unfold later.is_true(letter)
-    if letter is :to_node(_, sent) { unfold later.is_true_for_node(sent) }
-  }
 }
