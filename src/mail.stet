@@ -9,7 +9,12 @@ pub type Letter =
   | answer(Answer)
 
 // A take on its way down the chain of one epoch, to the node at `position`.
-pub data Hop { recording: Take, epoch: Epoch, position: Size }
+pub data Hop {
+  recording: Take,
+  epoch: Epoch,
+  position: Size,
+  attempt: Size,  // The head numbers the uploads that it gets, to tell a retry from a repeated Hop.
+}
 
 pub data Heartbeat {
   node: NodeId,

@@ -17,9 +17,11 @@ pub type Node {
   // How many takes from the start of each other node's shelf are known to be on this one.
   pub readonly compared: Map<NodeId, Size> = Map(),
   boot: Size = 0,
+  uploads_heard: Size = 0,
 
   // These are lost in a crash.
   pub readonly awaiting_receipt: List<Letter> = [],
+  forwarded: Map<TakeId, Size> = Map(),  // each take's latest attempt in this epoch
   pub readonly is_chain_in_use: Bool = false,
   has_checked_in: Bool = false,  // the coordinator has answered a heartbeat of this boot
 
@@ -50,6 +52,7 @@ pub fn Node.restart(edit self) {
   claim @has_handled(old self, none, []) and not @serves_reads()
 
   @boot += 1
+  @forwarded.clear()
   @has_checked_in = false
   @is_chain_in_use = false
   @awaiting_receipt.clear()
@@ -87,7 +90,10 @@ pub fn Node.receive(edit self, message: ForNode) -> List<Letter> {
       @hear(announcement)
       []
     }
-    :upload(recording) => @pass_on(Hop { recording, epoch: @chain.epoch, position: 0 })
+    :upload(recording) => {
+      @uploads_heard += 1
+      @pass_on(Hop { recording, epoch: @chain.epoch, position: 0, attempt: @uploads_heard })
+    }
     :download(request) => @answer(request)
     :store(hop) => @pass_on(hop)
     :stored(id, epoch) => {
@@ -108,6 +114,7 @@ fn Node.hear(edit self, announcement: Announcement) {
     // The old chain may still acknowledge a take, but only one that has already passed this node.
     if @is_caught_up() { @complete_before = max(@complete_before, @chain.epoch + 1) }
     @chain = announcement.chain
+    @forwarded.clear()
     @is_chain_in_use = false
     @awaiting_receipt.clear()  // The narrators' retries will take these down the new chain.
   }
@@ -135,11 +142,14 @@ fn Node.pass_on(edit self, hop: Hop) -> List<Letter> {
   }
 
   if @chain.members.get(hop.position + 1) is some(next) {
+    // If repeats were forwarded too, they would multiply at every node of a long chain.
+    if @forwarded.get(id) is some(latest) and hop.attempt <= latest { return letters }
+    @forwarded[id] = hop.attempt
+
     onward = Letter.to_node(next.node, :store(Hop { ..hop, position: hop.position + 1 }))
-    if not @awaiting_receipt.any(letter => letter.carries(id, hop.epoch)) {
-      @awaiting_receipt.push(onward)
-      letters.push(onward)
-    }
+    @awaiting_receipt.retain(letter => not letter.carries(id, hop.epoch))
+    @awaiting_receipt.push(onward)
+    letters.push(onward)
   } else if @is_caught_up() {
     letters.push(@acknowledgment(id))
   }

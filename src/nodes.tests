@@ -12,7 +12,9 @@ fn member(id: NodeId) -> Node {
   node
 }
 
-fn hop_to(position: Size) -> ForNode { :store(Hop { recording: sample(1), epoch: 1, position }) }
+fn hop_to(position: Size, attempt: Size = 1) -> ForNode {
+  :store(Hop { recording: sample(1), epoch: 1, position, attempt })
+}
 
 test "a take is copied from node to node, and only the tail acknowledges it" {
   var head = member(0), middle = member(1), tail = member(2)
@@ -34,6 +36,19 @@ test "a repeated take is acknowledged again and stored once" {
   first = tail.receive(hop_to(2))
   expect tail.receive(hop_to(2)) == first
   expect tail.shelf.ids == [sample(1).id]
+}
+
+test "a narrator's retry goes down the chain again, but a repeated letter doesn't" {
+  var head = member(0), middle = member(1)
+  receipt = ForNode.stored(sample(1).id, 1)
+  _ = head.receive(:upload(sample(1)))
+  _ = middle.receive(hop_to(1))
+  _ = middle.receive(receipt)
+  expect middle.receive(hop_to(1)) == [:to_node(0, receipt)]
+
+  head.restart()
+  expect head.receive(:upload(sample(1))) == [:to_node(1, hop_to(1, attempt: 2))]
+  expect middle.receive(hop_to(1, attempt: 2)).has(:to_node(2, hop_to(2, attempt: 2)))
 }
 
 test "other audio under a stored take's name goes no further" {

@@ -44,3 +44,8 @@ test "a storm has every kind of fault, and its seed repeats it" {
 test "most uploads are acknowledged while the storm is still blowing" {
   expect storm(Settings { seed: each(1..=3) }).tally.saved > 80
 }
+
+test "repeated letters don't multiply down a long chain" {
+  studio = run(Settings { nodes: 30, repeat: 100, loss: 0, faults: 0, takes: 5, duration: 3s })
+  expect studio.is_settled() and studio.network.sent < 10_000
+}
