@@ -12,3 +12,12 @@
 4. A node that comes back doesn't answer reads or count as a copy until it has caught up.
 5. However often I retry an upload, there's one take.
 6. A read gives back the bytes that I uploaded.
+
+## Other rules
+- A read may find a take that hasn't been acknowledged yet. Until it is, a later read may not find it.
+- A tail that was removed without knowing it, and hasn't crashed, still gives out the takes that it has.
+- A node that's sent other audio under a name that it holds keeps its own, and neither passes on nor acknowledges the new audio.
+- A storm destroys a node only while another that counts as a copy still has its disk, and skips a fault if no node is running. A story may destroy them all.
+- After a storm, the network heals, every node returns or is replaced, and every take is read once more.
+- A story ends once all is quiet, or it's clear that it won't be. Requests that are still waiting are reported, and don't change its exit code.
+- The narrators have at most 64 requests open between them, and retry each after half a second.
