@@ -14,6 +14,20 @@ pub proof fn every_member_stores_a_take_before_it_is_acknowledged(cluster: Clust
   }
 }
 
+// This holds even if two recordings were given that name.
+pub proof fn every_member_stores_the_same_bytes(cluster: Cluster) {
+  claim every _, letter in cluster.in_flight {
+    if letter is :answer(:saved(id, epoch)) {
+      members = cluster.world().members(epoch)
+      every a in members {
+        every b in members {
+          cluster.world().audio_on(a.node, id) == cluster.world().audio_on(b.node, id)
+        }
+      }
+    }
+  }
+}
+
 pub proof fn every_copy_has_every_acknowledged_take(cluster: Cluster) {
   claim every id, _ in cluster.record.acknowledged {
     every member in cluster.coordinator.chain.members {

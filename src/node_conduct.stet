@@ -109,15 +109,17 @@ spec fn Node.may_acknowledge(self, message: ForNode?, id: TakeId, epoch: Epoch) 
   @is_caught_up() and @has_relayed(message, id, epoch, @chain.members.size - 1)
 }
 
-// The message brought the take to this node's position in the chain, and the node stored it.
+// The message brought the take to this node's position in the chain, and the node has its bytes.
 spec fn Node.has_relayed(self, message: ForNode?, id: TakeId, epoch: Epoch, position: Int) -> Bool {
   epoch == @chain.epoch
     and @chain.is_at(position, @id)
     and @has_passed(epoch, id)
     and match message {
-      some(:upload(_)) => position == 0
-      some(:store(hop)) =>
-        hop.recording.id == id and hop.epoch == epoch and hop.position == position
+      some(:upload(recording)) => recording.id == id and @shelf.holds(recording) and position == 0
+      some(:store(hop)) => hop.recording.id == id
+        and @shelf.holds(hop.recording)
+        and hop.epoch == epoch
+        and hop.position == position
       else => false
     }
 }

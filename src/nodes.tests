@@ -58,6 +58,15 @@ test "other audio under a stored take's name goes no further" {
   expect head.receive(:upload(takes.Take { ..sample(1), audio: [0] })) == []
 }
 
+test "a later node that has other audio under a take's name doesn't pass it on or acknowledge it" {
+  position = each(1, 2)
+  var node = member(position)
+  other = takes.Take { ..sample(1), audio: [0] }
+  node.shelf.store(other)
+  expect node.receive(hop_to(position)) == []
+  expect node.shelf.get(other.id) == other
+}
+
 test "a copy is sent on each tick until its own receipt comes" {
   var head = member(0)
   _ = head.receive(:upload(sample(1)))

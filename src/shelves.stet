@@ -15,6 +15,10 @@ pub fn Shelf.has(self, id: TakeId) -> Bool { @audio.has(id) }
 
 pub fn Shelf.get(self, id: TakeId) -> Take? { Take { id, audio: try @audio.get(id) } }
 
+pub spec fn Shelf.holds(self, recording: Take) -> Bool {
+  @audio.get(recording.id) == recording.audio
+}
+
 pub spec fn Shelf.lists(self, from: Size, ids: [TakeId]) -> Bool {
   from + ids.size <= @ids.size and every at in 0..ids.size { @ids[from + at] == ids[at] }
 }

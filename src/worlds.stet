@@ -46,10 +46,19 @@ spec fn World.has_passed(self, node: NodeId, epoch: Epoch, id: TakeId) -> Bool {
   node < @nodes.size and @nodes[node].has_passed(epoch, id)
 }
 
-// Every member before this position stored the take and passed it on, within the epoch.
+// What's on that node's disk under that name.
+pub spec fn World.audio_on(self, node: NodeId, id: TakeId) -> List<u8>? {
+  if node < @nodes.size { @nodes[node].shelf.audio.get(id) } else { none }
+}
+
+// Every member before this position stored the same bytes as the head, and passed them on, within
+// the epoch.
 spec fn World.has_reached(self, id: TakeId, epoch: Epoch, position: Int) -> Bool {
   epoch <= @epoch() and every at, member in @members(epoch) {
-    if at < position { @has_passed(member.node, epoch, id) }
+    if at < position {
+      @has_passed(member.node, epoch, id)
+        and @audio_on(member.node, id) == @audio_on(@members(epoch)[0].node, id)
+    }
   }
 }
 
@@ -95,6 +104,9 @@ pub spec fn World.is_true_for_node(self, message: ForNode) -> Bool {
     :download(request) => @record.early_reads.has(request) or @record.acknowledged.has(request.id)
     :store(hop) => @record.uploaded.has(hop.recording)
       and @has_reached(hop.recording.id, hop.epoch, hop.position)
+      and (if hop.position > 0 and @members(hop.epoch).first() is some(head) {
+        @audio_on(head.node, hop.recording.id) == hop.recording.audio
+      })
     :listing(page) => @is_true_listing(page)
     :fetched(recordings) => every recording in recordings { @record.uploaded.has(recording) }
     :stored(_, _) | :list(_, _) | :fetch(_, _) => true
