@@ -23,6 +23,7 @@ pub type Cluster {
   // The guarantees in guarantees.stet follow from these two.
   claim world_of(@nodes, @coordinator, @record).is_sound()
   claim every _, letter in @in_flight { world_of(@nodes, @coordinator, @record).is_true(letter) }
+  claim every method except [submit] { identical(@record.uploaded, (old @record).uploaded) }
 
 pub spec fn Cluster.world(self) -> World { world_of(@nodes, @coordinator, @record) }
 
@@ -71,6 +72,12 @@ pub fn Cluster.tick_coordinator(edit self) {
 }
 
 pub fn Cluster.submit(edit self, request: Request) {
+  claim every recording: Take {
+    @record.uploaded.has(recording)
+      == ((old @record).uploaded.has(recording)
+        or request is :upload(_, sent) and sent == recording)
+  }
+
   // A read that begins after its take was acknowledged never counts as early.
   claim every wanted: Read {
     if @record.early_reads.has(wanted) and @record.acknowledged.has(wanted.id) {

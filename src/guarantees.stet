@@ -1,5 +1,6 @@
 // What's true of every Cluster, and so after any series of steps, with any number of nodes.
 import ./clusters { Cluster }
+import ./studios { Studio }
 import ./takes { Take }
 import ./worlds
 
@@ -60,4 +61,40 @@ pub proof fn nodes_hold_only_what_was_uploaded(cluster: Cluster) {
   claim every node in cluster.nodes {
     every id, audio in node.shelf.audio { cluster.record.uploaded.has(Take { id, audio }) }
   }
+}
+
+// The bytes that were uploaded are the ones that were acknowledged, that every copy holds and that
+// every read gets.
+pub proof fn a_take_has_the_same_bytes_everywhere(cluster: Cluster, recording: Take) {
+  require cluster.record.has_only(recording)
+  claim every _, letter in cluster.in_flight {
+    if letter is :answer(:saved(id, epoch)) and id == recording.id {
+      every member in cluster.world().members(epoch) {
+        cluster.world().audio_on(member.node, id) == recording.audio
+      }
+    }
+  }
+
+  claim every member in cluster.coordinator.chain.members {
+    if member.is_copy and cluster.record.acknowledged.has(recording.id) {
+      cluster.world().audio_on(member.node, recording.id) == recording.audio
+    }
+  }
+
+  claim every _, letter in cluster.in_flight {
+    if letter is :answer(:found(request, audio)) and request.id == recording.id {
+      audio == recording.audio
+    }
+  }
+
+  every_member_stores_a_take_before_it_is_acknowledged(cluster)
+  every_copy_has_every_acknowledged_take(cluster)
+  a_read_gets_what_was_uploaded(cluster)
+  nodes_hold_only_what_was_uploaded(cluster)
+}
+
+// So the guarantee above covers every take of every storm and story.
+pub proof fn simulated_narrators_never_reuse_a_name(studio: Studio, recording: Take) {
+  require studio.cluster.record.uploaded.has(recording)
+  claim studio.cluster.record.has_only(recording)
 }

@@ -22,6 +22,17 @@ pub type Narrators {
   open: List<OpenJob> = [],
 }
 
+pub spec fn Narrators.is_uploading(self, recording: Take) -> Bool {
+  (any job in @waiting { job == :upload(recording) })
+    or (any open in @open { open.job == :upload(recording) })
+}
+
+pub spec fn Narrators.uploads_only_made_up(self) -> Bool {
+  every recording: Take {
+    if @is_uploading(recording) { recording.is_made_up() }
+  }
+}
+
 pub fn Narrators.new(chain: Chain) -> Narrators { Narrators { chain } }
 
 pub fn Narrators.unanswered(self) -> Int { @waiting.size + @open.size }
@@ -49,6 +60,15 @@ pub fn Narrators.hear_answer(edit self, answer: Answer) -> Bool {
 
 // Returns the first attempts and the retries that are due.
 pub fn Narrators.requests(edit self, now: Duration) -> List<Request> {
+  // A retry has the same name and bytes, and no upload is dropped or invented.
+  claim every recording: Take {
+    @is_uploading(recording) == (old self).is_uploading(recording)
+  }
+
+  claim every request in result {
+    if request is :upload(_, recording) { @is_uploading(recording) }
+  }
+
   while @open.size < max_open_jobs and @waiting.pop_front() is some(job) {
     @open.push(OpenJob { job })
   }

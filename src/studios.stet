@@ -50,6 +50,11 @@ pub type Studio {
   next_tick: Duration = 0s,
   next_unsent: Ticket = 0,
 }
+  // The audio of every upload follows from its name, so no name is given to two recordings.
+  claim @narrators.uploads_only_made_up()
+  claim every recording: Take {
+    if @cluster.record.uploaded.has(recording) { recording.is_made_up() }
+  }
 
 pub data Tally { saved: Int = 0, found: Int = 0, not_found: Int = 0, events: List<Event> = [] }
 
@@ -150,7 +155,12 @@ fn Studio.tick(edit self) {
 }
 
 fn Studio.submit_requests(edit self) {
-  for request in @narrators.requests(@now) { @act(none, (edit cluster) => cluster.submit(request)) }
+  requests = @narrators.requests(@now)
+  prove every request in requests {
+    if request is :upload(_, recording) { recording.is_made_up() }
+  }
+
+  for request in requests { @act(none, (edit cluster) => cluster.submit(request)) }
 }
 
 fn Studio.deliver(edit self, ticket: Ticket) {

@@ -15,6 +15,11 @@ pub fn Take.made_up(id: TakeId) -> Take {
   Take { id, audio: concat(["{id.narrator} {id.chapter} {id.number} ", rng.bytes(size)]) }
 }
 
+pub spec fn Take.is_made_up(self) -> Bool {
+  opaque
+  self == Take.made_up(@id)
+}
+
 test "different takes have different audio" (a: TakeId, b: TakeId) {
   other = each(b, TakeId { ..a, narrator: b.narrator })
   expect (Take.made_up(a).audio == Take.made_up(other).audio) == (a == other)

@@ -18,6 +18,14 @@ pub spec data Record {
   early_reads: SpecSet<Read> = SpecSet<Read>(),
 }
 
+// It was uploaded, and no other audio was uploaded under its name. Narrators are trusted to keep to
+// that, and one who doesn't puts only that name at risk.
+pub spec fn Record.has_only(self, recording: Take) -> Bool {
+  @uploaded.has(recording) and every other: Take {
+    if @uploaded.has(other) and other.id == recording.id { other == recording }
+  }
+}
+
 pub spec fn Record.after_sending(self, letter: Letter) -> Record {
   match letter {
     :to_node(_, :upload(recording)) => Record { ..self, uploaded: @uploaded.with_key(recording) }
