@@ -23,6 +23,8 @@ pub type Cluster {
   // The guarantees in guarantees.stet follow from these two.
   claim world_of(@nodes, @coordinator, @record).is_sound()
   claim every _, letter in @in_flight { world_of(@nodes, @coordinator, @record).is_true(letter) }
+  // No step but an acknowledgment that it misses puts a node out of date.
+  claim every method { @world().keeps_up_to_date((old self).world()) }
   claim every method except [submit] { identical(@record.uploaded, (old @record).uploaded) }
 
 pub spec fn Cluster.world(self) -> World { world_of(@nodes, @coordinator, @record) }

@@ -26,7 +26,7 @@ pub type Coordinator {
     if @used.has(epoch) { epoch < @unused_from }
   }
   claim @unused_from <= @chain.epoch + 1
-  claim if @chain.epoch < @unused_from { @used.has(@chain.epoch) }
+  claim @unused_from == 0 or @used.has(@unused_from - 1)
   // Each member's `present_from` means what it says.
   claim every later in 0..@history.size {
     every member in @history[later].members {
@@ -37,11 +37,17 @@ pub type Coordinator {
       }
     }
   }
+  // And it's no later than it has to be: only an acknowledgment leaves a node behind.
+  claim every chain in @history {
+    every member in chain.members {
+      member.present_from == 0 or @used.has(member.present_from - 1)
+    }
+  }
 
 // The first chain has the nodes numbered below `founders`.
 pub fn Coordinator.new(founders: Size) -> Coordinator {
   claim every member in result.chain.members { member.node < founders and member.present_from == 0 }
-  claim result.has_announced(Chain {})
+  claim result.has_announced(Chain {}) and result.used.is_empty()
 
   var coordinator = Coordinator {}
   coordinator.reorder(List.filled_by(founders, node => Member { node }))
@@ -111,7 +117,7 @@ fn Coordinator.reorder(edit self, take members: List<Member>) {
     }
   }
 
-  claim @follows(old self) and @chain.members == old members
+  claim @follows(old self) and @chain.members == old members and identical(@used, old @used)
 
   @chain = Chain { epoch: @chain.epoch + 1, members }
   @history = proof_only(@history + [@chain])

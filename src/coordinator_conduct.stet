@@ -18,8 +18,8 @@ pub spec fn Coordinator.follows(self, earlier: Coordinator) -> Bool {
 // `message` is the one that the coordinator has just handled, if any.
 pub spec fn Coordinator.may_send(self, message: ForCoordinator?, letter: Letter) -> Bool {
   match letter {
-    :to_node(_, :announcement(news)) =>
-      news.chain == @chain and (if news.is_in_use { @used.has(@chain.epoch) })
+    :to_node(node, :announcement(news)) =>
+      news.chain == @chain and @chain.has(node) and (if news.is_in_use { @used.has(@chain.epoch) })
     :order_for_narrators(chain) => chain == @chain
     :answer(:saved(id, epoch)) => message == some(:first_save(id, epoch)) and @used.has(epoch)
     :answer(:no_such_take(request)) => message == some(:not_here(request, @chain.epoch))
@@ -40,6 +40,11 @@ pub spec fn Coordinator.has_handled(
   letters: [Letter],
 ) -> Bool {
   @follows(earlier)
+    and (every epoch: Epoch {
+      if @used.has(epoch) and not earlier.used.has(epoch) {
+        message is some(:first_save(_, saved_in)) and saved_in == epoch
+      }
+    })
     and (every member in @chain.members {
       if member.is_copy {
         earlier.chain.members.has(member) or shows_caught_up(message, member)

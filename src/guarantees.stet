@@ -1,4 +1,5 @@
 // What's true of every Cluster, and so after any series of steps, with any number of nodes.
+import ./chains { NodeId }
 import ./clusters { Cluster }
 import ./studios { Studio }
 import ./takes { Take }
@@ -38,6 +39,25 @@ pub proof fn every_copy_has_every_acknowledged_take(cluster: Cluster) {
     }
   } by {
     worlds.copy_has(cluster.world(), member, id)
+  }
+}
+
+// This doesn't depend on whom the coordinator counts. Cluster claims that such a node stays so.
+pub proof fn an_up_to_date_node_has_every_acknowledged_take(cluster: Cluster, node: NodeId) {
+  require cluster.world().is_up_to_date(node)
+  claim every id, _ in cluster.record.acknowledged {
+    cluster.world().audio_on(node, id) is some(audio)
+      and cluster.record.uploaded.has(Take { id, audio })
+  } by {
+    worlds.up_to_date_node_has(cluster.world(), node, id)
+  }
+}
+
+pub proof fn a_copy_that_knows_the_order_is_up_to_date(cluster: Cluster) {
+  claim every member in cluster.coordinator.chain.members {
+    if member.is_copy and cluster.nodes[member.node].chain == cluster.coordinator.chain {
+      cluster.world().is_up_to_date(member.node)
+    }
   }
 }
 

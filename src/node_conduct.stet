@@ -127,5 +127,8 @@ spec fn Node.has_relayed(self, message: ForNode?, id: TakeId, epoch: Epoch, posi
 pub spec fn Node.has_handled(self, earlier: Node, message: ForNode?, letters: [Letter]) -> Bool {
   @follows(earlier)
     and @has_learned(earlier, message)
+    and (if earlier.is_caught_up() and @chain.epoch > earlier.chain.epoch {
+      @complete_before > earlier.chain.epoch
+    })
     and (every letter in letters { @may_send(message, letter) })
 }

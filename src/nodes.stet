@@ -29,7 +29,7 @@ pub type Node {
   passed: ProofOnly<SpecSet<(Epoch, TakeId)>> = proof_only(SpecSet<(Epoch, TakeId)>()),
 }
   claim every epoch: Epoch, id: TakeId {
-    if @passed.has((epoch, id)) { @shelf.has(id) }
+    if @passed.has((epoch, id)) { @shelf.has(id) and epoch <= @chain.epoch }
   }
 
 pub fn Node.new(id: NodeId) -> Node {

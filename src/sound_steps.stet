@@ -90,6 +90,7 @@ proof fn blank_nodes_are_right(world: World) {
 
 pub proof fn starts_sound(world: World) {
   require world.coordinator.has_announced(Chain {}), world.record.acknowledged.is_empty()
+  require world.coordinator.used.is_empty()
   require every at, node in world.nodes { node.id == at and node.is_blank() }
   require every member in world.coordinator.chain.members { world.has_caught_up(member) }
   claim world.is_sound()
@@ -113,6 +114,12 @@ pub proof fn stays_sound(earlier: World, later: World) {
     earlier.record.acknowledged.get(id) == epoch or earlier.is_saved(id, epoch)
   }
 
+  require every epoch: Epoch {
+    if later.coordinator.used.has(epoch) and not earlier.coordinator.used.has(epoch) {
+      later.is_known(epoch)
+    }
+  }
+
   claim later.is_sound()
   claim every letter: Letter {
     if earlier.is_true(letter) { later.is_true(letter) }
@@ -126,6 +133,23 @@ pub proof fn stays_sound(earlier: World, later: World) {
   }
 }
 
+// The node `at` has handled a true message, or restarted, and nothing else has changed.
+pub spec fn World.is_after_node_step(
+  self,
+  earlier: World,
+  at: NodeId,
+  message: ForNode?,
+  letters: [Letter],
+) -> Bool {
+  at < earlier.nodes.size
+    and @nodes.size == earlier.nodes.size
+    and identical(@coordinator, earlier.coordinator)
+    and identical(@record, earlier.record)
+    and (every other, node in @nodes { other == at or identical(node, earlier.nodes[other]) })
+    and @nodes[at].has_handled(earlier.nodes[at], message, letters)
+    and (if message is some(heard) { earlier.is_true_for_node(heard) and is_meant_for(at, heard) })
+}
+
 pub proof fn node_step_is_sound(
   earlier: World,
   later: World,
@@ -133,12 +157,8 @@ pub proof fn node_step_is_sound(
   message: ForNode?,
   letters: [Letter],
 ) {
-  require earlier.is_sound(), at < earlier.nodes.size, later.nodes.size == earlier.nodes.size
-  require identical(later.coordinator, earlier.coordinator), identical(later.record, earlier.record)
-  require every other, node in later.nodes { other == at or identical(node, earlier.nodes[other]) }
-  require later.nodes[at].has_handled(earlier.nodes[at], message, letters)
-  require if message is some(heard) { earlier.is_true_for_node(heard) }
-  claim later.is_sound()
+  require earlier.is_sound(), later.is_after_node_step(earlier, at, message, letters)
+  claim later.is_sound() and later.keeps_up_to_date(earlier)
   claim every letter: Letter {
     if earlier.is_true(letter) { later.is_true(letter) }
   }
@@ -146,6 +166,7 @@ pub proof fn node_step_is_sound(
   claim every letter in letters { later.is_true(letter) }
 
   if message is some(heard) { message_stays_true(earlier, later, heard) }
+  node_step_keeps_up_to_date(earlier, later, at, message, letters)
   node_stays_right(earlier, later, earlier.nodes[at])
   node_learns_truth(later, earlier.nodes[at], later.nodes[at], message)
   stays_sound(earlier, later)
@@ -175,7 +196,7 @@ pub proof fn coordinator_step_is_sound(
     identical(later.record, earlier.record)
   require later.coordinator.has_handled(earlier.coordinator, message, letters)
   require if message is some(heard) { earlier.is_true_for_coordinator(heard) }
-  claim later.is_sound()
+  claim later.is_sound() and later.keeps_up_to_date(earlier)
   claim every letter: Letter {
     if earlier.is_true(letter) { later.is_true(letter) }
   }

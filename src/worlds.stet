@@ -8,7 +8,7 @@ import ./mail { Answer, ForCoordinator, ForNode, Letter, Listing, Read }
 import ./nodes { Node }
 import ./takes { Take, TakeId }
 
-part lasting_facts, sound_steps
+part lasting_facts, sound_steps, up_to_date
 
 // What the narrators have done and heard.
 pub spec data Record {
@@ -121,6 +121,10 @@ pub spec fn World.is_true_for_node(self, message: ForNode) -> Bool {
   }
 }
 
+spec fn is_meant_for(node: NodeId, message: ForNode) -> Bool {
+  if message is :announcement(news) { news.chain.has(node) }
+}
+
 pub spec fn World.is_true_for_coordinator(self, message: ForCoordinator) -> Bool {
   match message {
     :heartbeat(beat) =>
@@ -134,7 +138,7 @@ pub spec fn World.is_true_for_coordinator(self, message: ForCoordinator) -> Bool
 pub spec fn World.is_true(self, letter: Letter) -> Bool {
   opaque
   match letter {
-    :to_node(_, message) => @is_true_for_node(message)
+    :to_node(node, message) => @is_true_for_node(message) and is_meant_for(node, message)
     :to_coordinator(message) => @is_true_for_coordinator(message)
     :order_for_narrators(_) => true
     :answer(:saved(id, epoch)) => @is_saved(id, epoch)
@@ -167,6 +171,13 @@ pub spec fn World.has_caught_up(self, member: Member) -> Bool {
   member.node < @nodes.size and member.present_from <= @nodes[member.node].complete_before
 }
 
+// A chain that has acknowledged a take is known to all of its members.
+spec fn World.is_known(self, epoch: Epoch) -> Bool {
+  every member in @members(epoch) {
+    member.node < @nodes.size and epoch <= @nodes[member.node].chain.epoch
+  }
+}
+
 pub spec fn World.is_sound(self) -> Bool {
   opaque
   @coordinator.has_announced(Chain {})
@@ -175,6 +186,9 @@ pub spec fn World.is_sound(self) -> Bool {
       if member.is_copy { @has_caught_up(member) }
     })
     and (every id, epoch in @record.acknowledged { @is_saved(id, epoch) })
+    and (every epoch: Epoch {
+      if @coordinator.used.has(epoch) { @is_known(epoch) }
+    })
 }
 
 // What every step keeps to, whoever takes it.
