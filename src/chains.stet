@@ -30,6 +30,16 @@ pub fn Chain.without(self, node: NodeId) -> List<Member> {
   @members.filter(member => member.node != node)
 }
 
+pub spec fn are_distinct(members: [Member]) -> Bool {
+  every a, first in members {
+    every b, second in members { a == b or first.node != second.node }
+  }
+}
+
+pub spec fn Chain.counts_as_copy(self, node: NodeId) -> Bool {
+  any member in @members { member.node == node and member.is_copy }
+}
+
 pub spec fn Chain.has(self, node: NodeId) -> Bool {
   any member in @members { member.node == node }
 }

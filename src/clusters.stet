@@ -2,7 +2,7 @@
 // them, and the caller chooses the order: there's no time or chance here.
 import ./chains { NodeId }
 import ./coordination { Coordinator }
-import ./mail { Letter, Read }
+import ./mail { Heartbeat, Letter, Read }
 import ./nodes { Node }
 import ./takes { Take }
 import ./worlds { Record, World }
@@ -28,6 +28,25 @@ pub type Cluster {
   claim every method except [submit] { identical(@record.uploaded, (old @record).uploaded) }
 
 pub spec fn Cluster.world(self) -> World { world_of(@nodes, @coordinator, @record) }
+
+pub spec fn Cluster.is_carrying(self, letter: Letter) -> Bool {
+  any _, carried in @in_flight { carried == letter }
+}
+
+// An up-to-date node counts as a copy once a heartbeat is heard that it sent under the present
+// order. Any other heartbeat gets it a place in the chain, and an answer with the order.
+pub spec fn Cluster.has_answered(self, earlier: Cluster, beat: Heartbeat) -> Bool {
+  chain = @coordinator.chain
+  is_current = earlier.world().is_up_to_date(beat.node)
+    and earlier.nodes[beat.node].chain == earlier.coordinator.chain
+    and earlier.nodes[beat.node].complete_before == beat.complete_before
+
+  (if is_current { chain.counts_as_copy(beat.node) })
+    and chain.has(beat.node)
+    and (any _, letter in @in_flight { letter.announces(chain, beat.node, beat.boot) })
+    and identical(@nodes, earlier.nodes)
+    and identical(@coordinator.used, earlier.coordinator.used)
+}
 
 spec fn world_of(nodes: [Node], coordinator: Coordinator, record: Record) -> World {
   World { nodes, coordinator, record }
@@ -56,6 +75,8 @@ pub fn Cluster.restart(edit self, node: NodeId) {
 }
 
 pub fn Cluster.tick_node(edit self, node: NodeId) {
+  claim identical(@world(), (old self).world()) and @is_carrying(@nodes[node].heartbeat())
+
   letters = @nodes[node].tick()
   prove every letter in letters { @world().is_true(letter) } by {
     // A letter that's sent again is as true as it was the first time.
@@ -103,6 +124,13 @@ pub fn Cluster.submit(edit self, request: Request) {
 pub fn Cluster.deliver(edit self, ticket: Ticket) {
   require @in_flight.has(ticket)
   claim if (old @in_flight)[ticket] is :answer(:saved(id, _)) { @record.acknowledged.has(id) }
+  claim if (old @in_flight)[ticket] is :to_node(node, :announcement(news)) {
+    @nodes[node].has_heard((old @nodes)[node], news) and identical(@coordinator, old @coordinator)
+  }
+
+  claim if (old @in_flight)[ticket] is :to_coordinator(:heartbeat(beat)) {
+    @has_answered(old self, beat)
+  }
 
   spec earlier = @world()
   proof unfold earlier.is_true(@in_flight[ticket])
@@ -131,8 +159,15 @@ pub fn Cluster.discard(edit self, ticket: Ticket) { _ = @in_flight.swap_remove(t
 
 fn Cluster.post(edit self, take letters: List<Letter>) {
   proved require every letter in letters { @world().is_true(letter) }
+  claim identical(@world(), (old self).world())
+  claim every letter in old letters { @is_carrying(letter) }
 
-  for letter in take letters {
+  for at, letter in take letters {
+    invariant @next_ticket == old @next_ticket + at
+    invariant every done in 0..at {
+      @in_flight.get(old @next_ticket + done) == (old letters)[done]
+    }
+
     @in_flight[@next_ticket] = letter
     @next_ticket += 1
   }

@@ -22,6 +22,7 @@ pub type Coordinator {
   pub readonly used: ProofOnly<SpecSet<Epoch>> = proof_only(SpecSet<Epoch>()),
 }
   claim @history.size == @chain.epoch + 1 and @history[@chain.epoch] == @chain
+  claim chains.are_distinct(@chain.members)
   claim every epoch: Epoch {
     if @used.has(epoch) { epoch < @unused_from }
   }
@@ -59,7 +60,10 @@ pub fn Coordinator.tick(edit self) -> List<Letter> {
   claim @has_handled(old self, none, result)
 
   var remaining = List<Member>()
-  for member in @chain.members {
+  for at, member in @chain.members {
+    invariant chains.are_distinct(remaining)
+    invariant every kept in remaining { @chain.members[..at].has(kept) }
+
     edit contact = @contacts.get_or_insert(member.node, Contact {})
     contact.silent_ticks += 1
     if contact.silent_ticks <= max_silent_ticks { remaining.push(member) }
@@ -72,6 +76,7 @@ pub fn Coordinator.tick(edit self) -> List<Letter> {
 
 pub fn Coordinator.receive(edit self, message: ForCoordinator) -> List<Letter> {
   claim @has_handled(old self, message, result)
+  claim if message is :heartbeat(beat) { @has_answered(old self, beat, result) }
 
   match message {
     :heartbeat(heartbeat) => @hear(heartbeat)
@@ -92,6 +97,7 @@ pub fn Coordinator.receive(edit self, message: ForCoordinator) -> List<Letter> {
 // Every heartbeat is answered, which makes up for any announcement that was lost.
 fn Coordinator.hear(edit self, heartbeat: Heartbeat) -> List<Letter> {
   claim @has_handled(old self, some(:heartbeat(heartbeat)), result)
+  claim @has_answered(old self, heartbeat, result)
 
   @contacts[heartbeat.node] = Contact { boot: heartbeat.boot }
   known = @chain.member(heartbeat.node)
@@ -110,6 +116,8 @@ fn Coordinator.hear(edit self, heartbeat: Heartbeat) -> List<Letter> {
 }
 
 fn Coordinator.reorder(edit self, take members: List<Member>) {
+  proved require chains.are_distinct(members)
+
   // A member keeps its `present_from`, and a newcomer has to catch up on every epoch that was used.
   proved require every member in members {
     member.present_from == @unused_from or any known in @chain.members {
@@ -125,6 +133,7 @@ fn Coordinator.reorder(edit self, take members: List<Member>) {
 
 fn Coordinator.announcements(self) -> List<Letter> {
   claim every letter in result { @may_send(none, letter) }
+  claim every member in @chain.members { result.has(@announcement(member.node)) }
 
   @chain.members.map(member => @announcement(member.node)) + [:order_for_narrators(@chain)]
 }

@@ -52,3 +52,19 @@ pub spec fn Coordinator.has_handled(
     })
     and (every letter in letters { @may_send(message, letter) })
 }
+
+// A heartbeat always leaves its node in the chain, and is answered with the order. A member that
+// shows that it has caught up is counted as a copy.
+pub spec fn Coordinator.has_answered(
+  self,
+  earlier: Coordinator,
+  beat: Heartbeat,
+  letters: [Letter],
+) -> Bool {
+  @chain.has(beat.node)
+    and identical(@used, earlier.used)
+    and (any letter in letters { letter.announces(@chain, beat.node, beat.boot) })
+    and (every member in earlier.chain.members {
+      if shows_caught_up(some(:heartbeat(beat)), member) { @chain.counts_as_copy(beat.node) }
+    })
+}

@@ -58,3 +58,11 @@ pub type Answer = saved(TakeId, Epoch) | found(Read, List<u8>) | no_such_take(Re
 pub fn Letter.carries(self, id: TakeId, epoch: Epoch) -> Bool {
   self is :to_node(_, :store(hop)) and hop.recording.id == id and hop.epoch == epoch
 }
+
+// True if this letter tells the node of that chain, in answer to a heartbeat of that boot.
+pub fn Letter.announces(self, chain: Chain, node: NodeId, boot: Size) -> Bool {
+  self is :to_node(to, :announcement(news))
+    and to == node
+    and news.chain == chain
+    and news.boot == boot
+}

@@ -132,3 +132,10 @@ pub spec fn Node.has_handled(self, earlier: Node, message: ForNode?, letters: [L
     })
     and (every letter in letters { @may_send(message, letter) })
 }
+
+// A node adopts any newer order, and an answer to its heartbeat checks it in.
+pub spec fn Node.has_heard(self, earlier: Node, news: Announcement) -> Bool {
+  @chain.epoch >= news.chain.epoch
+    and @boot == earlier.boot
+    and @has_checked_in == (earlier.has_checked_in or news.boot == @boot)
+}

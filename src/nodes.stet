@@ -16,14 +16,15 @@ pub type Node {
   pub readonly complete_before: Epoch = 0,
   // How many takes from the start of each other node's shelf are known to be on this one.
   pub readonly compared: Map<NodeId, Size> = Map(),
-  boot: Size = 0,
+  pub readonly boot: Size = 0,
   uploads_heard: Size = 0,
 
   // These are lost in a crash.
   pub readonly awaiting_receipt: List<Letter> = [],
   forwarded: Map<TakeId, Size> = Map(),  // each take's latest attempt in this epoch
   pub readonly is_chain_in_use: Bool = false,
-  has_checked_in: Bool = false,  // the coordinator has answered a heartbeat of this boot
+  // the coordinator has answered a heartbeat of this boot
+  pub readonly has_checked_in: Bool = false,
 
   // The takes that it has passed on or acknowledged, and in which epochs.
   passed: ProofOnly<SpecSet<(Epoch, TakeId)>> = proof_only(SpecSet<(Epoch, TakeId)>()),
@@ -61,11 +62,12 @@ pub fn Node.restart(edit self) {
 // Sends a heartbeat, and repeats whatever hasn't been answered.
 pub fn Node.tick(self) -> List<Letter> {
   claim every letter in result { @awaiting_receipt.has(letter) or @may_send(none, letter) }
+  claim result.has(@heartbeat())
 
   @awaiting_receipt + @request_listing() + [@heartbeat()]
 }
 
-fn Node.heartbeat(self) -> Letter {
+pub fn Node.heartbeat(self) -> Letter {
   :to_coordinator(:heartbeat(Heartbeat {
     node: @id,
     boot: @boot,
@@ -75,6 +77,7 @@ fn Node.heartbeat(self) -> Letter {
 
 pub fn Node.receive(edit self, message: ForNode) -> List<Letter> {
   claim @has_handled(old self, message, result)
+  claim if message is :announcement(news) { @has_heard(old self, news) }
   claim if message is :download(request) {
     if not @serves_reads() {
       result.is_empty()
@@ -109,6 +112,7 @@ pub fn Node.receive(edit self, message: ForNode) -> List<Letter> {
 
 fn Node.hear(edit self, announcement: Announcement) {
   claim @has_handled(old self, some(:announcement(announcement)), [])
+  claim @has_heard(old self, announcement)
 
   if announcement.chain.epoch > @chain.epoch {
     // The old chain may still acknowledge a take, but only one that has already passed this node.

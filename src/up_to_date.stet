@@ -21,7 +21,9 @@ pub spec fn World.keeps_up_to_date(self, earlier: World) -> Bool {
   opaque
   every node: NodeId {
     if earlier.is_up_to_date(node) and not @is_up_to_date(node) {
-      @coordinator.used.has(earlier.epoch()) and not earlier.had_member(earlier.epoch(), node)
+      @coordinator.used.has(earlier.epoch())
+        and not earlier.coordinator.used.has(earlier.epoch())
+        and not earlier.had_member(earlier.epoch(), node)
     }
   }
 }

@@ -1,0 +1,32 @@
+import ./samples { sample }
+
+// The proofs cover the calls that return, and these tests show that there are such calls.
+
+// All three nodes saved a take, and were then removed for their silence.
+fn deserted() -> Cluster {
+  var cluster = Cluster(3)
+  for node in 0..3 { cluster.tick_node(node) }
+  drain(edit cluster)
+  cluster.submit(:upload(0, sample(1)))
+  drain(edit cluster)
+  for _ in 0..11 { cluster.tick_coordinator() }
+  expect cluster.coordinator.chain.members == []
+  cluster
+}
+
+fn drain(edit cluster: Cluster) {
+  while cluster.in_flight.keys().min() is some(ticket) {
+    cluster.deliver(ticket)
+    cluster.discard(ticket)
+  }
+}
+
+test "a removed node that missed nothing is let in by one heartbeat, and counted by the next" {
+  var cluster = deserted()
+  node = each(0..3)
+  cluster.restart(node)
+  exchange_heartbeat(edit cluster, node)
+  expect cluster.coordinator.chain.member(node)?.is_copy == false
+  exchange_heartbeat(edit cluster, node)
+  expect cluster.coordinator.chain.member(node)?.is_copy == true
+}
