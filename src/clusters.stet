@@ -13,6 +13,14 @@ pub type Ticket = Size
 // What a narrator can send.
 pub type Request = upload(NodeId, Take) | download(NodeId, Read) | which_chain
 
+pub fn Request.letter(self) -> Letter {
+  match self {
+    :upload(node, recording) => :to_node(node, :upload(recording))
+    :download(node, wanted) => :to_node(node, :download(wanted))
+    :which_chain => :to_coordinator(:which_chain)
+  }
+}
+
 pub type Cluster {
   pub readonly nodes: List<Node>,  // each at the position of its id
   pub readonly coordinator: Coordinator,
@@ -23,6 +31,7 @@ pub type Cluster {
   // The guarantees in guarantees.stet follow from these two.
   claim world_of(@nodes, @coordinator, @record).is_sound()
   claim every _, letter in @in_flight { world_of(@nodes, @coordinator, @record).is_true(letter) }
+  claim every method { @world().follows((old self).world()) }
   // No step but an acknowledgment that it misses puts a node out of date.
   claim every method { @world().keeps_up_to_date((old self).world()) }
   claim every method except [submit] { identical(@record.uploaded, (old @record).uploaded) }
@@ -42,10 +51,9 @@ pub spec fn Cluster.has_answered(self, earlier: Cluster, beat: Heartbeat) -> Boo
     and earlier.nodes[beat.node].complete_before == beat.complete_before
 
   (if is_current { chain.counts_as_copy(beat.node) })
-    and chain.has(beat.node)
+    and @coordinator.has_heard(earlier.coordinator, beat)
     and (any _, letter in @in_flight { letter.announces(chain, beat.node, beat.boot) })
     and identical(@nodes, earlier.nodes)
-    and identical(@coordinator.used, earlier.coordinator.used)
 }
 
 spec fn world_of(nodes: [Node], coordinator: Coordinator, record: Record) -> World {
@@ -87,6 +95,8 @@ pub fn Cluster.tick_node(edit self, node: NodeId) {
 }
 
 pub fn Cluster.tick_coordinator(edit self) {
+  claim @coordinator.has_ticked(old @coordinator) and identical(@record, old @record)
+
   spec earlier = @world()
   letters = @coordinator.tick()
   spec later = world_of(@nodes, @coordinator, @record)
@@ -95,6 +105,7 @@ pub fn Cluster.tick_coordinator(edit self) {
 }
 
 pub fn Cluster.submit(edit self, request: Request) {
+  claim identical(@nodes, old @nodes) and @is_carrying(request.letter())
   claim every recording: Take {
     @record.uploaded.has(recording)
       == ((old @record).uploaded.has(recording)
@@ -108,12 +119,7 @@ pub fn Cluster.submit(edit self, request: Request) {
     }
   }
 
-  letter: Letter = match request {
-    :upload(node, recording) => :to_node(node, :upload(recording))
-    :download(node, wanted) => :to_node(node, :download(wanted))
-    :which_chain => :to_coordinator(:which_chain)
-  }
-
+  letter = request.letter()
   spec earlier = @world()
   @record = proof_only(@record.after_sending(letter))
   proof worlds.stays_sound(earlier, world_of(@nodes, @coordinator, @record))
@@ -124,6 +130,14 @@ pub fn Cluster.submit(edit self, request: Request) {
 pub fn Cluster.deliver(edit self, ticket: Ticket) {
   require @in_flight.has(ticket)
   claim if (old @in_flight)[ticket] is :answer(:saved(id, _)) { @record.acknowledged.has(id) }
+  claim if (old @in_flight)[ticket] is not :answer(_) { identical(@record, old @record) }
+  claim if (old @in_flight)[ticket] is :to_node(node, :download(wanted)) {
+    if (old @nodes)[node].serves_reads()
+        and (old @nodes)[node].shelf.audio.get(wanted.id) is some(audio) {
+      @is_carrying(:answer(:found(wanted, audio)))
+    }
+  }
+
   claim if (old @in_flight)[ticket] is :to_node(node, :announcement(news)) {
     @nodes[node].has_heard((old @nodes)[node], news) and identical(@coordinator, old @coordinator)
   }

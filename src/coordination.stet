@@ -7,7 +7,7 @@ part coordinator_conduct
 
 // A member is removed after this many ticks without a heartbeat. It may only be slow or cut off,
 // so no rule relies on its having stopped.
-const max_silent_ticks = 10
+pub const max_silent_ticks = 10
 
 data Contact { boot: Size = 0, silent_ticks: Size = 0 }
 
@@ -57,12 +57,21 @@ pub fn Coordinator.new(founders: Size) -> Coordinator {
 
 // Removes the members that have been silent for too long.
 pub fn Coordinator.tick(edit self) -> List<Letter> {
-  claim @has_handled(old self, none, result)
+  claim @has_handled(old self, none, result) and @has_ticked(old self)
 
   var remaining = List<Member>()
   for at, member in @chain.members {
     invariant chains.are_distinct(remaining)
     invariant every kept in remaining { @chain.members[..at].has(kept) }
+    invariant every kept in remaining { (old self).silence(kept.node) < max_silent_ticks }
+    invariant every index, each in @chain.members {
+      before = (old self).silence(each.node)
+      @silence(each.node) == (if index < at { before + 1 } else { before })
+        and (if index < at and before < max_silent_ticks { remaining.has(each) })
+    }
+
+    invariant remaining.size <= at
+    invariant if remaining.size == at { remaining == @chain.members[..at] }
 
     edit contact = @contacts.get_or_insert(member.node, Contact {})
     contact.silent_ticks += 1
@@ -76,7 +85,10 @@ pub fn Coordinator.tick(edit self) -> List<Letter> {
 
 pub fn Coordinator.receive(edit self, message: ForCoordinator) -> List<Letter> {
   claim @has_handled(old self, message, result)
-  claim if message is :heartbeat(beat) { @has_answered(old self, beat, result) }
+  claim if message is :heartbeat(beat) {
+    @has_heard(old self, beat)
+      and (any letter in result { letter.announces(@chain, beat.node, beat.boot) })
+  }
 
   match message {
     :heartbeat(heartbeat) => @hear(heartbeat)
@@ -97,7 +109,8 @@ pub fn Coordinator.receive(edit self, message: ForCoordinator) -> List<Letter> {
 // Every heartbeat is answered, which makes up for any announcement that was lost.
 fn Coordinator.hear(edit self, heartbeat: Heartbeat) -> List<Letter> {
   claim @has_handled(old self, some(:heartbeat(heartbeat)), result)
-  claim @has_answered(old self, heartbeat, result)
+  claim @has_heard(old self, heartbeat)
+  claim any letter in result { letter.announces(@chain, heartbeat.node, heartbeat.boot) }
 
   @contacts[heartbeat.node] = Contact { boot: heartbeat.boot }
   known = @chain.member(heartbeat.node)
@@ -125,7 +138,8 @@ fn Coordinator.reorder(edit self, take members: List<Member>) {
     }
   }
 
-  claim @follows(old self) and @chain.members == old members and identical(@used, old @used)
+  claim @follows(old self) and @chain.members == old members
+  claim identical(@used, old @used) and identical(@contacts, old @contacts)
 
   @chain = Chain { epoch: @chain.epoch + 1, members }
   @history = proof_only(@history + [@chain])

@@ -53,18 +53,31 @@ pub spec fn Coordinator.has_handled(
     and (every letter in letters { @may_send(message, letter) })
 }
 
-// A heartbeat always leaves its node in the chain, and is answered with the order. A member that
-// shows that it has caught up is counted as a copy.
-pub spec fn Coordinator.has_answered(
-  self,
-  earlier: Coordinator,
-  beat: Heartbeat,
-  letters: [Letter],
-) -> Bool {
+// A heartbeat always leaves its node in the chain, and speaks for no other. A member that shows
+// that it has caught up is counted as a copy.
+pub spec fn Coordinator.has_heard(self, earlier: Coordinator, beat: Heartbeat) -> Bool {
   @chain.has(beat.node)
+    and @silence(beat.node) == 0
+    and (every other: NodeId {
+      if other != beat.node and @chain.has(other) {
+        earlier.chain.has(other) and @silence(other) == earlier.silence(other)
+      }
+    })
     and identical(@used, earlier.used)
-    and (any letter in letters { letter.announces(@chain, beat.node, beat.boot) })
     and (every member in earlier.chain.members {
       if shows_caught_up(some(:heartbeat(beat)), member) { @chain.counts_as_copy(beat.node) }
     })
+}
+
+// How many ticks have passed since that member was last heard.
+pub spec fn Coordinator.silence(self, node: NodeId) -> Int {
+  @contacts.get(node)?.silent_ticks else 0
+}
+
+// A tick removes the members that have been silent for too long, and no others.
+pub spec fn Coordinator.has_ticked(self, earlier: Coordinator) -> Bool {
+  identical(@used, earlier.used) and every node: NodeId {
+    @chain.has(node) == (earlier.chain.has(node) and earlier.silence(node) < max_silent_ticks)
+      and (if @chain.has(node) { @silence(node) == earlier.silence(node) + 1 })
+  }
 }

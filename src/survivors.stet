@@ -2,8 +2,26 @@
 // it, and plays out a calm spell in which only one node and the coordinator hear each other. The
 // command doesn't call them: they're here for their claims.
 import ./chains { NodeId }
-import ./clusters { Cluster }
-import ./mail { Letter }
+import ./clusters { Cluster, Request }
+import ./coordination { max_silent_ticks }
+import ./mail { Letter, Read }
+import ./worlds
+
+// However few of the others are left, one up-to-date node gives out any acknowledged take.
+pub fn read_from_survivor(edit cluster: Cluster, node: NodeId, wanted: Read) {
+  proved require cluster.world().is_up_to_date(node), cluster.record.acknowledged.has(wanted.id)
+  claim (old cluster).world().audio_on(node, wanted.id) is some(audio)
+    and cluster.is_carrying(:answer(:found(wanted, audio)))
+
+  proof worlds.up_to_date_node_has(cluster.world(), node, wanted.id)
+  outlast_the_others(edit cluster, node)
+  exchange_heartbeat(edit cluster, node)
+  prove cluster.coordinator.chain.members.last()?.node == node
+  prove cluster.nodes[node].id == node and cluster.nodes[node].is_caught_up()
+  request = Request.download(node, wanted)
+  cluster.submit(request)
+  cluster.deliver(ticket_of(cluster, letter => letter == request.letter()) else return)
+}
 
 // If the node was removed, the first heartbeat only lets it back in.
 pub fn count_as_copy(edit cluster: Cluster, node: NodeId) {
@@ -14,10 +32,36 @@ pub fn count_as_copy(edit cluster: Cluster, node: NodeId) {
   exchange_heartbeat(edit cluster, node)
 }
 
+// The node is still up to date, and its disk has lost nothing.
+spec fn carries_on(cluster: Cluster, earlier: Cluster, node: NodeId) -> Bool {
+  cluster.world().is_up_to_date(node)
+    and node < cluster.nodes.size
+    and node < earlier.nodes.size
+    and cluster.nodes[node].shelf.follows(earlier.nodes[node].shelf)
+}
+
+fn outlast_the_others(edit cluster: Cluster, node: NodeId) {
+  proved require cluster.world().is_up_to_date(node)
+  claim carries_on(cluster, old cluster, node)
+  claim every other: NodeId { other == node or not cluster.coordinator.chain.has(other) }
+
+  for ticks in 0..max_silent_ticks + 1 {
+    invariant carries_on(cluster, old cluster, node)
+    invariant every other: NodeId {
+      if other != node and cluster.coordinator.chain.has(other) {
+        ticks <= cluster.coordinator.silence(other) and ticks <= max_silent_ticks
+      }
+    }
+
+    send_heartbeat(edit cluster, node)
+    cluster.tick_coordinator()
+  }
+}
+
 // The node's heartbeat reaches the coordinator, and the answer gets back.
 fn exchange_heartbeat(edit cluster: Cluster, node: NodeId) {
   proved require cluster.world().is_up_to_date(node)
-  claim cluster.world().is_up_to_date(node)
+  claim carries_on(cluster, old cluster, node) and is_only_one_heard(cluster, old cluster, node)
   claim cluster.nodes[node].chain == cluster.coordinator.chain
     and cluster.nodes[node].has_checked_in
   claim if (old cluster).nodes[node].chain == (old cluster).coordinator.chain {
@@ -28,6 +72,15 @@ fn exchange_heartbeat(edit cluster: Cluster, node: NodeId) {
   hear_order(edit cluster, node)
 }
 
+spec fn is_only_one_heard(cluster: Cluster, earlier: Cluster, node: NodeId) -> Bool {
+  cluster.coordinator.chain.has(node) and every other: NodeId {
+    if other != node and cluster.coordinator.chain.has(other) {
+      earlier.coordinator.chain.has(other)
+        and cluster.coordinator.silence(other) == earlier.coordinator.silence(other)
+    }
+  }
+}
+
 spec fn is_answered(cluster: Cluster, node: NodeId) -> Bool {
   node < cluster.nodes.size and any _, letter in cluster.in_flight {
     letter.announces(cluster.coordinator.chain, node, cluster.nodes[node].boot)
@@ -36,7 +89,8 @@ spec fn is_answered(cluster: Cluster, node: NodeId) -> Bool {
 
 fn send_heartbeat(edit cluster: Cluster, node: NodeId) {
   proved require cluster.world().is_up_to_date(node)
-  claim cluster.world().is_up_to_date(node) and is_answered(cluster, node)
+  claim carries_on(cluster, old cluster, node) and is_only_one_heard(cluster, old cluster, node)
+  claim is_answered(cluster, node)
   claim if (old cluster).nodes[node].chain == (old cluster).coordinator.chain {
     cluster.coordinator.chain.counts_as_copy(node)
   }
@@ -49,7 +103,7 @@ fn send_heartbeat(edit cluster: Cluster, node: NodeId) {
 
 fn hear_order(edit cluster: Cluster, node: NodeId) {
   proved require cluster.world().is_up_to_date(node), is_answered(cluster, node)
-  claim cluster.world().is_up_to_date(node)
+  claim carries_on(cluster, old cluster, node)
     and identical(cluster.coordinator, (old cluster).coordinator)
   claim cluster.nodes[node].chain == cluster.coordinator.chain
     and cluster.nodes[node].has_checked_in

@@ -1,14 +1,19 @@
-import ./samples { sample }
+import ./samples { read_of, sample }
 
 // The proofs cover the calls that return, and these tests show that there are such calls.
 
-// All three nodes saved a take, and were then removed for their silence.
-fn deserted() -> Cluster {
+fn with_one_take() -> Cluster {
   var cluster = Cluster(3)
   for node in 0..3 { cluster.tick_node(node) }
   drain(edit cluster)
   cluster.submit(:upload(0, sample(1)))
   drain(edit cluster)
+  cluster
+}
+
+// All three nodes saved a take, and were then removed for their silence.
+fn deserted() -> Cluster {
+  var cluster = with_one_take()
   for _ in 0..11 { cluster.tick_coordinator() }
   expect cluster.coordinator.chain.members == []
   cluster
@@ -29,4 +34,12 @@ test "a removed node that missed nothing is let in by one heartbeat, and counted
   expect cluster.coordinator.chain.member(node)?.is_copy == false
   exchange_heartbeat(edit cluster, node)
   expect cluster.coordinator.chain.member(node)?.is_copy == true
+}
+
+test "any one node gives out the take, whether or not it crashed or was removed" {
+  var cluster = if each(false, true) { deserted() } else { with_one_take() }
+  node = each(0..3)
+  if each(false, true) { cluster.restart(node) }
+  read_from_survivor(edit cluster, node, read_of(1))
+  expect cluster.in_flight.values().has(:answer(:found(read_of(1), sample(1).audio)))
 }
