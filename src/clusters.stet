@@ -71,15 +71,34 @@ pub fn Cluster.new(founders: Size) -> Cluster {
 
 // Adds a blank node, which asks to join with its first heartbeat.
 pub fn Cluster.add_node(edit self) {
+  claim @nodes.size == old @nodes.size + 1 and @has_just_started(old @nodes.size)
+
+  @note_start(@nodes.size, 0)
   spec earlier = @world()
   @nodes.push(Node(@nodes.size))
   proof worlds.stays_sound(earlier, world_of(@nodes, @coordinator, @record))
 }
 
 pub fn Cluster.restart(edit self, node: NodeId) {
+  claim @has_just_started(node)
+
+  @note_start(node, @nodes[node].boot + 1)
   spec earlier = @world()
   @nodes[node].restart()
   proof worlds.node_step_is_sound(earlier, world_of(@nodes, @coordinator, @record), node, none, [])
+}
+
+pub spec fn Cluster.has_just_started(self, node: NodeId) -> Bool {
+  node < @nodes.size and @record.started_in(node, @nodes[node].boot) == @coordinator.chain.epoch
+}
+
+fn Cluster.note_start(edit self, node: NodeId, boot: Size) {
+  proved require node >= @nodes.size or boot > @nodes[node].boot
+  claim @record.started_in(node, boot) == @coordinator.chain.epoch
+
+  spec earlier = @world()
+  @record = proof_only(@record.after_starting(node, boot, @coordinator.chain.epoch))
+  proof worlds.stays_sound(earlier, world_of(@nodes, @coordinator, @record))
 }
 
 pub fn Cluster.tick_node(edit self, node: NodeId) {

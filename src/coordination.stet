@@ -49,6 +49,7 @@ pub type Coordinator {
 pub fn Coordinator.new(founders: Size) -> Coordinator {
   claim every member in result.chain.members { member.node < founders and member.present_from == 0 }
   claim result.has_announced(Chain {}) and result.used.is_empty()
+  claim every node: NodeId { result.boot_of(node) is none }
 
   var coordinator = Coordinator {}
   coordinator.reorder(List.filled_by(founders, node => Member { node }))
@@ -70,6 +71,7 @@ pub fn Coordinator.tick(edit self) -> List<Letter> {
         and (if index < at and before < max_silent_ticks { remaining.has(each) })
     }
 
+    invariant @has_learned(old self, none)
     invariant remaining.size <= at
     invariant if remaining.size == at { remaining == @chain.members[..at] }
 

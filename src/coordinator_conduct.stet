@@ -15,11 +15,28 @@ pub spec fn Coordinator.follows(self, earlier: Coordinator) -> Bool {
     })
 }
 
+pub spec fn Coordinator.boot_of(self, node: NodeId) -> Size? { @contacts.get(node)?.boot }
+
+// Every member and boot number that's new here came in a heartbeat. A founder starts at boot 0.
+spec fn Coordinator.has_learned(self, earlier: Coordinator, message: ForCoordinator?) -> Bool {
+  every node: NodeId {
+    if message is some(:heartbeat(beat)) and beat.node == node {
+      @boot_of(node) == beat.boot
+    } else {
+      (if @chain.has(node) { earlier.chain.has(node) })
+        and (@boot_of(node) == earlier.boot_of(node)
+          or (@boot_of(node) == 0 and earlier.chain.has(node)))
+    }
+  }
+}
+
 // `message` is the one that the coordinator has just handled, if any.
 pub spec fn Coordinator.may_send(self, message: ForCoordinator?, letter: Letter) -> Bool {
   match letter {
-    :to_node(node, :announcement(news)) =>
-      news.chain == @chain and @chain.has(node) and (if news.is_in_use { @used.has(@chain.epoch) })
+    :to_node(node, :announcement(news)) => news.chain == @chain
+      and @chain.has(node)
+      and news.boot == @boot_of(node)
+      and (if news.is_in_use { @used.has(@chain.epoch) })
     :order_for_narrators(chain) => chain == @chain
     :answer(:saved(id, epoch)) => message == some(:first_save(id, epoch)) and @used.has(epoch)
     :answer(:no_such_take(request)) => message == some(:not_here(request, @chain.epoch))
@@ -40,6 +57,7 @@ pub spec fn Coordinator.has_handled(
   letters: [Letter],
 ) -> Bool {
   @follows(earlier)
+    and @has_learned(earlier, message)
     and (every epoch: Epoch {
       if @used.has(epoch) and not earlier.used.has(epoch) {
         message is some(:first_save(_, saved_in)) and saved_in == epoch

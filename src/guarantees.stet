@@ -1,8 +1,8 @@
 // What's true of every Cluster, and so after any series of steps, with any number of nodes.
-import ./chains { NodeId }
+import ./chains { Epoch, NodeId }
 import ./clusters { Cluster }
 import ./studios { Studio }
-import ./takes { Take }
+import ./takes { Take, TakeId }
 import ./worlds
 
 pub proof fn every_member_stores_a_take_before_it_is_acknowledged(cluster: Cluster) {
@@ -58,6 +58,20 @@ pub proof fn a_copy_that_knows_the_order_is_up_to_date(cluster: Cluster) {
     if member.is_copy and cluster.nodes[member.node].chain == cluster.coordinator.chain {
       cluster.world().is_up_to_date(member.node)
     }
+  }
+}
+
+// No late letter can make a node answer reads before it has every take that was saved while it was
+// away. `Node.receive` claims that it answers only if it `serves_reads`.
+pub proof fn a_returning_node_answers_only_once_it_has_caught_up(cluster: Cluster, node: NodeId) {
+  require node < cluster.nodes.size, cluster.nodes[node].serves_reads()
+  claim every id: TakeId, epoch: Epoch {
+    if cluster.world().is_saved(id, epoch)
+        and epoch <= cluster.record.started_in(node, cluster.nodes[node].boot) {
+      cluster.nodes[node].shelf.has(id)
+    }
+  } by {
+    worlds.returned_node_has(cluster.world(), node, id, epoch)
   }
 }
 

@@ -5,6 +5,7 @@ part of nodes
 // A node forgets nothing, and passes on nothing more in an epoch that it has left.
 pub spec fn Node.follows(self, earlier: Node) -> Bool {
   @id == earlier.id
+    and @boot >= earlier.boot
     and @chain.epoch >= earlier.chain.epoch
     and @complete_before >= earlier.complete_before
     and @shelf.follows(earlier.shelf)
@@ -20,6 +21,7 @@ pub spec fn Node.is_blank(self) -> Bool {
   @chain == Chain {}
     and @complete_before == 0
     and not @is_chain_in_use
+    and not @has_checked_in
     and @shelf.audio.is_empty()
     and @compared.is_empty()
     and @awaiting_receipt.is_empty()
@@ -31,6 +33,7 @@ pub spec fn Node.has_passed(self, epoch: Epoch, id: TakeId) -> Bool { @passed.ha
 pub spec fn Node.has_learned(self, earlier: Node, message: ForNode?) -> Bool {
   (@chain == earlier.chain or (message is some(:announcement(news)) and @chain == news.chain))
     and (if @is_chain_in_use { @knows_chain_is_in_use(earlier, message) })
+    and (if @has_checked_in { @knows_it_has_checked_in(earlier, message) })
     and @knows_complete_before(earlier, message)
     and (every source: NodeId { @knows_compared(earlier, message, source) })
     and (every id, audio in @shelf.audio {
@@ -47,6 +50,13 @@ spec fn Node.knows_chain_is_in_use(self, earlier: Node, message: ForNode?) -> Bo
     or (message is some(:announcement(news))
       and news.is_in_use
       and news.chain.epoch == @chain.epoch)
+}
+
+spec fn Node.knows_it_has_checked_in(self, earlier: Node, message: ForNode?) -> Bool {
+  (earlier.has_checked_in and @boot == earlier.boot)
+    or (message is some(:announcement(news))
+      and news.boot == @boot
+      and news.chain.epoch <= @chain.epoch)
 }
 
 spec fn Node.knows_complete_before(self, earlier: Node, message: ForNode?) -> Bool {
@@ -91,7 +101,7 @@ pub spec fn Node.may_send(self, message: ForNode?, letter: Letter) -> Bool {
       and epoch == @chain.epoch
       and not @shelf.has(request.id)
     :to_coordinator(:heartbeat(beat)) =>
-      beat.node == @id and beat.complete_before == @complete_before
+      beat.node == @id and beat.boot == @boot and beat.complete_before == @complete_before
     :to_node(_, :listing(page)) => @is_caught_up()
       and page.source == @id
       and page.epoch == @chain.epoch

@@ -34,7 +34,7 @@ pub type Node {
   }
 
 pub fn Node.new(id: NodeId) -> Node {
-  claim result.id == id and result.is_blank()
+  claim result.id == id and result.boot == 0 and result.is_blank()
 
   Node { id }
 }
@@ -51,6 +51,7 @@ pub spec fn Node.serves_reads(self) -> Bool {
 // Starts the node again after a crash.
 pub fn Node.restart(edit self) {
   claim @has_handled(old self, none, []) and not @serves_reads()
+  claim @boot == old @boot + 1
 
   @boot += 1
   @forwarded.clear()
@@ -76,7 +77,7 @@ pub fn Node.heartbeat(self) -> Letter {
 }
 
 pub fn Node.receive(edit self, message: ForNode) -> List<Letter> {
-  claim @has_handled(old self, message, result)
+  claim @has_handled(old self, message, result) and @boot == old @boot
   claim if message is :announcement(news) { @has_heard(old self, news) }
   claim if message is :download(request) {
     if not @serves_reads() {

@@ -18,6 +18,14 @@ pub proof fn copy_has(world: World, member: Member, id: TakeId) {
   claim member.node < world.nodes.size and world.nodes[member.node].shelf.has(id)
 }
 
+pub proof fn returned_node_has(world: World, node: NodeId, id: TakeId, epoch: Epoch) {
+  require world.is_sound(), node < world.nodes.size, world.nodes[node].serves_reads()
+  require world.is_saved(id, epoch), epoch <= world.record.started_in(node, world.nodes[node].boot)
+  claim world.nodes[node].shelf.has(id)
+
+  caught_up_node_has(world, world.nodes[node], id, epoch)
+}
+
 spec fn World.includes(self, node: Node) -> Bool {
   node.id < @nodes.size and identical(@nodes[node.id], node)
 }
@@ -71,7 +79,10 @@ proof fn comparison_advances(
 
 proof fn node_learns_truth(world: World, earlier: Node, node: Node, message: ForNode?) {
   require world.includes(node), world.is_right(earlier)
-  require if message is some(heard) { world.is_true_for_node(heard) }
+  require if message is some(heard) {
+    world.is_true_for_node(heard) and world.is_meant_for(node.id, heard)
+  }
+
   require node.follows(earlier), node.has_learned(earlier, message)
   claim world.is_right(node)
 
@@ -90,7 +101,7 @@ proof fn blank_nodes_are_right(world: World) {
 
 pub proof fn starts_sound(world: World) {
   require world.coordinator.has_announced(Chain {}), world.record.acknowledged.is_empty()
-  require world.coordinator.used.is_empty()
+  require world.coordinator.used.is_empty(), world.knows_only_the_past()
   require every at, node in world.nodes { node.id == at and node.is_blank() }
   require every member in world.coordinator.chain.members { world.has_caught_up(member) }
   claim world.is_sound()
@@ -98,7 +109,7 @@ pub proof fn starts_sound(world: World) {
 
 // A later world is sound if whatever is new in it is right.
 pub proof fn stays_sound(earlier: World, later: World) {
-  require earlier.is_sound(), later.follows(earlier)
+  require earlier.is_sound(), later.follows(earlier), later.knows_only_the_past()
   require every at, node in later.nodes {
     (at < earlier.nodes.size and identical(node, earlier.nodes[at]))
       or (node.id == at and (node.is_blank() or later.is_right(node)))
@@ -147,7 +158,9 @@ pub spec fn World.is_after_node_step(
     and identical(@record, earlier.record)
     and (every other, node in @nodes { other == at or identical(node, earlier.nodes[other]) })
     and @nodes[at].has_handled(earlier.nodes[at], message, letters)
-    and (if message is some(heard) { earlier.is_true_for_node(heard) and is_meant_for(at, heard) })
+    and (if message is some(heard) {
+      earlier.is_true_for_node(heard) and earlier.is_meant_for(at, heard)
+    })
 }
 
 pub proof fn node_step_is_sound(

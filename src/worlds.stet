@@ -10,12 +10,22 @@ import ./takes { Take, TakeId }
 
 part lasting_facts, sound_steps, up_to_date
 
-// What the narrators have done and heard.
+// What the narrators have done and heard, and when the nodes started.
 pub spec data Record {
   uploaded: SpecSet<Take> = SpecSet<Take>(),
   acknowledged: SpecMap<TakeId, Epoch> = SpecMap<TakeId, Epoch>(),
   // The reads that were sent before their take was acknowledged.
   early_reads: SpecSet<Read> = SpecSet<Read>(),
+  // The coordinator's epoch at each boot of each node, apart from a founder's first.
+  starts: SpecMap<(NodeId, Size), Epoch> = SpecMap<(NodeId, Size), Epoch>(),
+}
+
+pub spec fn Record.started_in(self, node: NodeId, boot: Size) -> Epoch {
+  @starts.get((node, boot)) else 0
+}
+
+pub spec fn Record.after_starting(self, node: NodeId, boot: Size, epoch: Epoch) -> Record {
+  Record { ..self, starts: @starts.with_entry((node, boot), epoch) }
 }
 
 // It was uploaded, and no other audio was uploaded under its name. Narrators are trusted to keep to
@@ -121,14 +131,25 @@ pub spec fn World.is_true_for_node(self, message: ForNode) -> Bool {
   }
 }
 
-spec fn is_meant_for(node: NodeId, message: ForNode) -> Bool {
-  if message is :announcement(news) { news.chain.has(node) }
+spec fn World.has_booted(self, node: NodeId, boot: Size) -> Bool {
+  node < @nodes.size and boot <= @nodes[node].boot
+}
+
+// This chain wasn't yet replaced when that boot of the node began.
+spec fn World.is_news(self, chain: Chain, node: NodeId, boot: Size) -> Bool {
+  @has_booted(node, boot) and @record.started_in(node, boot) <= chain.epoch
+}
+
+pub spec fn World.is_meant_for(self, node: NodeId, message: ForNode) -> Bool {
+  if message is :announcement(news) {
+    news.chain.has(node) and (if news.boot is some(boot) { @is_news(news.chain, node, boot) })
+  }
 }
 
 pub spec fn World.is_true_for_coordinator(self, message: ForCoordinator) -> Bool {
   match message {
-    :heartbeat(beat) =>
-      beat.node < @nodes.size and beat.complete_before <= @nodes[beat.node].complete_before
+    :heartbeat(beat) => @has_booted(beat.node, beat.boot)
+      and beat.complete_before <= @nodes[beat.node].complete_before
     :first_save(id, epoch) => @has_reached(id, epoch, @members(epoch).size)
     :not_here(request, epoch) => @record.early_reads.has(request) or epoch < @epoch()
     :which_chain => true
@@ -138,7 +159,7 @@ pub spec fn World.is_true_for_coordinator(self, message: ForCoordinator) -> Bool
 pub spec fn World.is_true(self, letter: Letter) -> Bool {
   opaque
   match letter {
-    :to_node(node, message) => @is_true_for_node(message) and is_meant_for(node, message)
+    :to_node(node, message) => @is_true_for_node(message) and @is_meant_for(node, message)
     :to_coordinator(message) => @is_true_for_coordinator(message)
     :order_for_narrators(_) => true
     :answer(:saved(id, epoch)) => @is_saved(id, epoch)
@@ -161,6 +182,7 @@ pub spec fn World.is_right(self, node: Node) -> Bool {
   opaque
   @coordinator.has_announced(node.chain)
     and (if node.is_chain_in_use { @coordinator.used.has(node.chain.epoch) })
+    and (if node.has_checked_in { @is_news(node.chain, node.id, node.boot) })
     and @is_complete(node, node.complete_before)
     and (every source: NodeId { @has_compared(node, source) })
     and (every id, audio in node.shelf.audio { @record.uploaded.has(Take { id, audio }) })
@@ -178,9 +200,19 @@ spec fn World.is_known(self, epoch: Epoch) -> Bool {
   }
 }
 
+// The coordinator has heard of no node or boot that's yet to come.
+pub spec fn World.knows_only_the_past(self) -> Bool {
+  every node: NodeId {
+    (if @coordinator.chain.has(node) { node < @nodes.size })
+      and (if @coordinator.boot_of(node) is some(boot) { @has_booted(node, boot) })
+      and (every boot: Size { @record.started_in(node, boot) <= @epoch() })
+  }
+}
+
 pub spec fn World.is_sound(self) -> Bool {
   opaque
   @coordinator.has_announced(Chain {})
+    and @knows_only_the_past()
     and (every at, node in @nodes { node.id == at and @is_right(node) })
     and (every member in @coordinator.chain.members {
       if member.is_copy { @has_caught_up(member) }
@@ -199,4 +231,9 @@ pub spec fn World.follows(self, earlier: World) -> Bool {
     and @record.uploaded.has_all(earlier.record.uploaded)
     and @record.early_reads.has_all(earlier.record.early_reads)
     and (every id, _ in earlier.record.acknowledged { @record.acknowledged.has(id) })
+    and (every node: NodeId, boot: Size {
+      if earlier.has_booted(node, boot) {
+        @record.started_in(node, boot) == earlier.record.started_in(node, boot)
+      }
+    })
 }
