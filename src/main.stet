@@ -26,17 +26,24 @@ fn print_lines(lines: [Text]) {
 }
 
 // A storm always leaves an up-to-date node, so it also has to end with everything answered.
-fn has_passed(studio: Studio) -> Bool { studio.audit.violations.is_empty() and studio.is_settled() }
+fn storm_problems(studio: Studio) -> List<Text> {
+  var problems = reports.broken_rules(studio)
+  if not studio.is_settled() { problems.push("the chain didn't recover after the storm") }
+  problems
+}
+
+fn has_passed(studio: Studio) -> Bool { storm_problems(studio).is_empty() }
+
+// Prints how a run went, and returns the exit code.
+fn report(studio: Studio, problems: [Text], shows_timeline: Bool) -> u8 {
+  if shows_timeline { print_lines(reports.timeline(studio) + [""]) }
+  print_lines(reports.summary(studio, problems))
+  if problems.is_empty() { 0 } else { 1 }
+}
 
 fn run_storm(settings: Settings, shows_timeline: Bool) -> u8 {
   studio = storms.run(settings)
-  if shows_timeline { print_lines(reports.timeline(studio) + [""]) }
-  print_lines(reports.summary(studio))
-  if not studio.is_settled() {
-    Console.print("BROKEN    the chain didn't recover after the storm")
-  }
-
-  if has_passed(studio) { 0 } else { 1 }
+  report(studio, storm_problems(studio), shows_timeline)
 }
 
 fn sweep(runs: Count, settings: Settings) -> u8 {
@@ -61,8 +68,7 @@ fn play(path: Path, stage: Stage) -> u8 {
     return io.report(2, "keeper: line {e.number}: {system.unquoted_line(e.problem)}")
   }
 
-  print_lines(reports.timeline(studio) + [""] + reports.summary(studio))
-  if studio.audit.violations.is_empty() { 0 } else { 1 }
+  report(studio, reports.broken_rules(studio), shows_timeline: true)
 }
 
 fn main() -> u8 {

@@ -4,12 +4,13 @@ import ./takes
 
 const rejoin_story: Str = embed "../stories/rejoin.txt"
 const rejoin_output: Str = embed "../test/rejoin.out"
+const doom_story = "upload ann/ch1/take1\nwait 1s\ndestroy n1\nread ann/ch1/take1 by bo"
 
 fn with_tool(scene: fn()) {
   scenarios.run(
     main,
     autostart: false,
-    files: [("rejoin", rejoin_story), ("bad", "crash n4")],
+    files: [("rejoin", rejoin_story), ("bad", "crash n4"), ("doom", doom_story)],
     scene,
   )
 }
@@ -69,5 +70,15 @@ test "play prints what happened in a story, or what's wrong with it" with scenar
       == CommandResult { exit_code: 2, stderr: "keeper: line 1: expected a node from n1 to n3\n" }
     expect run_command("play x")
       == CommandResult { exit_code: 2, stderr: "keeper: \"x\": no such file or folder\n" }
+  })
+}
+
+test "a story reports the requests that are still waiting, and still exits with 0" with scenarios {
+  with_tool(() => {
+    result = run_command("play doom --nodes 1")
+    expect result.exit_code == 0
+    expect result.stdout.ends_with(
+      "disks     none are left\naudit     no rule was broken\nwaiting   1 request had no answer\n"
+    )
   })
 }

@@ -6,7 +6,12 @@ pub fn timeline(studio: Studio) -> List<Text> {
   studio.timeline.map(entry => "{seconds(entry.at).pad_start(8)}  {entry.text}")
 }
 
-pub fn summary(studio: Studio) -> List<Text> {
+pub fn broken_rules(studio: Studio) -> List<Text> {
+  studio.audit.violations.map(violation => violation.text())
+}
+
+// `problems` is all that went wrong in the run.
+pub fn summary(studio: Studio, problems: [Text]) -> List<Text> {
   network = studio.network
   narrators = studio.narrators
   tally = studio.tally
@@ -24,8 +29,8 @@ pub fn summary(studio: Studio) -> List<Text> {
     "disks     {disks(studio)}",
   ]
 
-  for violation in studio.audit.violations { lines.push("BROKEN    {violation.text()}") }
-  if studio.audit.violations.is_empty() { lines.push("audit     no rule was broken") }
+  for problem in problems { lines.push("BROKEN    {problem}") }
+  if problems.is_empty() { lines.push("audit     no rule was broken") }
   if narrators.unanswered() > 0 {
     lines.push("waiting   {narrators.unanswered().with_noun("request", "requests")} had no answer")
   }
