@@ -18,6 +18,7 @@
 - A tail that was removed without knowing it, and hasn't crashed, still gives out the takes that it has.
 - A node that's sent other audio under a name that it holds keeps its own, and neither passes on nor acknowledges the new audio.
 - A storm destroys a node only while another that counts as a copy still has its disk, and skips a fault if no node is running. A story may destroy them all.
+- In a storm, one fault in six cuts off the tail, if it's running. Around each repair, a mistaken narrator asks the struck node three times for the take that was last acknowledged. Those count as reads, and are retried at the tail.
 - After a storm, the network heals, every node returns or is replaced, and every take is read once more.
 - A story ends once all is quiet, or it's clear that it won't be. Requests that are still waiting are reported, and don't change its exit code.
 - The narrators have at most 64 requests open between them, and retry each after half a second.

@@ -1,6 +1,6 @@
 // The narrators' side: they send uploads to the head and reads to the tail, and retry each one
 // until it's answered.
-import ./chains { Chain }
+import ./chains { Chain, NodeId }
 import ./clusters { Request }
 import ./mail { Answer, Read }
 import ./takes { NarratorId, Take, TakeId }
@@ -10,7 +10,7 @@ const retry_after = 500ms
 // Further jobs wait their turn, so that an outage doesn't end in a flood of retries.
 const max_open_jobs = 64
 
-type Job = upload(Take) | download(Read)
+type Job = upload(Take) | download(Read, first_asked: NodeId?)
 data OpenJob { job: Job, sent_at: Duration? = none }
 
 pub type Narrators {
@@ -42,8 +42,9 @@ pub fn Narrators.upload(edit self, take recording: Take) {
   @uploads += 1
 }
 
-pub fn Narrators.download(edit self, reader: NarratorId, id: TakeId) {
-  @waiting.push_back(:download(Read { reader, number: @reads, id }))
+// A reader who is mistaken about the tail sends the first attempt to `first_asked`.
+pub fn Narrators.download(edit self, reader: NarratorId, id: TakeId, first_asked: NodeId? = none) {
+  @waiting.push_back(:download(Read { reader, number: @reads, id }, first_asked))
   @reads += 1
 }
 
@@ -81,24 +82,25 @@ pub fn Narrators.requests(edit self, now: Duration) -> List<Request> {
       is_order_in_doubt = true
     }
 
+    if open.request(@chain) is some(request) { requests.push(request) }
     open.sent_at = now
-    if open.job.request(@chain) is some(request) { requests.push(request) }
   }
 
   if is_order_in_doubt { requests.push(:which_chain) }
   requests
 }
 
-fn Job.request(self, chain: Chain) -> Request? {
-  match self {
+fn OpenJob.request(self, chain: Chain) -> Request? {
+  match @job {
     :upload(recording) => :upload((try chain.members.first()).node, recording)
-    :download(wanted) => :download((try chain.members.last()).node, wanted)
+    :download(wanted, some(node)) if @sent_at is none => :download(node, wanted)
+    :download(wanted, _) => :download((try chain.members.last()).node, wanted)
   }
 }
 
 fn Job.is_answered_by(self, answer: Answer) -> Bool {
   match answer {
     :saved(id, _) => self is :upload(recording) and recording.id == id
-    :found(wanted, _) | :no_such_take(wanted) => self == :download(wanted)
+    :found(wanted, _) | :no_such_take(wanted) => self is :download(asked, _) and asked == wanted
   }
 }

@@ -27,6 +27,14 @@ test "a late answer to an earlier read doesn't answer a later one" {
   expect not narrators.hear_answer(:no_such_take(read_of(1)))
 }
 
+test "a read that first goes to the wrong node is retried at the tail" {
+  var narrators = Narrators(chain_of(2, [0, 1]))
+  narrators.download(1, sample(1).id, first_asked: 2)
+  expect narrators.requests(0s) == [:download(2, read_of(1))]
+  expect narrators.requests(500ms) == [:download(1, read_of(1)), :which_chain]
+  expect narrators.hear_answer(:found(read_of(1), sample(1).audio))
+}
+
 test "with an empty chain, narrators keep asking for the order" {
   var narrators = Narrators(chain_of(2, []))
   narrators.upload(sample(1))

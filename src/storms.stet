@@ -26,9 +26,10 @@ pub Settings is cli.Cli
 
 const takes_per_chapter = 3
 const longest_outage = 4s
+const rejoining_time = 200ms  // about how long a node takes to get back in and catch up
 
 // Takes and faults are numbered from 0.
-type Cue = upload(Size) | download(Size) | strike(Size) | repair(Size)
+type Cue = upload(Size) | download(Size) | strike(Size) | repair(Size) | ask_victim(Size)
 
 pub fn run(settings: Settings) -> Studio {
   var studio = storm(settings)
@@ -55,7 +56,13 @@ fn storm(settings: Settings) -> Studio {
       :upload(number) => studio.upload(settings.take_id(number))
       :download(number) => studio.download(rng.below(settings.narrators), settings.take_id(number))
       :strike(fault) => if strike(edit studio, edit rng) is some(node) { victims[fault] = node }
-      :repair(fault) => if victims.swap_remove(fault) is some(node) { repair(edit studio, node) }
+      :repair(fault) => if edit victims.get(fault) is some(node) {
+        node = repair(edit studio, node)
+      }
+      :ask_victim(fault) => if victims.get(fault) is some(node)
+          and studio.last_acknowledged is some(id) {
+        studio.download(rng.below(settings.narrators), id, first_asked: node)
+      }
     }
   }
 
@@ -80,8 +87,16 @@ fn plan(settings: Settings, edit rng: Rng) -> List<(Duration, Cue)> {
 
   for fault in 0..settings.faults {
     at = up_to(end, edit rng)
+    repaired_at = min(at + up_to(longest_outage, edit rng), end)
     cues.push((at, :strike(fault)))
-    cues.push((min(at + up_to(longest_outage, edit rng), end), :repair(fault)))
+    cues.push((repaired_at, :repair(fault)))
+
+    // Narrators who know the order never ask a node that's behind, which would leave rules 3 and 4
+    // untried. So a mistaken one asks the victim for the newest take: while it's still away, as it
+    // returns, and while it catches up.
+    for offset in [-rejoining_time, 0s, up_to(rejoining_time, edit rng)] {
+      cues.push((min(max(repaired_at + offset, at), end), :ask_victim(fault)))
+    }
   }
 
   cues.sort_by(((at, _)) => at)
@@ -104,6 +119,14 @@ fn Settings.take_id(self, number: Size) -> TakeId {
 
 // Returns the node that it struck, or none if no node was running.
 fn strike(edit studio: Studio, edit rng: Rng) -> NodeId? {
+  // A tail that's removed without knowing it is the hardest case for rule 3, and would be rare if
+  // it were left to chance.
+  tail = studio.cluster.coordinator.chain.members.last()?.node
+  if rng.below(6) == 0 and tail is some(node) and studio.statuses[node] is :running {
+    studio.inflict(:cut, node)
+    return node
+  }
+
   all = studio.cluster.nodes.map(node => node.id)
   victim = try rng.choice(all.filter(node => studio.statuses[node] is :running))
   event: Event = match rng.below(5) {
@@ -123,11 +146,17 @@ fn has_another_copy(studio: Studio, node: NodeId) -> Bool {
   })
 }
 
-fn repair(edit studio: Studio, node: NodeId) {
+// Returns the node that now runs in that one's place.
+fn repair(edit studio: Studio, node: NodeId) -> NodeId {
   match studio.statuses[node] {
     :crashed => studio.inflict(:restart, node)
     :cut_off => studio.inflict(:reconnect, node)
-    :destroyed => studio.add_node()
+    :destroyed => {
+      studio.add_node()
+      return studio.statuses.size - 1
+    }
     :running => panic("a node is repaired once for each time that it's struck")
   }
+
+  node
 }

@@ -47,6 +47,7 @@ pub type Studio {
   pub readonly audit: Audit,
   pub readonly timeline: List<Entry> = [],
   pub readonly tally: Tally = Tally {},
+  pub readonly last_acknowledged: TakeId? = none,
   next_tick: Duration = 0s,
   next_unsent: Ticket = 0,
 }
@@ -78,9 +79,10 @@ pub fn Studio.upload(edit self, id: TakeId) {
   @submit_requests()
 }
 
-pub fn Studio.download(edit self, reader: NarratorId, id: TakeId) {
-  @note("{narrator_name(reader)} asks for {take_name(id)}")
-  @narrators.download(reader, id)
+pub fn Studio.download(edit self, reader: NarratorId, id: TakeId, first_asked: NodeId? = none) {
+  asks = if first_asked is some(node) { "asks {node_name(node)}" } else { "asks" }
+  @note("{narrator_name(reader)} {asks} for {take_name(id)}")
+  @narrators.download(reader, id, first_asked)
   @submit_requests()
 }
 
@@ -203,6 +205,7 @@ fn Studio.hear_answer(edit self, answer: Answer) {
   match answer {
     :saved(id, _) => {
       @tally.saved += 1
+      @last_acknowledged = id
       @note("{take_name(id)} is acknowledged")
     }
     :found(wanted, audio) => {

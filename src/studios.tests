@@ -86,3 +86,22 @@ test "a node that's cut off is removed without knowing it" (seed: Int) {
   expect order_text(studio.cluster.coordinator.chain) == "n1 > n2"
   expect order_text(studio.cluster.nodes[2].chain) == "n1 > n2 > n3"
 }
+
+test "a removed tail gives out what it has, and can't deny what a later chain saved" (seed: Int) {
+  var studio = with_one_take(seed)
+  studio.inflict(:cut, 2)
+  studio.wait(1s)
+  studio.upload(second)
+  studio.wait(2s)
+  expect studio.last_acknowledged == second and not studio.cluster.nodes[2].shelf.has(second)
+
+  // Its letters reach the coordinator again, but the new order hasn't reached it yet.
+  studio.inflict(:reconnect, 2)
+  for id in [first, second] { studio.download(1, id, first_asked: 2) }
+  studio.wait(15ms)
+  expect studio.cluster.nodes[2].chain.epoch == 1
+  expect studio.tally.found == 1 and studio.tally.not_found == 0
+
+  studio.wait(1s)
+  expect studio.tally.found == 2 and studio.audit.violations.is_empty()
+}

@@ -82,6 +82,19 @@ plant "rule 2, catching up skips the missed takes" catch_up.stet \
 expect_caught "$node counted as a copy without $take" 45
 expect_story "n4 counted as a copy without ann/ch1/take1" 'upload ann/ch1/take1' 'wait 1s' 'add'
 
+plant "rule 3, a removed tail denies a take" coordination.stet \
+  ':not_here(request, epoch) => {' ':not_here(request, _) => {
+      epoch = @chain.epoch'
+expect_caught "$take was saved, and then said not to exist" 35
+
+plant "rule 4, a restarted tail answers before it checks in" nodes.stet \
+  '@has_checked_in = false' ''
+expect_caught "$node answered a read before it had $take" 35
+
+plant "rule 4, a node answers while it catches up" nodes.stet \
+  'is_tail and @has_checked_in and @is_caught_up()' '@has_checked_in'
+expect_caught "$node answered a read before it had $take" 45
+
 plant "rule 5, a retry is stored again" shelves.stet \
   'if @has(recording.id) { return }' ''
 expect_caught "$node has one $take too many" 45
