@@ -81,8 +81,15 @@ pub fn Audit.see(edit self, nodes: [Node], sender: NodeId?, letter: Letter) {
   }
 }
 
-// Checks that each disk has at most one take for each upload.
+// Checks that each disk has at most one take for each upload, and that no copy has lost or changed
+// a take since it was seen there.
 pub fn Audit.check_disks(edit self, nodes: [Node]) {
+  for member in @chains[@epoch].members.filter(member => member.is_copy) {
+    if @saved.keys().first_where(id => not @is_on(nodes[member.node], id)) is some(id) {
+      @violations.add(:copy_lacks(id, member.node))
+    }
+  }
+
   for node in nodes {
     var seen = Set<TakeId>()
     for id in node.shelf.ids {

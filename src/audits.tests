@@ -66,3 +66,14 @@ test "the audit catches a take that nobody uploaded" {
   scene.audit.check_disks(scene.nodes)
   expect scene.audit.violations.keys() == [:extra_take(sample(2).id, 0)]
 }
+
+test "the audit catches a copy that loses or changes a take that it once had" {
+  var scene = after_one_save()
+  scene.nodes[0] = Node(0)
+  if each(false, true) {
+    _ = scene.nodes[0].receive(:fetched([Take { id, audio: [0] }]))
+  }
+
+  scene.audit.check_disks(scene.nodes)
+  expect scene.audit.violations.keys() == [:copy_lacks(id, 0)]
+}

@@ -82,6 +82,12 @@ plant "rule 2, catching up skips the missed takes" catch_up.stet \
 expect_caught "$node counted as a copy without $take" 45
 expect_story "n4 counted as a copy without ann/ch1/take1" 'upload ann/ch1/take1' 'wait 1s' 'add'
 
+plant "rule 2, a crash wipes the disk" nodes.stet \
+  '@boot += 1' '@boot += 1
+  @shelf = Shelf()'
+expect_story "n1 counted as a copy without ann/ch1/take1" \
+  'upload ann/ch1/take1' 'wait 1s' 'crash n1' 'restart n1'
+
 plant "rule 3, a removed tail denies a take" coordination.stet \
   ':not_here(request, epoch) => {' ':not_here(request, _) => {
       epoch = @chain.epoch'
