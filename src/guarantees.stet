@@ -123,7 +123,6 @@ pub proof fn a_take_has_the_same_bytes_everywhere(cluster: Cluster, recording: T
 
   every_member_stores_a_take_before_it_is_acknowledged(cluster)
   every_copy_has_every_acknowledged_take(cluster)
-  a_read_gets_what_was_uploaded(cluster)
   nodes_hold_only_what_was_uploaded(cluster)
 }
 

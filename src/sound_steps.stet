@@ -73,8 +73,6 @@ proof fn comparison_advances(
     node.has_learned(earlier, message)
   require if message is some(:listing(page)) { world.is_true_listing(page) }
   claim world.has_compared(node, source)
-
-  unfold world.has_compared(earlier, source)
 }
 
 proof fn node_learns_truth(world: World, earlier: Node, node: Node, message: ForNode?) {

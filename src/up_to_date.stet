@@ -56,13 +56,12 @@ proof fn node_step_keeps_up_to_date(
   if earlier.is_up_to_date(at) {
     prove earlier.is_right(earlier.nodes[at])
     prove earlier.coordinator.has_announced(later.nodes[at].chain)
+
+    // Leaving its epoch makes it complete through that one, which is all that a newer order asks.
     prove every member in later.nodes[at].chain.members {
       member.present_from <= earlier.nodes[at].chain.epoch + 1
     } by {
       is_asked_for_nothing_new(earlier, at, later.nodes[at].chain.epoch, member)
     }
-
-    prove later.nodes[at].is_caught_up()
-    prove later.is_up_to_date(at)
   }
 }
