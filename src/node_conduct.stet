@@ -95,9 +95,11 @@ pub spec fn Node.may_send(self, message: ForNode?, letter: Letter) -> Bool {
       and @has_relayed(message, hop.recording.id, hop.epoch, hop.position - 1)
     :to_coordinator(:first_save(id, epoch)) => @may_acknowledge(message, id, epoch)
     :answer(:saved(id, epoch)) => @is_chain_in_use and @may_acknowledge(message, id, epoch)
-    :answer(:found(request, audio)) => @is_caught_up() and @shelf.audio.get(request.id) == audio
+    :answer(:found(request, audio)) => message == some(:download(request))
+      and @serves_reads()
+      and @shelf.audio.get(request.id) == audio
     :to_coordinator(:not_here(request, epoch)) => message == some(:download(request))
-      and @is_caught_up()
+      and @serves_reads()
       and epoch == @chain.epoch
       and not @shelf.has(request.id)
     :to_coordinator(:heartbeat(beat)) =>
