@@ -36,6 +36,13 @@ test "a removed node that missed nothing is let in by one heartbeat, and counted
   expect cluster.coordinator.chain.member(node)?.is_copy == true
 }
 
+test "any one node counts as a copy after two heartbeats" {
+  var cluster = if each(false, true) { deserted() } else { with_one_take() }
+  node = each(0..3)
+  count_as_copy(edit cluster, node)
+  expect cluster.coordinator.chain.member(node)?.is_copy == true
+}
+
 test "any one node gives out the take, whether or not it crashed or was removed" {
   var cluster = if each(false, true) { deserted() } else { with_one_take() }
   node = each(0..3)
