@@ -28,6 +28,10 @@ test "the rules hold on any network" (
   expect_all_kept(Settings { seed, nodes, loss, repeat, late, takes: 10, duration: 8s, faults: 4 })
 }
 
+test "a chain recovers after the last late heartbeat of a destroyed node" {
+  expect_all_kept(Settings { seed: 62, takes: 4, delay: 300ms, late: 100 })
+}
+
 test "the rules hold while nodes catch up on many pages" {
   expect_all_kept(Settings { seed: each(1..=3), takes: 600, duration: 20s, faults: 12 })
 }
