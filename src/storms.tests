@@ -1,4 +1,5 @@
 type Few = Int where 1 <= it <= 5
+type Doublings = Int where 0 <= it <= 20
 
 fn expect_all_kept(settings: Settings) {
   studio = run(settings)
@@ -26,6 +27,17 @@ test "the rules hold on any network" (
   late: Percent,
 ) {
   expect_all_kept(Settings { seed, nodes, loss, repeat, late, takes: 10, duration: 8s, faults: 4 })
+}
+
+// Every storm leaves an up-to-date node and then heals, so none may be reported as broken.
+test "a chain recovers however long the storm's letters take" (
+  seed: Int,
+  nodes: Few,
+  takes: Few,
+  late: Percent,
+  doublings: Doublings,
+) {
+  expect_all_kept(Settings { seed, nodes, takes, late, delay: 1ms * 2.pow(doublings) })
 }
 
 test "a chain recovers after the last late heartbeat of a destroyed node" {
