@@ -16,10 +16,11 @@
 ## Other rules
 - A read may find a take that hasn't been acknowledged yet. Until it is, a later read may not find it.
 - A removed node that missed nothing may be listed as "catching up" when it returns, until its next heartbeat.
+- A late heartbeat puts its node back in the chain for half a second, even if it has since crashed or been destroyed. Uploads and reads may wait meanwhile.
 - A tail that was removed without knowing it, and hasn't crashed, still gives out the takes that it has.
 - A node that's sent other audio under a name that it holds keeps its own, and neither passes on nor acknowledges the new audio.
 - A storm destroys a node only while another that counts as a copy still has its disk, and skips a fault if no node is running. A story may destroy them all.
 - In a storm, one fault in six cuts off the tail, if it's running. Around each repair, a mistaken narrator asks the struck node three times for the take that was last acknowledged. Those count as reads, and are retried at the tail.
-- After a storm, the network heals, every node returns or is replaced, and every take is read once more. If the chain doesn't recover, that's reported as a broken rule.
+- After a storm, the network heals, every node returns or is replaced, and every take is read once more. If the chain doesn't recover, even well after the storm's last message has arrived, that's reported as a broken rule.
 - A story ends once all is quiet, or it's clear that it won't be. Requests that are still waiting are reported, and don't change its exit code.
 - The narrators have at most 64 requests open between them, and retry each after half a second.

@@ -27,6 +27,7 @@ pub type Network {
   pub readonly sent: Size = 0,
   pub readonly lost: Size = 0,
   pub readonly repeated: Size = 0,
+  pub readonly last_due: Duration = 0s,  // by then, every letter sent so far will have arrived
   rng: Rng,
   arrivals: Heap<Arrival> = Heap(),
 }
@@ -49,6 +50,7 @@ pub fn Network.send(edit self, ticket: Ticket, now: Duration) -> Bool {
   }
 
   @arrivals.push(Arrival { at, ticket, is_last: true }, is_sooner)
+  @last_due = max(@last_due, at)
   true
 }
 

@@ -31,6 +31,14 @@ test "a repeated letter is marked as the last only the second time" {
   }
 }
 
+test "the network knows when its last letter is due" (seed: Int, late: Percent, repeat: Percent) {
+  var network = Network(random.new(seed)), last = 0s
+  network.conditions = Conditions { late, repeat }
+  for ticket in 0..20 { _ = network.send(ticket, 1s) }
+  while network.next_by(1h) is some(arrival) { last = arrival.at }
+  expect network.last_due == last
+}
+
 test "a letter doesn't arrive before its time" {
   var network = Network(random.new(1))
   expect network.send(0, 1s)

@@ -113,10 +113,12 @@ pub fn Studio.is_settled(self) -> Bool {
     and members.all(member => member.is_copy and @statuses[member.node] is :running)
 }
 
-// Waits until it's settled, or for far longer than that would take on a healthy network.
+// Waits until it's settled, or for far longer than that would take on a healthy network. That time
+// starts once the letters now in flight have arrived, since a late heartbeat puts even a destroyed
+// node back in the chain for a while.
 pub fn Studio.settle(edit self) {
   jobs = @narrators.uploads + @narrators.reads
-  deadline = @now + 10s + 10ms * jobs * @statuses.size
+  deadline = max(@now, @network.last_due) + 10s + 10ms * jobs * @statuses.size
   while not @is_settled() and @now < deadline { @wait(tick_interval) }
 }
 
