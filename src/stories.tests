@@ -22,3 +22,10 @@ test "with every up-to-date node destroyed, a read waits and the take isn't deni
   expect studio.tally.saved == 1 and studio.narrators.unanswered() == 1
   expect studio.audit.violations.is_empty()
 }
+
+test "a node that's cut off stays so through a crash and a restart" {
+  story = "cut n3\ncrash n3\nrestart n3\nwait 2s\n"
+  expect names.order_text(play(story, 3, 1).cluster.coordinator.chain) == "n1 > n2"
+  expect names.order_text(play(story + "reconnect n3", 3, 1).cluster.coordinator.chain)
+    == "n1 > n2 > n3"
+}
