@@ -29,3 +29,29 @@ test "a node that's cut off stays so through a crash and a restart" {
   expect names.order_text(play(story + "reconnect n3", 3, 1).cluster.coordinator.chain)
     == "n1 > n2 > n3"
 }
+
+// Each step changes one thing about a node, and is refused just when there's nothing to change.
+test "a node is in the chain just while it's up and has its link" (events: List<Event>) {
+  var studio = Studio(3, random.new(1))
+  var is_up = true, is_linked = true, exists = true
+  for event in events {
+    before = (is_up, is_linked, exists)
+    if exists {
+      match event {
+        :crash | :restart => is_up = event is :restart
+        :cut | :reconnect => is_linked = event is :reconnect
+        :destroy => exists = false
+      }
+    }
+
+    if (is_up, is_linked, exists) == before {
+      expect perform(edit studio, [event.name, "n3"]) fails BadStep { .. }
+    } else {
+      perform(edit studio, [event.name, "n3"])
+    }
+
+    studio.wait(1s)
+    is_in_chain = studio.cluster.coordinator.chain.member(2) is not none
+    expect is_in_chain == (is_up and is_linked and exists)
+  }
+}
