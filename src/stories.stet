@@ -2,7 +2,7 @@
 import random
 import time
 import ./names { node_name, parse_narrator, parse_node, parse_take }
-import ./studios { Event, Studio, can_happen }
+import ./studios { Event, Studio, status_after }
 import ./takes { TakeId }
 
 pub data BadLine { number: Int, problem: Text }
@@ -42,7 +42,7 @@ fn inflict(edit studio: Studio, event: Event, name: Str) {
   count = studio.statuses.size
   node = parse_node(name, count) else fail expected("a node from n1 to n{count}")
   status = studio.statuses[node]
-  if not can_happen(event, status) {
+  if status_after(event, status) is none {
     fail BadStep { problem: "can't {event.name} {node_name(node)}, which is {status.text}" }
   }
 

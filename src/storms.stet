@@ -155,7 +155,8 @@ fn repair(edit studio: Studio, node: NodeId) -> NodeId {
       studio.add_node()
       return studio.statuses.size - 1
     }
-    :running => panic("a node is repaired once for each time that it's struck")
+    :running | :crashed_and_cut_off =>
+      panic("a node is repaired once for each time that it's struck")
   }
 
   node

@@ -11,29 +11,37 @@ import ./takes { NarratorId, Take, TakeId }
 
 const tick_interval = 50ms
 
-pub table Status | text: Str {
-  running        | "running"
-  cut_off        | "cut off"  // from the coordinator alone, so it's removed while others can still reach it
-  crashed        | "crashed"
-  destroyed      | "destroyed"
+// A node that's cut off has lost its link to the coordinator alone, so it's removed while others
+// can still reach it.
+pub table Status      | text: Str {
+  running             | "running"
+  cut_off             | "cut off"
+  crashed             | "crashed"
+  crashed_and_cut_off | "crashed and cut off"
+  destroyed           | "destroyed"
 }
 
-pub table Event | leads_to: Status | text: Str {
-  crash         | :crashed         | "crashes"
-  restart       | :running         | "restarts"
-  cut           | :cut_off         | "is cut off from the coordinator"
-  reconnect     | :running         | "is reconnected"
-  destroy       | :destroyed       | "is destroyed, with its disk"
+pub table Event | text: Str {
+  crash         | "crashes"
+  restart       | "restarts"
+  cut           | "is cut off from the coordinator"
+  reconnect     | "is reconnected"
+  destroy       | "is destroyed, with its disk"
 }
 
-pub table can_happen(event: Event, status: Status) -> Bool {
-  _          | :destroyed           => false
-  :destroy   | _                    => true
-  :crash     | :running or :cut_off => true
-  :restart   | :crashed             => true
-  :cut       | :running             => true
-  :reconnect | :cut_off             => true
-  _          | _                    => false
+// Returns none if that can't happen to such a node.
+pub table status_after(event: Event, status: Status) -> Status? {
+  _          | :destroyed           => none
+  :destroy   | _                    => :destroyed
+  :crash     | :running             => :crashed
+  :crash     | :cut_off             => :crashed_and_cut_off
+  :restart   | :crashed             => :running
+  :restart   | :crashed_and_cut_off => :cut_off
+  :cut       | :running             => :cut_off
+  :cut       | :crashed             => :crashed_and_cut_off
+  :reconnect | :cut_off             => :running
+  :reconnect | :crashed_and_cut_off => :crashed
+  _          | _                    => none
 }
 
 pub data Entry { at: Duration, text: Text }
@@ -87,11 +95,11 @@ pub fn Studio.download(edit self, reader: NarratorId, id: TakeId, first_asked: N
 }
 
 pub fn Studio.inflict(edit self, event: Event, node: NodeId) {
-  require node < @statuses.size and can_happen(event, @statuses[node])
+  require node < @statuses.size
 
+  @statuses[node] = status_after(event, @statuses[node]) else panic("the caller checks the status")
   @note("{node_name(node)} {event.text}")
   @tally.events.push(event)
-  @statuses[node] = event.leads_to
   if event is :restart {
     @cluster.restart(node)
     @audit.see_restart(node)
