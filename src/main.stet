@@ -17,9 +17,13 @@ type Command =
 data Stage {
   seed: Int = 1,     // decides how long each message takes
   nodes: Count = 3,  // how many nodes the chain starts with
+  answers: Bool,     // print only what the narrators are told, and how it ended
 }
 
 Command is cli.Cli
+
+// How much of a run is printed. The timeline is followed by the summary.
+type View = summary | timeline | answers
 
 fn print_lines(lines: [Text]) {
   for line in lines { Console.print(line) }
@@ -35,15 +39,19 @@ fn storm_problems(studio: Studio) -> List<Text> {
 fn has_passed(studio: Studio) -> Bool { storm_problems(studio).is_empty() }
 
 // Prints how a run went, and returns the exit code.
-fn report(studio: Studio, problems: [Text], shows_timeline: Bool) -> u8 {
-  if shows_timeline { print_lines(reports.timeline(studio) + [""]) }
-  print_lines(reports.summary(studio, problems))
+fn report(studio: Studio, problems: [Text], view: View) -> u8 {
+  print_lines(match view {
+    :summary => reports.summary(studio, problems)
+    :timeline => reports.timeline(studio) + [""] + reports.summary(studio, problems)
+    :answers => reports.answers(studio) + reports.verdict(studio, problems)
+  })
+
   if problems.is_empty() { 0 } else { 1 }
 }
 
-fn run_storm(settings: Settings, shows_timeline: Bool) -> u8 {
+fn run_storm(settings: Settings, view: View) -> u8 {
   studio = storms.run(settings)
-  report(studio, storm_problems(studio), shows_timeline)
+  report(studio, storm_problems(studio), view)
 }
 
 fn sweep(runs: Count, settings: Settings) -> u8 {
@@ -68,14 +76,14 @@ fn play(path: Path, stage: Stage) -> u8 {
     return io.report(2, "keeper: line {e.number}: {system.unquoted_line(e.problem)}")
   }
 
-  report(studio, reports.broken_rules(studio), shows_timeline: true)
+  report(studio, reports.broken_rules(studio), if stage.answers { :answers } else { :timeline })
 }
 
 fn main() -> u8 {
   command = cli.read<Command>("keeper") catch e { return cli.report(e) }
   match command {
-    :run(settings) => run_storm(settings, shows_timeline: false)
-    :trace(settings) => run_storm(settings, shows_timeline: true)
+    :run(settings) => run_storm(settings, :summary)
+    :trace(settings) => run_storm(settings, :timeline)
     :sweep(runs, settings) => sweep(runs, settings)
     :play(story, stage) => play(story.path(), stage)
   }

@@ -82,3 +82,31 @@ test "a story reports the requests that are still waiting, and still exits with 
     )
   })
 }
+
+test "with --answers, play prints only what the narrators are told, and the verdict"
+    with scenarios {
+  with_tool(() => {
+    expect run_command("play rejoin --answers") == CommandResult {
+      stdout: """
+        ann/ch1/take1 is acknowledged
+        ann/ch1/take2 is acknowledged
+        bo is told that there's no ann/ch1/take3
+        bo gets ann/ch1/take2, 132 bytes
+        ann/ch1/take2 is acknowledged
+        audit     no rule was broken
+
+        """,
+    }
+
+    expect run_command("play doom --nodes 1 --answers") == CommandResult {
+      stdout: """
+        ann/ch1/take1 is acknowledged
+        audit     no rule was broken
+        waiting   1 request had no answer
+
+        """,
+    }
+
+    expect run_command("play bad --answers") == run_command("play bad")
+  })
+}

@@ -6,6 +6,11 @@ pub fn timeline(studio: Studio) -> List<Text> {
   studio.timeline.map(entry => "{seconds(entry.at).pad_start(8)}  {entry.text}")
 }
 
+// What the narrators were told, in order.
+pub fn answers(studio: Studio) -> List<Text> {
+  studio.timeline.filter(entry => entry.is_answer).map(entry => entry.text)
+}
+
 pub fn broken_rules(studio: Studio) -> List<Text> {
   studio.audit.violations.map(violation => violation.text())
 }
@@ -16,7 +21,7 @@ pub fn summary(studio: Studio, problems: [Text]) -> List<Text> {
   narrators = studio.narrators
   tally = studio.tally
   chain = studio.cluster.coordinator.chain
-  var lines: List<Text> = [
+  lines: List<Text> = [
     "time      {seconds(studio.now)} simulated",
     "messages  "
       + counts([(network.sent, "sent"), (network.lost, "lost"), (network.repeated, "repeated")]),
@@ -29,10 +34,16 @@ pub fn summary(studio: Studio, problems: [Text]) -> List<Text> {
     "disks     {disks(studio)}",
   ]
 
-  for problem in problems { lines.push("BROKEN    {problem}") }
+  lines + verdict(studio, problems)
+}
+
+// The last lines of the summary, which say whether all went well.
+pub fn verdict(studio: Studio, problems: [Text]) -> List<Text> {
+  var lines = problems.map(problem => "BROKEN    {problem}")
   if problems.is_empty() { lines.push("audit     no rule was broken") }
-  if narrators.unanswered() > 0 {
-    lines.push("waiting   {narrators.unanswered().with_noun("request", "requests")} had no answer")
+  unanswered = studio.narrators.unanswered()
+  if unanswered > 0 {
+    lines.push("waiting   {unanswered.with_noun("request", "requests")} had no answer")
   }
 
   lines

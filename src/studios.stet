@@ -44,7 +44,7 @@ pub table status_after(event: Event, status: Status) -> Status? {
   _          | _                    => none
 }
 
-pub data Entry { at: Duration, text: Text }
+pub data Entry { at: Duration, text: Text, is_answer: Bool = false }
 
 pub type Studio {
   pub network: Network,
@@ -212,22 +212,23 @@ fn Studio.act(edit self, actor: NodeId?, step: fn(edit Cluster)) {
 
 fn Studio.hear_answer(edit self, answer: Answer) {
   if not @narrators.hear_answer(answer) { return }
-  match answer {
+  text = match answer {
     :saved(id, _) => {
       @tally.saved += 1
       @last_acknowledged = id
-      @note("{take_name(id)} is acknowledged")
+      "{take_name(id)} is acknowledged"
     }
     :found(wanted, audio) => {
       @tally.found += 1
-      @note("{narrator_name(wanted.reader)} gets {take_name(wanted.id)}, {audio.size} bytes")
+      "{narrator_name(wanted.reader)} gets {take_name(wanted.id)}, {audio.size} bytes"
     }
     :no_such_take(wanted) => {
       @tally.not_found += 1
-      @note("{narrator_name(wanted.reader)} is told that there's no {take_name(wanted.id)}")
+      "{narrator_name(wanted.reader)} is told that there's no {take_name(wanted.id)}"
     }
   }
 
+  @timeline.push(Entry { at: @now, text, is_answer: true })
   @submit_requests()
 }
 

@@ -66,6 +66,7 @@ expect_story() {
   shift
   printf '%s\n' "$@" > story
   expect_broken "$line" play story
+  expect_broken "$line" play story --answers
 }
 
 take='[a-z]+/ch[0-9]+/take[0-9]+'
