@@ -1,3 +1,5 @@
+import ./reports
+
 fn problem_in(story: Str) -> Text {
   _ = play(story, 3, 1) catch e { return "{e.number}: {e.problem}" }
   "none"
@@ -54,4 +56,207 @@ test "a node is in the chain just while it's up and has its link" (events: List<
     is_in_chain = studio.cluster.coordinator.chain.member(2) is not none
     expect is_in_chain == (is_up and is_linked and exists)
   }
+}
+
+// What `play --answers` prints.
+fn answers_to(story: Str, seed: Int) -> List<Text> {
+  studio = play(story, 3, seed)
+  reports.answers(studio) + reports.verdict(studio, reports.broken_rules(studio))
+}
+
+test "a node that was away only for a retry gives out the take" (seed: Int) {
+  story = """
+    upload ann/ch1/take1
+    wait 2s
+    crash n1
+    wait 2s
+    upload ann/ch1/take1
+    wait 2s
+    destroy n2
+    destroy n3
+    restart n1
+    read ann/ch1/take1 by bo
+    """
+
+  expect answers_to(story, seed) == [
+    "ann/ch1/take1 is acknowledged",
+    "ann/ch1/take1 is acknowledged",
+    "bo gets ann/ch1/take1, 99 bytes",
+    "audit     no rule was broken",
+  ]
+}
+
+test "a node that was away only for a retry takes uploads, and brings another up to date" (
+  seed: Int,
+) {
+  story = """
+    upload ann/ch1/take1
+    wait 2s
+    crash n3
+    wait 2s
+    upload ann/ch1/take1
+    wait 2s
+    destroy n1
+    destroy n2
+    restart n3
+    wait 2s
+    upload ann/ch1/take2
+    wait 2s
+    add
+    wait 2s
+    destroy n3
+    wait 2s
+    read ann/ch1/take1 by bo
+    wait 2s
+    read ann/ch1/take2 by bo
+    """
+
+  expect answers_to(story, seed) == [
+    "ann/ch1/take1 is acknowledged",
+    "ann/ch1/take1 is acknowledged",
+    "ann/ch1/take2 is acknowledged",
+    "bo gets ann/ch1/take1, 99 bytes",
+    "bo gets ann/ch1/take2, 132 bytes",
+    "audit     no rule was broken",
+  ]
+}
+
+test "a node that was cut off only for a retry answers reads" (seed: Int) {
+  story = """
+    upload ann/ch1/take1
+    wait 2s
+    upload ann/ch1/take2
+    wait 2s
+    cut n1
+    wait 2s
+    upload ann/ch1/take2
+    wait 2s
+    destroy n2
+    destroy n3
+    reconnect n1
+    wait 2s
+    read ann/ch1/take2 by bo
+    wait 2s
+    read ann/ch1/take3 by bo
+    """
+
+  expect answers_to(story, seed) == [
+    "ann/ch1/take1 is acknowledged",
+    "ann/ch1/take2 is acknowledged",
+    "ann/ch1/take2 is acknowledged",
+    "bo gets ann/ch1/take2, 132 bytes",
+    "bo is told that there's no ann/ch1/take3",
+    "audit     no rule was broken",
+  ]
+}
+
+test "a retry is a repeat even to a tail that didn't first acknowledge the take" (seed: Int) {
+  story = """
+    upload ann/ch1/take1
+    wait 2s
+    add
+    wait 2s
+    crash n1
+    crash n2
+    crash n3
+    wait 2s
+    upload ann/ch1/take1
+    wait 2s
+    destroy n4
+    restart n2
+    read ann/ch1/take1 by bo
+    """
+
+  expect answers_to(story, seed) == [
+    "ann/ch1/take1 is acknowledged",
+    "ann/ch1/take1 is acknowledged",
+    "bo gets ann/ch1/take1, 99 bytes",
+    "audit     no rule was broken",
+  ]
+}
+
+test "a node that missed a new take after a retry answers no read" (seed: Int) {
+  story = """
+    upload ann/ch1/take1
+    wait 2s
+    crash n1
+    wait 2s
+    upload ann/ch1/take1
+    wait 2s
+    upload ann/ch1/take2
+    wait 2s
+    destroy n2
+    destroy n3
+    restart n1
+    read ann/ch1/take2 by bo
+    """
+
+  expect answers_to(story, seed) == [
+    "ann/ch1/take1 is acknowledged",
+    "ann/ch1/take1 is acknowledged",
+    "ann/ch1/take2 is acknowledged",
+    "audit     no rule was broken",
+    "waiting   1 request had no answer",
+  ]
+}
+
+test "a node that missed a new take before its retry answers no read" (seed: Int) {
+  story = """
+    upload ann/ch1/take1
+    wait 2s
+    crash n1
+    wait 2s
+    upload ann/ch1/take2
+    wait 2s
+    crash n2
+    wait 2s
+    upload ann/ch1/take2
+    wait 2s
+    destroy n3
+    restart n1
+    read ann/ch1/take2 by bo
+    wait 2s
+    read ann/ch1/take1 by bo
+    """
+
+  expect answers_to(story, seed) == [
+    "ann/ch1/take1 is acknowledged",
+    "ann/ch1/take2 is acknowledged",
+    "ann/ch1/take2 is acknowledged",
+    "audit     no rule was broken",
+    "waiting   2 requests had no answer",
+  ]
+}
+
+test "a node that missed a new take catches up from one that missed only its retry" (seed: Int) {
+  story = """
+    upload ann/ch1/take1
+    wait 2s
+    crash n1
+    wait 2s
+    upload ann/ch1/take2
+    wait 2s
+    crash n2
+    wait 2s
+    upload ann/ch1/take2
+    wait 2s
+    destroy n3
+    restart n1
+    read ann/ch1/take2 by bo
+    wait 2s
+    restart n2
+    wait 2s
+    destroy n2
+    wait 2s
+    read ann/ch1/take1 by bo
+    """
+
+  expect answers_to(story, seed) == [
+    "ann/ch1/take1 is acknowledged",
+    "ann/ch1/take2 is acknowledged",
+    "ann/ch1/take2 is acknowledged",
+    "bo gets ann/ch1/take2, 132 bytes",
+    "bo gets ann/ch1/take1, 99 bytes",
+    "audit     no rule was broken",
+  ]
 }

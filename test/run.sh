@@ -6,6 +6,7 @@ set -eu
 "$PROGRAM" sweep 100 --nodes 5 --loss 50 --repeat 30 --late 20 --faults 100
 "$PROGRAM" sweep 300 --nodes 2 --loss 70 --delay 300ms --faults 60
 "$PROGRAM" sweep 100 --takes 4 --delay 1m
+"$PROGRAM" sweep 100 --takes 10 --repeat 100 --loss 30 --late 20 --faults 60
 "$PROGRAM" sweep 20 --nodes 30 --repeat 100 --loss 0
 "$PROGRAM" run --takes 50000 --narrators 40 --duration 10m --faults 100 > out
 test "$(grep -o 'has 50,000 takes' out | wc -l)" -eq 3
