@@ -4,7 +4,7 @@ import ./chains { NodeId }
 import ./coordination { Coordinator }
 import ./mail { Heartbeat, Letter, Read }
 import ./nodes { Node }
-import ./takes { Take }
+import ./takes { Take, TakeId }
 import ./worlds { Record, World }
 
 // Names a letter that's in flight. The network only handles tickets, so it can't alter a letter.
@@ -34,12 +34,33 @@ pub type Cluster {
   claim every method { @world().follows((old self).world()) }
   // No step but an acknowledgment that it misses puts a node out of date.
   claim every method { @world().keeps_up_to_date((old self).world()) }
+  claim every method { @spares_nodes_that_miss_only_repeats(old self) }
   claim every method except [submit] { identical(@record.uploaded, (old @record).uploaded) }
 
 pub spec fn Cluster.world(self) -> World { world_of(@nodes, @coordinator, @record) }
 
 pub spec fn Cluster.is_carrying(self, letter: Letter) -> Bool {
   any _, carried in @in_flight { carried == letter }
+}
+
+// A narrator has heard that this take is saved, or a letter that says so is on its way.
+spec fn Cluster.has_acknowledged(self, wanted: TakeId) -> Bool {
+  @record.acknowledged.has(wanted)
+    or any _, letter in @in_flight { letter is :answer(:saved(id, _)) and id == wanted }
+}
+
+// A retry never costs a copy. A step that puts a node out of date also sends the acknowledgment of
+// a new take, from a chain that the node isn't in.
+spec fn Cluster.spares_nodes_that_miss_only_repeats(self, earlier: Cluster) -> Bool {
+  every node: NodeId {
+    if earlier.world().is_up_to_date(node) and not @world().is_up_to_date(node) {
+      any _, letter in @in_flight {
+        letter is :answer(:saved(id, epoch))
+          and not earlier.has_acknowledged(id)
+          and not @world().had_member(epoch, node)
+      }
+    }
+  }
 }
 
 // An up-to-date node counts as a copy once a heartbeat is heard that it sent under the present

@@ -1,7 +1,6 @@
 import random
 import ./mail { Answer }
 import ./samples { read_of, sample }
-import ./takes { TakeId }
 
 // Delivers every letter in the order that it was sent, and returns the answers to narrators.
 fn Cluster.drain(edit self, is_running: fn(NodeId) -> Bool) -> ignorable List<Answer> {
@@ -58,13 +57,42 @@ test "after any order of events, any one copy can serve every acknowledged take"
   }
 
   copies = cluster.coordinator.chain.members.filter(member => member.is_copy)
-  survivor = copies[rng.below(copies.size)].node
+  expect_served_alone(cluster, copies[rng.below(copies.size)].node, saved)
+}
+
+// There are so few takes that most acknowledgments are repeats, of retries and of late letters. The
+// test goes by the letters that are sent, and not by what the coordinator remembers.
+test "after any order of events, a copy that has missed only repeats can serve alone" (seed: Int) {
+  var cluster = Cluster(3), rng = random.new(seed), saved = Set<TakeId>()
+  var orders = Map<Size, List<NodeId>>(), up_to_date = Set<NodeId>()
+  for step in 0..1500 {
+    chain = cluster.coordinator.chain
+    orders[chain.epoch] = chain.members.map(member => member.node)
+    for member in chain.members.filter(member => member.is_copy) { up_to_date.add(member.node) }
+
+    first_sent = cluster.next_ticket
+    _ = cluster.lurch(edit rng, step / 600)
+    for ticket in first_sent..cluster.next_ticket {
+      if cluster.in_flight[ticket] is :answer(:saved(id, epoch)) and not saved.has(id) {
+        saved.add(id)
+        up_to_date.retain(node => orders[epoch].has(node))
+      }
+    }
+  }
+
+  // One of these could still be a take's first acknowledgment.
+  for ticket in cluster.in_flight.keys() { cluster.discard(ticket) }
+  for survivor in up_to_date { expect_served_alone(cluster, survivor, saved) }
+}
+
+fn expect_served_alone(take cluster: Cluster, survivor: NodeId, saved: Set<TakeId>) {
   for _ in 0..15 {
     cluster.tick_node(survivor)
     cluster.tick_coordinator()
     cluster.drain(node => node == survivor)
   }
 
+  expect cluster.coordinator.chain.member(survivor)?.is_copy == true
   for id in saved {
     cluster.submit(:download(survivor, read_of(id.number)))
     expect cluster.drain(node => node == survivor)

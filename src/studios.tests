@@ -105,3 +105,57 @@ test "a removed tail gives out what it has, and can't deny what a later chain sa
   studio.wait(1s)
   expect studio.tally.found == 2 and studio.audit.violations.is_empty()
 }
+
+// Who is up to date, in NOTES.md's words, if all is quiet between one step and the next.
+data Model {
+  up_to_date: Set<NodeId>,
+  acknowledged: Set<TakeId>,
+  waiting_uploads: List<TakeId> = [],
+  waiting_reads: Size = 0,
+}
+
+// Returns the nodes that count as copies.
+fn Model.settle(edit self, running: Set<NodeId>) -> Set<NodeId> {
+  if not @up_to_date.has_any(running) { return Set() }
+  @up_to_date.add_all(running)
+  for id in @waiting_uploads {
+    if not @acknowledged.has(id) { @up_to_date = running }
+    @acknowledged.add(id)
+  }
+
+  @waiting_uploads.clear()
+  @waiting_reads = 0
+  running
+}
+
+test "a node has to catch up just if it was away for a take's first acknowledgment" (seed: Int) {
+  var studio = with_one_take(seed), rng = random.stream(seed, 1)
+  var model = Model { up_to_date: Set.of([0, 1, 2]), acknowledged: Set.of([first]) }
+  for _ in 0..40 {
+    id = TakeId { ..first, number: rng.between(1, 4) }
+    node = rng.below(studio.statuses.size)
+    events = Event.all.filter(event => status_after(event, studio.statuses[node]) is not none)
+    match rng.below(20) {
+      0 => studio.add_node()
+      1..=5 => {
+        studio.upload(id)
+        model.waiting_uploads.push(id)
+      }
+      6..=7 => {
+        studio.download(1, id)
+        model.waiting_reads += 1
+      }
+      else => if rng.choice(events) is some(event) and (event is not :destroy or rng.chance(0.1)) {
+        studio.inflict(event, node)
+      }
+    }
+
+    studio.wait(2s)
+    running = studio.cluster.nodes.map(each => each.id).filter(n => studio.statuses[n] is :running)
+    copies = studio.cluster.coordinator.chain.members.filter(member => member.is_copy)
+    expect Set.of(copies.map(member => member.node)) == model.settle(Set.of(running))
+    expect studio.narrators.unanswered() == model.waiting_uploads.size + model.waiting_reads
+  }
+
+  expect studio.audit.violations.is_empty()
+}
