@@ -9,7 +9,7 @@ pub type Epoch = Size
 pub data Member {
   node: NodeId,
   // The node may have missed takes that were acknowledged in the epochs before this one. From this
-  // one on, it has been in every chain that acknowledged any.
+  // one on, it has been in every chain that acknowledged a new take.
   present_from: Epoch = 0,
   // The coordinator has heard that the node has all that it missed.
   is_copy: Bool = true,

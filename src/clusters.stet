@@ -32,7 +32,7 @@ pub type Cluster {
   claim world_of(@nodes, @coordinator, @record).is_sound()
   claim every _, letter in @in_flight { world_of(@nodes, @coordinator, @record).is_true(letter) }
   claim every method { @world().follows((old self).world()) }
-  // No step but an acknowledgment that it misses puts a node out of date.
+  // No step but a first acknowledgment that it misses puts a node out of date.
   claim every method { @world().keeps_up_to_date((old self).world()) }
   claim every method { @spares_nodes_that_miss_only_repeats(old self) }
   claim every method except [submit] { identical(@record.uploaded, (old @record).uploaded) }
@@ -60,6 +60,20 @@ spec fn Cluster.spares_nodes_that_miss_only_repeats(self, earlier: Cluster) -> B
           and not @world().had_member(epoch, node)
       }
     }
+  }
+}
+
+// Every acknowledgment is remembered, so a take that's new to the coordinator has had none.
+proof fn only_new_takes_cost_copies(earlier: Cluster, later: Cluster) {
+  require later.world().keeps_up_to_date(earlier.world())
+  require every id, epoch in later.coordinator.first_saves {
+    earlier.coordinator.first_saves.has(id) or later.is_carrying(:answer(:saved(id, epoch)))
+  }
+
+  claim later.spares_nodes_that_miss_only_repeats(earlier)
+
+  prove every id: TakeId {
+    if earlier.has_acknowledged(id) { earlier.coordinator.first_saves.has(id) }
   }
 }
 
@@ -200,6 +214,7 @@ pub fn Cluster.deliver(edit self, ticket: Ticket) {
       spec later = world_of(@nodes, @coordinator, @record)
       proof worlds.coordinator_step_is_sound(earlier, later, message, replies)
       @post(replies)
+      proof only_new_takes_cost_copies(old self, self)
     }
     :answer(answer) => {
       @record = proof_only(@record.after_hearing(answer))

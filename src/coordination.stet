@@ -2,6 +2,7 @@
 // the same network as everyone else's.
 import ./chains { Chain, Epoch, Member, NodeId }
 import ./mail { Announcement, ForCoordinator, Heartbeat, Letter }
+import ./takes { TakeId }
 
 part coordinator_conduct
 
@@ -13,42 +14,43 @@ data Contact { boot: Size = 0, silent_ticks: Size = 0 }
 
 pub type Coordinator {
   pub readonly chain: Chain = Chain {},
-  // No take has been acknowledged in this epoch or a later one.
+  // The epoch of each take's first acknowledgment. Any other is a repeat.
+  pub readonly first_saves: Map<TakeId, Epoch> = Map(),
+  // No new take has been acknowledged in this epoch or a later one.
   unused_from: Epoch = 0,
   contacts: Map<NodeId, Contact> = Map(),
 
-  // Every epoch's chain, and the epochs that have acknowledged a take.
+  // Every epoch's chain.
   pub readonly history: ProofOnly<List<Chain>> = proof_only([Chain {}]),
-  pub readonly used: ProofOnly<SpecSet<Epoch>> = proof_only(SpecSet<Epoch>()),
 }
   claim @history.size == @chain.epoch + 1 and @history[@chain.epoch] == @chain
   claim chains.are_distinct(@chain.members)
-  claim every epoch: Epoch {
-    if @used.has(epoch) { epoch < @unused_from }
-  }
+  claim every _, epoch in @first_saves { epoch < @unused_from }
   claim @unused_from <= @chain.epoch + 1
-  claim @unused_from == 0 or @used.has(@unused_from - 1)
+  claim @unused_from == 0 or is_used(@first_saves, @unused_from - 1)
   // Each member's `present_from` means what it says.
   claim every later in 0..@history.size {
     every member in @history[later].members {
-      every epoch: Epoch {
-        if member.present_from <= epoch <= later and @used.has(epoch) {
-          @history[epoch].has(member.node)
-        }
+      every _, epoch in @first_saves {
+        if member.present_from <= epoch <= later { @history[epoch].has(member.node) }
       }
     }
   }
-  // And it's no later than it has to be: only an acknowledgment leaves a node behind.
+  // And it's no later than it has to be: only a new take leaves a node behind.
   claim every chain in @history {
     every member in chain.members {
-      member.present_from == 0 or @used.has(member.present_from - 1)
+      member.present_from == 0 or is_used(@first_saves, member.present_from - 1)
     }
   }
+
+spec fn is_used(first_saves: Map<TakeId, Epoch>, epoch: Int) -> Bool {
+  any _, saved_in in first_saves { saved_in == epoch }
+}
 
 // The first chain has the nodes numbered below `founders`.
 pub fn Coordinator.new(founders: Size) -> Coordinator {
   claim every member in result.chain.members { member.node < founders and member.present_from == 0 }
-  claim result.has_announced(Chain {}) and result.used.is_empty()
+  claim result.has_announced(Chain {}) and result.first_saves.is_empty()
   claim every node: NodeId { result.boot_of(node) is none }
 
   var coordinator = Coordinator {}
@@ -95,10 +97,13 @@ pub fn Coordinator.receive(edit self, message: ForCoordinator) -> List<Letter> {
   match message {
     :heartbeat(heartbeat) => @hear(heartbeat)
     :which_chain => [:order_for_narrators(@chain)]
-    :first_save(id, epoch) => {
+    :reached_tail(id, epoch) => {
       if epoch != @chain.epoch { return [] }
-      @unused_from = epoch + 1
-      @used = proof_only(@used.with_key(epoch))
+      if not @first_saves.has(id) {
+        @first_saves[id] = epoch
+        @unused_from = epoch + 1
+      }
+
       [:answer(:saved(id, epoch))]
     }
     :not_here(request, epoch) => {
@@ -141,7 +146,7 @@ fn Coordinator.reorder(edit self, take members: List<Member>) {
   }
 
   claim @follows(old self) and @chain.members == old members
-  claim identical(@used, old @used) and identical(@contacts, old @contacts)
+  claim identical(@first_saves, old @first_saves) and identical(@contacts, old @contacts)
 
   @chain = Chain { epoch: @chain.epoch + 1, members }
   @history = proof_only(@history + [@chain])
@@ -155,7 +160,5 @@ fn Coordinator.announcements(self) -> List<Letter> {
 }
 
 fn Coordinator.announcement(self, node: NodeId) -> Letter {
-  boot = @contacts.get(node)?.boot
-  is_in_use = @chain.epoch < @unused_from
-  :to_node(node, :announcement(Announcement { chain: @chain, boot, is_in_use }))
+  :to_node(node, :announcement(Announcement { chain: @chain, boot: @contacts.get(node)?.boot }))
 }

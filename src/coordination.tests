@@ -48,14 +48,14 @@ test "an acknowledgment is passed on only in its own epoch" {
   var coordinator = Coordinator(2)
   id = sample(1).id
   coordinator.pass(11, [0])
-  expect coordinator.receive(:first_save(id, 1)) == []
-  expect coordinator.receive(:first_save(id, 2)) == [:answer(:saved(id, 2))]
+  expect coordinator.receive(:reached_tail(id, 1)) == []
+  expect coordinator.receive(:reached_tail(id, 2)) == [:answer(:saved(id, 2))]
 }
 
 test "a node that missed a take waits at the head, and counts as a copy once it has caught up" {
   var coordinator = Coordinator(3)
   coordinator.pass(11, [0, 2])
-  _ = coordinator.receive(:first_save(sample(1).id, 2))
+  _ = coordinator.receive(:reached_tail(sample(1).id, 2))
 
   for _ in 0..2 {
     _ = coordinator.receive(heartbeat_from(1, complete_before: 2))
@@ -72,11 +72,30 @@ test "a node that missed a take waits at the head, and counts as a copy once it 
 
 test "a node that missed nothing counts as a copy, even if no other is left" {
   var coordinator = Coordinator(2)
-  _ = coordinator.receive(:first_save(sample(1).id, 1))
+  _ = coordinator.receive(:reached_tail(sample(1).id, 1))
   coordinator.pass(11, [1])
   coordinator.pass(11, [])
   _ = coordinator.receive(heartbeat_from(0, complete_before: 2))
   expect coordinator.chain.members == [Member { node: 0, present_from: 2, is_copy: true }]
+}
+
+test "a repeated acknowledgment is passed on, and leaves no node behind" {
+  var coordinator = Coordinator(2)
+  id = sample(1).id
+  _ = coordinator.receive(:reached_tail(id, 1))
+  coordinator.pass(11, [1])
+  expect coordinator.receive(:reached_tail(id, 2)) == [:answer(:saved(id, 2))]
+  _ = coordinator.receive(heartbeat_from(0, complete_before: 2))
+  expect coordinator.chain.member(0) == Member { node: 0, present_from: 2, is_copy: true }
+}
+
+test "an acknowledgment that came too late doesn't make the next one a repeat" {
+  var coordinator = Coordinator(2)
+  id = sample(1).id
+  coordinator.pass(11, [1])
+  for epoch in 1..=2 { _ = coordinator.receive(:reached_tail(id, epoch)) }
+  _ = coordinator.receive(heartbeat_from(0, complete_before: 2))
+  expect coordinator.chain.member(0) == Member { node: 0, present_from: 3, is_copy: false }
 }
 
 test "a tail that has been removed can't tell anyone that a take doesn't exist" {

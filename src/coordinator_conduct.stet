@@ -5,14 +5,19 @@ pub spec fn Coordinator.has_announced(self, chain: Chain) -> Bool {
   chain.epoch < @history.size and @history[chain.epoch] == chain
 }
 
-// The past doesn't change: an epoch that ended unused stays so.
+// The past doesn't change: no first acknowledgment is forgotten, or added to an epoch that's over.
 pub spec fn Coordinator.follows(self, earlier: Coordinator) -> Bool {
   @chain.epoch >= earlier.chain.epoch
     and earlier.history.is_prefix_of(@history)
-    and (every epoch: Epoch {
-      (if earlier.used.has(epoch) { @used.has(epoch) })
-        and (if @used.has(epoch) and epoch < earlier.chain.epoch { earlier.used.has(epoch) })
+    and (every id, epoch in earlier.first_saves { @first_saves.get(id) == epoch })
+    and (every id, epoch in @first_saves {
+      earlier.first_saves.has(id) or epoch >= earlier.chain.epoch
     })
+}
+
+// The take was acknowledged in that epoch or an earlier one.
+pub spec fn Coordinator.has_saved(self, id: TakeId, epoch: Int) -> Bool {
+  @first_saves.get(id) is some(first) and first <= epoch
 }
 
 pub spec fn Coordinator.boot_of(self, node: NodeId) -> Size? { @contacts.get(node)?.boot }
@@ -33,12 +38,11 @@ spec fn Coordinator.has_learned(self, earlier: Coordinator, message: ForCoordina
 // `message` is the one that the coordinator has just handled, if any.
 pub spec fn Coordinator.may_send(self, message: ForCoordinator?, letter: Letter) -> Bool {
   match letter {
-    :to_node(node, :announcement(news)) => news.chain == @chain
-      and @chain.has(node)
-      and news.boot == @boot_of(node)
-      and (if news.is_in_use { @used.has(@chain.epoch) })
+    :to_node(node, :announcement(news)) =>
+      news.chain == @chain and @chain.has(node) and news.boot == @boot_of(node)
     :order_for_narrators(chain) => chain == @chain
-    :answer(:saved(id, epoch)) => message == some(:first_save(id, epoch)) and @used.has(epoch)
+    :answer(:saved(id, epoch)) =>
+      message == some(:reached_tail(id, epoch)) and @has_saved(id, epoch)
     :answer(:no_such_take(request)) => message == some(:not_here(request, @chain.epoch))
     else => false
   }
@@ -58,9 +62,9 @@ pub spec fn Coordinator.has_handled(
 ) -> Bool {
   @follows(earlier)
     and @has_learned(earlier, message)
-    and (every epoch: Epoch {
-      if @used.has(epoch) and not earlier.used.has(epoch) {
-        message is some(:first_save(_, saved_in)) and saved_in == epoch
+    and (every id, epoch in @first_saves {
+      if not earlier.first_saves.has(id) {
+        message == some(:reached_tail(id, epoch)) and letters.has(:answer(:saved(id, epoch)))
       }
     })
     and (every member in @chain.members {
@@ -81,7 +85,7 @@ pub spec fn Coordinator.has_heard(self, earlier: Coordinator, beat: Heartbeat) -
         earlier.chain.has(other) and @silence(other) == earlier.silence(other)
       }
     })
-    and identical(@used, earlier.used)
+    and identical(@first_saves, earlier.first_saves)
     and (every member in earlier.chain.members {
       if shows_caught_up(some(:heartbeat(beat)), member) { @chain.counts_as_copy(beat.node) }
     })
@@ -94,7 +98,7 @@ pub spec fn Coordinator.silence(self, node: NodeId) -> Int {
 
 // A tick removes the members that have been silent for too long, and no others.
 pub spec fn Coordinator.has_ticked(self, earlier: Coordinator) -> Bool {
-  identical(@used, earlier.used) and every node: NodeId {
+  identical(@first_saves, earlier.first_saves) and every node: NodeId {
     @chain.has(node) == (earlier.chain.has(node) and earlier.silence(node) < max_silent_ticks)
       and (if @chain.has(node) { @silence(node) == earlier.silence(node) + 1 })
   }

@@ -30,8 +30,16 @@ pub proof fn every_member_stores_the_same_bytes(cluster: Cluster) {
   }
 }
 
+// So what's said below of `first_saves` covers every acknowledgment, even one that was then lost.
+pub proof fn the_coordinator_remembers_every_acknowledgment(cluster: Cluster) {
+  claim every id, epoch in cluster.record.acknowledged { cluster.coordinator.has_saved(id, epoch) }
+  claim every _, letter in cluster.in_flight {
+    if letter is :answer(:saved(id, epoch)) { cluster.coordinator.has_saved(id, epoch) }
+  }
+}
+
 pub proof fn every_copy_has_every_acknowledged_take(cluster: Cluster) {
-  claim every id, _ in cluster.record.acknowledged {
+  claim every id, _ in cluster.coordinator.first_saves {
     every member in cluster.coordinator.chain.members {
       if member.is_copy {
         member.node < cluster.nodes.size and cluster.nodes[member.node].shelf.audio.has(id)
@@ -45,7 +53,7 @@ pub proof fn every_copy_has_every_acknowledged_take(cluster: Cluster) {
 // This doesn't depend on whom the coordinator counts. Cluster claims that such a node stays so.
 pub proof fn an_up_to_date_node_has_every_acknowledged_take(cluster: Cluster, node: NodeId) {
   require cluster.world().is_up_to_date(node)
-  claim every id, _ in cluster.record.acknowledged {
+  claim every id, _ in cluster.coordinator.first_saves {
     cluster.world().audio_on(node, id) is some(audio)
       and cluster.record.uploaded.has(Take { id, audio })
   } by {
@@ -66,7 +74,7 @@ pub proof fn a_copy_that_knows_the_order_is_up_to_date(cluster: Cluster) {
 pub proof fn a_returning_node_answers_only_once_it_has_caught_up(cluster: Cluster, node: NodeId) {
   require node < cluster.nodes.size, cluster.nodes[node].serves_reads()
   claim every id: TakeId, epoch: Epoch {
-    if cluster.world().is_saved(id, epoch)
+    if cluster.coordinator.has_saved(id, epoch)
         and epoch <= cluster.record.started_in(node, cluster.nodes[node].boot) {
       cluster.nodes[node].shelf.has(id)
     }

@@ -1,11 +1,9 @@
 // What's true of a letter or a node in one world is true in every later one.
 part of worlds
 
-proof fn no_chance_returns(earlier: World, later: World) {
-  require later.follows(earlier)
-  claim every id: TakeId, epoch: Epoch {
-    if epoch < earlier.epoch() and later.may_be_saved(id, epoch) { earlier.may_be_saved(id, epoch) }
-  }
+proof fn save_stays_true(earlier: World, later: World, id: TakeId, epoch: Epoch) {
+  require later.follows(earlier), earlier.is_saved(id, epoch)
+  claim later.is_saved(id, epoch)
 }
 
 proof fn listing_stays_true(earlier: World, later: World, page: Listing) {
@@ -30,8 +28,6 @@ proof fn letter_stays_true(earlier: World, later: World, letter: Letter) {
 proof fn node_stays_right(earlier: World, later: World, node: Node) {
   require later.follows(earlier), earlier.is_right(node)
   claim later.is_right(node)
-
-  no_chance_returns(earlier, later)
 
   prove every letter in node.awaiting_receipt { later.is_true(letter) } by {
     letter_stays_true(earlier, later, letter)

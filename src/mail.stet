@@ -24,8 +24,7 @@ pub data Heartbeat {
 
 pub data Announcement {
   chain: Chain,
-  boot: Size?,      // from the last heartbeat of the node that this is sent to
-  is_in_use: Bool,  // this chain has acknowledged a take
+  boot: Size?,  // from the last heartbeat of the node that this is sent to
 }
 
 // One page of the ids on an up-to-date node's shelf, starting at the position `from`.
@@ -48,8 +47,8 @@ pub type ForNode =
 pub type ForCoordinator =
   | heartbeat(Heartbeat)
   | which_chain
-  | first_save(TakeId, Epoch)  // an acknowledgment, to pass on if that epoch is still current
-  | not_here(Read, Epoch)      // the same, for the answer that there's no such take
+  | reached_tail(TakeId, Epoch)  // an acknowledgment, to pass on if that epoch is still current
+  | not_here(Read, Epoch)        // the same, for the answer that there's no such take
 
 // What a narrator is told about a take.
 pub type Answer = saved(TakeId, Epoch) | found(Read, List<u8>) | no_such_take(Read)

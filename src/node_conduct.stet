@@ -20,7 +20,6 @@ pub spec fn Node.follows(self, earlier: Node) -> Bool {
 pub spec fn Node.is_blank(self) -> Bool {
   @chain == Chain {}
     and @complete_before == 0
-    and not @is_chain_in_use
     and not @has_checked_in
     and @shelf.audio.is_empty()
     and @compared.is_empty()
@@ -32,7 +31,6 @@ pub spec fn Node.has_passed(self, epoch: Epoch, id: TakeId) -> Bool { @passed.ha
 // Whatever is new in this node has its grounds in the message.
 pub spec fn Node.has_learned(self, earlier: Node, message: ForNode?) -> Bool {
   (@chain == earlier.chain or (message is some(:announcement(news)) and @chain == news.chain))
-    and (if @is_chain_in_use { @knows_chain_is_in_use(earlier, message) })
     and (if @has_checked_in { @knows_it_has_checked_in(earlier, message) })
     and @knows_complete_before(earlier, message)
     and (every source: NodeId { @knows_compared(earlier, message, source) })
@@ -43,13 +41,6 @@ pub spec fn Node.has_learned(self, earlier: Node, message: ForNode?) -> Bool {
       earlier.awaiting_receipt.has(letter)
         or (letter is :to_node(_, :store(_)) and @may_send(message, letter))
     })
-}
-
-spec fn Node.knows_chain_is_in_use(self, earlier: Node, message: ForNode?) -> Bool {
-  (earlier.is_chain_in_use and @chain.epoch == earlier.chain.epoch)
-    or (message is some(:announcement(news))
-      and news.is_in_use
-      and news.chain.epoch == @chain.epoch)
 }
 
 spec fn Node.knows_it_has_checked_in(self, earlier: Node, message: ForNode?) -> Bool {
@@ -93,8 +84,8 @@ pub spec fn Node.may_send(self, message: ForNode?, letter: Letter) -> Bool {
   match letter {
     :to_node(_, :store(hop)) => brings(message, hop.recording)
       and @has_relayed(message, hop.recording.id, hop.epoch, hop.position - 1)
-    :to_coordinator(:first_save(id, epoch)) => @may_acknowledge(message, id, epoch)
-    :answer(:saved(id, epoch)) => @is_chain_in_use and @may_acknowledge(message, id, epoch)
+    :to_coordinator(:reached_tail(id, epoch)) =>
+      @is_caught_up() and @has_relayed(message, id, epoch, @chain.members.size - 1)
     :answer(:found(request, audio)) => message == some(:download(request))
       and @serves_reads()
       and @shelf.audio.get(request.id) == audio
@@ -115,10 +106,6 @@ pub spec fn Node.may_send(self, message: ForNode?, letter: Letter) -> Bool {
     :to_node(_, :stored(_, _) | :list(_, _) | :fetch(_, _)) => true
     else => false
   }
-}
-
-spec fn Node.may_acknowledge(self, message: ForNode?, id: TakeId, epoch: Epoch) -> Bool {
-  @is_caught_up() and @has_relayed(message, id, epoch, @chain.members.size - 1)
 }
 
 // The message brought the take to this node's position in the chain, and the node has its bytes.

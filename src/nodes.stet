@@ -12,7 +12,7 @@ pub type Node {
   pub readonly id: NodeId,
   pub readonly shelf: Shelf = Shelf(),
   pub readonly chain: Chain = Chain {},
-  // The shelf has every take that was, or ever will be, acknowledged in an epoch before this one.
+  // The shelf has every take that was acknowledged in an epoch before this one.
   pub readonly complete_before: Epoch = 0,
   // How many takes from the start of each other node's shelf are known to be on this one.
   pub readonly compared: Map<NodeId, Size> = Map(),
@@ -22,7 +22,6 @@ pub type Node {
   // These are lost in a crash.
   pub readonly awaiting_receipt: List<Letter> = [],
   forwarded: Map<TakeId, Size> = Map(),  // each take's latest attempt in this epoch
-  pub readonly is_chain_in_use: Bool = false,
   // the coordinator has answered a heartbeat of this boot
   pub readonly has_checked_in: Bool = false,
 
@@ -56,7 +55,6 @@ pub fn Node.restart(edit self) {
   @boot += 1
   @forwarded.clear()
   @has_checked_in = false
-  @is_chain_in_use = false
   @awaiting_receipt.clear()
 }
 
@@ -116,15 +114,13 @@ fn Node.hear(edit self, announcement: Announcement) {
   claim @has_heard(old self, announcement)
 
   if announcement.chain.epoch > @chain.epoch {
-    // The old chain may still acknowledge a take, but only one that has already passed this node.
+    // The old chain's acknowledgments are over, and each of its takes has passed this node.
     if @is_caught_up() { @complete_before = max(@complete_before, @chain.epoch + 1) }
     @chain = announcement.chain
     @forwarded.clear()
-    @is_chain_in_use = false
     @awaiting_receipt.clear()  // The narrators' retries will take these down the new chain.
   }
 
-  if announcement.chain.epoch == @chain.epoch and announcement.is_in_use { @is_chain_in_use = true }
   if announcement.boot == @boot { @has_checked_in = true }
 }
 
@@ -156,17 +152,11 @@ fn Node.pass_on(edit self, hop: Hop) -> List<Letter> {
     @awaiting_receipt.push(onward)
     letters.push(onward)
   } else if @is_caught_up() {
-    letters.push(@acknowledgment(id))
+    // Only the coordinator can tell a new take from a repeat, and so who has missed anything.
+    letters.push(:to_coordinator(:reached_tail(id, hop.epoch)))
   }
 
   letters
-}
-
-// The first acknowledgment of an epoch goes through the coordinator. That's how it knows whether a
-// node that it removed has missed anything.
-fn Node.acknowledgment(self, id: TakeId) -> Letter {
-  if @is_chain_in_use { return :answer(:saved(id, @chain.epoch)) }
-  :to_coordinator(:first_save(id, @chain.epoch))
 }
 
 fn Node.answer(self, request: Read) -> List<Letter> {

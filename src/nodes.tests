@@ -1,8 +1,8 @@
 import ./chains { Member }
 import ./samples { chain_of, read_of, sample }
 
-fn Node.adopt(edit self, chain: Chain, is_in_use: Bool = true) {
-  _ = @receive(:announcement(Announcement { chain, boot: @boot, is_in_use }))
+fn Node.adopt(edit self, chain: Chain) {
+  _ = @receive(:announcement(Announcement { chain, boot: @boot }))
 }
 
 // One of the nodes of the chain 0, 1, 2 in epoch 1.
@@ -21,7 +21,8 @@ test "a take is copied from node to node, and only the tail acknowledges it" {
   id = sample(1).id
   expect head.receive(:upload(sample(1))) == [:to_node(1, hop_to(1))]
   expect middle.receive(hop_to(1)) == [:to_node(0, :stored(id, 1)), :to_node(2, hop_to(2))]
-  expect tail.receive(hop_to(2)) == [:to_node(1, :stored(id, 1)), :answer(:saved(id, 1))]
+  expect tail.receive(hop_to(2))
+    == [:to_node(1, :stored(id, 1)), :to_coordinator(:reached_tail(id, 1))]
   expect [head, middle, tail].all(node => node.shelf.get(id) == sample(1))
 }
 
@@ -85,13 +86,13 @@ test "a node never goes back to an older order, even after a crash" {
   expect tail.receive(hop_to(2)) == []
 }
 
-test "a new chain acknowledges through the coordinator until it's known to be in use" {
+test "a chain always acknowledges through the coordinator" {
   var node = member(0)
-  node.adopt(chain_of(2, [0]), is_in_use: false)
-  node.adopt(chain_of(1, [0, 1, 2]))  // This one was delayed.
-  expect node.receive(:upload(sample(1))) == [:to_coordinator(:first_save(sample(1).id, 2))]
   node.adopt(chain_of(2, [0]))
-  expect node.receive(:upload(sample(1))) == [:answer(:saved(sample(1).id, 2))]
+  node.adopt(chain_of(1, [0, 1, 2]))  // This one was delayed.
+  expect node.receive(:upload(sample(1))) == [:to_coordinator(:reached_tail(sample(1).id, 2))]
+  node.adopt(chain_of(2, [0]))
+  expect node.receive(:upload(sample(2))) == [:to_coordinator(:reached_tail(sample(2).id, 2))]
 }
 
 test "a node that's behind acknowledges nothing, even as the only member" {
@@ -186,7 +187,7 @@ test "after a crash, a node answers no reads until the coordinator has answered 
   var tail = member(2)
   _ = tail.receive(hop_to(2))
   tail.restart()
-  _ = tail.receive(:announcement(Announcement { chain: tail.chain, boot: 0, is_in_use: true }))
+  _ = tail.receive(:announcement(Announcement { chain: tail.chain, boot: 0 }))
   expect tail.receive(:download(read_of(1))) == []
   tail.adopt(tail.chain)
   expect tail.receive(:download(read_of(1))) is [:answer(:found(_, _))]

@@ -2,28 +2,28 @@
 part of worlds
 
 // The heart of the argument. A member that has caught up fetched what was saved before its
-// `present_from`, and nothing could be saved since then without passing it. `earlier` is that node,
-// as it is now or as it once was.
+// `present_from`, and no new take could be saved since then without passing it. `earlier` is that
+// node, as it is now or as it once was.
 proof fn caught_up_node_has(world: World, earlier: Node, id: TakeId, epoch: Epoch) {
   require earlier.id < world.nodes.size, world.nodes[earlier.id].follows(earlier)
   require world.is_right(earlier), earlier.is_caught_up(), epoch <= earlier.chain.epoch
-  require world.is_saved(id, epoch)
-    or (world.may_be_saved(id, epoch) and epoch < world.nodes[earlier.id].chain.epoch)
+  require world.coordinator.first_saves.get(id) == epoch, world.is_saved(id, epoch)
   claim world.nodes[earlier.id].shelf.has(id)
 }
 
 pub proof fn copy_has(world: World, member: Member, id: TakeId) {
-  require world.is_sound(), world.record.acknowledged.has(id)
+  require world.is_sound(), world.coordinator.first_saves.has(id)
   require world.coordinator.chain.members.has(member), member.is_copy
   claim member.node < world.nodes.size and world.nodes[member.node].shelf.has(id)
 }
 
 pub proof fn returned_node_has(world: World, node: NodeId, id: TakeId, epoch: Epoch) {
   require world.is_sound(), node < world.nodes.size, world.nodes[node].serves_reads()
-  require world.is_saved(id, epoch), epoch <= world.record.started_in(node, world.nodes[node].boot)
+  require world.coordinator.has_saved(id, epoch)
+  require epoch <= world.record.started_in(node, world.nodes[node].boot)
   claim world.nodes[node].shelf.has(id)
 
-  caught_up_node_has(world, world.nodes[node], id, epoch)
+  caught_up_node_has(world, world.nodes[node], id, world.coordinator.first_saves[id])
 }
 
 spec fn World.includes(self, node: Node) -> Bool {
@@ -45,8 +45,8 @@ proof fn node_sends_truth(world: World, node: Node, message: ForNode?, letter: L
   if message is some(heard) { unfold world.is_true_for_node(heard) }
   if letter is :to_node(_, sent) { unfold world.is_true_for_node(sent) }
   if letter is :to_node(_, :listing(page)) {
-    prove every id: TakeId, epoch: Epoch {
-      if epoch < page.epoch and world.may_be_saved(id, epoch) { node.shelf.has(id) }
+    prove every id, epoch in world.coordinator.first_saves {
+      if epoch < page.epoch { node.shelf.has(id) }
     } by {
       caught_up_node_has(world, node, id, epoch)
     }
@@ -56,7 +56,7 @@ proof fn node_sends_truth(world: World, node: Node, message: ForNode?, letter: L
 
   if letter is :to_coordinator(:not_here(request, epoch))
       and epoch == world.epoch()
-      and world.record.acknowledged.get(request.id) is some(saved_in) {
+      and world.coordinator.first_saves.get(request.id) is some(saved_in) {
     caught_up_node_has(world, node, request.id, saved_in)
   }
 }
@@ -77,6 +77,7 @@ proof fn comparison_advances(
 
 proof fn node_learns_truth(world: World, earlier: Node, node: Node, message: ForNode?) {
   require world.includes(node), world.is_right(earlier)
+  require every id, epoch in world.coordinator.first_saves { world.is_saved(id, epoch) }
   require if message is some(heard) {
     world.is_true_for_node(heard) and world.is_meant_for(node.id, heard)
   }
@@ -99,7 +100,7 @@ proof fn blank_nodes_are_right(world: World) {
 
 pub proof fn starts_sound(world: World) {
   require world.coordinator.has_announced(Chain {}), world.record.acknowledged.is_empty()
-  require world.coordinator.used.is_empty(), world.knows_only_the_past()
+  require world.coordinator.first_saves.is_empty(), world.knows_only_the_past()
   require every at, node in world.nodes { node.id == at and node.is_blank() }
   require every member in world.coordinator.chain.members { world.has_caught_up(member) }
   claim world.is_sound()
@@ -123,10 +124,8 @@ pub proof fn stays_sound(earlier: World, later: World) {
     earlier.record.acknowledged.get(id) == epoch or earlier.is_saved(id, epoch)
   }
 
-  require every epoch: Epoch {
-    if later.coordinator.used.has(epoch) and not earlier.coordinator.used.has(epoch) {
-      later.is_known(epoch)
-    }
+  require every id, epoch in later.coordinator.first_saves {
+    earlier.coordinator.first_saves.has(id) or later.is_saved(id, epoch)
   }
 
   claim later.is_sound()
@@ -134,6 +133,12 @@ pub proof fn stays_sound(earlier: World, later: World) {
     if earlier.is_true(letter) { later.is_true(letter) }
   } by {
     letter_stays_true(earlier, later, letter)
+  }
+
+  prove every id: TakeId, epoch: Epoch {
+    if earlier.is_saved(id, epoch) { later.is_saved(id, epoch) }
+  } by {
+    save_stays_true(earlier, later, id, epoch)
   }
 
   blank_nodes_are_right(later)

@@ -68,6 +68,25 @@ test "a removed node that missed nothing can be the only survivor" (seed: Int) {
   expect studio.can_read(first)
 }
 
+test "a node that holds a take, but was away for its first acknowledgment, is behind" (seed: Int) {
+  var studio = with_one_take(seed)
+  studio.inflict(:crash, 1)
+  studio.upload(second)
+  studio.wait(20ms)
+  studio.inflict(:crash, 0)
+  expect studio.cluster.nodes[0].shelf.has(second) and studio.tally.saved == 1
+
+  studio.wait(3s)
+  expect studio.tally.saved == 2
+  studio.inflict(:crash, 2)
+  studio.inflict(:restart, 0)
+  expect not studio.can_read(second) and studio.tally.not_found == 0
+
+  studio.inflict(:restart, 2)
+  studio.wait(3s)
+  expect studio.tally.found == 1
+}
+
 test "a take outlives all of the nodes that first stored it" (seed: Int) {
   var studio = with_one_take(seed)
   for node in 0..3 {

@@ -1,29 +1,29 @@
 // What NOTES.md means by an up-to-date node, and why one stays so and has every acknowledged take.
 part of worlds
 
-// It has caught up, and since then nothing was acknowledged by a chain that it isn't in. The
+// It has caught up, and since then no take was first acknowledged by a chain that it isn't in. The
 // coordinator may have removed it, and it may have crashed.
 pub spec fn World.is_up_to_date(self, node: NodeId) -> Bool {
   opaque
-  node < @nodes.size and @nodes[node].is_caught_up() and every epoch: Epoch {
-    if epoch >= @nodes[node].chain.epoch and @coordinator.used.has(epoch) {
-      @had_member(epoch, node)
+  node < @nodes.size
+    and @nodes[node].is_caught_up()
+    and every _, epoch in @coordinator.first_saves {
+      if epoch >= @nodes[node].chain.epoch { @had_member(epoch, node) }
     }
-  }
 }
 
 pub spec fn World.had_member(self, epoch: Epoch, node: NodeId) -> Bool {
   any member in @members(epoch) { member.node == node }
 }
 
-// Nothing puts a node out of date but an acknowledgment by a chain that it isn't in.
+// Nothing puts a node out of date but a take's first acknowledgment, by a chain that it isn't in.
 pub spec fn World.keeps_up_to_date(self, earlier: World) -> Bool {
   opaque
   every node: NodeId {
     if earlier.is_up_to_date(node) and not @is_up_to_date(node) {
-      @coordinator.used.has(earlier.epoch())
-        and not earlier.coordinator.used.has(earlier.epoch())
-        and not earlier.had_member(earlier.epoch(), node)
+      any id, epoch in @coordinator.first_saves {
+        not earlier.coordinator.first_saves.has(id) and not @had_member(epoch, node)
+      }
     }
   }
 }
@@ -35,10 +35,10 @@ proof fn is_asked_for_nothing_new(world: World, node: NodeId, epoch: Epoch, memb
 }
 
 pub proof fn up_to_date_node_has(world: World, node: NodeId, id: TakeId) {
-  require world.is_sound(), world.is_up_to_date(node), world.record.acknowledged.has(id)
+  require world.is_sound(), world.is_up_to_date(node), world.coordinator.first_saves.has(id)
   claim world.audio_on(node, id) is not none
 
-  if world.record.acknowledged.get(id) is some(epoch) {
+  if world.coordinator.first_saves.get(id) is some(epoch) {
     caught_up_node_has(world, world.nodes[node], id, epoch)
   }
 }

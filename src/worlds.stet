@@ -81,23 +81,12 @@ spec fn World.has_reached(self, id: TakeId, epoch: Epoch, position: Int) -> Bool
 }
 
 pub spec fn World.is_saved(self, id: TakeId, epoch: Epoch) -> Bool {
-  @coordinator.used.has(epoch) and @has_reached(id, epoch, @members(epoch).size)
-}
-
-// An old chain may go on working, if its members haven't heard that it was replaced. But it can't
-// save a take once any of them has left the epoch without passing that take on.
-spec fn World.may_be_saved(self, id: TakeId, epoch: Epoch) -> Bool {
-  opaque
-  @coordinator.used.has(epoch) and every member in @members(epoch) {
-    member.node >= @nodes.size
-      or @nodes[member.node].chain.epoch <= epoch
-      or @has_passed(member.node, epoch, id)
-  }
+  @coordinator.has_saved(id, epoch) and @has_reached(id, epoch, @members(epoch).size)
 }
 
 spec fn World.is_complete(self, node: Node, limit: Int) -> Bool {
-  limit <= @epoch() and every id: TakeId, epoch: Epoch {
-    if epoch < limit and @may_be_saved(id, epoch) { node.shelf.has(id) }
+  limit <= @epoch() and every id, epoch in @coordinator.first_saves {
+    if epoch < limit { node.shelf.has(id) }
   }
 }
 
@@ -106,8 +95,8 @@ spec fn World.is_true_listing(self, page: Listing) -> Bool {
   page.source < @nodes.size
     and page.epoch <= @epoch()
     and @nodes[page.source].shelf.lists(page.from, page.ids)
-    and every id: TakeId, epoch: Epoch {
-      if page.is_last and epoch < page.epoch and @may_be_saved(id, epoch) {
+    and every id, epoch in @coordinator.first_saves {
+      if page.is_last and epoch < page.epoch {
         @nodes[page.source].shelf.ids[..page.from + page.ids.size].has(id)
       }
     }
@@ -117,7 +106,6 @@ pub spec fn World.is_true_for_node(self, message: ForNode) -> Bool {
   opaque
   match message {
     :announcement(news) => @coordinator.has_announced(news.chain)
-      and (if news.is_in_use { @coordinator.used.has(news.chain.epoch) })
     :upload(recording) => @record.uploaded.has(recording)
     :download(request) => @record.early_reads.has(request) or @record.acknowledged.has(request.id)
     :store(hop) => @record.uploaded.has(hop.recording)
@@ -150,7 +138,7 @@ pub spec fn World.is_true_for_coordinator(self, message: ForCoordinator) -> Bool
   match message {
     :heartbeat(beat) => @has_booted(beat.node, beat.boot)
       and beat.complete_before <= @nodes[beat.node].complete_before
-    :first_save(id, epoch) => @has_reached(id, epoch, @members(epoch).size)
+    :reached_tail(id, epoch) => @has_reached(id, epoch, @members(epoch).size)
     :not_here(request, epoch) => @record.early_reads.has(request) or epoch < @epoch()
     :which_chain => true
   }
@@ -181,7 +169,6 @@ spec fn World.has_compared(self, node: Node, source: NodeId) -> Bool {
 pub spec fn World.is_right(self, node: Node) -> Bool {
   opaque
   @coordinator.has_announced(node.chain)
-    and (if node.is_chain_in_use { @coordinator.used.has(node.chain.epoch) })
     and (if node.has_checked_in { @is_news(node.chain, node.id, node.boot) })
     and @is_complete(node, node.complete_before)
     and (every source: NodeId { @has_compared(node, source) })
@@ -191,13 +178,6 @@ pub spec fn World.is_right(self, node: Node) -> Bool {
 
 pub spec fn World.has_caught_up(self, member: Member) -> Bool {
   member.node < @nodes.size and member.present_from <= @nodes[member.node].complete_before
-}
-
-// A chain that has acknowledged a take is known to all of its members.
-spec fn World.is_known(self, epoch: Epoch) -> Bool {
-  every member in @members(epoch) {
-    member.node < @nodes.size and epoch <= @nodes[member.node].chain.epoch
-  }
 }
 
 // The coordinator has heard of no node or boot that's yet to come.
@@ -218,9 +198,7 @@ pub spec fn World.is_sound(self) -> Bool {
       if member.is_copy { @has_caught_up(member) }
     })
     and (every id, epoch in @record.acknowledged { @is_saved(id, epoch) })
-    and (every epoch: Epoch {
-      if @coordinator.used.has(epoch) { @is_known(epoch) }
-    })
+    and (every id, epoch in @coordinator.first_saves { @is_saved(id, epoch) })
 }
 
 // What every step keeps to, whoever takes it.

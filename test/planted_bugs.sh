@@ -73,7 +73,7 @@ take='[a-z]+/ch[0-9]+/take[0-9]+'
 node='n[0-9]+'
 
 plant "rule 1, every node acknowledges" nodes.stet \
-  'letters.push(onward)' 'letters += [onward, @acknowledgment(id)]'
+  'letters.push(onward)' 'letters += [onward, :to_coordinator(:reached_tail(id, hop.epoch))]'
 expect_caught "$take was acknowledged before $node had it" 45
 expect_story "ann/ch1/take1 was acknowledged before n3 had it" \
   'wait 1s' 'crash n3' 'upload ann/ch1/take1'
@@ -88,6 +88,12 @@ plant "rule 2, a crash wipes the disk" nodes.stet \
   @shelf = Shelf()'
 expect_story "n1 counted as a copy without ann/ch1/take1" \
   'upload ann/ch1/take1' 'wait 1s' 'crash n1' 'restart n1'
+
+plant "rule 2, a new take passes for a repeat" coordination.stet \
+  'if not @first_saves.has(id) {' 'if @first_saves.is_empty() {'
+expect_caught "$node counted as a copy without $take" 45
+expect_story "n1 counted as a copy without ann/ch1/take2" \
+  'upload ann/ch1/take1' 'wait 1s' 'crash n1' 'upload ann/ch1/take2' 'wait 2s' 'restart n1'
 
 plant "rule 3, a removed tail denies a take" coordination.stet \
   ':not_here(request, epoch) => {' ':not_here(request, _) => {
