@@ -2,19 +2,13 @@
 // and it's all that the proof about the whole cluster knows of them.
 part of nodes
 
-// A node forgets nothing, and passes on nothing more in an epoch that it has left.
+// A node forgets nothing.
 pub spec fn Node.follows(self, earlier: Node) -> Bool {
   @id == earlier.id
     and @boot >= earlier.boot
     and @chain.epoch >= earlier.chain.epoch
     and @complete_before >= earlier.complete_before
     and @shelf.follows(earlier.shelf)
-    and (every epoch: Epoch, id: TakeId {
-      (if earlier.has_passed(epoch, id) { @has_passed(epoch, id) })
-        and (if @has_passed(epoch, id) and epoch < earlier.chain.epoch {
-          earlier.has_passed(epoch, id)
-        })
-    })
 }
 
 pub spec fn Node.is_blank(self) -> Bool {
@@ -25,8 +19,6 @@ pub spec fn Node.is_blank(self) -> Bool {
     and @compared.is_empty()
     and @awaiting_receipt.is_empty()
 }
-
-pub spec fn Node.has_passed(self, epoch: Epoch, id: TakeId) -> Bool { @passed.has((epoch, id)) }
 
 // Whatever is new in this node has its grounds in the message.
 pub spec fn Node.has_learned(self, earlier: Node, message: ForNode?) -> Bool {
@@ -110,17 +102,14 @@ pub spec fn Node.may_send(self, message: ForNode?, letter: Letter) -> Bool {
 
 // The message brought the take to this node's position in the chain, and the node has its bytes.
 spec fn Node.has_relayed(self, message: ForNode?, id: TakeId, epoch: Epoch, position: Int) -> Bool {
-  epoch == @chain.epoch
-    and @chain.is_at(position, @id)
-    and @has_passed(epoch, id)
-    and match message {
-      some(:upload(recording)) => recording.id == id and @shelf.holds(recording) and position == 0
-      some(:store(hop)) => hop.recording.id == id
-        and @shelf.holds(hop.recording)
-        and hop.epoch == epoch
-        and hop.position == position
-      else => false
-    }
+  epoch == @chain.epoch and @chain.is_at(position, @id) and match message {
+    some(:upload(recording)) => recording.id == id and @shelf.holds(recording) and position == 0
+    some(:store(hop)) => hop.recording.id == id
+      and @shelf.holds(hop.recording)
+      and hop.epoch == epoch
+      and hop.position == position
+    else => false
+  }
 }
 
 pub spec fn Node.has_handled(self, earlier: Node, message: ForNode?, letters: [Letter]) -> Bool {

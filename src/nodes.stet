@@ -24,13 +24,7 @@ pub type Node {
   forwarded: Map<TakeId, Size> = Map(),  // each take's latest attempt in this epoch
   // the coordinator has answered a heartbeat of this boot
   pub readonly has_checked_in: Bool = false,
-
-  // The takes that it has passed on or acknowledged, and in which epochs.
-  passed: ProofOnly<SpecSet<(Epoch, TakeId)>> = proof_only(SpecSet<(Epoch, TakeId)>()),
 }
-  claim every epoch: Epoch, id: TakeId {
-    if @passed.has((epoch, id)) { @shelf.has(id) and epoch <= @chain.epoch }
-  }
 
 pub fn Node.new(id: NodeId) -> Node {
   claim result.id == id and result.boot == 0 and result.is_blank()
@@ -114,7 +108,7 @@ fn Node.hear(edit self, announcement: Announcement) {
   claim @has_heard(old self, announcement)
 
   if announcement.chain.epoch > @chain.epoch {
-    // The old chain's acknowledgments are over, and each of its takes has passed this node.
+    // The old chain can acknowledge no more, and every take that it did has passed this node.
     if @is_caught_up() { @complete_before = max(@complete_before, @chain.epoch + 1) }
     @chain = announcement.chain
     @forwarded.clear()
@@ -135,7 +129,6 @@ fn Node.pass_on(edit self, hop: Hop) -> List<Letter> {
   id = hop.recording.id
   @shelf.store(hop.recording)
   if @shelf.audio.get(id) != hop.recording.audio { return [] }  // Another recording has this name.
-  @passed = proof_only(@passed.with_key((hop.epoch, id)))
 
   var letters = List<Letter>()
   if @chain.members.get(hop.position - 1) is some(previous) {

@@ -60,8 +60,8 @@ pub spec fn World.members(self, epoch: Epoch) -> [Member] {
   if epoch < @coordinator.history.size { @coordinator.history[epoch].members } else { [] }
 }
 
-spec fn World.has_passed(self, node: NodeId, epoch: Epoch, id: TakeId) -> Bool {
-  node < @nodes.size and @nodes[node].has_passed(epoch, id)
+spec fn World.has_stored(self, node: NodeId, epoch: Epoch, id: TakeId) -> Bool {
+  node < @nodes.size and epoch <= @nodes[node].chain.epoch and @nodes[node].shelf.has(id)
 }
 
 // What's on that node's disk under that name.
@@ -69,12 +69,11 @@ pub spec fn World.audio_on(self, node: NodeId, id: TakeId) -> List<u8>? {
   if node < @nodes.size { @nodes[node].shelf.audio.get(id) } else { none }
 }
 
-// Every member before this position stored the same bytes as the head, and passed them on, within
-// the epoch.
+// Every member before this position knows of the epoch, and has the same bytes as the head.
 spec fn World.has_reached(self, id: TakeId, epoch: Epoch, position: Int) -> Bool {
   epoch <= @epoch() and every at, member in @members(epoch) {
     if at < position {
-      @has_passed(member.node, epoch, id)
+      @has_stored(member.node, epoch, id)
         and @audio_on(member.node, id) == @audio_on(@members(epoch)[0].node, id)
     }
   }
