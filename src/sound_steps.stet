@@ -39,10 +39,8 @@ proof fn node_sends_truth(world: World, node: Node, message: ForNode?, letter: L
   require letter is :to_node(_, :store(_)) or world.is_sound()
   claim world.is_true(letter)
 
-  unfold world.is_sound()
   unfold world.is_right(node)
   unfold world.is_true(letter)
-  if message is some(heard) { unfold world.is_true_for_node(heard) }
   if letter is :to_node(_, sent) { unfold world.is_true_for_node(sent) }
   if letter is :to_node(_, :listing(page)) {
     prove every id, epoch in world.coordinator.first_saves {
@@ -50,8 +48,6 @@ proof fn node_sends_truth(world: World, node: Node, message: ForNode?, letter: L
     } by {
       caught_up_node_has(world, node, id, epoch)
     }
-
-    prove world.is_true_listing(page)
   }
 
   if letter is :to_coordinator(:not_here(request, epoch))
@@ -88,13 +84,6 @@ proof fn node_learns_truth(world: World, earlier: Node, node: Node, message: For
   unfold world.is_right(earlier)
   prove every source: NodeId { world.has_compared(node, source) } by {
     comparison_advances(world, earlier, node, message, source)
-  }
-}
-
-proof fn blank_nodes_are_right(world: World) {
-  require world.coordinator.has_announced(Chain {})
-  claim every node in world.nodes {
-    if node.is_blank() { world.is_right(node) }
   }
 }
 
@@ -141,7 +130,6 @@ pub proof fn stays_sound(earlier: World, later: World) {
     save_stays_true(earlier, later, id, epoch)
   }
 
-  blank_nodes_are_right(later)
   prove every node in earlier.nodes { later.is_right(node) } by {
     node_stays_right(earlier, later, node)
   }
