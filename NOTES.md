@@ -11,22 +11,32 @@ None.
 5. However often I retry an upload, there's one take.
 6. A read gives back the bytes that I uploaded.
 7. A retry never costs me a copy: a node that was away only for repeated acknowledgments is still up to date.
+8. With `--copies N`, my take's first acknowledgment comes only from a chain in which at least N nodes count as copies. One that's catching up doesn't count.
+9. Once my take is acknowledged, it's neither lost nor stranded while fewer than N nodes have been destroyed, whatever crashes, cuts and retirements there are.
+10. An upload that's waiting for copies puts no node out of date and holds up no read.
+11. A node that's asked to retire works and counts as before, until at least N others count as copies, haven't been asked to retire, and have shown since that they're running. Then it's switched off with its disk, and never rejoins.
 
 ## Other rules
 - A node is *up to date* once it has caught up, and until a take gets its first acknowledgment from a chain that the node isn't in.
 - An acknowledgment is a take's first if the coordinator has passed on no other for that take, even if the network then loses it. Any later one is a *repeat*, whether it comes of a narrator's retry, a second upload, or a message that was repeated or delayed. A repeat is still acknowledged.
-- An up-to-date node counts as a copy when it returns, even alone. It answers reads, takes new uploads, and brings other nodes up to date.
+- An up-to-date node counts as a copy when it returns, even alone. It answers reads, acknowledges repeats and brings other nodes up to date. New uploads wait, and are retried, until there are N copies.
 - While no up-to-date node is running, uploads and reads wait. The others don't guess, even about takes that they hold.
 - A node that *crashes* keeps its disk. One that's *destroyed* never returns, and a blank node with a new name may take its place.
 - An upload is a retry if it has the same narrator, chapter and take number. Narrators are trusted to give each recording its own name.
 - A node that was only cut off may give out a take that it has until it hears that it was removed. It never denies one.
 - A tail that's cut off from the coordinator acknowledges nothing. Uploads wait until it's reconnected or removed.
-- A take that isn't yet acknowledged may be found by one read and not by the next.
+- A take that isn't yet acknowledged, as when it's waiting for copies, may be found by one read and not by the next.
 - A removed node that's still up to date may be listed as "catching up" when it returns, until its next heartbeat.
-- A late heartbeat puts its node back in the chain for half a second, even if it has since crashed or been destroyed. Uploads and reads may wait meanwhile.
+- A late heartbeat puts its node back in the chain for half a second, even if it has since crashed or been destroyed, but not if it has retired. Uploads and reads may wait meanwhile.
+- A node shows that it's running by a heartbeat that it sends after hearing from the coordinator, which takes about a tenth of a second. If it fails after that, it still helps another to retire while the chain lists it as a copy.
+- Nodes that can retire together go in the order asked. If one is destroyed while it waits, its request lapses, and it's no help to the others.
+- A retired node's disk is gone, but it doesn't count as destroyed.
+- If no up-to-date node is left, even crashed or cut off, every acknowledged take is *lost* if no remaining disk holds it, and otherwise *stranded*.
 - A node that's sent other audio under a name that it holds keeps its own, and neither passes on nor acknowledges the new audio.
-- A storm destroys a node only while another that counts as a copy still has its disk, and skips a fault if no node is running. A story may destroy them all.
+- A storm destroys a node only while another that counts as a copy still has its disk and hasn't been asked to retire, and skips a fault if no node is running. A story may destroy them all.
+- A storm adds a blank node for each that it asks to retire, and for each that it destroys. So it ends with one more for each request that lapsed.
 - In a storm, one fault in six cuts off the tail, if it's running. Around each repair, a mistaken narrator asks the struck node three times for the take that was last acknowledged. Those count as reads, and are retried at the tail.
-- After a storm, the network heals, every node returns or is replaced, and every take is read once more. If the chain doesn't recover, even well after the storm's last message has arrived, that's reported as a broken rule.
-- A story ends once all is quiet, or it's clear that it won't be. Requests that are still waiting are reported, and don't change its exit code.
-- The narrators have at most 64 requests open between them, and retry each after half a second.
+- After a storm, the network heals, every node returns or is replaced, and every take is read once more. If the chain doesn't recover or a node is still waiting to retire, even well after the storm's last message has arrived, that's reported as a broken rule.
+- A story ends once all is quiet, or it's clear that it won't be. Requests that are still waiting, lost or stranded takes and nodes that are waiting to retire are reported, and by themselves don't change its exit code.
+- The narrators have three queues: for reads, for uploads of takes that they've heard acknowledged, and for other uploads. Each has at most 64 requests open, which are retried after half a second.
+- The time in the summary's `saves` line covers second uploads too, and runs until the narrator hears the acknowledgment.
