@@ -13,6 +13,7 @@ pub type Violation =
   | answered_while_behind(TakeId, NodeId)
   | extra_take(TakeId, NodeId)
   | wrong_audio(TakeId)
+  | too_few_copies(TakeId, Size)
 
 pub fn Violation.text(self) -> Text {
   match self {
@@ -24,11 +25,14 @@ pub fn Violation.text(self) -> Text {
       "{node_name(node)} answered a read before it had {take_name(id)}"
     :extra_take(id, node) => "{node_name(node)} has one {take_name(id)} too many"
     :wrong_audio(id) => "{take_name(id)} was read with the wrong bytes"
+    :too_few_copies(id, copies) =>
+      "{take_name(id)} was first acknowledged on {copies.with_noun("copy", "copies")}"
   }
 }
 
 pub type Audit {
   pub readonly violations: Set<Violation> = Set(),
+  least_copies: Size,
   chains: Map<Epoch, Chain>,
   epoch: Epoch,
   uploaded: Map<TakeId, Take> = Map(),
@@ -45,8 +49,13 @@ pub type Audit {
 // `serial` counts the takes that were saved before this one.
 data Saved { id: TakeId, serial: Size }
 
-pub fn Audit.new(first: Chain) -> Audit {
-  var audit = Audit { chains: Map.of_pairs([(first.epoch, first)]), epoch: first.epoch }
+pub fn Audit.new(first: Chain, least_copies: Size = 1) -> Audit {
+  var audit = Audit {
+    least_copies,
+    chains: Map.of_pairs([(first.epoch, first)]),
+    epoch: first.epoch,
+  }
+
   for _ in first.members { audit.add_node() }
   audit
 }
@@ -105,6 +114,9 @@ fn Audit.see_save(edit self, nodes: [Node], id: TakeId, epoch: Epoch) {
   }
 
   if @saved.has(id) { return }
+  copies = @chains[epoch].members.count(member => member.is_copy)
+  if copies < @least_copies { @violations.add(:too_few_copies(id, copies)) }
+
   for edit unseen in @unseen { unseen.push_back(Saved { id, serial: @saved.size }) }
   @saved.add(id)
   @check_copies(nodes)

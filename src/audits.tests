@@ -77,3 +77,15 @@ test "the audit catches a copy that loses or changes a take that it once had" {
   scene.audit.check_disks(scene.nodes)
   expect scene.audit.violations.keys() == [:copy_lacks(id, 0)]
 }
+
+test "the audit catches a first acknowledgment on too few copies, and allows a repeat" {
+  var scene = Scene { audit: Audit(chain_of(1, [0, 1]), 2), nodes: [Node(0), Node(1)] }
+  for number in 1..=2 { scene.see(:to_node(0, :upload(sample(number)))) }
+  for edit node in scene.nodes { _ = node.receive(:fetched([sample(1), sample(2)])) }
+  expect scene.see(:answer(:saved(id, 1))) == []
+
+  joining = Chain { epoch: 2, members: [Member { node: 1, is_copy: false }, Member { node: 0 }] }
+  scene.see(:order_for_narrators(joining))
+  expect scene.see(:answer(:saved(id, 2))) == []
+  expect scene.see(:answer(:saved(sample(2).id, 2))) == [:too_few_copies(sample(2).id, 1)]
+}

@@ -26,6 +26,8 @@ pub fn Chain.member(self, node: NodeId) -> Member? {
   @members.first_where(member => member.node == node)
 }
 
+pub fn Chain.copy_count(self) -> Size { @members.count(member => member.is_copy) }
+
 pub fn Chain.without(self, node: NodeId) -> List<Member> {
   @members.filter(member => member.node != node)
 }

@@ -95,9 +95,9 @@ spec fn world_of(nodes: [Node], coordinator: Coordinator, record: Record) -> Wor
   World { nodes, coordinator, record }
 }
 
-pub fn Cluster.new(founders: Size) -> Cluster {
+pub fn Cluster.new(founders: Size, least_copies: Size = 1) -> Cluster {
   nodes = List.filled_by(founders, id => Node(id))
-  coordinator = Coordinator(founders)
+  coordinator = Coordinator(founders, least_copies)
 
   // Nothing has been saved, so blank nodes are up to date.
   proof worlds.starts_sound(world_of(nodes, coordinator, Record {}))

@@ -13,6 +13,7 @@ pub const max_silent_ticks = 10
 data Contact { boot: Size = 0, silent_ticks: Size = 0 }
 
 pub type Coordinator {
+  pub readonly least_copies: Size,  // how many copies a new take needs
   pub readonly chain: Chain = Chain {},
   // The epoch of each take's first acknowledgment. Any other is a repeat.
   pub readonly first_saves: Map<TakeId, Epoch> = Map(),
@@ -48,12 +49,12 @@ spec fn is_used(first_saves: Map<TakeId, Epoch>, epoch: Int) -> Bool {
 }
 
 // The first chain has the nodes numbered below `founders`.
-pub fn Coordinator.new(founders: Size) -> Coordinator {
+pub fn Coordinator.new(founders: Size, least_copies: Size = 1) -> Coordinator {
   claim every member in result.chain.members { member.node < founders and member.present_from == 0 }
   claim result.has_announced(Chain {}) and result.first_saves.is_empty()
   claim every node: NodeId { result.boot_of(node) is none }
 
-  var coordinator = Coordinator {}
+  var coordinator = Coordinator { least_copies }
   coordinator.reorder(List.filled_by(founders, node => Member { node }))
   coordinator
 }
@@ -100,6 +101,7 @@ pub fn Coordinator.receive(edit self, message: ForCoordinator) -> List<Letter> {
     :reached_tail(id, epoch) => {
       if epoch != @chain.epoch { return [] }
       if not @first_saves.has(id) {
+        if @chain.copy_count() < @least_copies { return [] }  // The narrator will retry.
         @first_saves[id] = epoch
         @unused_from = epoch + 1
       }

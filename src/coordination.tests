@@ -104,3 +104,25 @@ test "a tail that has been removed can't tell anyone that a take doesn't exist" 
   coordinator.pass(11, [0])
   expect coordinator.receive(:not_here(read_of(1), 1)) == []
 }
+
+test "a new take waits for enough copies and leaves no node behind, but a repeat needs only one" {
+  var coordinator = Coordinator(2, least_copies: 2)
+  id = sample(1).id
+  expect coordinator.receive(:reached_tail(id, 1)) == [:answer(:saved(id, 1))]
+  coordinator.pass(11, [1])
+  expect coordinator.receive(:reached_tail(sample(2).id, 2)) == []
+  expect coordinator.receive(:reached_tail(id, 2)) == [:answer(:saved(id, 2))]
+  _ = coordinator.receive(heartbeat_from(0, complete_before: 2))
+  expect coordinator.chain.member(0) == Member { node: 0, present_from: 2, is_copy: true }
+}
+
+test "a node that's catching up isn't one of a new take's copies" {
+  var coordinator = Coordinator(2, least_copies: 2)
+  id = sample(2).id
+  _ = coordinator.receive(:reached_tail(sample(1).id, 1))
+  coordinator.pass(11, [1])
+  _ = coordinator.receive(heartbeat_from(2))
+  expect coordinator.order() == [2, 1] and coordinator.receive(:reached_tail(id, 3)) == []
+  _ = coordinator.receive(heartbeat_from(2, complete_before: 3))
+  expect coordinator.receive(:reached_tail(id, 4)) == [:answer(:saved(id, 4))]
+}

@@ -15,10 +15,11 @@ type Command =
   | play(story: cli.File, Stage)  // run the steps in a file
 
 data Stage {
-  seed: Int = 1,     // decides how long each message takes
-  nodes: Count = 3,  // how many nodes the chain starts with
-  answers: Bool,     // print only what the narrators are told, and how it ended
-}
+  seed: Int = 1,      // decides how long each message takes
+  nodes: Count = 3,   // how many nodes the chain starts with
+  copies: Count = 1,  // how many copies a take needs before it's acknowledged
+  answers: Bool,      // print only what the narrators are told, and how it ended
+} where copies <= nodes, "--copies is above --nodes"
 
 Command is cli.Cli
 
@@ -72,7 +73,7 @@ fn sweep(runs: Count, settings: Settings) -> u8 {
 
 fn play(path: Path, stage: Stage) -> u8 {
   story = io.read_text(path) catch e { return io.report(2, "keeper: {e}") }
-  studio = stories.play(story, stage.nodes, stage.seed) catch e {
+  studio = stories.play(story, stage.nodes, stage.seed, stage.copies) catch e {
     return io.report(2, "keeper: line {e.number}: {system.unquoted_line(e.problem)}")
   }
 

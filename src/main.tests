@@ -53,6 +53,18 @@ test "options that are out of range are refused" with scenarios {
   })
 }
 
+test "--copies has to be from 1 to --nodes" with scenarios {
+  with_tool(() => {
+    for command in ["run --takes 4", "trace --takes 4", "sweep 1 --takes 4", "play rejoin"] {
+      expect run_command("{command} --nodes 3 --copies 3").exit_code == 0
+      for copies in [-1, 0, 4] {
+        result = run_command("{command} --nodes 3 --copies {copies}")
+        expect result.exit_code == 2 and result.stdout == "" and result.stderr.contains("--copies")
+      }
+    }
+  })
+}
+
 test "a run that leaves a request unanswered hasn't passed" {
   var studio = storms.run(Settings { nodes: 1, takes: 0, faults: 0, duration: 1s })
   expect has_passed(studio)

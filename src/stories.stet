@@ -9,8 +9,8 @@ pub data BadLine { number: Int, problem: Text }
 data BadStep { problem: Text }
 
 // Plays a story on a healthy network, and then lets the studio settle.
-pub fn play(story: Str, nodes: Size, seed: Int) -> Studio {
-  var studio = Studio(nodes, random.new(seed))
+pub fn play(story: Str, nodes: Size, seed: Int, least_copies: Size = 1) -> Studio {
+  var studio = Studio(nodes, random.new(seed), least_copies)
   for index, line in story.lines() {
     (step, _) = line.cut('#')
     perform(edit studio, step.words().list()) catch e {

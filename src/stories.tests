@@ -59,8 +59,8 @@ test "a node is in the chain just while it's up and has its link" (events: List<
 }
 
 // What `play --answers` prints.
-fn answers_to(story: Str, seed: Int) -> List<Text> {
-  studio = play(story, 3, seed)
+fn answers_to(story: Str, seed: Int, copies: Size = 1) -> List<Text> {
+  studio = play(story, 3, seed, copies)
   reports.answers(studio) + reports.verdict(studio, reports.broken_rules(studio))
 }
 
@@ -257,6 +257,40 @@ test "a node that missed a new take catches up from one that missed only its ret
     "ann/ch1/take2 is acknowledged",
     "bo gets ann/ch1/take2, 132 bytes",
     "bo gets ann/ch1/take1, 99 bytes",
+    "audit     no rule was broken",
+  ]
+}
+
+test "a new take waits for a second copy, while reads and repeats go on" (seed: Int) {
+  story = """
+    upload ann/ch1/take1
+    wait 2s
+    crash n2
+    crash n3
+    wait 2s
+    upload ann/ch1/take2
+    wait 2s
+    read ann/ch1/take1 by bo
+    wait 2s
+    upload ann/ch1/take1
+    wait 2s
+    destroy n1
+    restart n2
+    wait 2s
+    read ann/ch1/take1 by cy
+    wait 2s
+    restart n3
+    wait 2s
+    read ann/ch1/take2 by bo
+    """
+
+  expect answers_to(story, seed, copies: 2) == [
+    "ann/ch1/take1 is acknowledged",
+    "bo gets ann/ch1/take1, 99 bytes",
+    "ann/ch1/take1 is acknowledged",
+    "cy gets ann/ch1/take1, 99 bytes",
+    "ann/ch1/take2 is acknowledged",
+    "bo gets ann/ch1/take2, 132 bytes",
     "audit     no rule was broken",
   ]
 }

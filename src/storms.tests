@@ -19,6 +19,15 @@ test "the rules hold through a storm" (seed: Int, nodes: Few) {
   expect_all_kept(Settings { seed, nodes, takes: 30, duration: 15s, faults: 10 })
 }
 
+test "the rules hold through a storm, however many copies a take needs" (
+  seed: Int,
+  a: Few,
+  b: Few,
+) {
+  nodes = max(a, b)
+  expect_all_kept(Settings { seed, nodes, copies: min(a, b), takes: 20, duration: 10s, faults: 8 })
+}
+
 test "the rules hold on any network" (
   seed: Int,
   nodes: Few,

@@ -67,13 +67,13 @@ pub type Studio {
 
 pub data Tally { saved: Int = 0, found: Int = 0, not_found: Int = 0, events: List<Event> = [] }
 
-pub fn Studio.new(nodes: Size, take rng: Rng) -> Studio {
-  cluster = Cluster(nodes)
+pub fn Studio.new(nodes: Size, take rng: Rng, least_copies: Size = 1) -> Studio {
+  cluster = Cluster(nodes, least_copies)
   var studio = Studio {
     network: Network(rng),
     statuses: List.filled(nodes, Status.running),
     narrators: Narrators(cluster.coordinator.chain),
-    audit: Audit(cluster.coordinator.chain),
+    audit: Audit(cluster.coordinator.chain, least_copies),
     cluster,
   }
 
