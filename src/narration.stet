@@ -7,24 +7,34 @@ import ./takes { NarratorId, Take, TakeId }
 
 const retry_after = 500ms
 
-// Further jobs wait their turn, so that an outage doesn't end in a flood of retries.
+// A queue's further jobs wait their turn, so that an outage doesn't end in a flood of retries.
 const max_open_jobs = 64
 
 type Job = upload(Take) | download(Read, first_asked: NodeId?)
 data OpenJob { job: Job, sent_at: Duration? = none }
+data Queue { waiting: Deque<Job> = Deque(), open: List<OpenJob> = [], retries: Size = 0 }
 
 pub type Narrators {
   pub readonly uploads: Size = 0,
   pub readonly reads: Size = 0,
-  pub readonly retries: Size = 0,
   chain: Chain,
-  waiting: Deque<Job> = Deque(),
-  open: List<OpenJob> = [],
+  acknowledged: Set<TakeId> = Set(),
+
+  // New takes may wait for copies without end, and mustn't hold up what needs only one.
+  new_takes: Queue = Queue {},
+  repeats: Queue = Queue {},
+  downloads: Queue = Queue {},
+}
+
+spec fn Queue.is_uploading(self, recording: Take) -> Bool {
+  (any job in @waiting { job == :upload(recording) })
+    or (any open in @open { open.job == :upload(recording) })
 }
 
 pub spec fn Narrators.is_uploading(self, recording: Take) -> Bool {
-  (any job in @waiting { job == :upload(recording) })
-    or (any open in @open { open.job == :upload(recording) })
+  @new_takes.is_uploading(recording)
+    or @repeats.is_uploading(recording)
+    or @downloads.is_uploading(recording)
 }
 
 pub spec fn Narrators.uploads_only_made_up(self) -> Bool {
@@ -35,16 +45,19 @@ pub spec fn Narrators.uploads_only_made_up(self) -> Bool {
 
 pub fn Narrators.new(chain: Chain) -> Narrators { Narrators { chain } }
 
-pub fn Narrators.unanswered(self) -> Int { @waiting.size + @open.size }
+pub fn Narrators.unanswered(self) -> Int { @new_takes.size() + @repeats.size() + @downloads.size() }
+
+pub fn Narrators.retries(self) -> Int { @new_takes.retries + @repeats.retries + @downloads.retries }
 
 pub fn Narrators.upload(edit self, take recording: Take) {
-  @waiting.push_back(:upload(recording))
+  edit queue = if @acknowledged.has(recording.id) { @repeats } else { @new_takes }
+  queue.waiting.push_back(:upload(recording))
   @uploads += 1
 }
 
 // A reader who is mistaken about the tail sends the first attempt to `first_asked`.
 pub fn Narrators.download(edit self, reader: NarratorId, id: TakeId, first_asked: NodeId? = none) {
-  @waiting.push_back(:download(Read { reader, number: @reads, id }, first_asked))
+  @downloads.waiting.push_back(:download(Read { reader, number: @reads, id }, first_asked))
   @reads += 1
 }
 
@@ -54,9 +67,9 @@ pub fn Narrators.hear_order(edit self, chain: Chain) {
 
 // Closes the job that this answers. Returns false if there's none, as when an answer is repeated.
 pub fn Narrators.hear_answer(edit self, answer: Answer) -> Bool {
-  position = @open.find_where(open => open.job.is_answered_by(answer)) else return false
-  @open.remove(position)
-  true
+  :saved(id, _) = answer else return @downloads.close(answer) is not none
+  @acknowledged.add(id)
+  (@new_takes.close(answer) else @repeats.close(answer)) is not none
 }
 
 // Returns the first attempts and the retries that are due.
@@ -70,23 +83,45 @@ pub fn Narrators.requests(edit self, now: Duration) -> List<Request> {
     if request is :upload(_, recording) { @is_uploading(recording) }
   }
 
+  retries = @retries()
+  var requests = @new_takes.requests(@chain, now)
+  requests += @repeats.requests(@chain, now)
+  requests += @downloads.requests(@chain, now)
+  if @retries() > retries { requests.push(:which_chain) }  // The order may have changed.
+  requests
+}
+
+fn Queue.size(self) -> Int { @waiting.size + @open.size }
+
+fn Queue.close(edit self, answer: Answer) -> Job? {
+  position = try @open.find_where(open => open.job.is_answered_by(answer))
+  @open.remove(position).job
+}
+
+fn Queue.requests(edit self, chain: Chain, now: Duration) -> List<Request> {
+  claim every recording: Take {
+    @is_uploading(recording) == (old self).is_uploading(recording)
+  }
+
+  claim every request in result {
+    if request is :upload(_, recording) { @is_uploading(recording) }
+  }
+
   while @open.size < max_open_jobs and @waiting.pop_front() is some(job) {
     @open.push(OpenJob { job })
   }
 
-  var requests = List<Request>(), is_order_in_doubt = false
+  var requests = List<Request>()
   for edit open in @open {
     if open.sent_at is some(sent_at) {
       if now - sent_at < retry_after { continue }
       @retries += 1
-      is_order_in_doubt = true
     }
 
-    if open.request(@chain) is some(request) { requests.push(request) }
+    if open.request(chain) is some(request) { requests.push(request) }
     open.sent_at = now
   }
 
-  if is_order_in_doubt { requests.push(:which_chain) }
   requests
 }
 

@@ -49,3 +49,17 @@ test "a job waits until there's room for it" {
   expect narrators.hear_answer(:saved(sample(0).id, 1))
   expect narrators.requests(0s) == [:upload(0, sample(max_open_jobs))]
 }
+
+test "reads and repeats don't wait behind new takes, nor reads behind repeats" {
+  var narrators = Narrators(chain_of(1, [0]))
+  narrators.upload(sample(1))
+  _ = narrators.requests(0s)
+  expect narrators.hear_answer(:saved(sample(1).id, 1))
+
+  for number in 2..200 { narrators.upload(sample(number)) }
+  expect narrators.requests(0s).size == max_open_jobs
+  for _ in 0..200 { narrators.upload(sample(1)) }
+  expect narrators.requests(0s) == List.filled(max_open_jobs, Request.upload(0, sample(1)))
+  narrators.download(1, sample(1).id)
+  expect narrators.requests(0s) == [:download(0, read_of(1))]
+}

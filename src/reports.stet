@@ -29,7 +29,7 @@ pub fn summary(studio: Studio, problems: [Text]) -> List<Text> {
     "uploads   " + counts([(narrators.uploads, "made"), (tally.saved, "acknowledged")]),
     "reads     "
       + counts([(narrators.reads, "made"), (tally.found, "found"), (tally.not_found, "not found")]),
-    "retries   {narrators.retries.with_commas()}",
+    "retries   {narrators.retries().with_commas()}",
     "chain     {order_text(chain)}, after {(chain.epoch - 1).with_noun("change", "changes")}",
     "disks     {disks(studio)}",
   ]

@@ -294,3 +294,21 @@ test "a new take waits for a second copy, while reads and repeats go on" (seed: 
     "audit     no rule was broken",
   ]
 }
+
+test "reads and repeats get past 200 uploads that are waiting for copies" {
+  uploads = List.filled_by(200, n => "upload cy/ch2/take{n + 1}\n").join("")
+  story = "upload ann/ch1/take1\nwait 2s\ncrash n3\nwait 2s\n{uploads}wait 2s\n"
+    + "read ann/ch1/take1 by bo\nwait 2s\nread ann/ch1/take2 by bo\n"
+
+  answers: List<Text> = [
+    "ann/ch1/take1 is acknowledged",
+    "bo gets ann/ch1/take1, 99 bytes",
+    "bo is told that there's no ann/ch1/take2",
+  ]
+
+  verdict: List<Text> = ["audit     no rule was broken", "waiting   200 requests had no answer"]
+  seed = each(1..=3)
+  expect answers_to(story, seed, copies: 3) == answers + verdict
+  expect answers_to(story + "wait 2s\nupload ann/ch1/take1", seed, copies: 3)
+    == answers + ["ann/ch1/take1 is acknowledged"] + verdict
+}

@@ -60,7 +60,7 @@ test "the rules hold while nodes catch up on many pages" {
 test "a storm has every kind of fault, and its seed repeats it" {
   studio = run(Settings {})
   expect Event.all.all(event => studio.tally.events.has(event))
-  expect studio.network.lost > 0 and studio.network.repeated > 0 and studio.narrators.retries > 0
+  expect studio.network.lost > 0 and studio.network.repeated > 0 and studio.narrators.retries() > 0
   expect studio.tally.not_found > 0 and studio.narrators.uploads > 100
   expect run(Settings {}).timeline == studio.timeline
   expect run(Settings { seed: 2 }).timeline != studio.timeline
