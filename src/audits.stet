@@ -32,6 +32,7 @@ pub fn Violation.text(self) -> Text {
 
 pub type Audit {
   pub readonly violations: Set<Violation> = Set(),
+  pub readonly fewest_copies: Size? = none,  // at any first acknowledgment
   least_copies: Size,
   chains: Map<Epoch, Chain>,
   epoch: Epoch,
@@ -115,6 +116,7 @@ fn Audit.see_save(edit self, nodes: [Node], id: TakeId, epoch: Epoch) {
 
   if @saved.has(id) { return }
   copies = @chains[epoch].members.count(member => member.is_copy)
+  @fewest_copies = min(@fewest_copies else copies, copies)
   if copies < @least_copies { @violations.add(:too_few_copies(id, copies)) }
 
   for edit unseen in @unseen { unseen.push_back(Saved { id, serial: @saved.size }) }

@@ -10,13 +10,15 @@ const retry_after = 500ms
 // A queue's further jobs wait their turn, so that an outage doesn't end in a flood of retries.
 const max_open_jobs = 64
 
-type Job = upload(Take) | download(Read, first_asked: NodeId?)
+type Job = upload(Take, made_at: Duration) | download(Read, first_asked: NodeId?)
 data OpenJob { job: Job, sent_at: Duration? = none }
 data Queue { waiting: Deque<Job> = Deque(), open: List<OpenJob> = [], retries: Size = 0 }
 
 pub type Narrators {
   pub readonly uploads: Size = 0,
   pub readonly reads: Size = 0,
+  // From an upload to its acknowledgment, with its time in the queue.
+  pub readonly longest_upload: Duration? = none,
   chain: Chain,
   acknowledged: Set<TakeId> = Set(),
 
@@ -26,9 +28,13 @@ pub type Narrators {
   downloads: Queue = Queue {},
 }
 
+spec fn Job.uploads(self, recording: Take) -> Bool {
+  self is :upload(sent, _) and sent == recording
+}
+
 spec fn Queue.is_uploading(self, recording: Take) -> Bool {
-  (any job in @waiting { job == :upload(recording) })
-    or (any open in @open { open.job == :upload(recording) })
+  (any job in @waiting { job.uploads(recording) })
+    or (any open in @open { open.job.uploads(recording) })
 }
 
 pub spec fn Narrators.is_uploading(self, recording: Take) -> Bool {
@@ -49,9 +55,9 @@ pub fn Narrators.unanswered(self) -> Int { @new_takes.size() + @repeats.size() +
 
 pub fn Narrators.retries(self) -> Int { @new_takes.retries + @repeats.retries + @downloads.retries }
 
-pub fn Narrators.upload(edit self, take recording: Take) {
+pub fn Narrators.upload(edit self, take recording: Take, now: Duration) {
   edit queue = if @acknowledged.has(recording.id) { @repeats } else { @new_takes }
-  queue.waiting.push_back(:upload(recording))
+  queue.waiting.push_back(:upload(recording, now))
   @uploads += 1
 }
 
@@ -66,10 +72,13 @@ pub fn Narrators.hear_order(edit self, chain: Chain) {
 }
 
 // Closes the job that this answers. Returns false if there's none, as when an answer is repeated.
-pub fn Narrators.hear_answer(edit self, answer: Answer) -> Bool {
+pub fn Narrators.hear_answer(edit self, answer: Answer, now: Duration) -> Bool {
   :saved(id, _) = answer else return @downloads.close(answer) is not none
   @acknowledged.add(id)
-  (@new_takes.close(answer) else @repeats.close(answer)) is not none
+  job = @new_takes.close(answer) else @repeats.close(answer)
+  some(:upload(_, made_at)) = job else return false
+  @longest_upload = max(@longest_upload else 0s, now - made_at)
+  true
 }
 
 // Returns the first attempts and the retries that are due.
@@ -127,7 +136,7 @@ fn Queue.requests(edit self, chain: Chain, now: Duration) -> List<Request> {
 
 fn OpenJob.request(self, chain: Chain) -> Request? {
   match @job {
-    :upload(recording) => :upload((try chain.members.first()).node, recording)
+    :upload(recording, _) => :upload((try chain.members.first()).node, recording)
     :download(wanted, some(node)) if @sent_at is none => :download(node, wanted)
     :download(wanted, _) => :download((try chain.members.last()).node, wanted)
   }
@@ -135,7 +144,7 @@ fn OpenJob.request(self, chain: Chain) -> Request? {
 
 fn Job.is_answered_by(self, answer: Answer) -> Bool {
   match answer {
-    :saved(id, _) => self is :upload(recording) and recording.id == id
+    :saved(id, _) => self is :upload(recording, _) and recording.id == id
     :found(wanted, _) | :no_such_take(wanted) => self is :download(asked, _) and asked == wanted
   }
 }

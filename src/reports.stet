@@ -21,12 +21,19 @@ pub fn summary(studio: Studio, problems: [Text]) -> List<Text> {
   narrators = studio.narrators
   tally = studio.tally
   chain = studio.cluster.coordinator.chain
-  lines: List<Text> = [
+  var lines: List<Text> = [
     "time      {seconds(studio.now)} simulated",
     "messages  "
       + counts([(network.sent, "sent"), (network.lost, "lost"), (network.repeated, "repeated")]),
     "faults    {faults(tally.events)}",
     "uploads   " + counts([(narrators.uploads, "made"), (tally.saved, "acknowledged")]),
+  ]
+
+  if studio.audit.fewest_copies is some(copies) and narrators.longest_upload is some(time) {
+    lines.push("saves     on {copies.with_noun("copy", "copies")} or more, within {seconds(time)}")
+  }
+
+  lines += [
     "reads     "
       + counts([(narrators.reads, "made"), (tally.found, "found"), (tally.not_found, "not found")]),
     "retries   {narrators.retries().with_commas()}",

@@ -312,3 +312,17 @@ test "reads and repeats get past 200 uploads that are waiting for copies" {
   expect answers_to(story + "wait 2s\nupload ann/ch1/take1", seed, copies: 3)
     == answers + ["ann/ch1/take1 is acknowledged"] + verdict
 }
+
+fn saves_line(story: Str, copies: Size) -> Text? {
+  reports.summary(play(story, 3, 1, copies), []).first_where(line => line.starts_with("saves"))
+}
+
+test "the summary weighs the fewest copies against the longest wait" {
+  story = "crash n2\ncrash n3\nwait 2s\nupload ann/ch1/take1\nwait 4s\n"
+  expect saves_line(story + "restart n2", 1)?.starts_with("saves     on 1 copy or more, within 0.0")
+    == true
+  expect saves_line(story + "restart n2", 2)
+      ?.starts_with("saves     on 2 copies or more, within 4.5")
+    == true
+  expect saves_line(story, 2) is none
+}

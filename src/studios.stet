@@ -83,7 +83,7 @@ pub fn Studio.new(nodes: Size, take rng: Rng, least_copies: Size = 1) -> Studio 
 
 pub fn Studio.upload(edit self, id: TakeId) {
   @note("{narrator_name(id.narrator)} uploads {take_name(id)}")
-  @narrators.upload(Take.made_up(id))
+  @narrators.upload(Take.made_up(id), @now)
   @submit_requests()
 }
 
@@ -211,7 +211,7 @@ fn Studio.act(edit self, actor: NodeId?, step: fn(edit Cluster)) {
 }
 
 fn Studio.hear_answer(edit self, answer: Answer) {
-  if not @narrators.hear_answer(answer) { return }
+  if not @narrators.hear_answer(answer, @now) { return }
   text = match answer {
     :saved(id, _) => {
       @tally.saved += 1

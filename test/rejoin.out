@@ -22,6 +22,7 @@ time      5.050s simulated
 messages  518 sent, 0 lost, 0 repeated
 faults    1 crashed, 0 cut off, 2 destroyed
 uploads   3 made, 3 acknowledged
+saves     on 2 copies or more, within 1.015s
 reads     2 made, 1 found, 1 not found
 retries   5
 chain     n3, after 4 changes
