@@ -14,6 +14,7 @@ pub type Violation =
   | extra_take(TakeId, NodeId)
   | wrong_audio(TakeId)
   | too_few_copies(TakeId, Size)
+  | no_survivor(destroyed: Size)
 
 pub fn Violation.text(self) -> Text {
   match self {
@@ -27,6 +28,8 @@ pub fn Violation.text(self) -> Text {
     :wrong_audio(id) => "{take_name(id)} was read with the wrong bytes"
     :too_few_copies(id, copies) =>
       "{take_name(id)} was first acknowledged on {copies.with_noun("copy", "copies")}"
+    :no_survivor(destroyed) =>
+      "takes were lost or stranded with {destroyed.with_noun("node", "nodes")} destroyed"
   }
 }
 
@@ -107,6 +110,17 @@ pub fn Audit.check_disks(edit self, nodes: [Node]) {
       seen.add(id)
     }
   }
+}
+
+// Checks that too few losses haven't cost a take. `survivors` are the remaining nodes that pass for
+// up to date, and one of them really has to have every take.
+pub fn Audit.check_survivors(edit self, nodes: [Node], survivors: [NodeId], destroyed: Size) {
+  if @saved.is_empty() or destroyed >= @least_copies { return }
+  for node in survivors {
+    if @oldest_missing(nodes[node]) is none { return }
+  }
+
+  @violations.add(:no_survivor(destroyed))
 }
 
 fn Audit.see_save(edit self, nodes: [Node], id: TakeId, epoch: Epoch) {

@@ -89,3 +89,14 @@ test "the audit catches a first acknowledgment on too few copies, and allows a r
   expect scene.see(:answer(:saved(id, 2))) == []
   expect scene.see(:answer(:saved(sample(2).id, 2))) == [:too_few_copies(sample(2).id, 1)]
 }
+
+test "the audit catches takes that are lost or stranded before enough nodes were destroyed" {
+  var scene = after_one_save()
+  scene.audit.check_survivors(scene.nodes, [1, 0], destroyed: 0)
+  scene.audit.check_survivors(scene.nodes, [], destroyed: 1)
+  expect scene.audit.violations.is_empty()
+
+  survivors: List<NodeId> = if each(false, true) { [1] } else { [] }
+  scene.audit.check_survivors(scene.nodes, survivors, destroyed: 0)
+  expect scene.audit.violations.keys() == [:no_survivor(0)]
+}

@@ -104,6 +104,14 @@ pub fn Cluster.new(founders: Size, least_copies: Size = 1) -> Cluster {
   Cluster { nodes, coordinator }
 }
 
+// True if the node could count as a copy with no help from another, whether or not it's in the
+// chain.
+pub fn Cluster.is_up_to_date(self, id: NodeId) -> Bool {
+  node = @nodes[id]
+  @coordinator.unused_from <= node.complete_before
+    or (node.is_caught_up() and @coordinator.unused_from <= node.chain.epoch + 1)
+}
+
 // Adds a blank node, which asks to join with its first heartbeat.
 pub fn Cluster.add_node(edit self) {
   claim @nodes.size == old @nodes.size + 1 and @has_just_started(old @nodes.size)

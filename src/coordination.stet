@@ -18,7 +18,7 @@ pub type Coordinator {
   // The epoch of each take's first acknowledgment. Any other is a repeat.
   pub readonly first_saves: Map<TakeId, Epoch> = Map(),
   // No new take has been acknowledged in this epoch or a later one.
-  unused_from: Epoch = 0,
+  pub readonly unused_from: Epoch = 0,
   contacts: Map<NodeId, Contact> = Map(),
 
   // Every epoch's chain.

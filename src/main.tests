@@ -90,7 +90,8 @@ test "a story reports the requests that are still waiting, and still exits with 
     result = run_command("play doom --nodes 1")
     expect result.exit_code == 0
     expect result.stdout.ends_with(
-      "disks     none are left\naudit     no rule was broken\nwaiting   1 request had no answer\n"
+      "disks     none are left\naudit     no rule was broken\nlost      ann/ch1/take1\n"
+        + "waiting   1 request had no answer\n"
     )
   })
 }
@@ -114,6 +115,7 @@ test "with --answers, play prints only what the narrators are told, and the verd
       stdout: """
         ann/ch1/take1 is acknowledged
         audit     no rule was broken
+        lost      ann/ch1/take1
         waiting   1 request had no answer
 
         """,

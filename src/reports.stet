@@ -1,5 +1,5 @@
 // What's printed about a finished run.
-import ./names { node_name, order_text }
+import ./names { node_name, order_text, take_name }
 import ./studios { Event, Studio }
 
 pub fn timeline(studio: Studio) -> List<Text> {
@@ -48,12 +48,23 @@ pub fn summary(studio: Studio, problems: [Text]) -> List<Text> {
 pub fn verdict(studio: Studio, problems: [Text]) -> List<Text> {
   var lines = problems.map(problem => "BROKEN    {problem}")
   if problems.is_empty() { lines.push("audit     no rule was broken") }
+  lines += unreadable_takes(studio)
   unanswered = studio.narrators.unanswered()
   if unanswered > 0 {
     lines.push("waiting   {unanswered.with_noun("request", "requests")} had no answer")
   }
 
   lines
+}
+
+// With no up-to-date node left, no take can be read again, even if it's on a disk.
+fn unreadable_takes(studio: Studio) -> List<Text> {
+  if not studio.survivors().is_empty() { return [] }
+  remaining = studio.remaining()
+  studio.cluster.coordinator.first_saves.map((id, _) => {
+    is_held = remaining.any(node => studio.cluster.nodes[node].shelf.has(id))
+    if is_held { "stranded  {take_name(id)}" } else { "lost      {take_name(id)}" }
+  })
 }
 
 fn counts(items: [(Int, Text)]) -> Text {
@@ -70,7 +81,7 @@ fn faults(events: [Event]) -> Text {
 fn disks(studio: Studio) -> Text {
   var parts = List<Text>()
   for node in studio.cluster.nodes {
-    if studio.statuses[node.id] is :destroyed { continue }
+    if not studio.statuses[node.id].has_disk { continue }
     parts.push("{node_name(node.id)} has {node.shelf.ids.size.with_noun("take", "takes")}")
   }
 

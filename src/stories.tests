@@ -196,6 +196,8 @@ test "a node that missed a new take after a retry answers no read" (seed: Int) {
     "ann/ch1/take1 is acknowledged",
     "ann/ch1/take2 is acknowledged",
     "audit     no rule was broken",
+    "stranded  ann/ch1/take1",
+    "lost      ann/ch1/take2",
     "waiting   1 request had no answer",
   ]
 }
@@ -325,4 +327,46 @@ test "the summary weighs the fewest copies against the longest wait" {
       ?.starts_with("saves     on 2 copies or more, within 4.5")
     == true
   expect saves_line(story, 2) is none
+}
+
+test "takes are listed in the order of their first acknowledgments" (seed: Int) {
+  uploads =
+    ["bo/ch2/take1", "ann/ch1/take1", "bo/ch2/take1"].map(name => "upload {name}\nwait 2s\n")
+  expect answers_to(uploads.join("") + "destroy n1\ndestroy n2\ndestroy n3", seed)[3..]
+    == ["audit     no rule was broken", "lost      bo/ch2/take1", "lost      ann/ch1/take1"]
+}
+
+test "no take is listed while an up-to-date node is only crashed or cut off" (seed: Int) {
+  story =
+    "upload ann/ch1/take1\nwait 2s\n{each("crash", "cut")} n1\nwait 2s\ndestroy n2\ndestroy n3"
+  expect answers_to(story, seed)
+    == ["ann/ch1/take1 is acknowledged", "audit     no rule was broken"]
+}
+
+// n4 joins while the node that it asks is down, and is cut off. So the last chain that it heard of
+// is older than the second take, which it fetches all the same.
+test "no take is listed while a node that caught up without the coordinator is left" (seed: Int) {
+  story = """
+    upload ann/ch1/take1
+    wait 2s
+    crash n1
+    add
+    wait 200ms
+    cut n4
+    wait 2s
+    upload ann/ch1/take2
+    wait 2s
+    restart n1
+    wait 2s
+    destroy n1
+    destroy n2
+    destroy n3
+    read ann/ch1/take2 by bo
+
+    """
+
+  expect answers_to(story, seed)[2..]
+    == ["audit     no rule was broken", "waiting   1 request had no answer"]
+  expect answers_to(story + "reconnect n4", seed)[2..]
+    == ["bo gets ann/ch1/take2, 132 bytes", "audit     no rule was broken"]
 }

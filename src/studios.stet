@@ -13,12 +13,12 @@ const tick_interval = 50ms
 
 // A node that's cut off has lost its link to the coordinator alone, so it's removed while others
 // can still reach it.
-pub table Status      | text: Str {
-  running             | "running"
-  cut_off             | "cut off"
-  crashed             | "crashed"
-  crashed_and_cut_off | "crashed and cut off"
-  destroyed           | "destroyed"
+pub table Status      | text: Str             | has_disk: Bool {
+  running             | "running"             | true
+  cut_off             | "cut off"             | true
+  crashed             | "crashed"             | true
+  crashed_and_cut_off | "crashed and cut off" | true
+  destroyed           | "destroyed"           | false
 }
 
 pub table Event | text: Str {
@@ -97,6 +97,7 @@ pub fn Studio.download(edit self, reader: NarratorId, id: TakeId, first_asked: N
 pub fn Studio.inflict(edit self, event: Event, node: NodeId) {
   require node < @statuses.size
 
+  if event is :destroy { @audit_survivors() }  // One more loss could excuse what's already wrong.
   @statuses[node] = status_after(event, @statuses[node]) else panic("the caller checks the status")
   @note("{node_name(node)} {event.text}")
   @tally.events.push(event)
@@ -111,6 +112,16 @@ pub fn Studio.add_node(edit self) {
   @statuses.push(:running)
   @cluster.add_node()
   @audit.add_node()
+}
+
+// The nodes that still have their disks, even if they've crashed or are cut off.
+pub fn Studio.remaining(self) -> List<NodeId> {
+  @cluster.nodes.map(node => node.id).filter(node => @statuses[node].has_disk)
+}
+
+// Those of them that are up to date.
+pub fn Studio.survivors(self) -> List<NodeId> {
+  @remaining().filter(node => @cluster.is_up_to_date(node))
 }
 
 // True if every request has its answer, and the chain is just the running nodes, all caught up.
@@ -134,6 +145,12 @@ pub fn Studio.settle(edit self) {
 pub fn Studio.finish(edit self) {
   @settle()
   @audit.check_disks(@cluster.nodes)
+  @audit_survivors()
+}
+
+fn Studio.audit_survivors(edit self) {
+  destroyed = @statuses.count(status => status is :destroyed)
+  @audit.check_survivors(@cluster.nodes, @survivors(), destroyed)
 }
 
 // Lets time pass.

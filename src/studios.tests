@@ -174,6 +174,7 @@ test "a node has to catch up just if it was away for a take's first acknowledgme
     copies = studio.cluster.coordinator.chain.members.filter(member => member.is_copy)
     expect Set.of(copies.map(member => member.node)) == model.settle(Set.of(running))
     expect studio.narrators.unanswered() == model.waiting_uploads.size + model.waiting_reads
+    expect Set.of(studio.survivors()) == model.up_to_date.intersection(Set.of(studio.remaining()))
   }
 
   expect studio.audit.violations.is_empty()
