@@ -1,16 +1,16 @@
 // The coordinator, which decides the order of the chain. It never crashes, but its letters cross
 // the same network as everyone else's.
 import ./chains { Chain, Epoch, Member, NodeId }
-import ./mail { Announcement, ForCoordinator, Heartbeat, Letter }
+import ./mail { Announcement, ForCoordinator, Heartbeat, Letter, RollCall }
 import ./takes { TakeId }
 
-part coordinator_conduct
+part coordinator_conduct, retirement
 
 // A member is removed after this many ticks without a heartbeat. It may only be slow or cut off,
 // so no rule relies on its having stopped.
 pub const max_silent_ticks = 10
 
-data Contact { boot: Size = 0, silent_ticks: Size = 0 }
+data Contact { boot: Size = 0, silent_ticks: Size = 0, roll_call: RollCall = 0 }
 
 pub type Coordinator {
   pub readonly least_copies: Size,  // how many copies a new take needs
@@ -20,6 +20,11 @@ pub type Coordinator {
   // No new take has been acknowledged in this epoch or a later one.
   pub readonly unused_from: Epoch = 0,
   contacts: Map<NodeId, Contact> = Map(),
+
+  // Every node that was ever asked to retire, with the roll call that this started.
+  pub readonly asked: Map<NodeId, RollCall> = Map(),
+  pub readonly retiring: List<NodeId> = [],   // those that are waiting, in the order asked
+  pub readonly retired: Set<NodeId> = Set(),  // in the order that they went
 
   // Every epoch's chain.
   pub readonly history: ProofOnly<List<Chain>> = proof_only([Chain {}]),
@@ -96,7 +101,7 @@ pub fn Coordinator.receive(edit self, message: ForCoordinator) -> List<Letter> {
   }
 
   match message {
-    :heartbeat(heartbeat) => @hear(heartbeat)
+    :heartbeat(heartbeat) => if @retired.has(heartbeat.node) { [] } else { @hear(heartbeat) }
     :which_chain => [:order_for_narrators(@chain)]
     :reached_tail(id, epoch) => {
       if epoch != @chain.epoch { return [] }
@@ -115,26 +120,34 @@ pub fn Coordinator.receive(edit self, message: ForCoordinator) -> List<Letter> {
   }
 }
 
-// Every heartbeat is answered, which makes up for any announcement that was lost.
+// A heartbeat is answered, which makes up for any announcement that was lost.
 fn Coordinator.hear(edit self, heartbeat: Heartbeat) -> List<Letter> {
   claim @has_handled(old self, some(:heartbeat(heartbeat)), result)
   claim @has_heard(old self, heartbeat)
   claim any letter in result { letter.announces(@chain, heartbeat.node, heartbeat.boot) }
 
-  @contacts[heartbeat.node] = Contact { boot: heartbeat.boot }
+  epoch = @chain.epoch
+  @admit(heartbeat)
+
+  // Only a node that's staying can bring another's retirement closer.
+  if not @asked.has(heartbeat.node) { @retire_those_ready() }
+  if @chain.epoch == epoch { [@announcement(heartbeat.node)] } else { @announcements() }
+}
+
+// Gives the heartbeat's node the place in the chain that it's due.
+fn Coordinator.admit(edit self, heartbeat: Heartbeat) {
+  roll_call = max(@roll_call_of(heartbeat.node), heartbeat.roll_call)
+  @contacts[heartbeat.node] = Contact { boot: heartbeat.boot, roll_call }
   known = @chain.member(heartbeat.node)
   present_from = known?.present_from else @unused_from
   is_copy = present_from <= heartbeat.complete_before
-  if known is some(member) and (member.is_copy or not is_copy) {
-    return [@announcement(heartbeat.node)]
-  }
+  if known is some(member) and (member.is_copy or not is_copy) { return }
 
   // A node catches up at the head, where it sees every new take and answers nobody. Then it moves
   // to the tail.
   moved = Member { node: heartbeat.node, present_from, is_copy }
   others = @chain.without(heartbeat.node)
   @reorder(if is_copy { others + [moved] } else { [moved] + others })
-  @announcements()
 }
 
 fn Coordinator.reorder(edit self, take members: List<Member>) {
@@ -162,5 +175,9 @@ fn Coordinator.announcements(self) -> List<Letter> {
 }
 
 fn Coordinator.announcement(self, node: NodeId) -> Letter {
-  :to_node(node, :announcement(Announcement { chain: @chain, boot: @contacts.get(node)?.boot }))
+  :to_node(node, :announcement(Announcement {
+    chain: @chain,
+    boot: @contacts.get(node)?.boot,
+    roll_call: @asked.size,
+  }))
 }

@@ -126,3 +126,48 @@ test "a node that's catching up isn't one of a new take's copies" {
   _ = coordinator.receive(heartbeat_from(2, complete_before: 3))
   expect coordinator.receive(:reached_tail(id, 4)) == [:answer(:saved(id, 4))]
 }
+
+// Hears an answer to that roll call, and returns who has retired.
+fn Coordinator.hear_answer(edit self, node: NodeId, roll_call: RollCall) -> List<NodeId> {
+  _ = @receive(:heartbeat(Heartbeat { node, boot: 0, complete_before: 0, roll_call }))
+  @retired.keys()
+}
+
+test "a node retires once enough others have answered its roll call, and never rejoins" {
+  var coordinator = Coordinator(3, least_copies: 2)
+  coordinator.ask_to_retire(0)
+  expect coordinator.receive(heartbeat_from(1)) is [:to_node(1, :announcement(news))]
+    and news.roll_call == 1
+
+  expect coordinator.hear_answer(0, 1) == [] and coordinator.hear_answer(1, 1) == []
+  expect coordinator.hear_answer(1, 0) == []  // This one was delayed, and takes nothing back.
+  expect coordinator.hear_answer(2, 0) == [] and coordinator.order() == [0, 1, 2]
+  expect coordinator.hear_answer(2, 1) == [0] and coordinator.retiring == []
+  expect coordinator.receive(heartbeat_from(0)) == [] and coordinator.order() == [1, 2]
+}
+
+test "each request has its own roll call, and those that are ready go in the order asked" {
+  var coordinator = Coordinator(4)
+  for node in [2, 0, 1] { coordinator.ask_to_retire(node) }
+  expect coordinator.hear_answer(1, 3) == []
+  expect coordinator.hear_answer(3, 2) == [2, 0] and coordinator.retiring == [1]
+  expect coordinator.hear_answer(3, 3) == [2, 0, 1] and coordinator.order() == [3]
+}
+
+test "a node that's catching up, or has been removed, is no help to one that's retiring" {
+  var coordinator = Coordinator(3, least_copies: 2)
+  _ = coordinator.receive(:reached_tail(sample(1).id, 1))
+  coordinator.ask_to_retire(0)
+  expect coordinator.hear_answer(1, 1) == [] and coordinator.hear_answer(3, 1) == []
+  coordinator.pass(11, [0, 2])
+  expect coordinator.hear_answer(2, 1) == []
+}
+
+test "a node whose request has lapsed doesn't retire, and is no help to another" {
+  var coordinator = Coordinator(3)
+  for node in 0..2 { coordinator.ask_to_retire(node) }
+  expect coordinator.hear_answer(1, 2) == []
+  coordinator.drop_request(1)
+  expect coordinator.hear_answer(1, 2) == [] and coordinator.hear_answer(2, 0) == []
+  expect coordinator.hear_answer(2, 2) == [0] and coordinator.retiring == []
+}

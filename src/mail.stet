@@ -16,15 +16,22 @@ pub data Hop {
   attempt: Size,  // The head numbers the uploads that it gets, to tell a retry from a repeated Hop.
 }
 
+// Each request to retire a node starts the next roll call. A node can only know its number if it
+// has run since, so no heartbeat from before the request can pass for an answer, however late it
+// is.
+pub type RollCall = Size
+
 pub data Heartbeat {
   node: NodeId,
   boot: Size,  // counts the node's restarts
   complete_before: Epoch,
+  roll_call: RollCall = 0,  // the latest that the node has heard
 }
 
 pub data Announcement {
   chain: Chain,
   boot: Size?,  // from the last heartbeat of the node that this is sent to
+  roll_call: RollCall = 0,
 }
 
 // One page of the ids on an up-to-date node's shelf, starting at the position `from`.

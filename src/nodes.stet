@@ -1,7 +1,7 @@
 // The rules that each storage node follows. A node has no clock and no network of its own: it's
 // handed messages and ticks, and returns the letters to send.
 import ./chains { Chain, Epoch, NodeId }
-import ./mail { Announcement, ForNode, Heartbeat, Hop, Letter, Listing, Read }
+import ./mail { Announcement, ForNode, Heartbeat, Hop, Letter, Listing, Read, RollCall }
 import ./shelves { Shelf }
 import ./takes { Take, TakeId }
 
@@ -17,6 +17,7 @@ pub type Node {
   // How many takes from the start of each other node's shelf are known to be on this one.
   pub readonly compared: Map<NodeId, Size> = Map(),
   pub readonly boot: Size = 0,
+  pub readonly roll_call: RollCall = 0,
   uploads_heard: Size = 0,
 
   // These are lost in a crash.
@@ -65,6 +66,7 @@ pub fn Node.heartbeat(self) -> Letter {
     node: @id,
     boot: @boot,
     complete_before: @complete_before,
+    roll_call: @roll_call,
   }))
 }
 
@@ -116,6 +118,7 @@ fn Node.hear(edit self, announcement: Announcement) {
   }
 
   if announcement.boot == @boot { @has_checked_in = true }
+  @roll_call = max(@roll_call, announcement.roll_call)
 }
 
 // Stores a take and copies it to the next node, or acknowledges it if this is the tail.

@@ -199,3 +199,12 @@ test "a node that's behind answers no reads" {
   node.adopt(Chain { epoch: 4, members: [Member { node: 0, present_from: 3, is_copy: false }] })
   expect node.receive(:download(read_of(each(1, 2)))) == []
 }
+
+test "a heartbeat answers the latest roll call that the node has heard" {
+  var node = member(0)
+  for roll_call in [2, 1] {
+    _ = node.receive(:announcement(Announcement { chain: node.chain, boot: 0, roll_call }))
+  }
+
+  expect node.tick() is [:to_coordinator(:heartbeat(beat))] and beat.roll_call == 2
+}

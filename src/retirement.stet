@@ -1,0 +1,37 @@
+// How the coordinator lets a node go, once enough others can do without it.
+part of coordination
+
+pub fn Coordinator.ask_to_retire(edit self, node: NodeId) {
+  require not @asked.has(node)
+
+  @asked[node] = @asked.size + 1
+  @retiring.push(node)
+}
+
+// The node was destroyed, so any request of its own lapses. It stays in `asked`, or it could help
+// another to retire while the chain still lists it.
+pub fn Coordinator.drop_request(edit self, node: NodeId) {
+  @retiring.retain(waiting => waiting != node)
+}
+
+// The latest roll call that the node has answered.
+pub fn Coordinator.roll_call_of(self, node: NodeId) -> RollCall {
+  @contacts.get(node)?.roll_call else 0
+}
+
+fn Coordinator.can_spare(self, node: NodeId) -> Bool {
+  successors = @chain.members.count(member => {
+    member.is_copy and not @asked.has(member.node) and @roll_call_of(member.node) >= @asked[node]
+  })
+
+  successors >= @least_copies
+}
+
+// A later request needs a later roll call, so none is ready before the first is.
+fn Coordinator.retire_those_ready(edit self) {
+  while @retiring.first() is some(node) and @can_spare(node) {
+    if @chain.member(node) is not none { @reorder(@chain.without(node)) }
+    @retired.add(node)
+    @retiring.remove(0)
+  }
+}
