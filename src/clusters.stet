@@ -166,6 +166,14 @@ pub fn Cluster.tick_coordinator(edit self) {
   @post(letters)
 }
 
+pub fn Cluster.ask_to_retire(edit self, node: NodeId) {
+  require not @coordinator.asked.has(node)
+
+  @coordinator.ask_to_retire(node)
+}
+
+pub fn Cluster.drop_request(edit self, node: NodeId) { @coordinator.drop_request(node) }
+
 pub fn Cluster.submit(edit self, request: Request) {
   claim identical(@nodes, old @nodes) and @is_carrying(request.letter())
   claim every recording: Take {

@@ -18,7 +18,7 @@ data Stage {
   seed: Int = 1,      // decides how long each message takes
   nodes: Count = 3,   // how many nodes the chain starts with
   copies: Count = 1,  // how many copies a take needs before it's acknowledged
-  answers: Bool,      // print only what the narrators are told, and how it ended
+  answers: Bool,      // print only the answers, the retirements and how it ended
 } where copies <= nodes, "--copies is above --nodes"
 
 Command is cli.Cli

@@ -6,7 +6,7 @@ pub fn timeline(studio: Studio) -> List<Text> {
   studio.timeline.map(entry => "{seconds(entry.at).pad_start(8)}  {entry.text}")
 }
 
-// What the narrators were told, in order.
+// What the narrators were told and who retired, in order.
 pub fn answers(studio: Studio) -> List<Text> {
   studio.timeline.filter(entry => entry.is_answer).map(entry => entry.text)
 }
@@ -49,6 +49,7 @@ pub fn verdict(studio: Studio, problems: [Text]) -> List<Text> {
   var lines = problems.map(problem => "BROKEN    {problem}")
   if problems.is_empty() { lines.push("audit     no rule was broken") }
   lines += unreadable_takes(studio)
+  lines += studio.cluster.coordinator.retiring.map(node => "retiring  {node_name(node)}")
   unanswered = studio.narrators.unanswered()
   if unanswered > 0 {
     lines.push("waiting   {unanswered.with_noun("request", "requests")} had no answer")

@@ -1,6 +1,7 @@
 // A story is a run that someone has written out, with one step on each line.
 import random
 import time
+import ./chains { NodeId }
 import ./names { node_name, parse_narrator, parse_node, parse_take }
 import ./studios { Event, Studio, status_after }
 import ./takes { TakeId }
@@ -32,21 +33,37 @@ fn perform(edit studio: Studio, words: [Str]) {
     }
     ["wait", length] => studio.wait(parse_wait(length))
     ["add"] => studio.add_node()
-    [verb, name] if Event.from_name(verb) is some(event) => inflict(edit studio, event, name)
-    else =>
-      fail expected("upload TAKE, read TAKE by NARRATOR, wait TIME, add, or an event and a node")
+    ["retire", name] => retire(edit studio, node_named(studio, name))
+    [verb, name] if Event.from_name(verb) is some(event) =>
+      inflict(edit studio, event, node_named(studio, name))
+    else => fail expected(
+      "upload TAKE, read TAKE by NARRATOR, wait TIME, add, retire NODE, or an event and a node"
+    )
   }
 }
 
-fn inflict(edit studio: Studio, event: Event, name: Str) {
-  count = studio.statuses.size
-  node = parse_node(name, count) else fail expected("a node from n1 to n{count}")
+fn inflict(edit studio: Studio, event: Event, node: NodeId) {
   status = studio.statuses[node]
   if status_after(event, status) is none {
     fail BadStep { problem: "can't {event.name} {node_name(node)}, which is {status.text}" }
   }
 
   studio.inflict(event, node)
+}
+
+fn retire(edit studio: Studio, node: NodeId) {
+  if not studio.can_ask_to_retire(node) {
+    status = studio.statuses[node]
+    state = if status.has_disk { "already waiting to retire" } else { status.text }
+    fail BadStep { problem: "can't retire {node_name(node)}, which is {state}" }
+  }
+
+  studio.ask_to_retire(node)
+}
+
+fn node_named(studio: Studio, name: Str) -> NodeId {
+  count = studio.statuses.size
+  parse_node(name, count) else fail expected("a node from n1 to n{count}")
 }
 
 fn take_named(name: Str) -> TakeId {

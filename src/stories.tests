@@ -16,7 +16,11 @@ test problem_in {
   "upload ann/ch1/take99999999999999999"  => "1: expected a take, such as ann/ch1/take2"
   "read ann/ch1/take1 by zed"             => "1: expected a narrator, such as ann or bo"
   "wait -1s"                              => "1: expected a time, such as 20ms or 2s"
-  "dance n1"                              => "1: expected upload TAKE, read TAKE by NARRATOR, wait TIME, add, or an event and a node"
+  "dance n1"                              => "1: expected upload TAKE, read TAKE by NARRATOR, wait TIME, add, retire NODE, or an event and a node"
+  "retire n4"                             => "1: expected a node from n1 to n3"
+  "destroy n1\nretire n1"                 => "2: can't retire n1, which is destroyed"
+  "retire n1\nretire n1"                  => "2: can't retire n1, which is already waiting to retire"
+  "retire n1\nwait 2s\nretire n1"         => "3: can't retire n1, which is retired"
 }
 
 test "with every up-to-date node destroyed, a read waits and the take isn't denied" (seed: Int) {
@@ -369,4 +373,122 @@ test "no take is listed while a node that caught up without the coordinator is l
     == ["audit     no rule was broken", "waiting   1 request had no answer"]
   expect answers_to(story + "reconnect n4", seed)[2..]
     == ["bo gets ann/ch1/take2, 132 bytes", "audit     no rule was broken"]
+}
+
+test "the summary names what's stranded, what's lost and who is waiting to retire" (seed: Int) {
+  story = """
+    upload ann/ch1/take1
+    wait 2s
+    crash n2
+    crash n3
+    wait 2s
+    upload ann/ch1/take2
+    wait 2s
+    destroy n1
+    restart n2
+    restart n3
+    wait 2s
+    retire n2
+    wait 2s
+    read ann/ch1/take1 by bo
+    """
+
+  expect answers_to(story, seed) == [
+    "ann/ch1/take1 is acknowledged",
+    "ann/ch1/take2 is acknowledged",
+    "audit     no rule was broken",
+    "stranded  ann/ch1/take1",
+    "lost      ann/ch1/take2",
+    "retiring  n2",
+    "waiting   1 request had no answer",
+  ]
+}
+
+test "a node counts as a copy until another can take its place" (seed: Int) {
+  story = """
+    upload ann/ch1/take1
+    wait 2s
+    retire n1
+    wait 2s
+    upload ann/ch1/take2
+    wait 2s
+    add
+    wait 2s
+    crash n1
+    destroy n2
+    destroy n3
+    wait 2s
+    read ann/ch1/take2 by bo
+    """
+
+  expect answers_to(story, seed, copies: 3) == [
+    "ann/ch1/take1 is acknowledged",
+    "ann/ch1/take2 is acknowledged",
+    "n1 is retired",
+    "bo gets ann/ch1/take2, 132 bytes",
+    "audit     no rule was broken",
+  ]
+}
+
+test "a node that failed just before the request is no help to one that's retiring" (seed: Int) {
+  story = """
+    upload ann/ch1/take1
+    wait 2s
+    destroy n2
+    crash n3
+    retire n1
+    wait 2s
+    read ann/ch1/take1 by bo
+    """
+
+  expect answers_to(story, seed) == [
+    "ann/ch1/take1 is acknowledged",
+    "bo gets ann/ch1/take1, 99 bytes",
+    "audit     no rule was broken",
+    "retiring  n1",
+  ]
+}
+
+test "nodes retire in the order asked, even if crashed, and their disks go with them" (seed: Int) {
+  story = """
+    upload ann/ch1/take1
+    wait 2s
+    crash n2
+    retire n2
+    retire n1
+    wait 2s
+    read ann/ch1/take1 by bo
+    wait 2s
+    add
+    wait 2s
+    restart n2
+    destroy n3
+    destroy n4
+    wait 2s
+    read ann/ch1/take1 by cy
+    """
+
+  expect answers_to(story, seed, copies: 2) == [
+    "ann/ch1/take1 is acknowledged",
+    "bo gets ann/ch1/take1, 99 bytes",
+    "n2 is retired",
+    "n1 is retired",
+    "audit     no rule was broken",
+    "lost      ann/ch1/take1",
+    "waiting   1 request had no answer",
+  ]
+}
+
+test "a step that names a retired node does nothing" {
+  story = "upload ann/ch1/take1\nretire n1\nwait 2s\n"
+  studio = play(story + "{each(Event.all).name} n1\nwait 2s", 3, 1)
+  expected = play(story + "wait 2s", 3, 1)
+  expect studio.timeline == expected.timeline and studio.statuses == [:retired, :running, :running]
+  expect reports.summary(studio, []) == reports.summary(expected, [])
+  expect reports.summary(studio, []).has("disks     n2 has 1 take, n3 has 1 take")
+}
+
+test "a story waits for a retirement, unless its node is destroyed first" (seed: Int) {
+  expect answers_to("cut n1\nretire n1", seed) == ["n1 is retired", "audit     no rule was broken"]
+  expect answers_to("retire n1\ndestroy n1\nwait 2s", seed) == ["audit     no rule was broken"]
 }

@@ -156,6 +156,7 @@ fn repair(edit studio: Studio, node: NodeId) -> NodeId {
       studio.add_node()
       return studio.statuses.size - 1
     }
+    :retired => {}
     :running | :crashed_and_cut_off =>
       panic("a node is repaired once for each time that it's struck")
   }

@@ -19,6 +19,7 @@ pub table Status      | text: Str             | has_disk: Bool {
   crashed             | "crashed"             | true
   crashed_and_cut_off | "crashed and cut off" | true
   destroyed           | "destroyed"           | false
+  retired             | "retired"             | false
 }
 
 pub table Event | text: Str {
@@ -32,6 +33,7 @@ pub table Event | text: Str {
 // Returns none if that can't happen to such a node.
 pub table status_after(event: Event, status: Status) -> Status? {
   _          | :destroyed           => none
+  _          | :retired             => :retired
   :destroy   | _                    => :destroyed
   :crash     | :running             => :crashed
   :crash     | :cut_off             => :crashed_and_cut_off
@@ -44,6 +46,7 @@ pub table status_after(event: Event, status: Status) -> Status? {
   _          | _                    => none
 }
 
+// A retirement counts as an answer, to whoever asked for it.
 pub data Entry { at: Duration, text: Text, is_answer: Bool = false }
 
 pub type Studio {
@@ -97,14 +100,27 @@ pub fn Studio.download(edit self, reader: NarratorId, id: TakeId, first_asked: N
 pub fn Studio.inflict(edit self, event: Event, node: NodeId) {
   require node < @statuses.size
 
+  if @statuses[node] is :retired { return }
   if event is :destroy { @audit_survivors() }  // One more loss could excuse what's already wrong.
   @statuses[node] = status_after(event, @statuses[node]) else panic("the caller checks the status")
   @note("{node_name(node)} {event.text}")
   @tally.events.push(event)
+  if event is :destroy { @cluster.drop_request(node) }
   if event is :restart {
     @cluster.restart(node)
     @audit.see_restart(node)
   }
+}
+
+pub fn Studio.can_ask_to_retire(self, node: NodeId) -> Bool {
+  @statuses[node] is not :destroyed and not @cluster.coordinator.asked.has(node)
+}
+
+pub fn Studio.ask_to_retire(edit self, node: NodeId) {
+  require node < @statuses.size and @can_ask_to_retire(node)
+
+  @note("{node_name(node)} is asked to retire")
+  @cluster.ask_to_retire(node)
 }
 
 pub fn Studio.add_node(edit self) {
@@ -124,10 +140,12 @@ pub fn Studio.survivors(self) -> List<NodeId> {
   @remaining().filter(node => @cluster.is_up_to_date(node))
 }
 
-// True if every request has its answer, and the chain is just the running nodes, all caught up.
+// True if every request has its answer, nobody is waiting to retire, and the chain is just the
+// running nodes, all caught up.
 pub fn Studio.is_settled(self) -> Bool {
   members = @cluster.coordinator.chain.members
   @narrators.unanswered() == 0
+    and @cluster.coordinator.retiring.is_empty()
     and members.size == @statuses.count(status => status is :running)
     and members.all(member => member.is_copy and @statuses[member.node] is :running)
 }
@@ -214,8 +232,12 @@ fn Studio.deliver(edit self, ticket: Ticket) {
 // node that takes the step, if it's a node.
 fn Studio.act(edit self, actor: NodeId?, step: fn(edit Cluster)) {
   epoch = @cluster.coordinator.chain.epoch
+  retired = @cluster.coordinator.retired.size
   step(edit @cluster)
   if @cluster.coordinator.chain.epoch != epoch { @note_order() }
+  if @cluster.coordinator.retired.size != retired {
+    @switch_off(@cluster.coordinator.retired.keys()[retired..])
+  }
 
   is_cut_off = actor is some(node) and @statuses[node] is :cut_off
   for ticket in @next_unsent..@cluster.next_ticket {
@@ -225,6 +247,15 @@ fn Studio.act(edit self, actor: NodeId?, step: fn(edit Cluster)) {
   }
 
   @next_unsent = @cluster.next_ticket
+}
+
+fn Studio.switch_off(edit self, nodes: [NodeId]) {
+  for node in nodes {
+    @statuses[node] = :retired
+    @timeline.push(Entry { at: @now, text: "{node_name(node)} is retired", is_answer: true })
+  }
+
+  @audit_survivors()
 }
 
 fn Studio.hear_answer(edit self, answer: Answer) {

@@ -179,3 +179,21 @@ test "a node has to catch up just if it was away for a take's first acknowledgme
 
   expect studio.audit.violations.is_empty()
 }
+
+test "no late heartbeat lets a node retire, or brings a retired one back" (seed: Int) {
+  var studio = with_one_take(seed)
+  studio.network.conditions = networks.Conditions { repeat: 50, late: 50, max_delay: 20ms }
+  studio.wait(2s)
+  for node in 1..3 { studio.inflict(:crash, node) }
+  studio.ask_to_retire(0)
+  studio.wait(5s)
+  expect studio.cluster.coordinator.retiring == [0]
+
+  studio.inflict(:restart, 1)
+  for _ in 0..1000 {
+    studio.wait(10ms)
+    if studio.statuses[0] is :retired { expect studio.cluster.coordinator.chain.member(0) is none }
+  }
+
+  expect studio.statuses[0] is :retired and studio.can_read(first)
+}
