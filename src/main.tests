@@ -44,6 +44,8 @@ test "options that are out of range are refused" with scenarios {
       "run --narrators 0",
       "run --loss 101",
       "run --delay 0s",
+      "run --retire -1",
+      "play rejoin --retire 1",
       "sweep 0",
       "sweep 2 --seed 9223372036854775807",
     ] {

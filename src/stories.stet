@@ -52,7 +52,7 @@ fn inflict(edit studio: Studio, event: Event, node: NodeId) {
 }
 
 fn retire(edit studio: Studio, node: NodeId) {
-  if not studio.can_ask_to_retire(node) {
+  if not studio.is_staying(node) {
     status = studio.statuses[node]
     state = if status.has_disk { "already waiting to retire" } else { status.text }
     fail BadStep { problem: "can't retire {node_name(node)}, which is {state}" }

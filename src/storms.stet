@@ -17,6 +17,7 @@ pub data Settings {
   takes: Size = 100,      // how many takes they upload in all
   duration: Delay = 60s,  // how long the storm lasts, in simulated time
   faults: Size = 20,      // how many times a node crashes, is cut off or is destroyed
+  retire: Size = 0,       // how many times a node is asked to retire, and a blank one is added
   loss: Percent = 10,     // the percentage of messages that are lost
   repeat: Percent = 5,    // the percentage that arrive twice
   late: Percent = 2,      // the percentage that take 100 times as long
@@ -30,7 +31,7 @@ const longest_outage = 4s
 const rejoining_time = 200ms  // about how long a node takes to get back in and catch up
 
 // Takes and faults are numbered from 0.
-type Cue = upload(Size) | download(Size) | strike(Size) | repair(Size) | ask_victim(Size)
+type Cue = upload(Size) | download(Size) | strike(Size) | repair(Size) | ask_victim(Size) | retire
 
 pub fn run(settings: Settings) -> Studio {
   var studio = storm(settings)
@@ -64,6 +65,7 @@ fn storm(settings: Settings) -> Studio {
           and studio.last_acknowledged is some(id) {
         studio.download(rng.below(settings.narrators), id, first_asked: node)
       }
+      :retire => replace_a_node(edit studio, edit rng)
     }
   }
 
@@ -99,6 +101,8 @@ fn plan(settings: Settings, edit rng: Rng) -> List<(Duration, Cue)> {
       cues.push((min(max(repaired_at + offset, at), end), :ask_victim(fault)))
     }
   }
+
+  for _ in 0..settings.retire { cues.push((up_to(end, edit rng), :retire)) }
 
   cues.sort_by(((at, _)) => at)
   cues
@@ -140,11 +144,18 @@ fn strike(edit studio: Studio, edit rng: Rng) -> NodeId? {
   victim
 }
 
-// The spec promises nothing once the last up-to-date node is gone, so a storm spares its disk.
+// The spec promises nothing once the last up-to-date node is gone, so a storm spares its disk. A
+// node that's waiting to retire won't do, as the victim may already have shown that it's running.
 fn has_another_copy(studio: Studio, node: NodeId) -> Bool {
   studio.cluster.coordinator.chain.members.any(member => {
-    member.is_copy and member.node != node and studio.statuses[member.node] is not :destroyed
+    member.is_copy and member.node != node and studio.is_staying(member.node)
   })
+}
+
+fn replace_a_node(edit studio: Studio, edit rng: Rng) {
+  staying = studio.remaining().filter(node => studio.is_staying(node))
+  studio.ask_to_retire(rng.choice(staying) else panic("a storm leaves a node that's staying"))
+  studio.add_node()
 }
 
 // Returns the node that now runs in that one's place.
@@ -156,7 +167,7 @@ fn repair(edit studio: Studio, node: NodeId) -> NodeId {
       studio.add_node()
       return studio.statuses.size - 1
     }
-    :retired => {}
+    :retired => {}  // It was replaced when it was asked.
     :running | :crashed_and_cut_off =>
       panic("a node is repaired once for each time that it's struck")
   }

@@ -8,7 +8,10 @@ fn expect_all_kept(settings: Settings) {
   expect studio.tally.saved == studio.narrators.uploads and studio.tally.found >= settings.takes
 
   survivors = studio.cluster.nodes.filter(node => studio.statuses[node.id] is :running)
-  expect survivors.size == settings.nodes
+  coordinator = studio.cluster.coordinator
+  lapsed = coordinator.asked.count((node, _) => studio.statuses[node] is :destroyed)
+  expect coordinator.retiring == [] and coordinator.retired.size + lapsed == settings.retire
+  expect survivors.size == settings.nodes + lapsed
   for node in survivors {
     expect node.shelf.ids.size == settings.takes
     expect node.shelf.ids.all(id => node.shelf.get(id) == takes.Take.made_up(id))
@@ -26,6 +29,11 @@ test "the rules hold through a storm, however many copies a take needs" (
 ) {
   nodes = max(a, b)
   expect_all_kept(Settings { seed, nodes, copies: min(a, b), takes: 20, duration: 10s, faults: 8 })
+}
+
+test "the rules hold while nodes retire" (seed: Int, a: Few, b: Few, retire: Few, late: Percent) {
+  settings = Settings { seed, nodes: max(a, b), copies: min(a, b), retire, late }
+  expect_all_kept(Settings { ..settings, takes: 10, duration: 6s, faults: 12 })
 }
 
 test "the rules hold on any network" (

@@ -112,12 +112,13 @@ pub fn Studio.inflict(edit self, event: Event, node: NodeId) {
   }
 }
 
-pub fn Studio.can_ask_to_retire(self, node: NodeId) -> Bool {
+// True if the node is neither destroyed nor asked to retire.
+pub fn Studio.is_staying(self, node: NodeId) -> Bool {
   @statuses[node] is not :destroyed and not @cluster.coordinator.asked.has(node)
 }
 
 pub fn Studio.ask_to_retire(edit self, node: NodeId) {
-  require node < @statuses.size and @can_ask_to_retire(node)
+  require node < @statuses.size and @is_staying(node)
 
   @note("{node_name(node)} is asked to retire")
   @cluster.ask_to_retire(node)

@@ -197,3 +197,39 @@ test "no late heartbeat lets a node retire, or brings a retired one back" (seed:
 
   expect studio.statuses[0] is :retired and studio.can_read(first)
 }
+
+// Unlike a storm, this spares no copy. Steps come too fast for the coordinator to keep up.
+test "every take can be read while fewer nodes were destroyed than it had copies" (seed: Int) {
+  var rng = random.stream(seed, 1)
+  copies = rng.between(1, 3)
+  var studio = Studio(3, random.new(seed), copies)
+  studio.network.conditions = networks.Conditions { loss: 10, repeat: 10, late: 10 }
+  for number in 0..60 {
+    node = rng.choice(studio.remaining()) else panic("no node is left")
+    event = rng.choice(Event.all) else panic("there are events")
+    destroyed = studio.statuses.count(status => status is :destroyed)
+    match rng.below(10) {
+      0 => studio.add_node()
+      1 => if studio.is_staying(node) { studio.ask_to_retire(node) }
+      2..=4 => studio.upload(TakeId { ..first, number })
+      else => if status_after(event, studio.statuses[node]) is not none
+          and (event is not :destroy or destroyed + 1 < copies) {
+        studio.inflict(event, node)
+      }
+    }
+
+    studio.wait(rng.below(4) * rng.below(4) * 60ms)
+  }
+
+  studio.network.conditions = networks.Conditions {}
+  for node in studio.remaining() {
+    for event in [Event.restart, Event.reconnect] {
+      if status_after(event, studio.statuses[node]) is not none { studio.inflict(event, node) }
+    }
+  }
+
+  saved = studio.cluster.coordinator.first_saves.keys()
+  for id in saved { studio.download(1, id) }
+  studio.finish()
+  expect studio.tally.found == saved.size and studio.audit.violations.is_empty()
+}

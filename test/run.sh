@@ -8,5 +8,8 @@ set -eu
 "$PROGRAM" sweep 100 --takes 4 --delay 1m
 "$PROGRAM" sweep 100 --takes 10 --repeat 100 --loss 30 --late 20 --faults 60
 "$PROGRAM" sweep 20 --nodes 30 --repeat 100 --loss 0
+"$PROGRAM" sweep 60 --nodes 3 --copies 2 --retire 4 --takes 20 --late 10 --faults 30
+"$PROGRAM" sweep 100 --nodes 4 --copies 4 --retire 10 --loss 40 --late 20
+"$PROGRAM" sweep 1000 --nodes 1 --retire 20 --takes 10 --duration 10s --late 30 --faults 100
 "$PROGRAM" run --takes 50000 --narrators 40 --duration 10m --faults 100 > out
 test "$(grep -o 'has 50,000 takes' out | wc -l)" -eq 3
