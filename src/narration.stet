@@ -11,8 +11,14 @@ const retry_after = 500ms
 const max_open_jobs = 64
 
 type Job = upload(Take, made_at: Duration) | download(Read, first_asked: NodeId?)
-data OpenJob { job: Job, sent_at: Duration? = none }
-data Queue { waiting: Deque<Job> = Deque(), open: List<OpenJob> = [], retries: Size = 0 }
+data OpenJob { job: Job, retry_at: Duration }
+
+data Queue {
+  waiting: Deque<Job> = Deque(),
+  open: List<OpenJob> = [],
+  retries: Size = 0,
+  quiet_until: Duration = 0s,  // no retry is due before then
+}
 
 pub type Narrators {
   pub readonly uploads: Size = 0,
@@ -116,28 +122,32 @@ fn Queue.requests(edit self, chain: Chain, now: Duration) -> List<Request> {
     if request is :upload(_, recording) { @is_uploading(recording) }
   }
 
-  while @open.size < max_open_jobs and @waiting.pop_front() is some(job) {
-    @open.push(OpenJob { job })
+  var requests = List<Request>()
+  if now >= @quiet_until {
+    @quiet_until = now + retry_after
+    for edit open in @open {
+      if now >= open.retry_at {
+        if open.job.request(chain, is_retry: true) is some(request) { requests.push(request) }
+        open.retry_at = now + retry_after
+        @retries += 1
+      }
+
+      @quiet_until = min(@quiet_until, open.retry_at)
+    }
   }
 
-  var requests = List<Request>()
-  for edit open in @open {
-    if open.sent_at is some(sent_at) {
-      if now - sent_at < retry_after { continue }
-      @retries += 1
-    }
-
-    if open.request(chain) is some(request) { requests.push(request) }
-    open.sent_at = now
+  while @open.size < max_open_jobs and @waiting.pop_front() is some(job) {
+    if job.request(chain, is_retry: false) is some(request) { requests.push(request) }
+    @open.push(OpenJob { job, retry_at: now + retry_after })
   }
 
   requests
 }
 
-fn OpenJob.request(self, chain: Chain) -> Request? {
-  match @job {
+fn Job.request(self, chain: Chain, is_retry: Bool) -> Request? {
+  match self {
     :upload(recording, _) => :upload((try chain.members.first()).node, recording)
-    :download(wanted, some(node)) if @sent_at is none => :download(node, wanted)
+    :download(wanted, some(node)) if not is_retry => :download(node, wanted)
     :download(wanted, _) => :download((try chain.members.last()).node, wanted)
   }
 }

@@ -78,3 +78,15 @@ test "an upload's time runs from when it was made, and the longest is kept" {
   _ = narrators.requests(5s)
   expect narrators.hear_answer(:saved(sample(0).id, 1), 6s) and narrators.longest_upload == 3s
 }
+
+test "each request is retried half a second after its own last attempt" {
+  var narrators = Narrators(chain_of(1, [0])), sent = List<(Int, Size)>()
+  for tenth in 0..14 {
+    if tenth is 0 | 3 { narrators.upload(sample(tenth), tenth * 100ms) }
+    for request in narrators.requests(tenth * 100ms) {
+      if request is :upload(_, recording) { sent.push((tenth, recording.id.number)) }
+    }
+  }
+
+  expect sent == [(0, 0), (3, 3), (5, 0), (8, 3), (10, 0), (13, 3)]
+}
