@@ -107,6 +107,8 @@ pub fn Cluster.new(founders: Size, least_copies: Size = 1) -> Cluster {
 // True if the node could count as a copy with no help from another, whether or not it's in the
 // chain.
 pub fn Cluster.is_up_to_date(self, id: NodeId) -> Bool {
+  claim result == @world().is_up_to_date(id)
+
   node = @nodes[id]
   @coordinator.unused_from <= node.complete_before
     or (node.is_caught_up() and @coordinator.unused_from <= node.chain.epoch + 1)
@@ -169,10 +171,16 @@ pub fn Cluster.tick_coordinator(edit self) {
 pub fn Cluster.ask_to_retire(edit self, node: NodeId) {
   require not @coordinator.asked.has(node)
 
+  spec earlier = @world()
   @coordinator.ask_to_retire(node)
+  proof worlds.coordinator_step_is_sound(earlier, world_of(@nodes, @coordinator, @record), none, [])
 }
 
-pub fn Cluster.drop_request(edit self, node: NodeId) { @coordinator.drop_request(node) }
+pub fn Cluster.drop_request(edit self, node: NodeId) {
+  spec earlier = @world()
+  @coordinator.drop_request(node)
+  proof worlds.coordinator_step_is_sound(earlier, world_of(@nodes, @coordinator, @record), none, [])
+}
 
 pub fn Cluster.submit(edit self, request: Request) {
   claim identical(@nodes, old @nodes) and @is_carrying(request.letter())
@@ -212,7 +220,8 @@ pub fn Cluster.deliver(edit self, ticket: Ticket) {
     @nodes[node].has_heard((old @nodes)[node], news) and identical(@coordinator, old @coordinator)
   }
 
-  claim if (old @in_flight)[ticket] is :to_coordinator(:heartbeat(beat)) {
+  claim if (old @in_flight)[ticket] is :to_coordinator(:heartbeat(beat))
+      and not (old @coordinator).retired.has(beat.node) {
     @has_answered(old self, beat)
   }
 

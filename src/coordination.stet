@@ -48,6 +48,15 @@ pub type Coordinator {
       member.present_from == 0 or is_used(@first_saves, member.present_from - 1)
     }
   }
+  // And it never goes down.
+  claim every chain in @history {
+    every before in chain.members {
+      every member in @chain.members {
+        if member.node == before.node { before.present_from <= member.present_from }
+      }
+    }
+  }
+  claim every node in @retiring { @asked.has(node) }
 
 spec fn is_used(first_saves: Map<TakeId, Epoch>, epoch: Int) -> Bool {
   any _, saved_in in first_saves { saved_in == epoch }
@@ -58,6 +67,7 @@ pub fn Coordinator.new(founders: Size, least_copies: Size = 1) -> Coordinator {
   claim every member in result.chain.members { member.node < founders and member.present_from == 0 }
   claim result.has_announced(Chain {}) and result.first_saves.is_empty()
   claim every node: NodeId { result.boot_of(node) is none }
+  claim result.least_copies == least_copies
 
   var coordinator = Coordinator { least_copies }
   coordinator.reorder(List.filled_by(founders, node => Member { node }))
@@ -95,7 +105,7 @@ pub fn Coordinator.tick(edit self) -> List<Letter> {
 
 pub fn Coordinator.receive(edit self, message: ForCoordinator) -> List<Letter> {
   claim @has_handled(old self, message, result)
-  claim if message is :heartbeat(beat) {
+  claim if message is :heartbeat(beat) and not (old @retired).has(beat.node) {
     @has_heard(old self, beat)
       and (any letter in result { letter.announces(@chain, beat.node, beat.boot) })
   }
@@ -122,6 +132,7 @@ pub fn Coordinator.receive(edit self, message: ForCoordinator) -> List<Letter> {
 
 // A heartbeat is answered, which makes up for any announcement that was lost.
 fn Coordinator.hear(edit self, heartbeat: Heartbeat) -> List<Letter> {
+  proved require not @retired.has(heartbeat.node)
   claim @has_handled(old self, some(:heartbeat(heartbeat)), result)
   claim @has_heard(old self, heartbeat)
   claim any letter in result { letter.announces(@chain, heartbeat.node, heartbeat.boot) }
@@ -136,6 +147,9 @@ fn Coordinator.hear(edit self, heartbeat: Heartbeat) -> List<Letter> {
 
 // Gives the heartbeat's node the place in the chain that it's due.
 fn Coordinator.admit(edit self, heartbeat: Heartbeat) {
+  proved require not @retired.has(heartbeat.node)
+  claim @has_handled(old self, some(:heartbeat(heartbeat)), []) and @has_heard(old self, heartbeat)
+
   roll_call = max(@roll_call_of(heartbeat.node), heartbeat.roll_call)
   @contacts[heartbeat.node] = Contact { boot: heartbeat.boot, roll_call }
   known = @chain.member(heartbeat.node)

@@ -8,6 +8,7 @@ pub spec fn Coordinator.has_announced(self, chain: Chain) -> Bool {
 // The past doesn't change: no first acknowledgment is forgotten, or added to an epoch that's over.
 pub spec fn Coordinator.follows(self, earlier: Coordinator) -> Bool {
   @chain.epoch >= earlier.chain.epoch
+    and @least_copies == earlier.least_copies
     and earlier.history.is_prefix_of(@history)
     and (every id, epoch in earlier.first_saves { @first_saves.get(id) == epoch })
     and (every id, epoch in @first_saves {
@@ -25,7 +26,7 @@ pub spec fn Coordinator.boot_of(self, node: NodeId) -> Size? { @contacts.get(nod
 // Every member and boot number that's new here came in a heartbeat. A founder starts at boot 0.
 spec fn Coordinator.has_learned(self, earlier: Coordinator, message: ForCoordinator?) -> Bool {
   every node: NodeId {
-    if message is some(:heartbeat(beat)) and beat.node == node {
+    if message is some(:heartbeat(beat)) and beat.node == node and not earlier.retired.has(node) {
       @boot_of(node) == beat.boot
     } else {
       (if @chain.has(node) { earlier.chain.has(node) })
@@ -75,10 +76,11 @@ pub spec fn Coordinator.has_handled(
     and (every letter in letters { @may_send(message, letter) })
 }
 
-// A heartbeat always leaves its node in the chain, and speaks for no other. A member that shows
-// that it has caught up is counted as a copy.
+// Unless its node has retired, a heartbeat leaves it in the chain, and speaks for no other. A node
+// that shows that it has caught up is counted as a copy.
 pub spec fn Coordinator.has_heard(self, earlier: Coordinator, beat: Heartbeat) -> Bool {
   @chain.has(beat.node)
+    and @retired.has(beat.node) == earlier.retired.has(beat.node)
     and @silence(beat.node) == 0
     and (every other: NodeId {
       if other != beat.node and @chain.has(other) {
@@ -89,6 +91,7 @@ pub spec fn Coordinator.has_heard(self, earlier: Coordinator, beat: Heartbeat) -
     and (every member in earlier.chain.members {
       if shows_caught_up(some(:heartbeat(beat)), member) { @chain.counts_as_copy(beat.node) }
     })
+    and (if earlier.unused_from <= beat.complete_before { @chain.counts_as_copy(beat.node) })
 }
 
 // How many ticks have passed since that member was last heard.
@@ -98,8 +101,10 @@ pub spec fn Coordinator.silence(self, node: NodeId) -> Int {
 
 // A tick removes the members that have been silent for too long, and no others.
 pub spec fn Coordinator.has_ticked(self, earlier: Coordinator) -> Bool {
-  identical(@first_saves, earlier.first_saves) and every node: NodeId {
-    @chain.has(node) == (earlier.chain.has(node) and earlier.silence(node) < max_silent_ticks)
-      and (if @chain.has(node) { @silence(node) == earlier.silence(node) + 1 })
-  }
+  identical(@first_saves, earlier.first_saves)
+    and identical(@retired, earlier.retired)
+    and every node: NodeId {
+      @chain.has(node) == (earlier.chain.has(node) and earlier.silence(node) < max_silent_ticks)
+        and (if @chain.has(node) { @silence(node) == earlier.silence(node) + 1 })
+    }
 }

@@ -61,11 +61,11 @@ pub proof fn an_up_to_date_node_has_every_acknowledged_take(cluster: Cluster, no
   }
 }
 
-pub proof fn a_copy_that_knows_the_order_is_up_to_date(cluster: Cluster) {
+pub proof fn every_copy_is_up_to_date(cluster: Cluster) {
   claim every member in cluster.coordinator.chain.members {
-    if member.is_copy and cluster.nodes[member.node].chain == cluster.coordinator.chain {
-      cluster.world().is_up_to_date(member.node)
-    }
+    if member.is_copy { cluster.world().is_up_to_date(member.node) }
+  } by {
+    worlds.copy_is_up_to_date(cluster.world(), member)
   }
 }
 

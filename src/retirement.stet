@@ -3,6 +3,7 @@ part of coordination
 
 pub fn Coordinator.ask_to_retire(edit self, node: NodeId) {
   require not @asked.has(node)
+  claim @has_handled(old self, none, []) and identical(@first_saves, old @first_saves)
 
   @asked[node] = @asked.size + 1
   @retiring.push(node)
@@ -11,6 +12,8 @@ pub fn Coordinator.ask_to_retire(edit self, node: NodeId) {
 // The node was destroyed, so any request of its own lapses. It stays in `asked`, or it could help
 // another to retire while the chain still lists it.
 pub fn Coordinator.drop_request(edit self, node: NodeId) {
+  claim @has_handled(old self, none, []) and identical(@first_saves, old @first_saves)
+
   @retiring.retain(waiting => waiting != node)
 }
 
@@ -27,9 +30,28 @@ fn Coordinator.can_spare(self, node: NodeId) -> Bool {
   successors >= @least_copies
 }
 
+// Nothing has changed but that some nodes that were asked to retire have gone.
+spec fn Coordinator.has_let_go(self, earlier: Coordinator) -> Bool {
+  @follows(earlier)
+    and identical(@first_saves, earlier.first_saves)
+    and identical(@contacts, earlier.contacts)
+    and identical(@asked, earlier.asked)
+    and (every member in @chain.members { earlier.chain.members.has(member) })
+    and (every member in earlier.chain.members {
+      @asked.has(member.node) or @chain.members.has(member)
+    })
+    and (every node: NodeId {
+      @asked.has(node) or @retired.has(node) == earlier.retired.has(node)
+    })
+}
+
 // A later request needs a later roll call, so none is ready before the first is.
 fn Coordinator.retire_those_ready(edit self) {
+  claim @has_let_go(old self)
+
   while @retiring.first() is some(node) and @can_spare(node) {
+    invariant @has_let_go(old self)
+
     if @chain.member(node) is not none { @reorder(@chain.without(node)) }
     @retired.add(node)
     @retiring.remove(0)

@@ -7,9 +7,14 @@ import ./coordination { max_silent_ticks }
 import ./mail { Letter, Read }
 import ./worlds
 
+// The node is up to date and hasn't retired, though it may be waiting to.
+pub spec fn is_survivor(cluster: Cluster, node: NodeId) -> Bool {
+  cluster.world().is_up_to_date(node) and not cluster.coordinator.retired.has(node)
+}
+
 // However few of the others are left, one up-to-date node gives out any acknowledged take.
 pub fn read_from_survivor(edit cluster: Cluster, node: NodeId, wanted: Read) {
-  proved require cluster.world().is_up_to_date(node), cluster.record.acknowledged.has(wanted.id)
+  proved require is_survivor(cluster, node), cluster.record.acknowledged.has(wanted.id)
   claim (old cluster).world().audio_on(node, wanted.id) is some(audio)
     and cluster.is_carrying(:answer(:found(wanted, audio)))
 
@@ -25,23 +30,23 @@ pub fn read_from_survivor(edit cluster: Cluster, node: NodeId, wanted: Read) {
 
 // If the node was removed, the first heartbeat only lets it back in.
 pub fn count_as_copy(edit cluster: Cluster, node: NodeId) {
-  proved require cluster.world().is_up_to_date(node)
+  proved require is_survivor(cluster, node)
   claim cluster.coordinator.chain.counts_as_copy(node)
 
   exchange_heartbeat(edit cluster, node)
   exchange_heartbeat(edit cluster, node)
 }
 
-// The node is still up to date, and its disk has lost nothing.
+// The node is still a survivor, and its disk has lost nothing.
 spec fn carries_on(cluster: Cluster, earlier: Cluster, node: NodeId) -> Bool {
-  cluster.world().is_up_to_date(node)
+  is_survivor(cluster, node)
     and node < cluster.nodes.size
     and node < earlier.nodes.size
     and cluster.nodes[node].shelf.follows(earlier.nodes[node].shelf)
 }
 
 fn outlast_the_others(edit cluster: Cluster, node: NodeId) {
-  proved require cluster.world().is_up_to_date(node)
+  proved require is_survivor(cluster, node)
   claim carries_on(cluster, old cluster, node)
   claim every other: NodeId { other == node or not cluster.coordinator.chain.has(other) }
 
@@ -60,7 +65,7 @@ fn outlast_the_others(edit cluster: Cluster, node: NodeId) {
 
 // The node's heartbeat reaches the coordinator, and the answer gets back.
 fn exchange_heartbeat(edit cluster: Cluster, node: NodeId) {
-  proved require cluster.world().is_up_to_date(node)
+  proved require is_survivor(cluster, node)
   claim carries_on(cluster, old cluster, node) and is_only_one_heard(cluster, old cluster, node)
   claim cluster.nodes[node].chain == cluster.coordinator.chain
     and cluster.nodes[node].has_checked_in
@@ -88,7 +93,7 @@ spec fn is_answered(cluster: Cluster, node: NodeId) -> Bool {
 }
 
 fn send_heartbeat(edit cluster: Cluster, node: NodeId) {
-  proved require cluster.world().is_up_to_date(node)
+  proved require is_survivor(cluster, node)
   claim carries_on(cluster, old cluster, node) and is_only_one_heard(cluster, old cluster, node)
   claim is_answered(cluster, node)
   claim if (old cluster).nodes[node].chain == (old cluster).coordinator.chain {
@@ -102,7 +107,7 @@ fn send_heartbeat(edit cluster: Cluster, node: NodeId) {
 }
 
 fn hear_order(edit cluster: Cluster, node: NodeId) {
-  proved require cluster.world().is_up_to_date(node), is_answered(cluster, node)
+  proved require is_survivor(cluster, node), is_answered(cluster, node)
   claim carries_on(cluster, old cluster, node)
     and identical(cluster.coordinator, (old cluster).coordinator)
   claim cluster.nodes[node].chain == cluster.coordinator.chain

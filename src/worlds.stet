@@ -168,6 +168,7 @@ spec fn World.has_compared(self, node: Node, source: NodeId) -> Bool {
 pub spec fn World.is_right(self, node: Node) -> Bool {
   opaque
   @coordinator.has_announced(node.chain)
+    and (node.chain.epoch == 0 or node.chain.has(node.id))
     and (if node.has_checked_in { @is_news(node.chain, node.id, node.boot) })
     and @is_complete(node, node.complete_before)
     and (every source: NodeId { @has_compared(node, source) })
