@@ -28,8 +28,9 @@ pub type Cluster {
   pub readonly next_ticket: Ticket = 0,
   pub readonly record: ProofOnly<Record> = proof_only(Record {}),
 }
-  // The guarantees in guarantees.stet follow from these two.
+  // The guarantees in guarantees.stet follow from these three.
   claim world_of(@nodes, @coordinator, @record).is_sound()
+  claim world_of(@nodes, @coordinator, @record).has_keepers()
   claim every _, letter in @in_flight { world_of(@nodes, @coordinator, @record).is_true(letter) }
   claim every method { @world().follows((old self).world()) }
   // No step but a first acknowledgment that it misses puts a node out of date.

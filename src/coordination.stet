@@ -28,6 +28,8 @@ pub type Coordinator {
 
   // Every epoch's chain.
   pub readonly history: ProofOnly<List<Chain>> = proof_only([Chain {}]),
+  // The copies that the last first acknowledgment or retirement counted on.
+  pub readonly keepers: ProofOnly<List<Member>> = proof_only([]),
 }
   claim @history.size == @chain.epoch + 1 and @history[@chain.epoch] == @chain
   claim chains.are_distinct(@chain.members)
@@ -56,7 +58,13 @@ pub type Coordinator {
       }
     }
   }
+  claim every _, epoch in @first_saves {
+    @history[epoch].members.count(member => member.is_copy) >= @least_copies
+  }
   claim every node in @retiring { @asked.has(node) }
+  claim every member in @chain.members { not @retired.has(member.node) }
+  claim chains.are_distinct(@keepers) and every keeper in @keepers { not @retired.has(keeper.node) }
+  claim @first_saves.is_empty() or @keepers.size >= @least_copies
 
 spec fn is_used(first_saves: Map<TakeId, Epoch>, epoch: Int) -> Bool {
   any _, saved_in in first_saves { saved_in == epoch }
@@ -67,7 +75,7 @@ pub fn Coordinator.new(founders: Size, least_copies: Size = 1) -> Coordinator {
   claim every member in result.chain.members { member.node < founders and member.present_from == 0 }
   claim result.has_announced(Chain {}) and result.first_saves.is_empty()
   claim every node: NodeId { result.boot_of(node) is none }
-  claim result.least_copies == least_copies
+  claim result.least_copies == least_copies and result.keepers.is_empty()
 
   var coordinator = Coordinator { least_copies }
   coordinator.reorder(List.filled_by(founders, node => Member { node }))
@@ -110,6 +118,16 @@ pub fn Coordinator.receive(edit self, message: ForCoordinator) -> List<Letter> {
       and (any letter in result { letter.announces(@chain, beat.node, beat.boot) })
   }
 
+  // A repeat needs no more copies than it has, and an upload that has to wait changes nothing.
+  claim if message is :reached_tail(id, epoch) and epoch == old @chain.epoch {
+    if (old @first_saves).has(id)
+        or (old @chain).members.count(member => member.is_copy) >= @least_copies {
+      result == [:answer(:saved(id, epoch))]
+    } else {
+      result.is_empty() and identical(self, old self)
+    }
+  }
+
   match message {
     :heartbeat(heartbeat) => if @retired.has(heartbeat.node) { [] } else { @hear(heartbeat) }
     :which_chain => [:order_for_narrators(@chain)]
@@ -119,6 +137,7 @@ pub fn Coordinator.receive(edit self, message: ForCoordinator) -> List<Letter> {
         if @chain.copy_count() < @least_copies { return [] }  // The narrator will retry.
         @first_saves[id] = epoch
         @unused_from = epoch + 1
+        @keepers = proof_only(@chain.members.filter(member => member.is_copy))
       }
 
       [:answer(:saved(id, epoch))]
@@ -149,6 +168,7 @@ fn Coordinator.hear(edit self, heartbeat: Heartbeat) -> List<Letter> {
 fn Coordinator.admit(edit self, heartbeat: Heartbeat) {
   proved require not @retired.has(heartbeat.node)
   claim @has_handled(old self, some(:heartbeat(heartbeat)), []) and @has_heard(old self, heartbeat)
+  claim identical(@keepers, old @keepers)
 
   roll_call = max(@roll_call_of(heartbeat.node), heartbeat.roll_call)
   @contacts[heartbeat.node] = Contact { boot: heartbeat.boot, roll_call }
@@ -166,6 +186,7 @@ fn Coordinator.admit(edit self, heartbeat: Heartbeat) {
 
 fn Coordinator.reorder(edit self, take members: List<Member>) {
   proved require chains.are_distinct(members)
+  proved require every member in members { not @retired.has(member.node) }
 
   // A member keeps its `present_from`, and a newcomer has to catch up on every epoch that was used.
   proved require every member in members {

@@ -9,6 +9,7 @@ pub spec fn Coordinator.has_announced(self, chain: Chain) -> Bool {
 pub spec fn Coordinator.follows(self, earlier: Coordinator) -> Bool {
   @chain.epoch >= earlier.chain.epoch
     and @least_copies == earlier.least_copies
+    and @retired.has_all(earlier.retired)
     and earlier.history.is_prefix_of(@history)
     and (every id, epoch in earlier.first_saves { @first_saves.get(id) == epoch })
     and (every id, epoch in @first_saves {
@@ -73,7 +74,14 @@ pub spec fn Coordinator.has_handled(
         earlier.chain.members.has(member) or shows_caught_up(message, member)
       }
     })
+    and @has_chosen_keepers(earlier)
     and (every letter in letters { @may_send(message, letter) })
+}
+
+// The keepers are copies as they're chosen, and they're chosen again for each new take.
+spec fn Coordinator.has_chosen_keepers(self, earlier: Coordinator) -> Bool {
+  (identical(@keepers, earlier.keepers) and identical(@first_saves, earlier.first_saves))
+    or every keeper in @keepers { keeper.is_copy and @chain.members.has(keeper) }
 }
 
 // Unless its node has retired, a heartbeat leaves it in the chain, and speaks for no other. A node

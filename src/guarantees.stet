@@ -2,6 +2,7 @@
 import ./chains { Epoch, NodeId }
 import ./clusters { Cluster }
 import ./studios { Studio }
+import ./survivors
 import ./takes { Take, TakeId }
 import ./worlds
 
@@ -66,6 +67,31 @@ pub proof fn every_copy_is_up_to_date(cluster: Cluster) {
     if member.is_copy { cluster.world().is_up_to_date(member.node) }
   } by {
     worlds.copy_is_up_to_date(cluster.world(), member)
+  }
+}
+
+pub proof fn a_first_acknowledgment_has_enough_copies(cluster: Cluster) {
+  claim every id, epoch in cluster.coordinator.first_saves {
+    members = cluster.world().members(epoch)
+    members.count(member => member.is_copy) >= cluster.coordinator.least_copies
+      and every member in members { cluster.world().audio_on(member.node, id) is not none }
+  }
+}
+
+// Whichever nodes are destroyed, if they're too few, another is up to date and hasn't retired. So
+// it has every acknowledged take, and `read_from_survivor` gets any of them from it.
+pub proof fn too_few_losses_leave_a_survivor(cluster: Cluster, destroyed: [NodeId]) {
+  require destroyed.size < cluster.coordinator.least_copies
+  require not cluster.coordinator.first_saves.is_empty()
+  claim any node: NodeId {
+    not destroyed.has(node) and survivors.is_survivor(cluster, node)
+  }
+
+  keepers = cluster.coordinator.keepers
+  if keepers.first_where(keeper => not destroyed.has(keeper.node)) is some(keeper) {
+    prove survivors.is_survivor(cluster, keeper.node)
+  } else {
+    pigeonhole(keepers, keeper => keeper.node, destroyed)
   }
 }
 

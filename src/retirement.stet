@@ -22,9 +22,20 @@ pub fn Coordinator.roll_call_of(self, node: NodeId) -> RollCall {
   @contacts.get(node)?.roll_call else 0
 }
 
+// The copies that are staying, and have shown that they're running since this node was asked.
+pub spec fn Coordinator.successors(self, node: NodeId) -> [Member] {
+  roll_call = @asked.get(node) else return []
+  @chain.members.filter(member => {
+    member.is_copy and not @asked.has(member.node) and @roll_call_of(member.node) >= roll_call
+  })
+}
+
 fn Coordinator.can_spare(self, node: NodeId) -> Bool {
+  claim if @asked.has(node) { result == (@successors(node).size >= @least_copies) }
+
+  roll_call = @asked[node]
   successors = @chain.members.count(member => {
-    member.is_copy and not @asked.has(member.node) and @roll_call_of(member.node) >= @asked[node]
+    member.is_copy and not @asked.has(member.node) and @roll_call_of(member.node) >= roll_call
   })
 
   successors >= @least_copies
@@ -33,6 +44,7 @@ fn Coordinator.can_spare(self, node: NodeId) -> Bool {
 // Nothing has changed but that some nodes that were asked to retire have gone.
 spec fn Coordinator.has_let_go(self, earlier: Coordinator) -> Bool {
   @follows(earlier)
+    and @has_chosen_keepers(earlier)
     and identical(@first_saves, earlier.first_saves)
     and identical(@contacts, earlier.contacts)
     and identical(@asked, earlier.asked)
@@ -52,6 +64,7 @@ fn Coordinator.retire_those_ready(edit self) {
   while @retiring.first() is some(node) and @can_spare(node) {
     invariant @has_let_go(old self)
 
+    @keepers = proof_only(@successors(node))
     if @chain.member(node) is not none { @reorder(@chain.without(node)) }
     @retired.add(node)
     @retiring.remove(0)

@@ -206,6 +206,12 @@ pub proof fn coordinator_step_is_sound(
   }
 
   claim every letter in letters { later.is_true(letter) }
+  claim if earlier.has_keepers() { later.has_keepers() }
 
   stays_sound(earlier, later)
+  prove every member in later.coordinator.chain.members {
+    if member.is_copy { later.is_up_to_date(member.node) }
+  } by {
+    copy_is_up_to_date(later, member)
+  }
 }

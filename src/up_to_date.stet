@@ -29,6 +29,12 @@ pub spec fn World.keeps_up_to_date(self, earlier: World) -> Bool {
   }
 }
 
+// The copies that the coordinator last counted on are still up to date, even if it has removed
+// them.
+pub spec fn World.has_keepers(self) -> Bool {
+  every keeper in @coordinator.keepers { @is_up_to_date(keeper.node) }
+}
+
 // However it was removed and let back in, it's asked to catch up on no epoch that's new to it.
 proof fn is_asked_for_nothing_new(world: World, node: NodeId, epoch: Epoch, member: Member) {
   require world.is_sound(), world.is_up_to_date(node), world.members(epoch).has(member)
