@@ -36,6 +36,7 @@ pub type Cluster {
   // No step but a first acknowledgment that it misses puts a node out of date.
   claim every method { @world().keeps_up_to_date((old self).world()) }
   claim every method { @spares_nodes_that_miss_only_repeats(old self) }
+  claim every method { @coordinator.has_retired_safely(old @coordinator) }
   claim every method except [submit] { identical(@record.uploaded, (old @record).uploaded) }
 
 pub spec fn Cluster.world(self) -> World { world_of(@nodes, @coordinator, @record) }
@@ -97,6 +98,8 @@ spec fn world_of(nodes: [Node], coordinator: Coordinator, record: Record) -> Wor
 }
 
 pub fn Cluster.new(founders: Size, least_copies: Size = 1) -> Cluster {
+  claim result.coordinator.least_copies == least_copies
+
   nodes = List.filled_by(founders, id => Node(id))
   coordinator = Coordinator(founders, least_copies)
 
@@ -171,6 +174,11 @@ pub fn Cluster.tick_coordinator(edit self) {
 
 pub fn Cluster.ask_to_retire(edit self, node: NodeId) {
   require not @coordinator.asked.has(node)
+  claim identical(@nodes, old @nodes) and @coordinator.chain == old @coordinator.chain
+
+  // No node has heard this roll call yet, so one that never runs again can't be a successor.
+  claim @coordinator.asked.get(node) is some(roll_call)
+    and every each in @nodes { each.roll_call < roll_call }
 
   spec earlier = @world()
   @coordinator.ask_to_retire(node)

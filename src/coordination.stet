@@ -74,7 +74,10 @@ spec fn is_used(first_saves: Map<TakeId, Epoch>, epoch: Int) -> Bool {
 pub fn Coordinator.new(founders: Size, least_copies: Size = 1) -> Coordinator {
   claim every member in result.chain.members { member.node < founders and member.present_from == 0 }
   claim result.has_announced(Chain {}) and result.first_saves.is_empty()
-  claim every node: NodeId { result.boot_of(node) is none }
+  claim every node: NodeId {
+    result.boot_of(node) is none and result.roll_call_of(node) == 0
+  }
+
   claim result.least_copies == least_copies and result.keepers.is_empty()
 
   var coordinator = Coordinator { least_copies }
@@ -97,7 +100,7 @@ pub fn Coordinator.tick(edit self) -> List<Letter> {
         and (if index < at and before < max_silent_ticks { remaining.has(each) })
     }
 
-    invariant @has_learned(old self, none)
+    invariant @has_learned(old self, none) and @has_heard_roll_calls(old self, none)
     invariant remaining.size <= at
     invariant if remaining.size == at { remaining == @chain.members[..at] }
 
@@ -168,7 +171,7 @@ fn Coordinator.hear(edit self, heartbeat: Heartbeat) -> List<Letter> {
 fn Coordinator.admit(edit self, heartbeat: Heartbeat) {
   proved require not @retired.has(heartbeat.node)
   claim @has_handled(old self, some(:heartbeat(heartbeat)), []) and @has_heard(old self, heartbeat)
-  claim identical(@keepers, old @keepers)
+  claim identical(@keepers, old @keepers) and identical(@retired, old @retired)
 
   roll_call = max(@roll_call_of(heartbeat.node), heartbeat.roll_call)
   @contacts[heartbeat.node] = Contact { boot: heartbeat.boot, roll_call }

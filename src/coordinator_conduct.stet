@@ -10,6 +10,8 @@ pub spec fn Coordinator.follows(self, earlier: Coordinator) -> Bool {
   @chain.epoch >= earlier.chain.epoch
     and @least_copies == earlier.least_copies
     and @retired.has_all(earlier.retired)
+    and @asked.size >= earlier.asked.size
+    and (every node, roll_call in earlier.asked { @asked.get(node) == roll_call })
     and earlier.history.is_prefix_of(@history)
     and (every id, epoch in earlier.first_saves { @first_saves.get(id) == epoch })
     and (every id, epoch in @first_saves {
@@ -40,8 +42,10 @@ spec fn Coordinator.has_learned(self, earlier: Coordinator, message: ForCoordina
 // `message` is the one that the coordinator has just handled, if any.
 pub spec fn Coordinator.may_send(self, message: ForCoordinator?, letter: Letter) -> Bool {
   match letter {
-    :to_node(node, :announcement(news)) =>
-      news.chain == @chain and @chain.has(node) and news.boot == @boot_of(node)
+    :to_node(node, :announcement(news)) => news.chain == @chain
+      and @chain.has(node)
+      and news.boot == @boot_of(node)
+      and news.roll_call == @asked.size
     :order_for_narrators(chain) => chain == @chain
     :answer(:saved(id, epoch)) =>
       message == some(:reached_tail(id, epoch)) and @has_saved(id, epoch)
@@ -75,7 +79,31 @@ pub spec fn Coordinator.has_handled(
       }
     })
     and @has_chosen_keepers(earlier)
+    and @has_retired_safely(earlier)
+    and @has_heard_roll_calls(earlier, message)
     and (every letter in letters { @may_send(message, letter) })
+}
+
+// An answer to a roll call comes only in the node's own heartbeat.
+spec fn Coordinator.has_heard_roll_calls(
+  self,
+  earlier: Coordinator,
+  message: ForCoordinator?,
+) -> Bool {
+  every node: NodeId {
+    @roll_call_of(node) == earlier.roll_call_of(node)
+      or (message is some(:heartbeat(beat))
+        and beat.node == node
+        and beat.roll_call == @roll_call_of(node))
+  }
+}
+
+// A node retires only if it was waiting to, and leaves enough successors.
+pub spec fn Coordinator.has_retired_safely(self, earlier: Coordinator) -> Bool {
+  every node in @retired {
+    earlier.retired.has(node)
+      or (earlier.retiring.has(node) and @successors(node).size >= @least_copies)
+  }
 }
 
 // The keepers are copies as they're chosen, and they're chosen again for each new take.

@@ -95,6 +95,20 @@ pub proof fn too_few_losses_leave_a_survivor(cluster: Cluster, destroyed: [NodeI
   }
 }
 
+// Cluster claims that a node retires only with enough successors, and that its roll call was new
+// to every node when it was asked. So each of them has run since.
+pub proof fn a_successor_has_heard_the_roll_call(cluster: Cluster, node: NodeId) {
+  claim every member in cluster.coordinator.successors(node) {
+    cluster.coordinator.asked.get(node) is some(roll_call)
+      and cluster.world().roll_call_heard_by(member.node) >= roll_call
+  }
+}
+
+// Cluster claims that it stays retired.
+pub proof fn a_retired_node_is_not_in_the_chain(cluster: Cluster) {
+  claim every node in cluster.coordinator.retired { not cluster.coordinator.chain.has(node) }
+}
+
 // No late letter can make a node answer reads before it has every take that was saved while it was
 // away. `Node.receive` claims that it answers only if it `serves_reads`.
 pub proof fn a_returning_node_answers_only_once_it_has_caught_up(cluster: Cluster, node: NodeId) {

@@ -8,12 +8,14 @@ pub spec fn Node.follows(self, earlier: Node) -> Bool {
     and @boot >= earlier.boot
     and @chain.epoch >= earlier.chain.epoch
     and @complete_before >= earlier.complete_before
+    and @roll_call >= earlier.roll_call
     and @shelf.follows(earlier.shelf)
 }
 
 pub spec fn Node.is_blank(self) -> Bool {
   @chain == Chain {}
     and @complete_before == 0
+    and @roll_call == 0
     and not @has_checked_in
     and @shelf.audio.is_empty()
     and @compared.is_empty()
@@ -24,6 +26,8 @@ pub spec fn Node.is_blank(self) -> Bool {
 pub spec fn Node.has_learned(self, earlier: Node, message: ForNode?) -> Bool {
   (@chain == earlier.chain or (message is some(:announcement(news)) and @chain == news.chain))
     and (if @has_checked_in { @knows_it_has_checked_in(earlier, message) })
+    and (@roll_call == earlier.roll_call
+      or (message is some(:announcement(news)) and @roll_call == news.roll_call))
     and @knows_complete_before(earlier, message)
     and (every source: NodeId { @knows_compared(earlier, message, source) })
     and (every id, audio in @shelf.audio {
@@ -85,8 +89,10 @@ pub spec fn Node.may_send(self, message: ForNode?, letter: Letter) -> Bool {
       and @serves_reads()
       and epoch == @chain.epoch
       and not @shelf.has(request.id)
-    :to_coordinator(:heartbeat(beat)) =>
-      beat.node == @id and beat.boot == @boot and beat.complete_before == @complete_before
+    :to_coordinator(:heartbeat(beat)) => beat.node == @id
+      and beat.boot == @boot
+      and beat.complete_before == @complete_before
+      and beat.roll_call == @roll_call
     :to_node(_, :listing(page)) => @is_caught_up()
       and page.source == @id
       and page.epoch == @chain.epoch

@@ -4,6 +4,7 @@ part of coordination
 pub fn Coordinator.ask_to_retire(edit self, node: NodeId) {
   require not @asked.has(node)
   claim @has_handled(old self, none, []) and identical(@first_saves, old @first_saves)
+  claim @asked.get(node) == old @asked.size + 1
 
   @asked[node] = @asked.size + 1
   @retiring.push(node)
@@ -45,6 +46,8 @@ fn Coordinator.can_spare(self, node: NodeId) -> Bool {
 spec fn Coordinator.has_let_go(self, earlier: Coordinator) -> Bool {
   @follows(earlier)
     and @has_chosen_keepers(earlier)
+    and @has_retired_safely(earlier)
+    and (every node in @retiring { earlier.retiring.has(node) })
     and identical(@first_saves, earlier.first_saves)
     and identical(@contacts, earlier.contacts)
     and identical(@asked, earlier.asked)
@@ -65,8 +68,20 @@ fn Coordinator.retire_those_ready(edit self) {
     invariant @has_let_go(old self)
 
     @keepers = proof_only(@successors(node))
+    spec earlier = self
     if @chain.member(node) is not none { @reorder(@chain.without(node)) }
     @retired.add(node)
     @retiring.remove(0)
+    prove every other: NodeId { @successors(other).size == earlier.successors(other).size } by {
+      successors_stay(earlier, self, node, other)
+    }
   }
+}
+
+// A node that was asked to retire is nobody's successor.
+proof fn successors_stay(earlier: Coordinator, later: Coordinator, gone: NodeId, node: NodeId) {
+  require identical(later.asked, earlier.asked), identical(later.contacts, earlier.contacts)
+  require earlier.asked.has(gone)
+  require later.chain == earlier.chain or later.chain.members == earlier.chain.without(gone)
+  claim later.successors(node).size == earlier.successors(node).size
 }

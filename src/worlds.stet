@@ -104,7 +104,8 @@ spec fn World.is_true_listing(self, page: Listing) -> Bool {
 pub spec fn World.is_true_for_node(self, message: ForNode) -> Bool {
   opaque
   match message {
-    :announcement(news) => @coordinator.has_announced(news.chain)
+    :announcement(news) =>
+      @coordinator.has_announced(news.chain) and news.roll_call <= @coordinator.asked.size
     :upload(recording) => @record.uploaded.has(recording)
     :download(request) => @record.early_reads.has(request) or @record.acknowledged.has(request.id)
     :store(hop) => @record.uploaded.has(hop.recording)
@@ -137,6 +138,7 @@ pub spec fn World.is_true_for_coordinator(self, message: ForCoordinator) -> Bool
   match message {
     :heartbeat(beat) => @has_booted(beat.node, beat.boot)
       and beat.complete_before <= @nodes[beat.node].complete_before
+      and beat.roll_call <= @nodes[beat.node].roll_call
     :reached_tail(id, epoch) => @has_reached(id, epoch, @members(epoch).size)
     :not_here(request, epoch) => @record.early_reads.has(request) or epoch < @epoch()
     :which_chain => true
@@ -170,6 +172,7 @@ pub spec fn World.is_right(self, node: Node) -> Bool {
   @coordinator.has_announced(node.chain)
     and (node.chain.epoch == 0 or node.chain.has(node.id))
     and (if node.has_checked_in { @is_news(node.chain, node.id, node.boot) })
+    and node.roll_call <= @coordinator.asked.size
     and @is_complete(node, node.complete_before)
     and (every source: NodeId { @has_compared(node, source) })
     and (every id, audio in node.shelf.audio { @record.uploaded.has(Take { id, audio }) })
@@ -180,11 +183,16 @@ pub spec fn World.has_caught_up(self, member: Member) -> Bool {
   member.node < @nodes.size and member.present_from <= @nodes[member.node].complete_before
 }
 
-// The coordinator has heard of no node or boot that's yet to come.
+pub spec fn World.roll_call_heard_by(self, node: NodeId) -> Int {
+  if node < @nodes.size { @nodes[node].roll_call } else { 0 }
+}
+
+// The coordinator has heard of no node, boot or answer to a roll call that's yet to come.
 pub spec fn World.knows_only_the_past(self) -> Bool {
   every node: NodeId {
     (if @coordinator.chain.has(node) { node < @nodes.size })
       and (if @coordinator.boot_of(node) is some(boot) { @has_booted(node, boot) })
+      and @coordinator.roll_call_of(node) <= @roll_call_heard_by(node)
       and (every boot: Size { @record.started_in(node, boot) <= @epoch() })
   }
 }
