@@ -13,8 +13,10 @@ fail() {
 }
 
 # plant BUG FILE OLD NEW: builds ./faulty, with NEW in place of the one line's OLD in src/FILE.
+# Until the next bug, every command is given $options.
 plant() {
   bug=$1
+  options=
   : > out
   rm -rf copy
   mkdir -p copy/src
@@ -34,7 +36,7 @@ plant() {
 # expect_failure ARGUMENTS: the command exits with 1.
 expect_failure() {
   code=0
-  ./faulty "$@" > out 2>&1 || code=$?
+  ./faulty "$@" $options > out 2>&1 || code=$?
   [ "$code" -eq 1 ] || fail "$* exited with $code"
 }
 
@@ -119,6 +121,24 @@ plant "rule 6, a read loses a byte" nodes.stet \
 expect_caught "$take was read with the wrong bytes" 45
 expect_story "ann/ch1/take1 was read with the wrong bytes" \
   'upload ann/ch1/take1' 'wait 1s' 'read ann/ch1/take1 by bo'
+
+plant "rule 8, a node that's catching up passes for a copy" coordination.stet \
+  '@chain.copy_count() <' '@chain.members.size <'
+options='--copies 3'
+expect_caught "$take was first acknowledged on (1 copy|2 copies)" 30
+
+plant "rule 9, a node retires on the word of just one other" retirement.stet \
+  'successors >= @least_copies' 'successors >= 1'
+options='--copies 2'
+stranded="takes were lost or stranded with 1 node destroyed"
+set -- 'upload ann/ch1/take1' 'wait 1s' 'retire n1' 'retire n2' 'wait 1s' 'destroy n3'
+expect_story "$stranded" "$@"
+expect_story "$stranded" "$@" 'add' 'destroy n4'
+
+plant "recovery, no node ever retires" retirement.stet \
+  'successors >= @least_copies' 'successors < 0'
+options='--retire 1 --faults 0'  # A fault could destroy the node, and let its request lapse.
+expect_caught "the chain didn't recover after the storm" 50
 
 plant "recovery, no node is ever removed" coordination.stet \
   'contact.silent_ticks += 1' 'contact.silent_ticks = 0'
