@@ -30,6 +30,7 @@ None.
 - A late heartbeat puts its node back in the chain for half a second, even if it has since crashed or been destroyed, but not if it has retired. Uploads and reads may wait meanwhile.
 - A node shows that it's running by a heartbeat that it sends after hearing from the coordinator, which takes about a tenth of a second. If it fails after that, it still helps another to retire while the chain lists it as a copy.
 - Nodes that can retire together go in the order asked. If one is destroyed while it waits, its request lapses, and it's no help to the others.
+- One heartbeat may change the chain and let several nodes retire. The timeline then shows only the last of those chains, so their numbers skip.
 - A retired node's disk is gone, but it doesn't count as destroyed.
 - If no up-to-date node is left, even crashed or cut off, every acknowledged take is *lost* if no remaining disk holds it, and otherwise *stranded*.
 - A node that's sent other audio under a name that it holds keeps its own, and neither passes on nor acknowledges the new audio.
