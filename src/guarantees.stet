@@ -88,9 +88,7 @@ pub proof fn too_few_losses_leave_a_survivor(cluster: Cluster, destroyed: [NodeI
   }
 
   keepers = cluster.coordinator.keepers
-  if keepers.first_where(keeper => not destroyed.has(keeper.node)) is some(keeper) {
-    prove survivors.is_survivor(cluster, keeper.node)
-  } else {
+  if keepers.all(keeper => destroyed.has(keeper.node)) {
     pigeonhole(keepers, keeper => keeper.node, destroyed)
   }
 }

@@ -75,7 +75,6 @@ proof fn node_step_keeps_up_to_date(
 
   if earlier.is_up_to_date(at) {
     prove earlier.is_right(earlier.nodes[at])
-    prove earlier.coordinator.has_announced(later.nodes[at].chain)
 
     // Leaving its epoch makes it complete through that one, which is all that a newer order asks.
     prove every member in later.nodes[at].chain.members {
