@@ -12,9 +12,10 @@ None.
 6. A read gives back the bytes that I uploaded.
 7. A retry never costs me a copy: a node that was away only for repeated acknowledgments is still up to date.
 8. With `--copies N`, my take's first acknowledgment comes only from a chain in which at least N nodes count as copies. One that's catching up doesn't count.
-9. Once my take is acknowledged, it's neither lost nor stranded while fewer than N nodes have been destroyed, whatever crashes, cuts and retirements there are.
+9. Once my take is acknowledged, it's neither lost nor stranded while fewer than N nodes have been destroyed, whatever crashes, cuts and retirements there are. Each wipe counts as one node destroyed.
 10. An upload that's waiting for copies puts no node out of date and holds up no read.
 11. A node that's asked to retire works and counts as before, until at least N others count as copies, haven't been asked to retire, and have shown since that they're running. Then it's switched off with its disk, and never rejoins.
+12. A wipe takes nothing from any other node's disk, and changes no node's name.
 
 ## Other rules
 - A node is *up to date* once it has caught up, and until a take gets its first acknowledgment from a chain that the node isn't in.
@@ -22,16 +23,18 @@ None.
 - An up-to-date node counts as a copy when it returns, even alone. It answers reads, acknowledges repeats and brings other nodes up to date. New uploads wait, and are retried, until there are N copies.
 - While no up-to-date node is running, uploads and reads wait. The others don't guess, even about takes that they hold.
 - A node that *crashes* keeps its disk. One that's *destroyed* never returns, and a blank node with a new name may take its place.
+- A node that's *wiped* has a blank disk under its old name, and is up to date only as a node that was just added would be. If it's crashed or cut off, it gets no take back until it's restarted and reconnected.
+- Whoever wipes a node tells the coordinator, even if the node is crashed or cut off. So it leaves the chain at once, and rejoins with its next heartbeat. The chain never lists it twice, and what it showed before the wipe helps no other node to retire.
 - An upload is a retry if it has the same narrator, chapter and take number. Narrators are trusted to give each recording its own name.
 - A node that was only cut off may give out a take that it has until it hears that it was removed. It never denies one.
 - A tail that's cut off from the coordinator acknowledges nothing. Uploads wait until it's reconnected or removed.
 - A take that isn't yet acknowledged, as when it's waiting for copies, may be found by one read and not by the next.
 - A removed node that's still up to date may be listed as "catching up" when it returns, until its next heartbeat.
-- A late heartbeat puts its node back in the chain for half a second, even if it has since crashed or been destroyed, but not if it has retired. Uploads and reads may wait meanwhile.
+- A late heartbeat puts its node back in the chain for half a second, even if it has since crashed or been destroyed, but not if it has since retired or been wiped. Uploads and reads may wait meanwhile.
 - A node shows that it's running by a heartbeat that it sends after hearing from the coordinator, which takes about a tenth of a second. If it fails after that, it still helps another to retire while the chain lists it as a copy.
 - Nodes that can retire together go in the order asked. If one is destroyed while it waits, its request lapses, and it's no help to the others.
 - One heartbeat may change the chain and let several nodes retire. The timeline then shows only the last of those chains, so their numbers skip.
-- A retired node's disk is gone, but it doesn't count as destroyed.
+- A retired node's disk is gone, but it doesn't count as destroyed, even if a later step wipes it.
 - If no up-to-date node is left, even crashed or cut off, every acknowledged take is *lost* if no remaining disk holds it, and otherwise *stranded*.
 - A node that's sent other audio under a name that it holds keeps its own, and neither passes on nor acknowledges the new audio.
 - A storm destroys a node only while another that counts as a copy still has its disk and hasn't been asked to retire, and skips a fault if no node is running. A story may destroy them all.
