@@ -4,6 +4,7 @@ import ./chains { Chain, Epoch, NodeId }
 import ./mail { Letter, Read }
 import ./names { node_name, take_name }
 import ./nodes { Node }
+import ./rosters { Roster }
 import ./takes { Take, TakeId }
 
 pub type Violation =
@@ -16,15 +17,15 @@ pub type Violation =
   | too_few_copies(TakeId, Size)
   | no_survivor(destroyed: Size)
 
-pub fn Violation.text(self) -> Text {
+pub fn Violation.text(self, roster: Roster) -> Text {
   match self {
     :acknowledged_early(id, node) =>
-      "{take_name(id)} was acknowledged before {node_name(node)} had it"
-    :copy_lacks(id, node) => "{node_name(node)} counted as a copy without {take_name(id)}"
+      "{take_name(id)} was acknowledged before {node_name(roster, node)} had it"
+    :copy_lacks(id, node) => "{node_name(roster, node)} counted as a copy without {take_name(id)}"
     :denied(id) => "{take_name(id)} was saved, and then said not to exist"
     :answered_while_behind(id, node) =>
-      "{node_name(node)} answered a read before it had {take_name(id)}"
-    :extra_take(id, node) => "{node_name(node)} has one {take_name(id)} too many"
+      "{node_name(roster, node)} answered a read before it had {take_name(id)}"
+    :extra_take(id, node) => "{node_name(roster, node)} has one {take_name(id)} too many"
     :wrong_audio(id) => "{take_name(id)} was read with the wrong bytes"
     :too_few_copies(id, copies) =>
       "{take_name(id)} was first acknowledged on {copies.with_noun("copy", "copies")}"

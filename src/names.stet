@@ -1,10 +1,11 @@
 // What people call the nodes, narrators and takes.
 import ./chains { Chain, NodeId }
+import ./rosters { Roster }
 import ./takes { NarratorId, TakeId }
 
 const cast: List<Text> = ["ann", "bo", "cy", "di", "ed", "flo", "gus", "hal"]
 
-pub fn node_name(node: NodeId) -> Text { "n{node + 1}" }
+pub fn node_name(roster: Roster, node: NodeId) -> Text { "n{roster.labels[node] + 1}" }
 
 // After hal come ann2, bo2 and so on.
 pub fn narrator_name(narrator: NarratorId) -> Text {
@@ -16,17 +17,19 @@ pub fn take_name(id: TakeId) -> Text {
   "{narrator_name(id.narrator)}/ch{id.chapter}/take{id.number}"
 }
 
-pub fn order_text(chain: Chain) -> Text {
+pub fn order_text(roster: Roster, chain: Chain) -> Text {
   if chain.members.is_empty() { return "no nodes" }
   chain.members
-    .map(member => node_name(member.node) + if member.is_copy { "" } else { " (catching up)" })
+    .map(member => {
+      node_name(roster, member.node) + if member.is_copy { "" } else { " (catching up)" }
+    })
     .join(" > ")
 }
 
-// Returns none unless it's one of the first `count` nodes.
-pub fn parse_node(name: Str, count: Size) -> NodeId? {
+// Returns the node that has this name now.
+pub fn parse_node(roster: Roster, name: Str) -> NodeId? {
   number = try parse_numbered(name, "n")
-  if 1 <= number <= count { number - 1 } else { none }
+  roster.current.get(number - 1)
 }
 
 pub fn parse_narrator(name: Str) -> NarratorId? { cast.find_where(each => each == name) }

@@ -12,7 +12,7 @@ pub fn answers(studio: Studio) -> List<Text> {
 }
 
 pub fn broken_rules(studio: Studio) -> List<Text> {
-  studio.audit.violations.map(violation => violation.text())
+  studio.audit.violations.map(violation => violation.text(studio.roster))
 }
 
 // `problems` is all that went wrong in the run.
@@ -21,6 +21,7 @@ pub fn summary(studio: Studio, problems: [Text]) -> List<Text> {
   narrators = studio.narrators
   tally = studio.tally
   chain = studio.cluster.coordinator.chain
+  order = order_text(studio.roster, chain)
   var lines: List<Text> = [
     "time      {seconds(studio.now)} simulated",
     "messages  "
@@ -37,7 +38,7 @@ pub fn summary(studio: Studio, problems: [Text]) -> List<Text> {
     "reads     "
       + counts([(narrators.reads, "made"), (tally.found, "found"), (tally.not_found, "not found")]),
     "retries   {narrators.retries().with_commas()}",
-    "chain     {order_text(chain)}, after {(chain.epoch - 1).with_noun("change", "changes")}",
+    "chain     {order}, after {(chain.epoch - 1).with_noun("change", "changes")}",
     "disks     {disks(studio)}",
   ]
 
@@ -49,7 +50,9 @@ pub fn verdict(studio: Studio, problems: [Text]) -> List<Text> {
   var lines = problems.map(problem => "BROKEN    {problem}")
   if problems.is_empty() { lines.push("audit     no rule was broken") }
   lines += unreadable_takes(studio)
-  lines += studio.cluster.coordinator.retiring.map(node => "retiring  {node_name(node)}")
+  lines += studio.cluster.coordinator.retiring.map(
+    node => "retiring  {node_name(studio.roster, node)}"
+  )
   unanswered = studio.narrators.unanswered()
   if unanswered > 0 {
     lines.push("waiting   {unanswered.with_noun("request", "requests")} had no answer")
@@ -80,11 +83,10 @@ fn faults(events: [Event]) -> Text {
 }
 
 fn disks(studio: Studio) -> Text {
-  var parts = List<Text>()
-  for node in studio.cluster.nodes {
-    if not studio.statuses[node.id].has_disk { continue }
-    parts.push("{node_name(node.id)} has {node.shelf.ids.size.with_noun("take", "takes")}")
-  }
+  parts = studio.remaining().map(node => {
+    held = studio.cluster.nodes[node].shelf.ids.size
+    "{node_name(studio.roster, node)} has {held.with_noun("take", "takes")}"
+  })
 
   if parts.is_empty() { "none are left" } else { parts.join(", ") }
 }

@@ -45,7 +45,9 @@ fn perform(edit studio: Studio, words: [Str]) {
 fn inflict(edit studio: Studio, event: Event, node: NodeId) {
   status = studio.statuses[node]
   if status_after(event, status) is none {
-    fail BadStep { problem: "can't {event.name} {node_name(node)}, which is {status.text}" }
+    fail BadStep {
+      problem: "can't {event.name} {node_name(studio.roster, node)}, which is {status.text}",
+    }
   }
 
   studio.inflict(event, node)
@@ -55,15 +57,15 @@ fn retire(edit studio: Studio, node: NodeId) {
   if not studio.is_staying(node) {
     status = studio.statuses[node]
     state = if status.has_disk { "already waiting to retire" } else { status.text }
-    fail BadStep { problem: "can't retire {node_name(node)}, which is {state}" }
+    fail BadStep { problem: "can't retire {node_name(studio.roster, node)}, which is {state}" }
   }
 
   studio.ask_to_retire(node)
 }
 
 fn node_named(studio: Studio, name: Str) -> NodeId {
-  count = studio.statuses.size
-  parse_node(name, count) else fail expected("a node from n1 to n{count}")
+  count = studio.roster.current.size
+  parse_node(studio.roster, name) else fail expected("a node from n1 to n{count}")
 }
 
 fn take_named(name: Str) -> TakeId {

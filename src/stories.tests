@@ -29,11 +29,15 @@ test "with every up-to-date node destroyed, a read waits and the take isn't deni
   expect studio.audit.violations.is_empty()
 }
 
+fn last_order(story: Str) -> Text {
+  studio = play(story, 3, 1)
+  names.order_text(studio.roster, studio.cluster.coordinator.chain)
+}
+
 test "a node that's cut off stays so through a crash and a restart" {
   story = "cut n3\ncrash n3\nrestart n3\nwait 2s\n"
-  expect names.order_text(play(story, 3, 1).cluster.coordinator.chain) == "n1 > n2"
-  expect names.order_text(play(story + "reconnect n3", 3, 1).cluster.coordinator.chain)
-    == "n1 > n2 > n3"
+  expect last_order(story) == "n1 > n2"
+  expect last_order(story + "reconnect n3") == "n1 > n2 > n3"
 }
 
 // Each step changes one thing about a node, and is refused just when there's nothing to change.

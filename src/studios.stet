@@ -7,6 +7,7 @@ import ./mail { Answer, Letter }
 import ./names { narrator_name, node_name, order_text, take_name }
 import ./narration { Narrators }
 import ./networks { Network }
+import ./rosters { Roster }
 import ./takes { NarratorId, Take, TakeId }
 
 const tick_interval = 50ms
@@ -53,6 +54,7 @@ pub type Studio {
   pub network: Network,
   pub readonly now: Duration = 0s,
   pub readonly cluster: Cluster,
+  pub readonly roster: Roster,
   pub readonly statuses: List<Status>,
   pub readonly narrators: Narrators,
   pub readonly audit: Audit,
@@ -74,6 +76,7 @@ pub fn Studio.new(nodes: Size, take rng: Rng, least_copies: Size = 1) -> Studio 
   cluster = Cluster(nodes, least_copies)
   var studio = Studio {
     network: Network(rng),
+    roster: Roster(nodes),
     statuses: List.filled(nodes, Status.running),
     narrators: Narrators(cluster.coordinator.chain),
     audit: Audit(cluster.coordinator.chain, least_copies),
@@ -91,7 +94,7 @@ pub fn Studio.upload(edit self, id: TakeId) {
 }
 
 pub fn Studio.download(edit self, reader: NarratorId, id: TakeId, first_asked: NodeId? = none) {
-  asks = if first_asked is some(node) { "asks {node_name(node)}" } else { "asks" }
+  asks = if first_asked is some(node) { "asks {node_name(@roster, node)}" } else { "asks" }
   @note("{narrator_name(reader)} {asks} for {take_name(id)}")
   @narrators.download(reader, id, first_asked)
   @submit_requests()
@@ -103,7 +106,7 @@ pub fn Studio.inflict(edit self, event: Event, node: NodeId) {
   if @statuses[node] is :retired { return }
   if event is :destroy { @audit_survivors() }  // One more loss could excuse what's already wrong.
   @statuses[node] = status_after(event, @statuses[node]) else panic("the caller checks the status")
-  @note("{node_name(node)} {event.text}")
+  @note("{node_name(@roster, node)} {event.text}")
   @tally.events.push(event)
   if event is :destroy { @cluster.drop_request(node) }
   if event is :restart {
@@ -120,20 +123,21 @@ pub fn Studio.is_staying(self, node: NodeId) -> Bool {
 pub fn Studio.ask_to_retire(edit self, node: NodeId) {
   require node < @statuses.size and @is_staying(node)
 
-  @note("{node_name(node)} is asked to retire")
+  @note("{node_name(@roster, node)} is asked to retire")
   @cluster.ask_to_retire(node)
 }
 
 pub fn Studio.add_node(edit self) {
-  @note("{node_name(@statuses.size)} starts with a blank disk")
+  node = @roster.add()
+  @note("{node_name(@roster, node)} starts with a blank disk")
   @statuses.push(:running)
   @cluster.add_node()
   @audit.add_node()
 }
 
-// The nodes that still have their disks, even if they've crashed or are cut off.
+// The nodes that still have their disks, even if they've crashed or are cut off, in order of name.
 pub fn Studio.remaining(self) -> List<NodeId> {
-  @cluster.nodes.map(node => node.id).filter(node => @statuses[node].has_disk)
+  @roster.current.filter(node => @statuses[node].has_disk)
 }
 
 // Those of them that are up to date.
@@ -156,7 +160,7 @@ pub fn Studio.is_settled(self) -> Bool {
 // node back in the chain for a while.
 pub fn Studio.settle(edit self) {
   jobs = @narrators.uploads + @narrators.reads
-  deadline = max(@now, @network.last_due) + 10s + 10ms * jobs * @statuses.size
+  deadline = max(@now, @network.last_due) + 10s + 10ms * jobs * @roster.current.size
   while not @is_settled() and @now < deadline { @wait(tick_interval) }
 }
 
@@ -192,7 +196,7 @@ pub fn Studio.wait(edit self, length: Duration) {
 }
 
 fn Studio.tick(edit self) {
-  for node in 0..@statuses.size {
+  for node in copy @roster.current {
     if @statuses[node] is :running | :cut_off {
       @act(node, (edit cluster) => cluster.tick_node(node))
     }
@@ -253,7 +257,8 @@ fn Studio.act(edit self, actor: NodeId?, step: fn(edit Cluster)) {
 fn Studio.switch_off(edit self, nodes: [NodeId]) {
   for node in nodes {
     @statuses[node] = :retired
-    @timeline.push(Entry { at: @now, text: "{node_name(node)} is retired", is_answer: true })
+    text = "{node_name(@roster, node)} is retired"
+    @timeline.push(Entry { at: @now, text, is_answer: true })
   }
 
   @audit_survivors()
@@ -283,7 +288,7 @@ fn Studio.hear_answer(edit self, answer: Answer) {
 
 fn Studio.note_order(edit self) {
   chain = @cluster.coordinator.chain
-  @note("chain {chain.epoch} is {order_text(chain)}")
+  @note("chain {chain.epoch} is {order_text(@roster, chain)}")
 }
 
 fn Studio.note(edit self, take text: Text) { @timeline.push(Entry { at: @now, text }) }

@@ -102,8 +102,8 @@ test "a node that's cut off is removed without knowing it" (seed: Int) {
   var studio = with_one_take(seed)
   studio.inflict(:cut, 2)
   studio.wait(1s)
-  expect order_text(studio.cluster.coordinator.chain) == "n1 > n2"
-  expect order_text(studio.cluster.nodes[2].chain) == "n1 > n2 > n3"
+  expect order_text(studio.roster, studio.cluster.coordinator.chain) == "n1 > n2"
+  expect order_text(studio.roster, studio.cluster.nodes[2].chain) == "n1 > n2 > n3"
 }
 
 test "a removed tail gives out what it has, and can't deny what a later chain saved" (seed: Int) {

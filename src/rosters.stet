@@ -1,0 +1,25 @@
+// Which machine each node is. People go by a machine's label, and the protocol by a node's id.
+import ./chains { NodeId }
+
+// The machines are numbered from 0, in the order that they were added.
+pub type Label = Size
+
+pub type Roster {
+  pub readonly labels: List<Label>,    // at the position of each node's id
+  pub readonly current: List<NodeId>,  // the node that each machine is now, by its label
+}
+
+pub fn Roster.new(founders: Size) -> Roster {
+  Roster {
+    labels: List.filled_by(founders, node => Label(node)),
+    current: List.filled_by(founders, label => NodeId(label)),
+  }
+}
+
+// Adds a machine with the next label, and returns its node.
+pub fn Roster.add(edit self) -> NodeId {
+  node = @labels.size
+  @labels.push(@current.size)
+  @current.push(node)
+  node
+}
