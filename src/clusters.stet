@@ -128,6 +128,16 @@ pub fn Cluster.add_node(edit self) {
   proof worlds.stays_sound(earlier, world_of(@nodes, @coordinator, @record))
 }
 
+// Swaps the node's disk for a blank one. An id names a disk too, so its machine carries on as a new
+// node, and nothing that was said to or by the old one can be taken for the new one's.
+pub fn Cluster.wipe(edit self, node: NodeId) {
+  require node < @nodes.size
+
+  blank = @nodes.size
+  @add_node()
+  @post(@coordinator.replace(node, blank))
+}
+
 pub fn Cluster.restart(edit self, node: NodeId) {
   claim @has_just_started(node)
 

@@ -27,6 +27,25 @@ test "an upload is acknowledged, and can then be read" {
   expect cluster.drain(_ => true) == [:found(read_of(1), sample(1).audio)]
 }
 
+test "a wiped tail denies nothing, and gets its takes back under a new id" {
+  var cluster = Cluster(2)
+  for node in 0..2 { cluster.tick_node(node) }
+  cluster.drain(_ => true)
+  cluster.submit(:upload(0, sample(1)))
+  expect cluster.drain(_ => true) == [:saved(sample(1).id, 1)]
+
+  cluster.wipe(1)
+  expect cluster.nodes[0].shelf.ids == [sample(1).id] and cluster.nodes[2].shelf.ids == []
+  for _ in 0..2 {
+    cluster.submit(:download(2, read_of(1)))
+    cluster.tick_node(2)
+    expect cluster.drain(node => node != 1) == []
+  }
+
+  cluster.submit(:download(2, read_of(1)))
+  expect cluster.drain(node => node != 1) == [:found(read_of(1), sample(1).audio)]
+}
+
 // Takes one step at random, with no regard for what timers would allow. Returns any take that it
 // acknowledges.
 fn Cluster.lurch(edit self, edit rng: random.Rng, newest_take: Size) -> TakeId? {

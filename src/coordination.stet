@@ -26,6 +26,9 @@ pub type Coordinator {
   pub readonly retiring: List<NodeId> = [],   // those that are waiting, in the order asked
   pub readonly retired: Set<NodeId> = Set(),  // in the order that they went
 
+  // The nodes whose disks were pulled. Each one's machine carries on as a new node.
+  pub readonly wiped: Set<NodeId> = Set(),
+
   // Every epoch's chain.
   pub readonly history: ProofOnly<List<Chain>> = proof_only([Chain {}]),
   // The copies that the last first acknowledgment or retirement counted on.
@@ -85,6 +88,23 @@ pub fn Coordinator.new(founders: Size, least_copies: Size = 1) -> Coordinator {
   coordinator
 }
 
+// True if the node may never be in the chain again, however late its heartbeats are.
+pub fn Coordinator.has_dismissed(self, node: NodeId) -> Bool {
+  @retired.has(node) or @wiped.has(node)
+}
+
+// The node's machine has a blank disk, and is now the node `blank`. The old node goes at once and
+// for good, or that machine could count as two copies.
+pub fn Coordinator.replace(edit self, node: NodeId, blank: NodeId) -> List<Letter> {
+  require not @asked.has(blank)
+
+  @hand_over_request(node, blank)
+  was_member = @chain.member(node) is not none
+  if was_member { @reorder(@chain.without(node)) }
+  @wiped.add(node)
+  if was_member { @announcements() } else { [] }
+}
+
 // Removes the members that have been silent for too long.
 pub fn Coordinator.tick(edit self) -> List<Letter> {
   claim @has_handled(old self, none, result) and @has_ticked(old self)
@@ -132,7 +152,7 @@ pub fn Coordinator.receive(edit self, message: ForCoordinator) -> List<Letter> {
   }
 
   match message {
-    :heartbeat(heartbeat) => if @retired.has(heartbeat.node) { [] } else { @hear(heartbeat) }
+    :heartbeat(heartbeat) => if @has_dismissed(heartbeat.node) { [] } else { @hear(heartbeat) }
     :which_chain => [:order_for_narrators(@chain)]
     :reached_tail(id, epoch) => {
       if epoch != @chain.epoch { return [] }

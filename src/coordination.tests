@@ -171,3 +171,39 @@ test "a node whose request has lapsed doesn't retire, and is no help to another"
   expect coordinator.hear_answer(1, 2) == [] and coordinator.hear_answer(2, 0) == []
   expect coordinator.hear_answer(2, 2) == [0] and coordinator.retiring == []
 }
+
+test "a wiped node leaves the chain at once, and no late letter of its own counts" {
+  var coordinator = Coordinator(2)
+  _ = coordinator.receive(:reached_tail(sample(1).id, 1))
+  letters = coordinator.replace(1, 2)
+  expect coordinator.order() == [0] and letters == coordinator.announcements()
+  expect coordinator.receive(heartbeat_from(1, complete_before: 2)) == []
+  expect coordinator.receive(:reached_tail(sample(2).id, 1)) == []
+
+  _ = coordinator.receive(heartbeat_from(2))
+  expect coordinator.order() == [2, 0] and coordinator.chain.copy_count() == 1
+}
+
+test "wiping a node that was removed changes no order, and keeps its old disk out" {
+  var coordinator = Coordinator(2)
+  coordinator.pass(11, [0])
+  expect coordinator.replace(1, 2) == [] and coordinator.receive(heartbeat_from(1)) == []
+  expect coordinator.order() == [0] and coordinator.chain.epoch == 2
+}
+
+test "a wiped node's two disks aren't two successors to one that's retiring" {
+  var coordinator = Coordinator(3, least_copies: 2)
+  coordinator.ask_to_retire(0)
+  expect coordinator.hear_answer(1, 1) == []
+  _ = coordinator.replace(1, 3)
+  expect coordinator.hear_answer(3, 1) == [] and coordinator.hear_answer(1, 1) == []
+  expect coordinator.hear_answer(2, 1) == [0]
+}
+
+test "a wiped node keeps its request to retire, its roll call and its turn" {
+  var coordinator = Coordinator(4)
+  for node in [2, 0, 1] { coordinator.ask_to_retire(node) }
+  _ = coordinator.replace(0, 4)
+  expect coordinator.retiring == [2, 4, 1] and coordinator.hear_answer(4, 3) == []
+  expect coordinator.hear_answer(3, 2) == [2, 4] and coordinator.retiring == [1]
+}

@@ -18,6 +18,13 @@ pub fn Coordinator.drop_request(edit self, node: NodeId) {
   @retiring.retain(waiting => waiting != node)
 }
 
+// A wiped node keeps any request to retire, with its roll call and its turn.
+fn Coordinator.hand_over_request(edit self, node: NodeId, blank: NodeId) {
+  roll_call = @asked.get(node) else return
+  @asked[blank] = roll_call
+  @retiring = @retiring.map(waiting => if waiting == node { blank } else { waiting })
+}
+
 // The latest roll call that the node has answered.
 pub fn Coordinator.roll_call_of(self, node: NodeId) -> RollCall {
   @contacts.get(node)?.roll_call else 0
