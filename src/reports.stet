@@ -78,7 +78,7 @@ fn counts(items: [(Int, Text)]) -> Text {
 fn faults(events: [Event]) -> Text {
   crashes = events.count(event => event is :crash)
   cuts = events.count(event => event is :cut)
-  losses = events.count(event => event is :destroy)
+  losses = events.count(event => event is :destroy | :wipe)
   "{crashes} crashed, {cuts} cut off, {losses} destroyed"
 }
 

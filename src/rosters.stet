@@ -23,3 +23,10 @@ pub fn Roster.add(edit self) -> NodeId {
   @current.push(node)
   node
 }
+
+// Gives the node's machine a new node in its place.
+pub fn Roster.replace(edit self, node: NodeId) {
+  label = @labels[node]
+  @current[label] = @labels.size
+  @labels.push(label)
+}

@@ -37,7 +37,8 @@ fn perform(edit studio: Studio, words: [Str]) {
     [verb, name] if Event.from_name(verb) is some(event) =>
       inflict(edit studio, event, node_named(studio, name))
     else => fail expected(
-      "upload TAKE, read TAKE by NARRATOR, wait TIME, add, retire NODE, or an event and a node"
+      "upload TAKE, read TAKE by NARRATOR, wait TIME, add, retire NODE, wipe NODE, "
+        + "or an event and a node"
     )
   }
 }

@@ -16,11 +16,17 @@ test problem_in {
   "upload ann/ch1/take99999999999999999"  => "1: expected a take, such as ann/ch1/take2"
   "read ann/ch1/take1 by zed"             => "1: expected a narrator, such as ann or bo"
   "wait -1s"                              => "1: expected a time, such as 20ms or 2s"
-  "dance n1"                              => "1: expected upload TAKE, read TAKE by NARRATOR, wait TIME, add, retire NODE, or an event and a node"
+  "dance n1"                              => "1: expected upload TAKE, read TAKE by NARRATOR, wait TIME, add, retire NODE, wipe NODE, or an event and a node"
   "retire n4"                             => "1: expected a node from n1 to n3"
   "destroy n1\nretire n1"                 => "2: can't retire n1, which is destroyed"
   "retire n1\nretire n1"                  => "2: can't retire n1, which is already waiting to retire"
   "retire n1\nwait 2s\nretire n1"         => "3: can't retire n1, which is retired"
+  "wipe n2\nwipe n2\nadd\nwipe n4"        => "none"
+  "wipe n2\nwipe n4"                      => "2: expected a node from n1 to n3"
+  "destroy n2\nwait 2s\nwipe n2"          => "3: can't wipe n2, which is destroyed"
+  "wipe n2\ndestroy n2\nwipe n2"          => "3: can't wipe n2, which is destroyed"
+  "wipe n2\nrestart n2"                   => "2: can't restart n2, which is running"
+  "retire n1\nwipe n1\nretire n1"         => "3: can't retire n1, which is already waiting to retire"
 }
 
 test "with every up-to-date node destroyed, a read waits and the take isn't denied" (seed: Int) {
@@ -43,32 +49,33 @@ test "a node that's cut off stays so through a crash and a restart" {
 // Each step changes one thing about a node, and is refused just when there's nothing to change.
 test "a node is in the chain just while it's up and has its link" (events: List<Event>) {
   var studio = Studio(3, random.new(1))
-  var is_up = true, is_linked = true, exists = true
+  var is_up = true, is_linked = true, exists = true, wipes = 0
   for event in events {
-    before = (is_up, is_linked, exists)
+    before = (is_up, is_linked, exists, wipes)
     if exists {
       match event {
         :crash | :restart => is_up = event is :restart
         :cut | :reconnect => is_linked = event is :reconnect
         :destroy => exists = false
+        :wipe => wipes += 1
       }
     }
 
-    if (is_up, is_linked, exists) == before {
+    if (is_up, is_linked, exists, wipes) == before {
       expect perform(edit studio, [event.name, "n3"]) fails BadStep { .. }
     } else {
       perform(edit studio, [event.name, "n3"])
     }
 
     studio.wait(1s)
-    is_in_chain = studio.cluster.coordinator.chain.member(2) is not none
+    is_in_chain = studio.cluster.coordinator.chain.member(node_named(studio, "n3")) is not none
     expect is_in_chain == (is_up and is_linked and exists)
   }
 }
 
 // What `play --answers` prints.
-fn answers_to(story: Str, seed: Int, copies: Size = 1) -> List<Text> {
-  studio = play(story, 3, seed, copies)
+fn answers_to(story: Str, seed: Int, copies: Size = 1, nodes: Size = 3) -> List<Text> {
+  studio = play(story, nodes, seed, copies)
   reports.answers(studio) + reports.verdict(studio, reports.broken_rules(studio))
 }
 
@@ -495,4 +502,112 @@ test "a step that names a retired node does nothing" {
 test "a story waits for a retirement, unless its node is destroyed first" (seed: Int) {
   expect answers_to("cut n1\nretire n1", seed) == ["n1 is retired", "audit     no rule was broken"]
   expect answers_to("retire n1\ndestroy n1\nwait 2s", seed) == ["audit     no rule was broken"]
+}
+
+// A story in which all is quiet between one step and the next.
+fn unhurried(steps: Str) -> Text { steps.replace(", ", "\nwait 2s\n") + "\nwait 2s\n" }
+
+test "a wiped node gets the takes back, and can then be the only one left" (seed: Int) {
+  steps = each("wipe n2", "wipe n2, wipe n2", "crash n2, wipe n2, restart n2")
+  story = "upload ann/ch1/take1, {steps}, destroy n1, destroy n3, read ann/ch1/take1 by bo"
+  expect answers_to(unhurried(story), seed) == [
+    "ann/ch1/take1 is acknowledged",
+    "bo gets ann/ch1/take1, 99 bytes",
+    "audit     no rule was broken",
+  ]
+}
+
+test "a wiped node stays crashed or cut off, and is no copy until it's back" (seed: Int) {
+  (leave, come_back) = each(("crash", "restart"), ("cut", "reconnect"))
+  story = "upload ann/ch1/take1, {leave} n2, wipe n2, upload ann/ch1/take2, "
+    + "read ann/ch1/take1 by bo, {come_back} n2, read ann/ch1/take2 by bo"
+
+  expect answers_to(unhurried(story), seed, copies: 2, nodes: 2) == [
+    "ann/ch1/take1 is acknowledged",
+    "bo gets ann/ch1/take1, 99 bytes",
+    "ann/ch1/take2 is acknowledged",
+    "bo gets ann/ch1/take2, 132 bytes",
+    "audit     no rule was broken",
+  ]
+}
+
+test "the only node can be wiped before a take is saved, and not after" (seed: Int) {
+  story = "wipe n1, wipe n1, upload ann/ch1/take1, read ann/ch1/take1 by bo"
+  answers: List<Text> = [
+    "ann/ch1/take1 is acknowledged",
+    "bo gets ann/ch1/take1, 99 bytes",
+    "audit     no rule was broken",
+  ]
+
+  expect answers_to(unhurried(story), seed, nodes: 1) == answers
+  expect answers_to(unhurried("{story}, wipe n1, read ann/ch1/take1 by cy"), seed, nodes: 1)
+    == answers + ["lost      ann/ch1/take1", "waiting   1 request had no answer"]
+}
+
+test "wiping the last up-to-date node loses or strands its takes" (seed: Int) {
+  story = "upload ann/ch1/take1, crash n2, upload ann/ch1/take2, crash n1, wipe n1"
+  expect answers_to(unhurried(story), seed, nodes: 2) == [
+    "ann/ch1/take1 is acknowledged",
+    "ann/ch1/take2 is acknowledged",
+    "audit     no rule was broken",
+    "stranded  ann/ch1/take1",
+    "lost      ann/ch1/take2",
+  ]
+}
+
+test "a node that's wiped while it waits to retire still goes" (seed: Int) {
+  story = "upload ann/ch1/take1, crash n2, retire n2, wipe n2, read ann/ch1/take1 by bo, "
+    + "add, wipe n2, read ann/ch1/take1 by bo"
+
+  expect answers_to(unhurried(story), seed, copies: 2, nodes: 2) == [
+    "ann/ch1/take1 is acknowledged",
+    "bo gets ann/ch1/take1, 99 bytes",
+    "n2 is retired",
+    "bo gets ann/ch1/take1, 99 bytes",
+    "audit     no rule was broken",
+  ]
+}
+
+test "a wiped node keeps its turn to retire" (seed: Int) {
+  // Both are asked at once, or n1 would take n2's place.
+  story = "upload ann/ch1/take1, retire n2\nretire n1, wipe n2, wipe n2"
+  expect answers_to(unhurried(story), seed, copies: 2)[1..]
+    == ["audit     no rule was broken", "retiring  n2", "retiring  n1"]
+  expect answers_to(unhurried("{story}, add"), seed, copies: 2)[1..]
+    == ["n2 is retired", "n1 is retired", "audit     no rule was broken"]
+  expect answers_to(unhurried("{story}, destroy n2, add"), seed, copies: 2)[1..]
+    == ["n1 is retired", "audit     no rule was broken"]
+}
+
+test "a wiped node doesn't pass for two successors" (seed: Int) {
+  story = unhurried("upload ann/ch1/take1, retire n1, wipe n2")
+  expect answers_to(story, seed, copies: 2, nodes: 2)[1..]
+    == ["audit     no rule was broken", "retiring  n1"]
+}
+
+test "a wipe uses up no name" (seed: Int) {
+  story = "upload ann/ch1/take1, crash n2, wipe n2, restart n2, add, retire n4, retire n2"
+  expect answers_to(unhurried(story), seed)[1..]
+    == ["n4 is retired", "n2 is retired", "audit     no rule was broken"]
+}
+
+test "the timeline and the summary call a wiped node by its name" {
+  studio = play("upload ann/ch1/take1\nwait 2s\nwipe n2\nwait 2s\ncrash n1\nwipe n1\nadd", 3, 1)
+  expect studio.timeline.filter(entry => entry.at == 2s).map(entry => entry.text)
+    == ["n2 gets a blank disk", "chain 2 is n1 > n3"]
+  expect studio.timeline.filter(entry => entry.at > 2s).map(entry => entry.text) == [
+    "chain 3 is n2 (catching up) > n1 > n3",
+    "chain 4 is n1 > n3 > n2",
+    "n1 crashes",
+    "n1 gets a blank disk",
+    "chain 5 is n3 > n2",
+    "n4 starts with a blank disk",
+    "chain 6 is n4 (catching up) > n3 > n2",
+    "chain 7 is n3 > n2 > n4",
+  ]
+
+  summary = reports.summary(studio, [])
+  expect summary.has("faults    1 crashed, 0 cut off, 2 destroyed")
+  expect summary.has("chain     n3 > n2 > n4, after 6 changes")
+  expect summary.has("disks     n1 has 0 takes, n2 has 1 take, n3 has 1 take, n4 has 1 take")
 }

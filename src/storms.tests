@@ -65,9 +65,9 @@ test "the rules hold while nodes catch up on many pages" {
   expect_all_kept(Settings { seed: each(1..=3), takes: 600, duration: 20s, faults: 12 })
 }
 
-test "a storm has every kind of fault, and its seed repeats it" {
+test "a storm has every kind of fault but a wipe, and its seed repeats it" {
   studio = run(Settings {})
-  expect Event.all.all(event => studio.tally.events.has(event))
+  expect Event.all.all(event => studio.tally.events.has(event) == (event is not :wipe))
   expect studio.network.lost > 0 and studio.network.repeated > 0 and studio.narrators.retries() > 0
   expect studio.tally.not_found > 0 and studio.narrators.uploads > 100
   expect run(Settings {}).timeline == studio.timeline

@@ -29,6 +29,7 @@ pub table Event | text: Str {
   cut           | "is cut off from the coordinator"
   reconnect     | "is reconnected"
   destroy       | "is destroyed, with its disk"
+  wipe          | "gets a blank disk"
 }
 
 // Returns none if that can't happen to such a node.
@@ -36,6 +37,7 @@ pub table status_after(event: Event, status: Status) -> Status? {
   _          | :destroyed           => none
   _          | :retired             => :retired
   :destroy   | _                    => :destroyed
+  :wipe      | _                    => status
   :crash     | :running             => :crashed
   :crash     | :cut_off             => :crashed_and_cut_off
   :restart   | :crashed             => :running
@@ -104,15 +106,27 @@ pub fn Studio.inflict(edit self, event: Event, node: NodeId) {
   require node < @statuses.size
 
   if @statuses[node] is :retired { return }
-  if event is :destroy { @audit_survivors() }  // One more loss could excuse what's already wrong.
+
+  // One more loss could excuse what's already wrong.
+  if event is :destroy | :wipe { @audit_survivors() }
   @statuses[node] = status_after(event, @statuses[node]) else panic("the caller checks the status")
   @note("{node_name(@roster, node)} {event.text}")
   @tally.events.push(event)
   if event is :destroy { @cluster.drop_request(node) }
+  if event is :wipe { @swap_disk(node) }
   if event is :restart {
     @cluster.restart(node)
     @audit.see_restart(node)
   }
+}
+
+// The node is destroyed with its disk, and a blank one takes over its name and its status.
+fn Studio.swap_disk(edit self, node: NodeId) {
+  @roster.replace(node)
+  @statuses.push(@statuses[node])
+  @statuses[node] = :destroyed
+  @audit.add_node()
+  @act(none, (edit cluster) => cluster.wipe(node))
 }
 
 // True if the node is neither destroyed nor asked to retire.

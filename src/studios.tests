@@ -1,4 +1,5 @@
 import random
+import ./rosters { Label }
 
 const first = TakeId { narrator: 0, chapter: 1, number: 1 }
 const second = TakeId { narrator: 0, chapter: 1, number: 2 }
@@ -127,14 +128,14 @@ test "a removed tail gives out what it has, and can't deny what a later chain sa
 
 // Who is up to date, in NOTES.md's words, if all is quiet between one step and the next.
 data Model {
-  up_to_date: Set<NodeId>,
+  up_to_date: Set<Label>,
   acknowledged: Set<TakeId>,
   waiting_uploads: List<TakeId> = [],
   waiting_reads: Size = 0,
 }
 
 // Returns the nodes that count as copies.
-fn Model.settle(edit self, running: Set<NodeId>) -> Set<NodeId> {
+fn Model.settle(edit self, running: Set<Label>) -> Set<Label> {
   if not @up_to_date.has_any(running) { return Set() }
   @up_to_date.add_all(running)
   for id in @waiting_uploads {
@@ -147,12 +148,17 @@ fn Model.settle(edit self, running: Set<NodeId>) -> Set<NodeId> {
   running
 }
 
-test "a node has to catch up just if it was away for a take's first acknowledgment" (seed: Int) {
+fn Studio.labels_of(self, nodes: [NodeId]) -> Set<Label> {
+  Set.of(nodes.map(node => @roster.labels[node]))
+}
+
+test "a node has to catch up just if it was wiped or missed a first acknowledgment" (seed: Int) {
   var studio = with_one_take(seed), rng = random.stream(seed, 1)
   var model = Model { up_to_date: Set.of([0, 1, 2]), acknowledged: Set.of([first]) }
   for _ in 0..40 {
     id = TakeId { ..first, number: rng.between(1, 4) }
-    node = rng.below(studio.statuses.size)
+    label = rng.below(studio.roster.current.size)
+    node = studio.roster.current[label]
     events = Event.all.filter(event => status_after(event, studio.statuses[node]) is not none)
     match rng.below(20) {
       0 => studio.add_node()
@@ -164,17 +170,21 @@ test "a node has to catch up just if it was away for a take's first acknowledgme
         studio.download(1, id)
         model.waiting_reads += 1
       }
-      else => if rng.choice(events) is some(event) and (event is not :destroy or rng.chance(0.1)) {
+      else => if rng.choice(events) is some(event)
+          and (event is not :destroy | :wipe or rng.chance(0.1)) {
         studio.inflict(event, node)
+        if event is :wipe { model.up_to_date.retain(other => other != label) }
       }
     }
 
     studio.wait(2s)
     running = studio.cluster.nodes.map(each => each.id).filter(n => studio.statuses[n] is :running)
     copies = studio.cluster.coordinator.chain.members.filter(member => member.is_copy)
-    expect Set.of(copies.map(member => member.node)) == model.settle(Set.of(running))
+    expect studio.labels_of(copies.map(member => member.node))
+      == model.settle(studio.labels_of(running))
     expect studio.narrators.unanswered() == model.waiting_uploads.size + model.waiting_reads
-    expect Set.of(studio.survivors()) == model.up_to_date.intersection(Set.of(studio.remaining()))
+    expect studio.labels_of(studio.survivors())
+      == model.up_to_date.intersection(studio.labels_of(studio.remaining()))
   }
 
   expect studio.audit.violations.is_empty()
@@ -199,7 +209,7 @@ test "no late heartbeat lets a node retire, or brings a retired one back" (seed:
 }
 
 // Unlike a storm, this spares no copy. Steps come too fast for the coordinator to keep up.
-test "every take can be read while fewer nodes were destroyed than it had copies" (seed: Int) {
+test "every take can be read while fewer disks were lost than it had copies" (seed: Int) {
   var rng = random.stream(seed, 1)
   copies = rng.between(1, 3)
   var studio = Studio(3, random.new(seed), copies)
@@ -207,13 +217,13 @@ test "every take can be read while fewer nodes were destroyed than it had copies
   for number in 0..60 {
     node = rng.choice(studio.remaining()) else panic("no node is left")
     event = rng.choice(Event.all) else panic("there are events")
-    destroyed = studio.statuses.count(status => status is :destroyed)
+    losses = studio.tally.events.count(past => past is :destroy | :wipe)
     match rng.below(10) {
       0 => studio.add_node()
       1 => if studio.is_staying(node) { studio.ask_to_retire(node) }
       2..=4 => studio.upload(TakeId { ..first, number })
       else => if status_after(event, studio.statuses[node]) is not none
-          and (event is not :destroy or destroyed + 1 < copies) {
+          and (event is not :destroy | :wipe or losses + 1 < copies) {
         studio.inflict(event, node)
       }
     }
