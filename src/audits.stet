@@ -43,8 +43,9 @@ pub type Audit {
   uploaded: Map<TakeId, Take> = Map(),
   // An acknowledgment counts from when it's sent, even if it's then lost.
   saved: Set<TakeId> = Set(),
-  // For each node, the saved takes that haven't been seen on its disk yet, oldest first.
-  unseen: List<Deque<Saved>> = [],
+  saved_in_order: List<TakeId> = [],
+  // For each node, how many of those have been seen on its disk, from the oldest on.
+  seen: List<Size> = [],
   // How many takes had been saved when each node last started.
   saved_at_start: List<Size> = [],
   // Whether each read's take had been saved when it was first asked for.
@@ -66,9 +67,7 @@ pub fn Audit.new(first: Chain, least_copies: Size = 1) -> Audit {
 }
 
 pub fn Audit.add_node(edit self) {
-  var unseen = Deque<Saved>()
-  for serial, id in @saved.keys() { unseen.push_back(Saved { id, serial }) }
-  @unseen.push(unseen)
+  @seen.push(0)
   @saved_at_start.push(@saved.size)
 }
 
@@ -134,8 +133,8 @@ fn Audit.see_save(edit self, nodes: [Node], id: TakeId, epoch: Epoch) {
   @fewest_copies = min(@fewest_copies else copies, copies)
   if copies < @least_copies { @violations.add(:too_few_copies(id, copies)) }
 
-  for edit unseen in @unseen { unseen.push_back(Saved { id, serial: @saved.size }) }
   @saved.add(id)
+  @saved_in_order.push(id)
   @check_copies(nodes)
 }
 
@@ -155,9 +154,10 @@ fn Audit.check_answerer(edit self, node: Node) {
 
 fn Audit.oldest_missing(edit self, node: Node) -> Saved? {
   loop {
-    oldest = copy try @unseen[node.id].first()
-    if not @is_on(node, oldest.id) { return oldest }
-    _ = @unseen[node.id].pop_front()
+    serial = @seen[node.id]
+    id = try @saved_in_order.get(serial)
+    if not @is_on(node, id) { return Saved { id, serial } }
+    @seen[node.id] += 1
   }
 }
 

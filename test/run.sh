@@ -13,3 +13,13 @@ set -eu
 "$PROGRAM" sweep 1000 --nodes 1 --retire 20 --takes 10 --duration 10s --late 30 --faults 100
 "$PROGRAM" run --takes 50000 --narrators 40 --duration 10m --faults 100 > out
 test "$(grep -o 'has 50,000 takes' out | wc -l)" -eq 3
+
+# A node may be wiped any number of times, before the takes are saved and after.
+awk 'BEGIN {
+  for (i = 1; i <= 20000; i++) print "wipe n2\nupload ann/ch1/take" i
+  print "wait 1m"
+  for (i = 1; i <= 20000; i++) print "wipe n3"
+}' > story
+"$PROGRAM" play story > out
+grep -qx 'faults    0 crashed, 0 cut off, 40000 destroyed' out
+grep -qx 'disks     n1 has 20,000 takes, n2 has 20,000 takes, n3 has 20,000 takes' out
