@@ -243,3 +243,40 @@ test "every take can be read while fewer disks were lost than it had copies" (se
   studio.finish()
   expect studio.tally.found == saved.size and studio.audit.violations.is_empty()
 }
+
+test "an upload gets through once, whenever and wherever a wipe interrupts it" (seed: Int) {
+  var studio = with_one_take(seed)
+  studio.upload(second)
+  studio.wait(each(0..8) * 2ms)
+  studio.inflict(:wipe, each(0..3))
+  studio.finish()
+  expect studio.tally.saved == 2 and studio.audit.violations.is_empty()
+  expect studio.roster.current.map(node => studio.cluster.nodes[node].shelf.ids.size) == [2, 2, 2]
+}
+
+// The letters to and from a node's old disks are still arriving as it's wiped again.
+test "however late the letters, wipes that spare one copy lose no take" (seed: Int) {
+  var rng = random.stream(seed, 1)
+  var studio = Studio(3, random.new(seed), rng.between(1, 3))
+  studio.network.conditions = networks.Conditions { loss: 10, repeat: 30, late: 20 }
+  for number in 0..30 {
+    studio.upload(TakeId { ..first, number })
+    node = studio.roster.current[rng.below(3)]
+    studio.download(1, studio.last_acknowledged else first, first_asked: node)
+    if studio.cluster.coordinator.chain.without(node).any(member => member.is_copy) {
+      disks = studio.cluster.nodes.map(each => each.shelf.ids)
+      studio.inflict(:wipe, node)
+      expect studio.cluster.nodes.map(each => each.shelf.ids) == disks + [[]]
+    }
+
+    studio.wait(rng.below(4) * rng.below(4) * 60ms)
+    members = studio.cluster.coordinator.chain.members
+    expect members.all(member => studio.roster.current.has(member.node))
+  }
+
+  studio.network.conditions = networks.Conditions {}
+  studio.finish()
+  expect studio.is_settled() and studio.audit.violations.is_empty()
+  expect studio.roster.current.map(node => studio.cluster.nodes[node].shelf.ids.size)
+    == [30, 30, 30]
+}

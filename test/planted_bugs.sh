@@ -84,6 +84,7 @@ plant "rule 2, catching up skips the missed takes" catch_up.stet \
   'if not missed.is_empty() {' 'if missed.size > page_size {'
 expect_caught "$node counted as a copy without $take" 45
 expect_story "n4 counted as a copy without ann/ch1/take1" 'upload ann/ch1/take1' 'wait 1s' 'add'
+expect_story "n2 counted as a copy without ann/ch1/take1" 'upload ann/ch1/take1' 'wait 1s' 'wipe n2'
 
 plant "rule 2, a crash wipes the disk" nodes.stet \
   '@boot += 1' '@boot += 1
@@ -134,6 +135,9 @@ stranded="takes were lost or stranded with 1 node destroyed"
 set -- 'upload ann/ch1/take1' 'wait 1s' 'retire n1' 'retire n2' 'wait 1s' 'destroy n3'
 expect_story "$stranded" "$@"
 expect_story "$stranded" "$@" 'add' 'destroy n4'
+set -- 'upload ann/ch1/take1' 'wait 1s' 'retire n1' 'retire n2' 'wait 1s' 'wipe n3'
+expect_story "$stranded" "$@"
+expect_story "$stranded" "$@" 'wipe n3'
 
 plant "recovery, no node ever retires" retirement.stet \
   'successors >= @least_copies' 'successors < 0'
