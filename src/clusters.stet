@@ -38,6 +38,7 @@ pub type Cluster {
   claim every method { @spares_nodes_that_miss_only_repeats(old self) }
   claim every method { @coordinator.has_retired_safely(old @coordinator) }
   claim every method except [submit] { identical(@record.uploaded, (old @record).uploaded) }
+  claim every method except [wipe] { identical(@coordinator.wiped, old @coordinator.wiped) }
 
 pub spec fn Cluster.world(self) -> World { world_of(@nodes, @coordinator, @record) }
 
@@ -118,9 +119,17 @@ pub fn Cluster.is_up_to_date(self, id: NodeId) -> Bool {
     or (node.is_caught_up() and @coordinator.unused_from <= node.chain.epoch + 1)
 }
 
+// There's one more node, which is blank, and the others are just as they were.
+pub spec fn Cluster.has_added_node(self, earlier: Cluster) -> Bool {
+  @nodes.size == earlier.nodes.size + 1
+    and @has_just_started(earlier.nodes.size)
+    and @nodes[earlier.nodes.size].is_blank()
+    and every at, node in earlier.nodes { identical(@nodes[at], node) }
+}
+
 // Adds a blank node, which asks to join with its first heartbeat.
 pub fn Cluster.add_node(edit self) {
-  claim @nodes.size == old @nodes.size + 1 and @has_just_started(old @nodes.size)
+  claim @has_added_node(old self) and identical(@coordinator, old @coordinator)
 
   @note_start(@nodes.size, 0)
   spec earlier = @world()
@@ -132,10 +141,19 @@ pub fn Cluster.add_node(edit self) {
 // node, and nothing that was said to or by the old one can be taken for the new one's.
 pub fn Cluster.wipe(edit self, node: NodeId) {
   require node < @nodes.size
+  claim @nodes.size == old @nodes.size + 1 and @nodes[old @nodes.size].is_blank()
+  claim every at, each in old @nodes { identical(@nodes[at], each) }
+  claim @record.started_in(old @nodes.size, @nodes[old @nodes.size].boot)
+    == old @coordinator.chain.epoch
+  claim @coordinator.has_replaced(old @coordinator, node, old @nodes.size)
 
   blank = @nodes.size
   @add_node()
-  @post(@coordinator.replace(node, blank))
+  spec earlier = @world()
+  letters = @coordinator.replace(node, blank)
+  spec later = world_of(@nodes, @coordinator, @record)
+  proof worlds.coordinator_step_is_sound(earlier, later, none, letters)
+  @post(letters)
 }
 
 pub fn Cluster.restart(edit self, node: NodeId) {
@@ -240,7 +258,7 @@ pub fn Cluster.deliver(edit self, ticket: Ticket) {
   }
 
   claim if (old @in_flight)[ticket] is :to_coordinator(:heartbeat(beat))
-      and not (old @coordinator).retired.has(beat.node) {
+      and not (old @coordinator).has_dismissed(beat.node) {
     @has_answered(old self, beat)
   }
 

@@ -65,7 +65,9 @@ pub type Coordinator {
     @history[epoch].members.count(member => member.is_copy) >= @least_copies
   }
   claim every node in @retiring { @asked.has(node) }
-  claim every member in @chain.members { not @retired.has(member.node) }
+  claim every member in @chain.members {
+    not @retired.has(member.node) and not @wiped.has(member.node)
+  }
   claim chains.are_distinct(@keepers) and every keeper in @keepers { not @retired.has(keeper.node) }
   claim @first_saves.is_empty() or @keepers.size >= @least_copies
 
@@ -97,6 +99,8 @@ pub fn Coordinator.has_dismissed(self, node: NodeId) -> Bool {
 // for good, or that machine could count as two copies.
 pub fn Coordinator.replace(edit self, node: NodeId, blank: NodeId) -> List<Letter> {
   require not @asked.has(blank)
+  claim @has_handled(old self, none, result) and identical(@first_saves, old @first_saves)
+  claim @has_replaced(old self, node, blank)
 
   @hand_over_request(node, blank)
   was_member = @chain.member(node) is not none
@@ -136,7 +140,7 @@ pub fn Coordinator.tick(edit self) -> List<Letter> {
 
 pub fn Coordinator.receive(edit self, message: ForCoordinator) -> List<Letter> {
   claim @has_handled(old self, message, result)
-  claim if message is :heartbeat(beat) and not (old @retired).has(beat.node) {
+  claim if message is :heartbeat(beat) and not (old self).has_dismissed(beat.node) {
     @has_heard(old self, beat)
       and (any letter in result { letter.announces(@chain, beat.node, beat.boot) })
   }
@@ -174,7 +178,7 @@ pub fn Coordinator.receive(edit self, message: ForCoordinator) -> List<Letter> {
 
 // A heartbeat is answered, which makes up for any announcement that was lost.
 fn Coordinator.hear(edit self, heartbeat: Heartbeat) -> List<Letter> {
-  proved require not @retired.has(heartbeat.node)
+  proved require not @has_dismissed(heartbeat.node)
   claim @has_handled(old self, some(:heartbeat(heartbeat)), result)
   claim @has_heard(old self, heartbeat)
   claim any letter in result { letter.announces(@chain, heartbeat.node, heartbeat.boot) }
@@ -189,7 +193,7 @@ fn Coordinator.hear(edit self, heartbeat: Heartbeat) -> List<Letter> {
 
 // Gives the heartbeat's node the place in the chain that it's due.
 fn Coordinator.admit(edit self, heartbeat: Heartbeat) {
-  proved require not @retired.has(heartbeat.node)
+  proved require not @has_dismissed(heartbeat.node)
   claim @has_handled(old self, some(:heartbeat(heartbeat)), []) and @has_heard(old self, heartbeat)
   claim identical(@keepers, old @keepers) and identical(@retired, old @retired)
 
@@ -209,7 +213,7 @@ fn Coordinator.admit(edit self, heartbeat: Heartbeat) {
 
 fn Coordinator.reorder(edit self, take members: List<Member>) {
   proved require chains.are_distinct(members)
-  proved require every member in members { not @retired.has(member.node) }
+  proved require every member in members { not @has_dismissed(member.node) }
 
   // A member keeps its `present_from`, and a newcomer has to catch up on every epoch that was used.
   proved require every member in members {

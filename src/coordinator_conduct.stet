@@ -10,6 +10,7 @@ pub spec fn Coordinator.follows(self, earlier: Coordinator) -> Bool {
   @chain.epoch >= earlier.chain.epoch
     and @least_copies == earlier.least_copies
     and @retired.has_all(earlier.retired)
+    and @wiped.has_all(earlier.wiped)
     and @asked.size >= earlier.asked.size
     and (every node, roll_call in earlier.asked { @asked.get(node) == roll_call })
     and earlier.history.is_prefix_of(@history)
@@ -29,7 +30,7 @@ pub spec fn Coordinator.boot_of(self, node: NodeId) -> Size? { @contacts.get(nod
 // Every member and boot number that's new here came in a heartbeat. A founder starts at boot 0.
 spec fn Coordinator.has_learned(self, earlier: Coordinator, message: ForCoordinator?) -> Bool {
   every node: NodeId {
-    if message is some(:heartbeat(beat)) and beat.node == node and not earlier.retired.has(node) {
+    if message is some(:heartbeat(beat)) and beat.node == node and not earlier.has_dismissed(node) {
       @boot_of(node) == beat.boot
     } else {
       (if @chain.has(node) { earlier.chain.has(node) })
@@ -112,8 +113,8 @@ spec fn Coordinator.has_chosen_keepers(self, earlier: Coordinator) -> Bool {
     or every keeper in @keepers { keeper.is_copy and @chain.members.has(keeper) }
 }
 
-// Unless its node has retired, a heartbeat leaves it in the chain, and speaks for no other. A node
-// that shows that it has caught up is counted as a copy.
+// Unless its node was dismissed, a heartbeat leaves it in the chain, and speaks for no other. A
+// node that shows that it has caught up is counted as a copy.
 pub spec fn Coordinator.has_heard(self, earlier: Coordinator, beat: Heartbeat) -> Bool {
   @chain.has(beat.node)
     and @retired.has(beat.node) == earlier.retired.has(beat.node)
@@ -128,6 +129,27 @@ pub spec fn Coordinator.has_heard(self, earlier: Coordinator, beat: Heartbeat) -
       if shows_caught_up(some(:heartbeat(beat)), member) { @chain.counts_as_copy(beat.node) }
     })
     and (if earlier.unused_from <= beat.complete_before { @chain.counts_as_copy(beat.node) })
+}
+
+// One node is wiped, and the others keep their places. The blank one has its request to retire.
+pub spec fn Coordinator.has_replaced(
+  self,
+  earlier: Coordinator,
+  node: NodeId,
+  blank: NodeId,
+) -> Bool {
+  (every other: NodeId {
+    @wiped.has(other) == (other == node or earlier.wiped.has(other))
+  })
+    and @wiped.size <= earlier.wiped.size + 1
+    and (every member in earlier.chain.members {
+      member.node == node or @chain.members.has(member)
+    })
+    and @asked.get(blank) == earlier.asked.get(node)
+    and @retiring.size == earlier.retiring.size
+    and every turn, waiting in earlier.retiring {
+      @retiring[turn] == (if waiting == node { blank } else { waiting })
+    }
 }
 
 // How many ticks have passed since that member was last heard.

@@ -78,18 +78,19 @@ pub proof fn a_first_acknowledgment_has_enough_copies(cluster: Cluster) {
   }
 }
 
-// Whichever nodes are destroyed, if they're too few, another is up to date and hasn't retired. So
-// it has every acknowledged take, and `read_from_survivor` gets any of them from it.
+// Whichever nodes are destroyed or wiped, if they're too few, another is up to date and hasn't
+// retired. So it has every acknowledged take, and `read_from_survivor` gets any of them from it.
 pub proof fn too_few_losses_leave_a_survivor(cluster: Cluster, destroyed: [NodeId]) {
-  require destroyed.size < cluster.coordinator.least_copies
+  require destroyed.size + cluster.coordinator.wiped.size < cluster.coordinator.least_copies
   require not cluster.coordinator.first_saves.is_empty()
   claim any node: NodeId {
     not destroyed.has(node) and survivors.is_survivor(cluster, node)
   }
 
   keepers = cluster.coordinator.keepers
-  if keepers.all(keeper => destroyed.has(keeper.node)) {
-    pigeonhole(keepers, keeper => keeper.node, destroyed)
+  losses = destroyed + cluster.coordinator.wiped.keys()
+  if keepers.all(keeper => losses.has(keeper.node)) {
+    pigeonhole(keepers, keeper => keeper.node, losses)
   }
 }
 

@@ -7,9 +7,9 @@ import ./coordination { max_silent_ticks }
 import ./mail { Letter, Read }
 import ./worlds
 
-// The node is up to date and hasn't retired, though it may be waiting to.
+// The node is up to date, and hasn't been wiped or retired, though it may be waiting to retire.
 pub spec fn is_survivor(cluster: Cluster, node: NodeId) -> Bool {
-  cluster.world().is_up_to_date(node) and not cluster.coordinator.retired.has(node)
+  cluster.world().is_up_to_date(node) and not cluster.coordinator.has_dismissed(node)
 }
 
 // However few of the others are left, one up-to-date node gives out any acknowledged take.
