@@ -39,6 +39,7 @@ pub type Cluster {
   claim every method { @coordinator.has_retired_safely(old @coordinator) }
   claim every method except [submit] { identical(@record.uploaded, (old @record).uploaded) }
   claim every method except [wipe] { identical(@coordinator.wiped, old @coordinator.wiped) }
+  claim every method except [add_node, wipe] { @nodes.size == old @nodes.size }
 
 pub spec fn Cluster.world(self) -> World { world_of(@nodes, @coordinator, @record) }
 
@@ -99,7 +100,7 @@ spec fn world_of(nodes: [Node], coordinator: Coordinator, record: Record) -> Wor
 }
 
 pub fn Cluster.new(founders: Size, least_copies: Size = 1) -> Cluster {
-  claim result.coordinator.least_copies == least_copies
+  claim result.coordinator.least_copies == least_copies and result.nodes.size == founders
 
   nodes = List.filled_by(founders, id => Node(id))
   coordinator = Coordinator(founders, least_copies)

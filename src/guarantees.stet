@@ -178,3 +178,12 @@ pub proof fn simulated_narrators_never_reuse_a_name(studio: Studio, recording: T
   require studio.cluster.record.uploaded.has(recording)
   claim studio.cluster.record.has_only(recording)
 }
+
+// So however often it's wiped, one machine is never two of a take's copies, or two successors.
+pub proof fn no_name_is_in_the_chain_twice(studio: Studio) {
+  claim every a, first in studio.cluster.coordinator.chain.members {
+    every b, second in studio.cluster.coordinator.chain.members {
+      a == b or studio.roster.labels[first.node] != studio.roster.labels[second.node]
+    }
+  }
+}

@@ -8,6 +8,13 @@ pub type Roster {
   pub readonly labels: List<Label>,    // at the position of each node's id
   pub readonly current: List<NodeId>,  // the node that each machine is now, by its label
 }
+  claim every label in @labels { label < @current.size }
+  claim every label, node in @current { node < @labels.size and @labels[node] == label }
+
+// True unless the node's machine has since become another.
+pub fn Roster.is_current(self, node: NodeId) -> Bool {
+  @labels.get(node) is some(label) and @current[label] == node
+}
 
 pub fn Roster.new(founders: Size) -> Roster {
   Roster {
@@ -26,6 +33,8 @@ pub fn Roster.add(edit self) -> NodeId {
 
 // Gives the node's machine a new node in its place.
 pub fn Roster.replace(edit self, node: NodeId) {
+  require @is_current(node)
+
   label = @labels[node]
   @current[label] = @labels.size
   @labels.push(label)

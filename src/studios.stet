@@ -71,6 +71,11 @@ pub type Studio {
   claim every recording: Take {
     if @cluster.record.uploaded.has(recording) { recording.is_made_up() }
   }
+  // The coordinator knows of every disk that was pulled.
+  claim @roster.labels.size == @cluster.nodes.size
+  claim every node in 0..@roster.labels.size {
+    @roster.is_current(node) or @cluster.coordinator.wiped.has(node)
+  }
 
 pub data Tally { saved: Int = 0, found: Int = 0, not_found: Int = 0, events: List<Event> = [] }
 
@@ -104,6 +109,13 @@ pub fn Studio.download(edit self, reader: NarratorId, id: TakeId, first_asked: N
 
 pub fn Studio.inflict(edit self, event: Event, node: NodeId) {
   require node < @statuses.size
+  claim if event is :wipe { @keeps_disks_and_names(old self) }
+  claim if event is :wipe and (old @statuses)[node] is not :retired {
+    blank = old @cluster.nodes.size
+    @roster.is_current(blank)
+      and @roster.labels[blank] == @roster.labels[node]
+      and @cluster.nodes[blank].is_blank()
+  }
 
   if @statuses[node] is :retired { return }
 
@@ -120,13 +132,26 @@ pub fn Studio.inflict(edit self, event: Event, node: NodeId) {
   }
 }
 
+// Every node's shelf is as it was, every node has the name that it had, and no name was used up.
+spec fn Studio.keeps_disks_and_names(self, earlier: Studio) -> Bool {
+  @cluster.nodes.size >= earlier.cluster.nodes.size
+    and (every at, node in earlier.cluster.nodes {
+      identical(@cluster.nodes[at].shelf, node.shelf)
+    })
+    and earlier.roster.labels.is_prefix_of(@roster.labels)
+    and @roster.current.size == earlier.roster.current.size
+}
+
 // The node is destroyed with its disk, and a blank one takes over its name and its status.
 fn Studio.swap_disk(edit self, node: NodeId) {
+  epoch = @cluster.coordinator.chain.epoch
   @roster.replace(node)
   @statuses.push(@statuses[node])
   @statuses[node] = :destroyed
   @audit.add_node()
-  @act(none, (edit cluster) => cluster.wipe(node))
+  @cluster.wipe(node)
+  if @cluster.coordinator.chain.epoch != epoch { @note_order() }
+  @send_letters(none)
 }
 
 // True if the node is neither destroyed nor asked to retire.
@@ -143,10 +168,10 @@ pub fn Studio.ask_to_retire(edit self, node: NodeId) {
 
 pub fn Studio.add_node(edit self) {
   node = @roster.add()
-  @note("{node_name(@roster, node)} starts with a blank disk")
   @statuses.push(:running)
   @cluster.add_node()
   @audit.add_node()
+  @note("{node_name(@roster, node)} starts with a blank disk")
 }
 
 // The nodes that still have their disks, even if they've crashed or are cut off, in order of name.
@@ -247,8 +272,7 @@ fn Studio.deliver(edit self, ticket: Ticket) {
   }
 }
 
-// Takes one step of the cluster, and gives the network the letters that it posts. `actor` is the
-// node that takes the step, if it's a node.
+// Takes one step of the cluster. `actor` is the node that takes it, if it's a node.
 fn Studio.act(edit self, actor: NodeId?, step: fn(edit Cluster)) {
   epoch = @cluster.coordinator.chain.epoch
   retired = @cluster.coordinator.retired.size
@@ -258,6 +282,11 @@ fn Studio.act(edit self, actor: NodeId?, step: fn(edit Cluster)) {
     @switch_off(@cluster.coordinator.retired.keys()[retired..])
   }
 
+  @send_letters(actor)
+}
+
+// Gives the network the letters that the last step posted.
+fn Studio.send_letters(edit self, actor: NodeId?) {
   is_cut_off = actor is some(node) and @statuses[node] is :cut_off
   for ticket in @next_unsent..@cluster.next_ticket {
     @audit.see(@cluster.nodes, actor, @cluster.in_flight[ticket])
