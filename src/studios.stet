@@ -211,8 +211,8 @@ pub fn Studio.finish(edit self) {
 }
 
 fn Studio.audit_survivors(edit self) {
-  destroyed = @statuses.count(status => status is :destroyed)
-  @audit.check_survivors(@cluster.nodes, @survivors(), destroyed)
+  destroyed = @roster.current.count(node => @statuses[node] is :destroyed)
+  @audit.check_survivors(@cluster.nodes, @survivors(), destroyed + @cluster.coordinator.wiped.size)
 }
 
 // Lets time pass.
