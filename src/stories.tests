@@ -330,6 +330,42 @@ test "reads and repeats get past 200 uploads that are waiting for copies" {
     == answers + ["ann/ch1/take1 is acknowledged"] + verdict
 }
 
+// cy uploads the takes with those numbers.
+fn new_takes(first: Int, last: Int) -> Text {
+  List.filled_by(last - first + 1, at => "upload cy/ch2/take{first + at}\n").join("")
+}
+
+// On 20 nodes, ann's take is past the head and not yet acknowledged when the head crashes.
+const crash_behind_a_take = "wait 1s\nupload ann/ch1/take1\nwait 10ms\ncrash n1\n"
+
+test "an upload made before its take's acknowledgment gets past new takes too" {
+  again = "upload ann/ch1/take1\n"
+  (uploads, acknowledged, waiting) = each(
+    (new_takes(1, 64) + again, 2, 64),
+    (new_takes(1, 64) + again + new_takes(65, 130) + again.repeat(70), 72, 130),
+  )
+
+  story = "{crash_behind_a_take}{uploads}wait 1m\nread ann/ch1/take1 by bo"
+  expect answers_to(story, 1, copies: 20, nodes: 20)
+    == List.filled(acknowledged, Text("ann/ch1/take1 is acknowledged")) + [
+      "bo gets ann/ch1/take1, 99 bytes",
+      "audit     no rule was broken",
+      "waiting   {waiting} requests had no answer",
+    ]
+}
+
+test "a repeat gets past 64 uploads of one new take, which are then acknowledged once each" {
+  story = crash_behind_a_take
+    + "upload cy/ch2/take1\n".repeat(64)
+    + "upload ann/ch1/take1\nwait 1m\nread ann/ch1/take1 by bo\nwait 2s\nrestart n1"
+
+  expect answers_to(story, 1, copies: 20, nodes: 20)
+    == List.filled(2, Text("ann/ch1/take1 is acknowledged"))
+      + ["bo gets ann/ch1/take1, 99 bytes"]
+      + List.filled(64, Text("cy/ch2/take1 is acknowledged"))
+      + ["audit     no rule was broken"]
+}
+
 fn saves_line(story: Str, copies: Size) -> Text? {
   reports.summary(play(story, 3, 1, copies), []).first_where(line => line.starts_with("saves"))
 }
