@@ -33,6 +33,10 @@ pub type Narrators {
   repeats: Queue = Queue {},
   downloads: Queue = Queue {},
 }
+  // No upload of an acknowledged take waits behind new takes, whenever it was made.
+  claim every job in @new_takes.waiting {
+    job is :upload(recording, _) and not @acknowledged.has(recording.id)
+  }
 
 spec fn Job.uploads(self, recording: Take) -> Bool {
   self is :upload(sent, _) and sent == recording

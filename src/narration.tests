@@ -1,3 +1,4 @@
+import random
 import ./samples { chain_of, read_of, sample }
 
 test "an upload is retried unchanged, at the newest head, until it's acknowledged" {
@@ -89,4 +90,32 @@ test "each request is retried half a second after its own last attempt" {
   }
 
   expect sent == [(0, 0), (3, 3), (5, 0), (8, 3), (10, 0), (13, 3)]
+}
+
+// Takes 0 to 3 can be saved, and the others wait for copies without end. Uploads come in bursts,
+// before and after the acknowledgments, and some requests are lost.
+test "each upload of an acknowledged take is acknowledged once, whatever else is waiting" (
+  seed: Int,
+) {
+  var narrators = Narrators(chain_of(1, [0])), rng = random.new(seed)
+  var made = List.filled(4, 0), heard = List.filled(4, 0)
+  for round in 0..30 {
+    now = round * retry_after
+    is_busy = round < 8
+    for _ in 0..(if is_busy { rng.below(100) } else { 0 }) {
+      number = rng.below(if rng.chance(0.5) { 6 } else { 200 })
+      narrators.upload(sample(number), now)
+      if number < 4 { made[number] += 1 }
+    }
+
+    for request in narrators.requests(now) {
+      :upload(_, recording) = request else continue
+      number = recording.id.number
+      if number >= 4 or (is_busy and rng.chance(0.8)) { continue }
+      if narrators.hear_answer(:saved(recording.id, 1), now) { heard[number] += 1 }
+    }
+  }
+
+  for number in 0..4 { expect heard[number] == 0 or heard[number] == made[number] }
+  expect narrators.unanswered() == narrators.uploads - heard.sum()
 }
