@@ -16,6 +16,7 @@ None.
 10. An upload that's waiting for copies puts no node out of date and holds up no read.
 11. A node that's asked to retire works and counts as before, until at least N others count as copies, haven't been asked to retire, and have shown since that they're running. Then it's switched off with its disk, and never rejoins.
 12. A wipe takes nothing from any other node's disk, and changes no node's name.
+13. Once I've heard my take acknowledged, no upload of it is held up by new takes that are waiting for copies. Each upload is acknowledged once.
 
 ## Other rules
 - A node is *up to date* once it has caught up, and until a take gets its first acknowledgment from a chain that the node isn't in.
@@ -42,5 +43,5 @@ None.
 - In a storm, one fault in six cuts off the tail, if it's running. Around each repair, a mistaken narrator asks the struck node three times for the take that was last acknowledged. Those count as reads, and are retried at the tail.
 - After a storm, the network heals, every node returns or is replaced, and every take is read once more. If the chain doesn't recover or a node is still waiting to retire, even well after the storm's last message has arrived, that's reported as a broken rule.
 - A story ends once all is quiet, or it's clear that it won't be. Requests that are still waiting, lost or stranded takes and nodes that are waiting to retire are reported, and by themselves don't change its exit code.
-- The narrators have three queues: for reads, for uploads of takes that they've heard acknowledged, and for other uploads. Each has at most 64 requests open, which are retried after half a second.
+- The narrators have three queues: for reads, for uploads of takes that they've heard acknowledged, and for other uploads. Each has at most 64 requests open, which are retried after half a second. When they hear a take acknowledged, its uploads that aren't yet open move to the back of the second queue.
 - The time in the summary's `saves` line covers second uploads too, and runs until the narrator hears the acknowledgment.

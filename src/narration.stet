@@ -13,12 +13,18 @@ const max_open_jobs = 64
 type Job = upload(Take, made_at: Duration) | download(Read, first_asked: NodeId?)
 data OpenJob { job: Job, retry_at: Duration }
 
-data Queue {
-  waiting: Deque<Job> = Deque(),
+// A queue numbers its jobs in the order that they join it.
+type Turn = Size
+
+type Queue {
+  waiting: Deque<Job?> = Deque(),  // A job that's withdrawn leaves a gap.
+  gaps: Size = 0,
+  first_turn: Turn = 0,  // of those that are waiting
   open: List<OpenJob> = [],
   retries: Size = 0,
   quiet_until: Duration = 0s,  // no retry is due before then
 }
+  claim @gaps == @waiting.count(job => job is none)
 
 pub type Narrators {
   pub readonly uploads: Size = 0,
@@ -32,10 +38,19 @@ pub type Narrators {
   new_takes: Queue = Queue {},
   repeats: Queue = Queue {},
   downloads: Queue = Queue {},
+
+  // The turns in `new_takes` of each take that isn't yet acknowledged.
+  turns: Map<TakeId, List<Turn>> = Map(),
 }
   // No upload of an acknowledged take waits behind new takes, whenever it was made.
   claim every job in @new_takes.waiting {
-    job is :upload(recording, _) and not @acknowledged.has(recording.id)
+    job is none or (job is some(:upload(recording, _)) and not @acknowledged.has(recording.id))
+  }
+  claim every at, job in @new_takes.waiting {
+    if job is some(:upload(recording, _)) {
+      @turns.get(recording.id) is some(turns)
+        and any turn in turns { turn == @new_takes.first_turn + at }
+    }
   }
 
 spec fn Job.uploads(self, recording: Take) -> Bool {
@@ -43,7 +58,7 @@ spec fn Job.uploads(self, recording: Take) -> Bool {
 }
 
 spec fn Queue.is_uploading(self, recording: Take) -> Bool {
-  (any job in @waiting { job.uploads(recording) })
+  (any place in @waiting { place is some(job) and job.uploads(recording) })
     or (any open in @open { open.job.uploads(recording) })
 }
 
@@ -66,14 +81,20 @@ pub fn Narrators.unanswered(self) -> Int { @new_takes.size() + @repeats.size() +
 pub fn Narrators.retries(self) -> Int { @new_takes.retries + @repeats.retries + @downloads.retries }
 
 pub fn Narrators.upload(edit self, take recording: Take, now: Duration) {
-  edit queue = if @acknowledged.has(recording.id) { @repeats } else { @new_takes }
-  queue.waiting.push_back(:upload(recording, now))
+  id = recording.id
+  if @acknowledged.has(id) {
+    @repeats.add(:upload(recording, now))
+  } else {
+    turn = @new_takes.add(:upload(recording, now))
+    @turns.get_or_insert(id, []).push(turn)
+  }
+
   @uploads += 1
 }
 
 // A reader who is mistaken about the tail sends the first attempt to `first_asked`.
 pub fn Narrators.download(edit self, reader: NarratorId, id: TakeId, first_asked: NodeId? = none) {
-  @downloads.waiting.push_back(:download(Read { reader, number: @reads, id }, first_asked))
+  @downloads.add(:download(Read { reader, number: @reads, id }, first_asked))
   @reads += 1
 }
 
@@ -83,12 +104,37 @@ pub fn Narrators.hear_order(edit self, chain: Chain) {
 
 // Closes the job that this answers. Returns false if there's none, as when an answer is repeated.
 pub fn Narrators.hear_answer(edit self, answer: Answer, now: Duration) -> Bool {
+  claim @unanswered() == (old self).unanswered() - (if result { 1 } else { 0 })
+
   :saved(id, _) = answer else return @downloads.close(answer) is not none
-  @acknowledged.add(id)
+  @note_acknowledged(id)
   job = @new_takes.close(answer) else @repeats.close(answer)
   some(:upload(_, made_at)) = job else return false
   @longest_upload = max(@longest_upload else 0s, now - made_at)
   true
+}
+
+// The take's other uploads are now repeats. Those that are open wait behind nothing, so they stay.
+fn Narrators.note_acknowledged(edit self, id: TakeId) {
+  claim @unanswered() == (old self).unanswered()
+  claim every recording: Take {
+    @is_uploading(recording) == (old self).is_uploading(recording)
+  }
+
+  @acknowledged.add(id)
+  turns = @turns.swap_remove(id) else return
+  for done, turn in turns {
+    invariant @unanswered() == (old self).unanswered()
+    invariant @new_takes.first_turn == old @new_takes.first_turn
+    invariant @new_takes.waiting.size == old @new_takes.waiting.size
+    invariant every at, job in @new_takes.waiting {
+      job is none
+        or (job == (old @new_takes.waiting)[at]
+          and every past in turns[..done] { past != @new_takes.first_turn + at })
+    }
+
+    if @new_takes.withdraw(turn) is some(job) { @repeats.add(job) }
+  }
 }
 
 // Returns the first attempts and the retries that are due.
@@ -110,7 +156,20 @@ pub fn Narrators.requests(edit self, now: Duration) -> List<Request> {
   requests
 }
 
-fn Queue.size(self) -> Int { @waiting.size + @open.size }
+fn Queue.size(self) -> Int { @waiting.size - @gaps + @open.size }
+
+fn Queue.add(edit self, take job: Job) -> ignorable Turn {
+  @waiting.push_back(job)
+  @first_turn + @waiting.size - 1
+}
+
+// Takes a job out, if it's still waiting for its turn.
+fn Queue.withdraw(edit self, turn: Turn) -> Job? {
+  if turn < @first_turn { return none }
+  job = try @waiting[turn - @first_turn].take()
+  @gaps += 1
+  job
+}
 
 fn Queue.close(edit self, answer: Answer) -> Job? {
   position = try @open.find_where(open => open.job.is_answered_by(answer))
@@ -140,7 +199,13 @@ fn Queue.requests(edit self, chain: Chain, now: Duration) -> List<Request> {
     }
   }
 
-  while @open.size < max_open_jobs and @waiting.pop_front() is some(job) {
+  while @open.size < max_open_jobs and @waiting.pop_front() is some(place) {
+    @first_turn += 1
+    job = place else {
+      @gaps -= 1
+      continue
+    }
+
     if job.request(chain, is_retry: false) is some(request) { requests.push(request) }
     @open.push(OpenJob { job, retry_at: now + retry_after })
   }
