@@ -647,3 +647,24 @@ test "the timeline and the summary call a wiped node by its name" {
   expect summary.has("chain     n3 > n2 > n4, after 6 changes")
   expect summary.has("disks     n1 has 0 takes, n2 has 1 take, n3 has 1 take, n4 has 1 take")
 }
+
+test "a stuck story ends within a minute, however many uploads are waiting" {
+  studio = play("crash n1\n" + new_takes(1, 3000), 3, 1, least_copies: 3)
+  expect studio.narrators.unanswered() == 3000 and studio.now <= 1m
+}
+
+// They overtake each other on the long chain, so only a few are acknowledged at each retry.
+test "a story that's slowly getting somewhere plays to its end" {
+  story = "crash n1\nwait 2s\n" + "upload ann/ch1/take1\n".repeat(200) + "wait 2s\nrestart n1"
+  expect answers_to(story, 1, copies: 100, nodes: 100)
+    == List.filled(200, Text("ann/ch1/take1 is acknowledged")) + ["audit     no rule was broken"]
+}
+
+test "a story waits for a node that's cut off to finish catching up" {
+  studio = play(new_takes(1, 6000) + "wait 5s\nadd\nwait 120ms\ncut n2", 1, 1)
+  expect reports.summary(studio, []).has("disks     n1 has 6,000 takes, n2 has 6,000 takes")
+}
+
+test "a story waits for a node that returned just too late to stay in the chain" {
+  expect last_order("wait 1s\ncrash n1\nwait 520ms\nrestart n1") == "n2 > n3 > n1"
+}

@@ -23,3 +23,24 @@ awk 'BEGIN {
 "$PROGRAM" play story > out
 grep -qx 'faults    0 crashed, 0 cut off, 40000 destroyed' out
 grep -qx 'disks     n1 has 20,000 takes, n2 has 20,000 takes, n3 has 20,000 takes' out
+
+# uploads N: cy uploads that many takes.
+uploads() { seq "$1" | sed 's|^|upload cy/ch2/take|'; }
+
+# expect_stuck NODES N: with one copy too few, a story of N uploads ends within a simulated minute.
+expect_stuck() {
+  { echo 'crash n1'; uploads "$(echo "$2" | tr -d ,)"; } > story
+  "$PROGRAM" play story --nodes "$1" --copies "$1" > out
+  grep -qxE 'time      [1-5]?[0-9]\.[0-9]+s simulated' out
+  test "$(tail -n 2 out)" = "audit     no rule was broken
+waiting   $2 requests had no answer"
+}
+
+expect_stuck 200 900
+expect_stuck 50 50,000
+
+# But it goes on while a node catches up, though that brings no answer for over a minute.
+{ uploads 400000; printf 'wait 2m\nadd\n'; } > story
+"$PROGRAM" play story --nodes 1 > out
+grep -qx 'disks     n1 has 400,000 takes, n2 has 400,000 takes' out
+grep -qx 'chain     n1 > n2, after 2 changes' out
