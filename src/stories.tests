@@ -668,3 +668,47 @@ test "a story waits for a node that's cut off to finish catching up" {
 test "a story waits for a node that returned just too late to stay in the chain" {
   expect last_order("wait 1s\ncrash n1\nwait 520ms\nrestart n1") == "n2 > n3 > n1"
 }
+
+// Steps that come too fast for the chain to keep up, with up to thousands of requests at once.
+fn draw_steps(edit rng: random.Rng, nodes: Size) -> Text {
+  node = "n{rng.between(1, nodes)}"
+  match rng.below(12) {
+    0 => new_takes(1, if rng.chance(0.3) { 2000 } else { rng.between(1, 200) })
+    1 => "upload cy/ch2/take1\n".repeat(rng.between(1, 200))
+    2 => "read cy/ch2/take1 by bo"
+    3 => "add\nwait {rng.below(130)}ms\n" + if rng.chance(0.5) { "cut n{nodes + 1}" } else { "" }
+    4 => "retire {node}"
+    5 => "crash {node}\nwait {rng.between(450, 600)}ms\nrestart {node}"
+    6..=8 => "wait {rng.below(30) * rng.below(30)}ms"
+    else => "{Event.all[rng.below(Event.all.size)].name} {node}"
+  }
+}
+
+// The answers, the retirements, who counts as a copy, who is up to date, and what each disk holds.
+fn outcome(studio: Studio) -> (Int, List<NodeId>, List<NodeId>, List<Int>) {
+  copies = studio.cluster.coordinator.chain.members.filter(member => member.is_copy)
+  disks = studio.cluster.nodes.map(node => Int(node.shelf.ids.size))
+  (reports.answers(studio).size, copies.map(member => member.node), studio.survivors(), disks)
+}
+
+test "a story ends within a minute of its last event, and a longer wait would change nothing" (
+  seed: Int,
+) {
+  set_time_limit(120s)
+  var rng = random.stream(seed, 1)
+  nodes = rng.between(1, 4)
+  var studio = Studio(nodes, random.new(seed), rng.between(1, nodes))
+  for _ in 0..12 {
+    for step in draw_steps(edit rng, studio.roster.current.size).lines() {
+      perform(edit studio, step.words().list()) catch _ {}  // A bad step does nothing.
+    }
+
+    // The story could end after any of them.
+    var ended = copy studio
+    ended.finish()
+    expect ended.timeline.last() is some(last) and ended.now <= max(last.at, studio.now) + 1m
+    at_end = outcome(ended)
+    ended.wait(10s)
+    expect outcome(ended) == at_end
+  }
+}
