@@ -1,7 +1,7 @@
 # Notes
 
 ## Open questions
-None.
+- A stuck story should end within a simulated minute, but it first allows a take the time to pass the whole chain, for rule 14. That comes to more than a minute on a chain of about 11,000 nodes or more. Do such chains matter?
 
 ## Rules that must always hold
 1. My upload is acknowledged only after every node of the chain has stored it.
@@ -17,6 +17,7 @@ None.
 11. A node that's asked to retire works and counts as before, until at least N others count as copies, haven't been asked to retire, and have shown since that they're running. Then it's switched off with its disk, and never rejoins.
 12. A wipe takes nothing from any other node's disk, and changes no node's name.
 13. Once I've heard my take acknowledged, no upload of it is held up by new takes that are waiting for copies. Each upload is acknowledged once.
+14. A story never ends too soon: a longer wait at its end would bring no further answer, retirement or catching up.
 
 ## Other rules
 - A node is *up to date* once it has caught up, and until a take gets its first acknowledgment from a chain that the node isn't in.
@@ -42,6 +43,7 @@ None.
 - A storm adds a blank node for each that it asks to retire, and for each that it destroys. So it ends with one more for each request that lapsed.
 - In a storm, one fault in six cuts off the tail, if it's running. Around each repair, a mistaken narrator asks the struck node three times for the take that was last acknowledged. Those count as reads, and are retried at the tail.
 - After a storm, the network heals, every node returns or is replaced, and every take is read once more. If the chain doesn't recover or a node is still waiting to retire, even well after the storm's last message has arrived, that's reported as a broken rule.
-- A story ends once all is quiet, or it's clear that it won't be. Requests that are still waiting, lost or stranded takes and nodes that are waiting to retire are reported, and by themselves don't change its exit code.
+- A story ends once all is quiet, or it's stuck: there has been no answer, retirement, new chain or progress in catching up for 5 seconds, plus 5 ms for each node of the chain. It goes on for as long as a node is catching up, even one that's cut off, and even if no waiting request can ever be served.
+- At a story's end, requests that are still waiting, lost or stranded takes and nodes that are waiting to retire are reported, and by themselves don't change its exit code.
 - The narrators have three queues: for reads, for uploads of takes that they've heard acknowledged, and for other uploads. Each has at most 64 requests open, which are retried after half a second. When they hear a take acknowledged, its uploads that aren't yet open move to the back of the second queue.
 - The time in the summary's `saves` line covers second uploads too, and runs until the narrator hears the acknowledgment.

@@ -6,6 +6,9 @@ const page_size = 64
 
 pub fn Node.compared_with(self, source: NodeId) -> Size { @compared.get(source) else 0 }
 
+// Goes up with each page that the node gets through, and when it has finished.
+pub fn Node.catch_up_progress(self) -> Int { @compared.values().sum() + @complete_before }
+
 fn Node.request_listing(self) -> List<Letter> {
   claim every letter in result { letter is :to_node(_, :list(_, _)) }
 

@@ -109,6 +109,13 @@ pub fn Coordinator.replace(edit self, node: NodeId, blank: NodeId) -> List<Lette
   if was_member { @announcements() } else { [] }
 }
 
+// True if the next tick will remove a member, unless it's heard before then.
+pub fn Coordinator.is_about_to_remove(self) -> Bool {
+  @chain.members.any(member => {
+    @contacts.get(member.node) is some(contact) and contact.silent_ticks >= max_silent_ticks
+  })
+}
+
 // Removes the members that have been silent for too long.
 pub fn Coordinator.tick(edit self) -> List<Letter> {
   claim @has_handled(old self, none, result) and @has_ticked(old self)

@@ -61,6 +61,11 @@ pub fn Node.tick(self) -> List<Letter> {
   @awaiting_receipt + @request_listing() + [@heartbeat()]
 }
 
+// True if its next tick has anything to repeat.
+pub fn Node.awaits_reply(self) -> Bool {
+  not @awaiting_receipt.is_empty() or not @request_listing().is_empty()
+}
+
 pub fn Node.heartbeat(self) -> Letter {
   :to_coordinator(:heartbeat(Heartbeat {
     node: @id,
