@@ -30,6 +30,16 @@ test "run sums up a storm, and trace lists its events first" with scenarios {
   })
 }
 
+test "a storm's summary says how few uploads were acknowledged during it" with scenarios {
+  with_tool(() => {
+    for command in ["run", "trace"] {
+      result = run_command("{command} --loss 100")
+      expect result.exit_code == 0
+      expect result.stdout.contains("\nuploads   106 made, 106 acknowledged, 0 during the storm\n")
+    }
+  })
+}
+
 test "sweep counts its runs" with scenarios {
   with_tool(() => {
     expect run_command("sweep 3 --takes 4 --duration 2s")
