@@ -1,3 +1,5 @@
+import ./reports
+
 type Few = Int where 1 <= it <= 5
 type Doublings = Int where 0 <= it <= 20
 
@@ -81,4 +83,21 @@ test "most uploads are acknowledged while the storm is still blowing" {
 test "repeated letters don't multiply down a long chain" {
   studio = run(Settings { nodes: 30, repeat: 100, loss: 0, faults: 0, takes: 5, duration: 3s })
   expect studio.is_settled() and studio.network.sent < 10_000
+}
+
+fn summary_line(studio: Studio, heading: Str) -> Text? {
+  reports.summary(studio, []).first_where(line => line.starts_with(heading))
+}
+
+test "the summary counts the acknowledgments that the timeline has during the storm" (
+  seed: Int,
+  loss: Percent,
+  repeat: Percent,
+) {
+  settings = Settings { seed, loss, repeat, takes: 30, duration: 3s, faults: 2 }
+  studio = run(settings)
+  heard = studio.timeline.filter(entry => entry.text.ends_with("is acknowledged"))
+  during = heard.count(entry => entry.at <= settings.duration)
+  expect summary_line(studio, "uploads")
+    == "uploads   {heard.size} made, {heard.size} acknowledged, {during} during the storm"
 }
