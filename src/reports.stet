@@ -27,7 +27,7 @@ pub fn summary(studio: Studio, problems: [Text]) -> List<Text> {
     "messages  "
       + counts([(network.sent, "sent"), (network.lost, "lost"), (network.repeated, "repeated")]),
     "faults    {faults(tally.events)}",
-    "uploads   " + counts([(narrators.uploads, "made"), (tally.saved, "acknowledged")]),
+    "uploads   {uploads(studio)}",
   ]
 
   if studio.audit.fewest_copies is some(copies) and narrators.longest_upload is some(time) {
@@ -73,6 +73,12 @@ fn unreadable_takes(studio: Studio) -> List<Text> {
 
 fn counts(items: [(Int, Text)]) -> Text {
   items.map(((count, label)) => "{count.with_commas()} {label}").join(", ")
+}
+
+fn uploads(studio: Studio) -> Text {
+  text = counts([(studio.narrators.uploads, "made"), (studio.tally.saved, "acknowledged")])
+  healing = studio.healing else return text
+  "{text}, {healing.saved.with_commas()} during the storm"
 }
 
 fn faults(events: [Event]) -> Text {

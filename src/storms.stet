@@ -35,7 +35,7 @@ type Cue = upload(Size) | download(Size) | strike(Size) | repair(Size) | ask_vic
 
 pub fn run(settings: Settings) -> Studio {
   var studio = storm(settings)
-  studio.network.conditions = Conditions {}
+  studio.heal()
   studio.settle()
   for number in 0..settings.takes { studio.download(0, settings.take_id(number)) }
   studio.finish()

@@ -6,7 +6,7 @@ import ./clusters { Cluster, Ticket }
 import ./mail { Answer, Letter }
 import ./names { narrator_name, node_name, order_text, take_name }
 import ./narration { Narrators }
-import ./networks { Network }
+import ./networks { Conditions, Network }
 import ./rosters { Roster }
 import ./takes { NarratorId, Take, TakeId }
 
@@ -63,6 +63,7 @@ pub type Studio {
   pub readonly timeline: List<Entry> = [],
   pub readonly tally: Tally = Tally {},
   pub readonly last_acknowledged: TakeId? = none,
+  pub readonly healing: Healing? = none,  // A story has none.
   next_tick: Duration = 0s,
   next_unsent: Ticket = 0,
 }
@@ -78,6 +79,9 @@ pub type Studio {
   }
 
 pub data Tally { saved: Int = 0, found: Int = 0, not_found: Int = 0, events: List<Event> = [] }
+
+// How far a run had got when its storm ended.
+pub data Healing { saved: Int }
 
 pub fn Studio.new(nodes: Size, take rng: Rng, least_copies: Size = 1) -> Studio {
   cluster = Cluster(nodes, least_copies)
@@ -172,6 +176,12 @@ pub fn Studio.add_node(edit self) {
   @cluster.add_node()
   @audit.add_node()
   @note("{node_name(@roster, node)} starts with a blank disk")
+}
+
+// Ends a storm. The letters in flight keep their delays.
+pub fn Studio.heal(edit self) {
+  @network.conditions = Conditions {}
+  @healing = Healing { saved: @tally.saved }
 }
 
 // The nodes that still have their disks, even if they've crashed or are cut off, in order of name.
