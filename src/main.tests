@@ -40,6 +40,16 @@ test "a storm's summary says how few uploads were acknowledged during it" with s
   })
 }
 
+test "a storm's summary owns up to messages that have yet to arrive" with scenarios {
+  with_tool(() => {
+    for command in ["run", "trace"] {
+      result = run_command("{command} --delay 1h --loss 0")
+      expect result.exit_code == 0 and result.stdout.contains(" still on their way\nfaults")
+      expect not run_command("{command} --late 0").stdout.contains("on their way")
+    }
+  })
+}
+
 test "sweep counts its runs" with scenarios {
   with_tool(() => {
     expect run_command("sweep 3 --takes 4 --duration 2s")
