@@ -101,3 +101,22 @@ test "the summary counts the acknowledgments that the timeline has during the st
   expect summary_line(studio, "uploads")
     == "uploads   {heard.size} made, {heard.size} acknowledged, {during} during the storm"
 }
+
+test "the summary counts each of the storm's messages that would arrive after the run" (
+  seed: Int,
+  loss: Percent,
+  repeat: Percent,
+  doublings: Doublings,
+) {
+  delay = 1ms * 2.pow(doublings)
+  settings = Settings { seed, loss, repeat, delay, late: 20, takes: 5, duration: 3s, faults: 2 }
+  posted = storm(settings).cluster.next_ticket
+  studio = run(settings)
+  var network = copy studio.network, to_come = Set<Size>()
+  while network.next_by(network.last_due) is some(arrival) {
+    if arrival.ticket < posted { to_come.add(arrival.ticket) }
+  }
+
+  rest = if to_come.is_empty() { "" } else { ", {to_come.size.with_commas()} still on their way" }
+  expect summary_line(studio, "messages")?.cut_text(" repeated").1 == rest
+}
