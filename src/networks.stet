@@ -60,6 +60,11 @@ pub fn Network.next_by(edit self, deadline: Duration) -> Arrival? {
   @arrivals.pop(is_sooner)
 }
 
+// How many of the letters before that ticket have yet to arrive, for the first time or again.
+pub fn Network.on_their_way(self, before: Ticket) -> Int {
+  @arrivals.unordered().count(arrival => arrival.is_last and arrival.ticket < before)
+}
+
 fn Network.happens(edit self, chance: Percent) -> Bool { @rng.below(100) < chance }
 
 fn Network.delay(edit self) -> Duration {

@@ -17,15 +17,13 @@ pub fn broken_rules(studio: Studio) -> List<Text> {
 
 // `problems` is all that went wrong in the run.
 pub fn summary(studio: Studio, problems: [Text]) -> List<Text> {
-  network = studio.network
   narrators = studio.narrators
   tally = studio.tally
   chain = studio.cluster.coordinator.chain
   order = order_text(studio.roster, chain)
   var lines: List<Text> = [
     "time      {seconds(studio.now)} simulated",
-    "messages  "
-      + counts([(network.sent, "sent"), (network.lost, "lost"), (network.repeated, "repeated")]),
+    "messages  {messages(studio)}",
     "faults    {faults(tally.events)}",
     "uploads   {uploads(studio)}",
   ]
@@ -73,6 +71,14 @@ fn unreadable_takes(studio: Studio) -> List<Text> {
 
 fn counts(items: [(Int, Text)]) -> Text {
   items.map(((count, label)) => "{count.with_commas()} {label}").join(", ")
+}
+
+fn messages(studio: Studio) -> Text {
+  network = studio.network
+  text = counts([(network.sent, "sent"), (network.lost, "lost"), (network.repeated, "repeated")])
+  healing = studio.healing else return text
+  late = network.on_their_way(before: healing.next_ticket)
+  if late == 0 { text } else { "{text}, {late.with_commas()} still on their way" }
 }
 
 fn uploads(studio: Studio) -> Text {

@@ -81,7 +81,7 @@ pub type Studio {
 pub data Tally { saved: Int = 0, found: Int = 0, not_found: Int = 0, events: List<Event> = [] }
 
 // How far a run had got when its storm ended.
-pub data Healing { saved: Int }
+pub data Healing { saved: Int, next_ticket: Ticket }
 
 pub fn Studio.new(nodes: Size, take rng: Rng, least_copies: Size = 1) -> Studio {
   cluster = Cluster(nodes, least_copies)
@@ -181,7 +181,7 @@ pub fn Studio.add_node(edit self) {
 // Ends a storm. The letters in flight keep their delays.
 pub fn Studio.heal(edit self) {
   @network.conditions = Conditions {}
-  @healing = Healing { saved: @tally.saved }
+  @healing = Healing { saved: @tally.saved, next_ticket: @cluster.next_ticket }
 }
 
 // The nodes that still have their disks, even if they've crashed or are cut off, in order of name.
