@@ -712,3 +712,17 @@ test "a story ends within a minute of its last event, and a longer wait would ch
     expect outcome(ended) == at_end
   }
 }
+
+test "the first chain serves an upload or a read at time 0" (seed: Int) {
+  expect answers_to("upload ann/ch1/take1\nwait 100ms\nread ann/ch1/take1 by bo", seed) == [
+    "ann/ch1/take1 is acknowledged",
+    "bo gets ann/ch1/take1, 99 bytes",
+    "audit     no rule was broken",
+  ]
+
+  expect answers_to("read ann/ch1/take1 by bo\nwait 100ms\nupload ann/ch1/take1", seed) == [
+    "bo is told that there's no ann/ch1/take1",
+    "ann/ch1/take1 is acknowledged",
+    "audit     no rule was broken",
+  ]
+}
