@@ -102,6 +102,11 @@ spec fn world_of(nodes: [Node], coordinator: Coordinator, record: Record) -> Wor
 pub fn Cluster.new(founders: Size, least_copies: Size = 1) -> Cluster {
   claim result.coordinator.least_copies == least_copies and result.nodes.size == founders
 
+  // The first chain is ready for uploads and reads before any letter is sent.
+  claim every node in result.nodes {
+    node.chain == result.coordinator.chain and node.has_checked_in and node.is_caught_up()
+  }
+
   nodes = List.filled_by(founders, id => Node(id))
   coordinator = Coordinator(founders, least_copies)
 

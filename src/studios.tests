@@ -280,3 +280,20 @@ test "however late the letters, wipes that spare one copy lose no take" (seed: I
   expect studio.roster.current.map(node => studio.cluster.nodes[node].shelf.ids.size)
     == [30, 30, 30]
 }
+
+// Each letter takes up to 5 ms. An upload needs one for each node and two more, and a read three.
+test "with no faults, a request takes no longer than its letters, however early it's made" (
+  seed: Int,
+) {
+  var rng = random.stream(seed, 1)
+  nodes = rng.between(1, 8)
+  var studio = Studio(nodes, random.new(seed), rng.between(1, nodes))
+  if each(false, true) { studio.wait(rng.below(8) * rng.below(20) * 1ms) }
+  studio.upload(first)
+  studio.download(1, second)
+  studio.wait(15ms)
+  expect studio.tally.not_found == 1
+
+  studio.wait((nodes - 1) * 5ms)
+  expect studio.tally.saved == 1 and studio.narrators.retries() == 0
+}
