@@ -107,10 +107,10 @@ pub fn Cluster.new(founders: Size, least_copies: Size = 1) -> Cluster {
     node.chain == result.coordinator.chain and node.has_checked_in and node.is_caught_up()
   }
 
-  nodes = List.filled_by(founders, id => Node(id))
   coordinator = Coordinator(founders, least_copies)
+  nodes = List.filled_by(founders, id => Node.founder(id, coordinator.chain))
 
-  // Nothing has been saved, so blank nodes are up to date.
+  // Nothing has been saved, so empty disks are up to date.
   proof worlds.starts_sound(world_of(nodes, coordinator, Record {}))
   Cluster { nodes, coordinator }
 }

@@ -78,6 +78,7 @@ spec fn is_used(first_saves: Map<TakeId, Epoch>, epoch: Int) -> Bool {
 // The first chain has the nodes numbered below `founders`.
 pub fn Coordinator.new(founders: Size, least_copies: Size = 1) -> Coordinator {
   claim every member in result.chain.members { member.node < founders and member.present_from == 0 }
+  claim every node in 0..founders { result.chain.has(node) }
   claim result.has_announced(Chain {}) and result.first_saves.is_empty()
   claim every node: NodeId {
     result.boot_of(node) is none and result.roll_call_of(node) == 0

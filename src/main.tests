@@ -125,8 +125,8 @@ test "with --answers, play prints only what the narrators are told, and the verd
       stdout: """
         ann/ch1/take1 is acknowledged
         ann/ch1/take2 is acknowledged
-        bo is told that there's no ann/ch1/take3
         bo gets ann/ch1/take2, 132 bytes
+        bo is told that there's no ann/ch1/take3
         ann/ch1/take2 is acknowledged
         audit     no rule was broken
 

@@ -13,10 +13,13 @@ pub spec fn Node.follows(self, earlier: Node) -> Bool {
 }
 
 pub spec fn Node.is_blank(self) -> Bool {
-  @chain == Chain {}
-    and @complete_before == 0
+  @is_unused() and @chain == Chain {} and not @has_checked_in
+}
+
+// It has no take, and knows of nothing but perhaps a chain.
+pub spec fn Node.is_unused(self) -> Bool {
+  @complete_before == 0
     and @roll_call == 0
-    and not @has_checked_in
     and @shelf.audio.is_empty()
     and @compared.is_empty()
     and @awaiting_receipt.is_empty()

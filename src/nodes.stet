@@ -23,7 +23,7 @@ pub type Node {
   // These are lost in a crash.
   pub readonly awaiting_receipt: List<Letter> = [],
   forwarded: Map<TakeId, Size> = Map(),  // each take's latest attempt in this epoch
-  // the coordinator has answered a heartbeat of this boot
+  // the coordinator has answered a heartbeat of this boot, or this is a founder's first
   pub readonly has_checked_in: Bool = false,
 }
 
@@ -31,6 +31,12 @@ pub fn Node.new(id: NodeId) -> Node {
   claim result.id == id and result.boot == 0 and result.is_blank()
 
   Node { id }
+}
+
+// A node of the first chain. It's set up together with the coordinator, so it knows the order and
+// has no need to check in.
+pub fn Node.founder(id: NodeId, take first: Chain) -> Node {
+  Node { id, chain: first, has_checked_in: true }
 }
 
 // True if this node is in the last chain that it heard of, and has all that it missed.

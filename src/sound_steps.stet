@@ -90,7 +90,13 @@ proof fn node_learns_truth(world: World, earlier: Node, node: Node, message: For
 pub proof fn starts_sound(world: World) {
   require world.coordinator.has_announced(Chain {}), world.record.acknowledged.is_empty()
   require world.coordinator.first_saves.is_empty(), world.knows_only_the_past()
-  require every at, node in world.nodes { node.id == at and node.is_blank() }
+  require every at, node in world.nodes {
+    node.id == at
+      and node.is_unused()
+      and node.chain == world.coordinator.chain
+      and node.chain.has(at)
+  }
+
   require every member in world.coordinator.chain.members { world.has_caught_up(member) }
   claim world.is_sound()
 }
