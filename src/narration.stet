@@ -52,6 +52,7 @@ pub type Narrators {
         and any turn in turns { turn == @new_takes.first_turn + at }
     }
   }
+  claim every method { @acknowledged.has_all(old @acknowledged) }
 
 spec fn Job.uploads(self, recording: Take) -> Bool {
   self is :upload(sent, _) and sent == recording
@@ -105,6 +106,7 @@ pub fn Narrators.hear_order(edit self, chain: Chain) {
 // Closes the job that this answers. Returns false if there's none, as when an answer is repeated.
 pub fn Narrators.hear_answer(edit self, answer: Answer, now: Duration) -> Bool {
   claim @unanswered() == (old self).unanswered() - (if result { 1 } else { 0 })
+  claim if answer is :saved(id, _) { @acknowledged.has(id) }
 
   :saved(id, _) = answer else return @downloads.close(answer) is not none
   @note_acknowledged(id)
@@ -116,7 +118,7 @@ pub fn Narrators.hear_answer(edit self, answer: Answer, now: Duration) -> Bool {
 
 // The take's other uploads are now repeats. Those that are open wait behind nothing, so they stay.
 fn Narrators.note_acknowledged(edit self, id: TakeId) {
-  claim @unanswered() == (old self).unanswered()
+  claim @unanswered() == (old self).unanswered() and @acknowledged.has(id)
   claim every recording: Take {
     @is_uploading(recording) == (old self).is_uploading(recording)
   }
