@@ -3,14 +3,28 @@ import server/scenarios { CommandResult, run_command }
 import ./takes
 
 const rejoin_story: Str = embed "../stories/rejoin.txt"
-const rejoin_output: Str = embed "../test/rejoin.out"
+const recordings = embed "../test/recorded/"
 const doom_story = "upload ann/ch1/take1\nwait 1s\ndestroy n1\nread ann/ch1/take1 by bo"
+
+// The text of a file in test/recorded/.
+fn recorded(name: Str) -> Text {
+  (_, bytes) = recordings.first_where(((each, _)) => each == name) else panic("no such recording")
+  bytes.utf8_lossy()
+}
 
 fn with_tool(scene: fn()) {
   scenarios.run(
     main,
     autostart: false,
-    files: [("rejoin", rejoin_story), ("bad", "crash n4"), ("doom", doom_story)],
+    files: [
+      ("rejoin", rejoin_story),
+      ("bad", "crash n4"),
+      ("doom", doom_story),
+      ("retire_twice", "retire n1\n\nwipe n1\nretire n1\n"),
+      ("every_step", recorded("every_step.txt")),
+      ("stranded", recorded("stranded.txt")),
+      ("retire_and_wipe", recorded("retire_and_wipe.txt")),
+    ],
     scene,
   )
 }
@@ -98,7 +112,7 @@ test "a run that leaves a request unanswered hasn't passed" {
 
 test "play prints what happened in a story, or what's wrong with it" with scenarios {
   with_tool(() => {
-    expect run_command("play rejoin") == CommandResult { stdout: rejoin_output }
+    expect run_command("play rejoin") == CommandResult { stdout: recorded("rejoin.out") }
     expect run_command("play bad --nodes 4").exit_code == 0
     expect run_command("play bad")
       == CommandResult { exit_code: 2, stderr: "keeper: line 1: expected a node from n1 to n3\n" }
@@ -144,5 +158,57 @@ test "with --answers, play prints only what the narrators are told, and the verd
     }
 
     expect run_command("play bad --answers") == run_command("play bad")
+  })
+}
+
+test "stories and storms print just what was recorded, to the millisecond" with scenarios {
+  (name, command) = each(
+    ("every_step", "play every_step --copies 2 --seed 5"),
+    ("stranded", "play stranded --nodes 2"),
+    ("retire_and_wipe", "play retire_and_wipe --answers --copies 2"),
+    ("short_storm", "trace --seed 3 --takes 2 --faults 2 --retire 1 --copies 2 --duration 3s"),
+    ("slow_letters", "run --delay 1h --loss 0"),
+    (
+      "large_storm",
+      "run --seed 7 --nodes 4 --copies 2 --retire 3 --takes 3000 --narrators 10 --late 0 --loss 30",
+    ),
+  )
+
+  with_tool(() => {
+    expect run_command(command) == CommandResult { stdout: recorded("{name}.out") }
+  })
+}
+
+test "the help is as it was recorded" with scenarios {
+  with_tool(() => {
+    for command in ["run", "play"] {
+      expect run_command("{command} --help")
+        == CommandResult { stdout: recorded("{command}_help.out") }
+    }
+  })
+}
+
+test "of two mistakes in a command, the same one is always reported" with scenarios {
+  (command, problem) = each(
+    ("run --copies 4 --loss 101", "--loss: must be from 0 to 100"),
+    ("sweep 0 --copies 4", "RUNS must be at least 1, and not too large"),
+    ("sweep 2 --seed 9223372036854775807 --copies 4", "--copies is above --nodes"),
+    ("play missing --copies 4", "--copies is above --nodes"),
+  )
+
+  with_tool(() => {
+    expect run_command(command)
+      == CommandResult { exit_code: 2, stderr: "keeper: {problem} (see --help)\n" }
+  })
+}
+
+test "a refusal says why, and prints nothing else" with scenarios {
+  (command, problem) = each(
+    ("play retire_twice", "line 4: can't retire n1, which is already waiting to retire"),
+    ("sweep 2 --seed 9223372036854775807", "--seed is too large for that many runs (see --help)"),
+  )
+
+  with_tool(() => {
+    expect run_command(command) == CommandResult { exit_code: 2, stderr: "keeper: {problem}\n" }
   })
 }
