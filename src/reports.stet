@@ -1,6 +1,7 @@
 // What's printed about a finished run.
 import ./names { node_name, order_text, take_name }
-import ./studios { Event, Studio }
+import ./statuses { Event }
+import ./studios { Studio }
 
 pub fn timeline(studio: Studio) -> List<Text> {
   studio.timeline.map(entry => "{seconds(entry.at).pad_start(8)}  {entry.text}")

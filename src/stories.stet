@@ -3,7 +3,8 @@ import random
 import time
 import ./chains { NodeId }
 import ./names { node_name, parse_narrator, parse_node, parse_take }
-import ./studios { Event, Studio, status_after }
+import ./statuses { Event, status_after }
+import ./studios { Studio }
 import ./takes { TakeId }
 
 pub data BadLine { number: Int, problem: Text }

@@ -4,7 +4,8 @@ import cli
 import random { Rng }
 import ./chains { NodeId }
 import ./networks { Conditions, Delay, Percent }
-import ./studios { Event, Studio }
+import ./statuses { Event }
+import ./studios { Studio }
 import ./takes { TakeId }
 
 pub type Count = Int where 1 <= it <= 1 << 56  // any Size but 0

@@ -8,46 +8,10 @@ import ./names { narrator_name, node_name, order_text, take_name }
 import ./narration { Narrators }
 import ./networks { Conditions, Network }
 import ./rosters { Roster }
+import ./statuses { Event, Status, status_after }
 import ./takes { NarratorId, Take, TakeId }
 
 const tick_interval = 50ms
-
-// A node that's cut off has lost its link to the coordinator alone, so it's removed while others
-// can still reach it.
-pub table Status      | text: Str             | has_disk: Bool {
-  running             | "running"             | true
-  cut_off             | "cut off"             | true
-  crashed             | "crashed"             | true
-  crashed_and_cut_off | "crashed and cut off" | true
-  destroyed           | "destroyed"           | false
-  retired             | "retired"             | false
-}
-
-pub table Event | text: Str {
-  crash         | "crashes"
-  restart       | "restarts"
-  cut           | "is cut off from the coordinator"
-  reconnect     | "is reconnected"
-  destroy       | "is destroyed, with its disk"
-  wipe          | "gets a blank disk"
-}
-
-// Returns none if that can't happen to such a node.
-pub table status_after(event: Event, status: Status) -> Status? {
-  _          | :destroyed           => none
-  _          | :retired             => :retired
-  :destroy   | _                    => :destroyed
-  :wipe      | _                    => status
-  :crash     | :running             => :crashed
-  :crash     | :cut_off             => :crashed_and_cut_off
-  :restart   | :crashed             => :running
-  :restart   | :crashed_and_cut_off => :cut_off
-  :cut       | :running             => :cut_off
-  :cut       | :crashed             => :crashed_and_cut_off
-  :reconnect | :cut_off             => :running
-  :reconnect | :crashed_and_cut_off => :crashed
-  _          | _                    => none
-}
 
 // A retirement counts as an answer, to whoever asked for it.
 pub data Entry { at: Duration, text: Text, is_answer: Bool = false }
@@ -209,7 +173,7 @@ fn Studio.is_quiet(self) -> Bool {
   @is_settled()
     and not @cluster.coordinator.is_about_to_remove()
     and not @roster.current.any(node => {
-      @statuses[node] is :running | :cut_off and @cluster.nodes[node].awaits_reply()
+      @statuses[node].is_up and @cluster.nodes[node].awaits_reply()
     })
 }
 
@@ -276,9 +240,7 @@ pub fn Studio.wait(edit self, length: Duration) {
 
 fn Studio.tick(edit self) {
   for node in copy @roster.current {
-    if @statuses[node] is :running | :cut_off {
-      @act(node, (edit cluster) => cluster.tick_node(node))
-    }
+    if @statuses[node].is_up { @act(node, (edit cluster) => cluster.tick_node(node)) }
   }
 
   @act(none, (edit cluster) => cluster.tick_coordinator())
