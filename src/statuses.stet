@@ -11,14 +11,7 @@ pub table Status      | text: Str             | is_up: Bool | has_disk: Bool {
   retired             | "retired"             | false       | false
 }
 
-pub table Event | text: Str {
-  crash         | "crashes"
-  restart       | "restarts"
-  cut           | "is cut off from the coordinator"
-  reconnect     | "is reconnected"
-  destroy       | "is destroyed, with its disk"
-  wipe          | "gets a blank disk"
-}
+pub type Event = crash | restart | cut | reconnect | destroy | wipe
 
 // Returns none if that can't happen to such a node.
 pub table status_after(event: Event, status: Status) -> Status? {

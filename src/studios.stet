@@ -4,17 +4,14 @@ import ./audits { Audit }
 import ./chains { Epoch, NodeId }
 import ./clusters { Cluster, Ticket }
 import ./mail { Answer, Letter }
-import ./names { narrator_name, node_name, order_text, take_name }
 import ./narration { Narrators }
 import ./networks { Conditions, Network }
 import ./rosters { Roster }
 import ./statuses { Event, Status, status_after }
 import ./takes { NarratorId, Take, TakeId }
+import ./timelines { Entry }
 
 const tick_interval = 50ms
-
-// A retirement counts as an answer, to whoever asked for it.
-pub data Entry { at: Duration, text: Text, is_answer: Bool = false }
 
 pub type Studio {
   pub network: Network,
@@ -63,14 +60,13 @@ pub fn Studio.new(nodes: Size, take rng: Rng, least_copies: Size = 1) -> Studio 
 }
 
 pub fn Studio.upload(edit self, id: TakeId) {
-  @note("{narrator_name(id.narrator)} uploads {take_name(id)}")
+  @timeline.push(timelines.upload(@now, id))
   @narrators.upload(Take.made_up(id), @now)
   @submit_requests()
 }
 
 pub fn Studio.download(edit self, reader: NarratorId, id: TakeId, first_asked: NodeId? = none) {
-  asks = if first_asked is some(node) { "asks {node_name(@roster, node)}" } else { "asks" }
-  @note("{narrator_name(reader)} {asks} for {take_name(id)}")
+  @timeline.push(timelines.download(@now, @roster, reader, id, first_asked))
   @narrators.download(reader, id, first_asked)
   @submit_requests()
 }
@@ -90,7 +86,7 @@ pub fn Studio.inflict(edit self, event: Event, node: NodeId) {
   // One more loss could excuse what's already wrong.
   if event is :destroy | :wipe { @audit_survivors() }
   @statuses[node] = status_after(event, @statuses[node]) else panic("the caller checks the status")
-  @note("{node_name(@roster, node)} {event.text}")
+  @timeline.push(timelines.node_event(@now, @roster, node, event))
   @tally.events.push(event)
   if event is :destroy { @cluster.drop_request(node) }
   if event is :wipe { @swap_disk(node) }
@@ -130,7 +126,7 @@ pub fn Studio.is_staying(self, node: NodeId) -> Bool {
 pub fn Studio.ask_to_retire(edit self, node: NodeId) {
   require node < @statuses.size and @is_staying(node)
 
-  @note("{node_name(@roster, node)} is asked to retire")
+  @timeline.push(timelines.request_to_retire(@now, @roster, node))
   @cluster.ask_to_retire(node)
 }
 
@@ -139,7 +135,7 @@ pub fn Studio.add_node(edit self) {
   @statuses.push(:running)
   @cluster.add_node()
   @audit.add_node()
-  @note("{node_name(@roster, node)} starts with a blank disk")
+  @timeline.push(timelines.new_node(@now, @roster, node))
 }
 
 // Ends a storm. The letters in flight keep their delays.
@@ -302,8 +298,7 @@ fn Studio.send_letters(edit self, actor: NodeId?) {
 fn Studio.switch_off(edit self, nodes: [NodeId]) {
   for node in nodes {
     @statuses[node] = :retired
-    text = "{node_name(@roster, node)} is retired"
-    @timeline.push(Entry { at: @now, text, is_answer: true })
+    @timeline.push(timelines.retirement(@now, @roster, node))
   }
 
   @audit_survivors()
@@ -311,29 +306,19 @@ fn Studio.switch_off(edit self, nodes: [NodeId]) {
 
 fn Studio.hear_answer(edit self, answer: Answer) {
   if not @narrators.hear_answer(answer, @now) { return }
-  text = match answer {
+  match answer {
     :saved(id, _) => {
       @tally.saved += 1
       @last_acknowledged = id
-      "{take_name(id)} is acknowledged"
     }
-    :found(wanted, audio) => {
-      @tally.found += 1
-      "{narrator_name(wanted.reader)} gets {take_name(wanted.id)}, {audio.size} bytes"
-    }
-    :no_such_take(wanted) => {
-      @tally.not_found += 1
-      "{narrator_name(wanted.reader)} is told that there's no {take_name(wanted.id)}"
-    }
+    :found(_, _) => @tally.found += 1
+    :no_such_take(_) => @tally.not_found += 1
   }
 
-  @timeline.push(Entry { at: @now, text, is_answer: true })
+  @timeline.push(timelines.answer(@now, answer))
   @submit_requests()
 }
 
 fn Studio.note_order(edit self) {
-  chain = @cluster.coordinator.chain
-  @note("chain {chain.epoch} is {order_text(@roster, chain)}")
+  @timeline.push(timelines.new_order(@now, @roster, @cluster.coordinator.chain))
 }
-
-fn Studio.note(edit self, take text: Text) { @timeline.push(Entry { at: @now, text }) }

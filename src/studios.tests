@@ -1,4 +1,5 @@
 import random
+import ./names { order_text }
 import ./rosters { Label }
 
 const first = TakeId { narrator: 0, chapter: 1, number: 1 }
