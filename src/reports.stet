@@ -1,7 +1,6 @@
 // What's printed about a finished run.
 import ./names { node_name, order_text, take_name }
-import ./statuses { Event }
-import ./studios { Studio }
+import ./studios { Studio, Tally }
 
 pub fn timeline(studio: Studio) -> List<Text> {
   studio.timeline.map(entry => "{seconds(entry.at).pad_start(8)}  {entry.text}")
@@ -25,7 +24,7 @@ pub fn summary(studio: Studio, problems: [Text]) -> List<Text> {
   var lines: List<Text> = [
     "time      {seconds(studio.now)} simulated",
     "messages  {messages(studio)}",
-    "faults    {faults(tally.events)}",
+    "faults    {faults(tally)}",
     "uploads   {uploads(studio)}",
   ]
 
@@ -88,11 +87,10 @@ fn uploads(studio: Studio) -> Text {
   "{text}, {healing.saved.with_commas()} during the storm"
 }
 
-fn faults(events: [Event]) -> Text {
-  crashes = events.count(event => event is :crash)
-  cuts = events.count(event => event is :cut)
-  losses = events.count(event => event is :destroy | :wipe)
-  "{crashes} crashed, {cuts} cut off, {losses} destroyed"
+fn faults(tally: Tally) -> Text {
+  crashes = tally.events.count(event => event is :crash)
+  cuts = tally.events.count(event => event is :cut)
+  "{crashes} crashed, {cuts} cut off, {tally.lost_disks} destroyed"
 }
 
 fn disks(studio: Studio) -> Text {

@@ -7,7 +7,10 @@ fn Studio.submit_requests(edit self) {
     if request is :upload(_, recording) { recording.is_made_up() }
   }
 
-  for request in requests { @act(none, (edit cluster) => cluster.submit(request)) }
+  for request in requests {
+    @cluster.submit(request)
+    @follow_up(none)
+  }
 }
 
 fn Studio.deliver(edit self, ticket: Ticket) {
@@ -15,10 +18,14 @@ fn Studio.deliver(edit self, ticket: Ticket) {
     :to_node(node, message) => {
       status = @statuses[node]
       if status is :running or (status is :cut_off and message is not :announcement(_)) {
-        @act(node, (edit cluster) => cluster.deliver(ticket))
+        @cluster.deliver(ticket)
+        @follow_up(node)
       }
     }
-    :to_coordinator(_) => @act(none, (edit cluster) => cluster.deliver(ticket))
+    :to_coordinator(_) => {
+      @cluster.deliver(ticket)
+      @follow_up(none)
+    }
     :order_for_narrators(chain) => @narrators.hear_order(chain)
     :answer(answer) => {
       heard = copy answer
@@ -28,16 +35,11 @@ fn Studio.deliver(edit self, ticket: Ticket) {
   }
 }
 
-// Takes one step of the cluster. `actor` is the node that takes it, if it's a node.
-fn Studio.act(edit self, actor: NodeId?, step: fn(edit Cluster)) {
-  epoch = @cluster.coordinator.chain.epoch
-  retired = @cluster.coordinator.retired.size
-  step(edit @cluster)
-  if @cluster.coordinator.chain.epoch != epoch { @note_order() }
-  if @cluster.coordinator.retired.size != retired {
-    @switch_off(@cluster.coordinator.retired.keys()[retired..])
-  }
-
+// Call this after each step of the cluster, to act on any new order, retirement or letter. `actor`
+// is the node that took the step, if a node did.
+fn Studio.follow_up(edit self, actor: NodeId?) {
+  if @cluster.coordinator.chain.epoch != @noted_epoch { @note_order() }
+  if @cluster.coordinator.retired.size != @switched_off { @switch_off_retired() }
   @send_letters(actor)
 }
 
@@ -69,5 +71,6 @@ fn Studio.hear_answer(edit self, answer: Answer) {
 }
 
 fn Studio.note_order(edit self) {
+  @noted_epoch = @cluster.coordinator.chain.epoch
   @timeline.push(timelines.new_order(@now, @roster, @cluster.coordinator.chain))
 }

@@ -13,16 +13,21 @@ pub fn Studio.inflict(edit self, event: Event, node: NodeId) {
 
   if @statuses[node] is :retired { return }
 
-  // One more loss could excuse what's already wrong.
-  if event is :destroy | :wipe { @audit_survivors() }
-  @statuses[node] = status_after(event, @statuses[node]) else panic("the caller checks the status")
+  status = status_after(event, @statuses[node]) else panic("the caller checks the status")
   @timeline.push(timelines.node_event(@now, @roster, node, event))
   @tally.events.push(event)
-  if event is :destroy { @cluster.drop_request(node) }
-  if event is :wipe { @swap_disk(node) }
-  if event is :restart {
-    @cluster.restart(node)
-    @audit.see_restart(node)
+  match event {
+    :crash | :cut | :reconnect => @statuses[node] = status
+    :restart => {
+      @statuses[node] = status
+      @cluster.restart(node)
+      @audit.see_restart(node)
+    }
+    :destroy => {
+      @lose_disk(node)
+      @cluster.drop_request(node)
+    }
+    :wipe => @swap_disk(node, status)
   }
 }
 
@@ -36,16 +41,33 @@ spec fn Studio.keeps_disks_and_names(self, earlier: Studio) -> Bool {
     and @roster.current.size == earlier.roster.current.size
 }
 
-// The node is destroyed with its disk, and a blank one takes over its name and its status.
-fn Studio.swap_disk(edit self, node: NodeId) {
-  epoch = @cluster.coordinator.chain.epoch
+// The old disk is destroyed, and the node carries on with a blank one, which has that status.
+fn Studio.swap_disk(edit self, node: NodeId, status: Status) {
+  @lose_disk(node)
   @roster.replace(node)
-  @statuses.push(@statuses[node])
-  @statuses[node] = :destroyed
-  @audit.add_node()
   @cluster.wipe(node)
-  if @cluster.coordinator.chain.epoch != epoch { @note_order() }
-  @send_letters(none)
+  @track_blank_disk(status)
+  @follow_up(none)
+}
+
+pub fn Studio.add_node(edit self) {
+  node = @roster.add()
+  @cluster.add_node()
+  @track_blank_disk(:running)
+  @timeline.push(timelines.new_node(@now, @roster, node))
+}
+
+// Call this for each disk that's added to the roster and the cluster.
+fn Studio.track_blank_disk(edit self, status: Status) {
+  @statuses.push(status)
+  @audit.add_node()
+}
+
+// Every loss is counted here, whether the node is destroyed or wiped.
+fn Studio.lose_disk(edit self, node: NodeId) {
+  @audit_survivors()  // One more loss could excuse what's already wrong.
+  @statuses[node] = :destroyed
+  @tally.lost_disks += 1
 }
 
 // True if the node is neither destroyed nor asked to retire.
@@ -60,20 +82,14 @@ pub fn Studio.ask_to_retire(edit self, node: NodeId) {
   @cluster.ask_to_retire(node)
 }
 
-pub fn Studio.add_node(edit self) {
-  node = @roster.add()
-  @statuses.push(:running)
-  @cluster.add_node()
-  @audit.add_node()
-  @timeline.push(timelines.new_node(@now, @roster, node))
-}
-
-fn Studio.switch_off(edit self, nodes: [NodeId]) {
-  for node in nodes {
+fn Studio.switch_off_retired(edit self) {
+  retired = @cluster.coordinator.retired.keys()
+  for node in retired[@switched_off..] {
     @statuses[node] = :retired
     @timeline.push(timelines.retirement(@now, @roster, node))
   }
 
+  @switched_off = retired.size
   @audit_survivors()
 }
 
@@ -88,6 +104,5 @@ pub fn Studio.survivors(self) -> List<NodeId> {
 }
 
 fn Studio.audit_survivors(edit self) {
-  destroyed = @roster.current.count(node => @statuses[node] is :destroyed)
-  @audit.check_survivors(@cluster.nodes, @survivors(), destroyed + @cluster.coordinator.wiped.size)
+  @audit.check_survivors(@cluster.nodes, @survivors(), @tally.lost_disks)
 }

@@ -28,6 +28,10 @@ pub type Studio {
   pub readonly last_acknowledged: TakeId? = none,
   pub readonly healing: Healing? = none,  // A story has none.
   next_tick: Duration = 0s,
+
+  // How far `follow_up` has got with the cluster's orders, retirements and letters.
+  noted_epoch: Epoch = 0,
+  switched_off: Size = 0,
   next_unsent: Ticket = 0,
 }
   // The audio of every upload follows from its name, so no name is given to two recordings.
@@ -41,7 +45,13 @@ pub type Studio {
     @roster.is_current(node) or @cluster.coordinator.wiped.has(node)
   }
 
-pub data Tally { saved: Int = 0, found: Int = 0, not_found: Int = 0, events: List<Event> = [] }
+pub data Tally {
+  saved: Int = 0,
+  found: Int = 0,
+  not_found: Int = 0,
+  events: List<Event> = [],
+  lost_disks: Size = 0,  // destroyed or wiped, but not retired
+}
 
 // How far a run had got when its storm ended.
 pub data Healing { saved: Int, next_ticket: Ticket }
@@ -100,9 +110,13 @@ pub fn Studio.wait(edit self, length: Duration) {
 
 fn Studio.tick(edit self) {
   for node in copy @roster.current {
-    if @statuses[node].is_up { @act(node, (edit cluster) => cluster.tick_node(node)) }
+    if @statuses[node].is_up {
+      @cluster.tick_node(node)
+      @follow_up(node)
+    }
   }
 
-  @act(none, (edit cluster) => cluster.tick_coordinator())
+  @cluster.tick_coordinator()
+  @follow_up(none)
   @submit_requests()
 }

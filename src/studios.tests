@@ -219,6 +219,8 @@ test "every take can be read while fewer disks were lost than it had copies" (se
     node = rng.choice(studio.remaining()) else panic("no node is left")
     event = rng.choice(Event.all) else panic("there are events")
     losses = studio.tally.events.count(past => past is :destroy | :wipe)
+    expect studio.tally.lost_disks == losses
+    expect studio.statuses.count(status => status is :destroyed) == losses
     match rng.below(10) {
       0 => studio.add_node()
       1 => if studio.is_staying(node) { studio.ask_to_retire(node) }
