@@ -55,7 +55,7 @@ pub type Audit {
 // `serial` counts the takes that were saved before this one.
 data Saved { id: TakeId, serial: Size }
 
-pub fn Audit.new(first: Chain, least_copies: Size = 1) -> Audit {
+pub fn Audit.new(first: Chain, least_copies: Size) -> Audit {
   var audit = Audit {
     least_copies,
     chains: Map.of_pairs([(first.epoch, first)]),

@@ -13,7 +13,11 @@ fn Scene.see(edit self, letter: Letter, sender: NodeId? = none) -> ignorable Lis
 
 // Node 1 was removed in epoch 2, and node 0 has saved a take without it.
 fn after_one_save() -> Scene {
-  var scene = Scene { audit: Audit(chain_of(1, [0, 1])), nodes: [Node(0), Node(1)] }
+  var scene = Scene {
+    audit: Audit(chain_of(1, [0, 1]), least_copies: 1),
+    nodes: [Node(0), Node(1)],
+  }
+
   scene.see(:order_for_narrators(chain_of(2, [0])))
   scene.see(:to_node(0, :download(read_of(1))))
   scene.see(:to_node(0, :upload(sample(1))))
@@ -79,7 +83,11 @@ test "the audit catches a copy that loses or changes a take that it once had" {
 }
 
 test "the audit catches a first acknowledgment on too few copies, and allows a repeat" {
-  var scene = Scene { audit: Audit(chain_of(1, [0, 1]), 2), nodes: [Node(0), Node(1)] }
+  var scene = Scene {
+    audit: Audit(chain_of(1, [0, 1]), least_copies: 2),
+    nodes: [Node(0), Node(1)],
+  }
+
   for number in 1..=2 { scene.see(:to_node(0, :upload(sample(number)))) }
   for edit node in scene.nodes { _ = node.receive(:fetched([sample(1), sample(2)])) }
   expect scene.see(:answer(:saved(id, 1))) == []

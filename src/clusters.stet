@@ -99,7 +99,7 @@ spec fn world_of(nodes: [Node], coordinator: Coordinator, record: Record) -> Wor
   World { nodes, coordinator, record }
 }
 
-pub fn Cluster.new(founders: Size, least_copies: Size = 1) -> Cluster {
+pub fn Cluster.new(founders: Size, least_copies: Size) -> Cluster {
   claim result.coordinator.least_copies == least_copies and result.nodes.size == founders
 
   // The first chain is ready for uploads and reads before any letter is sent.

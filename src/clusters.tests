@@ -16,7 +16,7 @@ fn Cluster.drain(edit self, is_running: fn(NodeId) -> Bool) -> ignorable List<An
 }
 
 test "an upload is acknowledged, and can then be read" {
-  var cluster = Cluster(3)
+  var cluster = Cluster(3, least_copies: 1)
   for node in 0..3 { cluster.tick_node(node) }
   cluster.drain(_ => true)
   cluster.submit(:download(2, read_of(1)))
@@ -28,7 +28,7 @@ test "an upload is acknowledged, and can then be read" {
 }
 
 test "a wiped tail denies nothing, and gets its takes back under a new id" {
-  var cluster = Cluster(2)
+  var cluster = Cluster(2, least_copies: 1)
   for node in 0..2 { cluster.tick_node(node) }
   cluster.drain(_ => true)
   cluster.submit(:upload(0, sample(1)))
@@ -69,7 +69,10 @@ fn Cluster.lurch(edit self, edit rng: random.Rng, newest_take: Size) -> TakeId? 
 }
 
 test "after any order of events, any one copy can serve every acknowledged take" (seed: Int) {
-  var cluster = Cluster(3), rng = random.new(seed), saved = Set<TakeId>(), steps = 0
+  var cluster = Cluster(3, least_copies: 1)
+  var rng = random.new(seed)
+  var saved = Set<TakeId>()
+  var steps = 0
   while steps < 1500 or not cluster.coordinator.chain.members.any(member => member.is_copy) {
     if cluster.lurch(edit rng, steps / 20) is some(id) { saved.add(id) }
     steps += 1
@@ -82,7 +85,7 @@ test "after any order of events, any one copy can serve every acknowledged take"
 // There are so few takes that most acknowledgments are repeats, of retries and of late letters. The
 // test goes by the letters that are sent, and not by what the coordinator remembers.
 test "after any order of events, a copy that has missed only repeats can serve alone" (seed: Int) {
-  var cluster = Cluster(3), rng = random.new(seed), saved = Set<TakeId>()
+  var cluster = Cluster(3, least_copies: 1), rng = random.new(seed), saved = Set<TakeId>()
   var orders = Map<Size, List<NodeId>>(), up_to_date = Set<NodeId>()
   for step in 0..1500 {
     chain = cluster.coordinator.chain

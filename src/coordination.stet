@@ -76,7 +76,7 @@ spec fn is_used(first_saves: Map<TakeId, Epoch>, epoch: Int) -> Bool {
 }
 
 // The first chain has the nodes numbered below `founders`.
-pub fn Coordinator.new(founders: Size, least_copies: Size = 1) -> Coordinator {
+pub fn Coordinator.new(founders: Size, least_copies: Size) -> Coordinator {
   claim every member in result.chain.members { member.node < founders and member.present_from == 0 }
   claim every node in 0..founders { result.chain.has(node) }
   claim result.has_announced(Chain {}) and result.first_saves.is_empty()

@@ -18,7 +18,7 @@ fn Coordinator.pass(edit self, ticks: Size, heard: [NodeId]) -> ignorable List<L
 }
 
 test "a silent node is removed, and the new order is announced" {
-  var coordinator = Coordinator(3)
+  var coordinator = Coordinator(3, least_copies: 1)
   expect coordinator.pass(10, [0, 2]) == []
   expect coordinator.order() == [0, 1, 2]
 
@@ -32,7 +32,7 @@ test "a silent node is removed, and the new order is announced" {
 }
 
 test "a heartbeat is answered with the order, and with its own boot number" {
-  var coordinator = Coordinator(2)
+  var coordinator = Coordinator(2, least_copies: 1)
   letters = coordinator.receive(:heartbeat(Heartbeat { node: 1, boot: 7, complete_before: 0 }))
   expect letters is [:to_node(1, :announcement(news))]
     and news.chain == coordinator.chain
@@ -40,12 +40,12 @@ test "a heartbeat is answered with the order, and with its own boot number" {
 }
 
 test "narrators can ask for the order" {
-  var coordinator = Coordinator(2)
+  var coordinator = Coordinator(2, least_copies: 1)
   expect coordinator.receive(:which_chain) == [:order_for_narrators(coordinator.chain)]
 }
 
 test "an acknowledgment is passed on only in its own epoch" {
-  var coordinator = Coordinator(2)
+  var coordinator = Coordinator(2, least_copies: 1)
   id = sample(1).id
   coordinator.pass(11, [0])
   expect coordinator.receive(:reached_tail(id, 1)) == []
@@ -53,7 +53,7 @@ test "an acknowledgment is passed on only in its own epoch" {
 }
 
 test "a node that missed a take waits at the head, and counts as a copy once it has caught up" {
-  var coordinator = Coordinator(3)
+  var coordinator = Coordinator(3, least_copies: 1)
   coordinator.pass(11, [0, 2])
   _ = coordinator.receive(:reached_tail(sample(1).id, 2))
 
@@ -71,7 +71,7 @@ test "a node that missed a take waits at the head, and counts as a copy once it 
 }
 
 test "a node that missed nothing counts as a copy, even if no other is left" {
-  var coordinator = Coordinator(2)
+  var coordinator = Coordinator(2, least_copies: 1)
   _ = coordinator.receive(:reached_tail(sample(1).id, 1))
   coordinator.pass(11, [1])
   coordinator.pass(11, [])
@@ -80,7 +80,7 @@ test "a node that missed nothing counts as a copy, even if no other is left" {
 }
 
 test "a repeated acknowledgment is passed on, and leaves no node behind" {
-  var coordinator = Coordinator(2)
+  var coordinator = Coordinator(2, least_copies: 1)
   id = sample(1).id
   _ = coordinator.receive(:reached_tail(id, 1))
   coordinator.pass(11, [1])
@@ -90,7 +90,7 @@ test "a repeated acknowledgment is passed on, and leaves no node behind" {
 }
 
 test "an acknowledgment that came too late doesn't make the next one a repeat" {
-  var coordinator = Coordinator(2)
+  var coordinator = Coordinator(2, least_copies: 1)
   id = sample(1).id
   coordinator.pass(11, [1])
   for epoch in 1..=2 { _ = coordinator.receive(:reached_tail(id, epoch)) }
@@ -99,7 +99,7 @@ test "an acknowledgment that came too late doesn't make the next one a repeat" {
 }
 
 test "a tail that has been removed can't tell anyone that a take doesn't exist" {
-  var coordinator = Coordinator(2)
+  var coordinator = Coordinator(2, least_copies: 1)
   expect coordinator.receive(:not_here(read_of(1), 1)) == [:answer(:no_such_take(read_of(1)))]
   coordinator.pass(11, [0])
   expect coordinator.receive(:not_here(read_of(1), 1)) == []
@@ -147,7 +147,7 @@ test "a node retires once enough others have answered its roll call, and never r
 }
 
 test "each request has its own roll call, and those that are ready go in the order asked" {
-  var coordinator = Coordinator(4)
+  var coordinator = Coordinator(4, least_copies: 1)
   for node in [2, 0, 1] { coordinator.ask_to_retire(node) }
   expect coordinator.hear_answer(1, 3) == []
   expect coordinator.hear_answer(3, 2) == [2, 0] and coordinator.retiring == [1]
@@ -164,7 +164,7 @@ test "a node that's catching up, or has been removed, is no help to one that's r
 }
 
 test "a node whose request has lapsed doesn't retire, and is no help to another" {
-  var coordinator = Coordinator(3)
+  var coordinator = Coordinator(3, least_copies: 1)
   for node in 0..2 { coordinator.ask_to_retire(node) }
   expect coordinator.hear_answer(1, 2) == []
   coordinator.drop_request(1)
@@ -173,7 +173,7 @@ test "a node whose request has lapsed doesn't retire, and is no help to another"
 }
 
 test "a wiped node leaves the chain at once, and no late letter of its own counts" {
-  var coordinator = Coordinator(2)
+  var coordinator = Coordinator(2, least_copies: 1)
   _ = coordinator.receive(:reached_tail(sample(1).id, 1))
   letters = coordinator.replace(1, 2)
   expect coordinator.order() == [0] and letters == coordinator.announcements()
@@ -185,7 +185,7 @@ test "a wiped node leaves the chain at once, and no late letter of its own count
 }
 
 test "wiping a node that was removed changes no order, and keeps its old disk out" {
-  var coordinator = Coordinator(2)
+  var coordinator = Coordinator(2, least_copies: 1)
   coordinator.pass(11, [0])
   expect coordinator.replace(1, 2) == [] and coordinator.receive(heartbeat_from(1)) == []
   expect coordinator.order() == [0] and coordinator.chain.epoch == 2
@@ -201,7 +201,7 @@ test "a wiped node's two disks aren't two successors to one that's retiring" {
 }
 
 test "a wiped node keeps its request to retire, its roll call and its turn" {
-  var coordinator = Coordinator(4)
+  var coordinator = Coordinator(4, least_copies: 1)
   for node in [2, 0, 1] { coordinator.ask_to_retire(node) }
   _ = coordinator.replace(0, 4)
   expect coordinator.retiring == [2, 4, 1] and coordinator.hear_answer(4, 3) == []

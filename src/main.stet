@@ -3,8 +3,9 @@ import cli
 import io
 import system
 import ./reports
+import ./setups { Count, Setup }
 import ./stories
-import ./storms { Count, Settings }
+import ./storms { Settings }
 import ./studios { Studio }
 
 // Simulates a chain of storage nodes that keep narrators' takes through crashes and rejoins.
@@ -15,13 +16,19 @@ type Command =
   | play(story: cli.File, Stage)  // run the steps in a file
 
 data Stage {
-  seed: Int = 1,      // decides how long each message takes
-  nodes: Count = 3,   // how many nodes the chain starts with
-  copies: Count = 1,  // how many copies a take needs before it's acknowledged
-  answers: Bool,      // print only the answers, the retirements and how it ended
-} where copies <= nodes, "--copies is above --nodes"
+  seed: Int = 1,  // decides how long each message takes
+  setup: Setup,
+  answers: Bool,  // print only the answers, the retirements and how it ended
+}
 
 Command is cli.Cli
+
+fn Command.setup(self) -> Setup {
+  match self {
+    :run(settings) | :trace(settings) | :sweep(_, settings) => settings.setup
+    :play(_, stage) => stage.setup
+  }
+}
 
 // How much of a run is printed. The timeline is followed by the summary.
 type View = summary | timeline | answers
@@ -73,7 +80,7 @@ fn sweep(runs: Count, settings: Settings) -> u8 {
 
 fn play(path: Path, stage: Stage) -> u8 {
   story = io.read_text(path) catch e { return io.report(2, "keeper: {e}") }
-  studio = stories.play(story, stage.nodes, stage.seed, stage.copies) catch e {
+  studio = stories.play(story, stage.setup, stage.seed) catch e {
     return io.report(2, "keeper: line {e.number}: {system.unquoted_line(e.problem)}")
   }
 
@@ -82,6 +89,13 @@ fn play(path: Path, stage: Stage) -> u8 {
 
 fn main() -> u8 {
   command = cli.read<Command>("keeper") catch e { return cli.report(e) }
+
+  // As a `where` on Setup, this would be reported ahead of a mistake in one of the later options.
+  setup = command.setup()
+  if setup.copies > setup.nodes {
+    return cli.report(cli.invalid("keeper", "--copies is above --nodes"))
+  }
+
   match command {
     :run(settings) => run_storm(settings, :summary)
     :trace(settings) => run_storm(settings, :timeline)

@@ -102,7 +102,7 @@ test "--copies has to be from 1 to --nodes" with scenarios {
 }
 
 test "a run that leaves a request unanswered hasn't passed" {
-  var studio = storms.run(Settings { nodes: 1, takes: 0, faults: 0, duration: 1s })
+  var studio = storms.run(Settings { setup: Setup { nodes: 1 }, takes: 0, faults: 0, duration: 1s })
   expect has_passed(studio)
   studio.inflict(:crash, 0)
   studio.download(0, takes.TakeId { narrator: 0, chapter: 1, number: 1 })

@@ -3,6 +3,7 @@ import random
 import time
 import ./chains { NodeId }
 import ./names { node_name, parse_narrator, parse_node, parse_take }
+import ./setups { Setup }
 import ./statuses { Event, status_after }
 import ./studios { Studio }
 import ./takes { TakeId }
@@ -11,8 +12,8 @@ pub data BadLine { number: Int, problem: Text }
 data BadStep { problem: Text }
 
 // Plays a story on a healthy network, and then lets the studio settle.
-pub fn play(story: Str, nodes: Size, seed: Int, least_copies: Size = 1) -> Studio {
-  var studio = Studio(nodes, random.new(seed), least_copies)
+pub fn play(story: Str, setup: Setup, seed: Int) -> Studio {
+  var studio = Studio(setup, random.new(seed))
   for index, line in story.lines() {
     (step, _) = line.cut('#')
     perform(edit studio, step.words().list()) catch e {

@@ -1,7 +1,7 @@
 import ./reports
 
 fn problem_in(story: Str) -> Text {
-  _ = play(story, 3, 1) catch e { return "{e.number}: {e.problem}" }
+  _ = play(story, Setup {}, 1) catch e { return "{e.number}: {e.problem}" }
   "none"
 }
 
@@ -30,13 +30,17 @@ test problem_in {
 }
 
 test "with every up-to-date node destroyed, a read waits and the take isn't denied" (seed: Int) {
-  studio = play("upload ann/ch1/take1\nwait 2s\ndestroy n1\nadd\nread ann/ch1/take1 by bo", 1, seed)
+  studio = play(
+    "upload ann/ch1/take1\nwait 2s\ndestroy n1\nadd\nread ann/ch1/take1 by bo",
+    Setup { nodes: 1 },
+    seed,
+  )
   expect studio.tally.saved == 1 and studio.narrators.unanswered() == 1
   expect studio.audit.violations.is_empty()
 }
 
 fn last_order(story: Str) -> Text {
-  studio = play(story, 3, 1)
+  studio = play(story, Setup {}, 1)
   names.order_text(studio.roster, studio.cluster.coordinator.chain)
 }
 
@@ -48,7 +52,7 @@ test "a node that's cut off stays so through a crash and a restart" {
 
 // Each step changes one thing about a node, and is refused just when there's nothing to change.
 test "a node is in the chain just while it's up and has its link" (events: List<Event>) {
-  var studio = Studio(3, random.new(1))
+  var studio = Studio(Setup {}, random.new(1))
   var is_up = true, is_linked = true, exists = true, wipes = 0
   for event in events {
     before = (is_up, is_linked, exists, wipes)
@@ -74,8 +78,8 @@ test "a node is in the chain just while it's up and has its link" (events: List<
 }
 
 // What `play --answers` prints.
-fn answers_to(story: Str, seed: Int, copies: Size = 1, nodes: Size = 3) -> List<Text> {
-  studio = play(story, nodes, seed, copies)
+fn answers_to(story: Str, seed: Int, setup: Setup = Setup {}) -> List<Text> {
+  studio = play(story, setup, seed)
   reports.answers(studio) + reports.verdict(studio, reports.broken_rules(studio))
 }
 
@@ -301,7 +305,7 @@ test "a new take waits for a second copy, while reads and repeats go on" (seed: 
     read ann/ch1/take2 by bo
     """
 
-  expect answers_to(story, seed, copies: 2) == [
+  expect answers_to(story, seed, Setup { copies: 2 }) == [
     "ann/ch1/take1 is acknowledged",
     "bo gets ann/ch1/take1, 99 bytes",
     "ann/ch1/take1 is acknowledged",
@@ -325,8 +329,8 @@ test "reads and repeats get past 200 uploads that are waiting for copies" {
 
   verdict: List<Text> = ["audit     no rule was broken", "waiting   200 requests had no answer"]
   seed = each(1..=3)
-  expect answers_to(story, seed, copies: 3) == answers + verdict
-  expect answers_to(story + "wait 2s\nupload ann/ch1/take1", seed, copies: 3)
+  expect answers_to(story, seed, Setup { copies: 3 }) == answers + verdict
+  expect answers_to(story + "wait 2s\nupload ann/ch1/take1", seed, Setup { copies: 3 })
     == answers + ["ann/ch1/take1 is acknowledged"] + verdict
 }
 
@@ -346,7 +350,7 @@ test "an upload made before its take's acknowledgment gets past new takes too" {
   )
 
   story = "{crash_behind_a_take}{uploads}wait 1m\nread ann/ch1/take1 by bo"
-  expect answers_to(story, 1, copies: 20, nodes: 20)
+  expect answers_to(story, 1, Setup { nodes: 20, copies: 20 })
     == List.filled(acknowledged, Text("ann/ch1/take1 is acknowledged")) + [
       "bo gets ann/ch1/take1, 99 bytes",
       "audit     no rule was broken",
@@ -359,7 +363,7 @@ test "a repeat gets past 64 uploads of one new take, which are then acknowledged
     + "upload cy/ch2/take1\n".repeat(64)
     + "upload ann/ch1/take1\nwait 1m\nread ann/ch1/take1 by bo\nwait 2s\nrestart n1"
 
-  expect answers_to(story, 1, copies: 20, nodes: 20)
+  expect answers_to(story, 1, Setup { nodes: 20, copies: 20 })
     == List.filled(2, Text("ann/ch1/take1 is acknowledged"))
       + ["bo gets ann/ch1/take1, 99 bytes"]
       + List.filled(64, Text("cy/ch2/take1 is acknowledged"))
@@ -367,7 +371,8 @@ test "a repeat gets past 64 uploads of one new take, which are then acknowledged
 }
 
 fn saves_line(story: Str, copies: Size) -> Text? {
-  reports.summary(play(story, 3, 1, copies), []).first_where(line => line.starts_with("saves"))
+  reports.summary(play(story, Setup { copies }, 1), [])
+    .first_where(line => line.starts_with("saves"))
 }
 
 test "the summary weighs the fewest copies against the longest wait" {
@@ -468,7 +473,7 @@ test "a node counts as a copy until another can take its place" (seed: Int) {
     read ann/ch1/take2 by bo
     """
 
-  expect answers_to(story, seed, copies: 3) == [
+  expect answers_to(story, seed, Setup { copies: 3 }) == [
     "ann/ch1/take1 is acknowledged",
     "ann/ch1/take2 is acknowledged",
     "n1 is retired",
@@ -515,7 +520,7 @@ test "nodes retire in the order asked, even if crashed, and their disks go with 
     read ann/ch1/take1 by cy
     """
 
-  expect answers_to(story, seed, copies: 2) == [
+  expect answers_to(story, seed, Setup { copies: 2 }) == [
     "ann/ch1/take1 is acknowledged",
     "bo gets ann/ch1/take1, 99 bytes",
     "n2 is retired",
@@ -528,8 +533,8 @@ test "nodes retire in the order asked, even if crashed, and their disks go with 
 
 test "a step that names a retired node does nothing" {
   story = "upload ann/ch1/take1\nretire n1\nwait 2s\n"
-  studio = play(story + "{each(Event.all).name} n1\nwait 2s", 3, 1)
-  expected = play(story + "wait 2s", 3, 1)
+  studio = play(story + "{each(Event.all).name} n1\nwait 2s", Setup {}, 1)
+  expected = play(story + "wait 2s", Setup {}, 1)
   expect studio.timeline == expected.timeline and studio.statuses == [:retired, :running, :running]
   expect reports.summary(studio, []) == reports.summary(expected, [])
   expect reports.summary(studio, []).has("disks     n2 has 1 take, n3 has 1 take")
@@ -558,7 +563,7 @@ test "a wiped node stays crashed or cut off, and is no copy until it's back" (se
   story = "upload ann/ch1/take1, {leave} n2, wipe n2, upload ann/ch1/take2, "
     + "read ann/ch1/take1 by bo, {come_back} n2, read ann/ch1/take2 by bo"
 
-  expect answers_to(unhurried(story), seed, copies: 2, nodes: 2) == [
+  expect answers_to(unhurried(story), seed, Setup { nodes: 2, copies: 2 }) == [
     "ann/ch1/take1 is acknowledged",
     "bo gets ann/ch1/take1, 99 bytes",
     "ann/ch1/take2 is acknowledged",
@@ -575,14 +580,15 @@ test "the only node can be wiped before a take is saved, and not after" (seed: I
     "audit     no rule was broken",
   ]
 
-  expect answers_to(unhurried(story), seed, nodes: 1) == answers
-  expect answers_to(unhurried("{story}, wipe n1, read ann/ch1/take1 by cy"), seed, nodes: 1)
-    == answers + ["lost      ann/ch1/take1", "waiting   1 request had no answer"]
+  expect answers_to(unhurried(story), seed, Setup { nodes: 1 }) == answers
+  expect answers_to(unhurried("{story}, wipe n1, read ann/ch1/take1 by cy"), seed, Setup {
+    nodes: 1,
+  }) == answers + ["lost      ann/ch1/take1", "waiting   1 request had no answer"]
 }
 
 test "wiping the last up-to-date node loses or strands its takes" (seed: Int) {
   story = "upload ann/ch1/take1, crash n2, upload ann/ch1/take2, crash n1, wipe n1"
-  expect answers_to(unhurried(story), seed, nodes: 2) == [
+  expect answers_to(unhurried(story), seed, Setup { nodes: 2 }) == [
     "ann/ch1/take1 is acknowledged",
     "ann/ch1/take2 is acknowledged",
     "audit     no rule was broken",
@@ -595,7 +601,7 @@ test "a node that's wiped while it waits to retire still goes" (seed: Int) {
   story = "upload ann/ch1/take1, crash n2, retire n2, wipe n2, read ann/ch1/take1 by bo, "
     + "add, wipe n2, read ann/ch1/take1 by bo"
 
-  expect answers_to(unhurried(story), seed, copies: 2, nodes: 2) == [
+  expect answers_to(unhurried(story), seed, Setup { nodes: 2, copies: 2 }) == [
     "ann/ch1/take1 is acknowledged",
     "bo gets ann/ch1/take1, 99 bytes",
     "n2 is retired",
@@ -607,17 +613,17 @@ test "a node that's wiped while it waits to retire still goes" (seed: Int) {
 test "a wiped node keeps its turn to retire" (seed: Int) {
   // Both are asked at once, or n1 would take n2's place.
   story = "upload ann/ch1/take1, retire n2\nretire n1, wipe n2, wipe n2"
-  expect answers_to(unhurried(story), seed, copies: 2)[1..]
+  expect answers_to(unhurried(story), seed, Setup { copies: 2 })[1..]
     == ["audit     no rule was broken", "retiring  n2", "retiring  n1"]
-  expect answers_to(unhurried("{story}, add"), seed, copies: 2)[1..]
+  expect answers_to(unhurried("{story}, add"), seed, Setup { copies: 2 })[1..]
     == ["n2 is retired", "n1 is retired", "audit     no rule was broken"]
-  expect answers_to(unhurried("{story}, destroy n2, add"), seed, copies: 2)[1..]
+  expect answers_to(unhurried("{story}, destroy n2, add"), seed, Setup { copies: 2 })[1..]
     == ["n1 is retired", "audit     no rule was broken"]
 }
 
 test "a wiped node doesn't pass for two successors" (seed: Int) {
   story = unhurried("upload ann/ch1/take1, retire n1, wipe n2")
-  expect answers_to(story, seed, copies: 2, nodes: 2)[1..]
+  expect answers_to(story, seed, Setup { nodes: 2, copies: 2 })[1..]
     == ["audit     no rule was broken", "retiring  n1"]
 }
 
@@ -628,7 +634,8 @@ test "a wipe uses up no name" (seed: Int) {
 }
 
 test "the timeline and the summary call a wiped node by its name" {
-  studio = play("upload ann/ch1/take1\nwait 2s\nwipe n2\nwait 2s\ncrash n1\nwipe n1\nadd", 3, 1)
+  studio =
+    play("upload ann/ch1/take1\nwait 2s\nwipe n2\nwait 2s\ncrash n1\nwipe n1\nadd", Setup {}, 1)
   expect studio.timeline.filter(entry => entry.at == 2s).map(entry => entry.text)
     == ["n2 gets a blank disk", "chain 2 is n1 > n3"]
   expect studio.timeline.filter(entry => entry.at > 2s).map(entry => entry.text) == [
@@ -649,19 +656,19 @@ test "the timeline and the summary call a wiped node by its name" {
 }
 
 test "a stuck story ends within a minute, however many uploads are waiting" {
-  studio = play("crash n1\n" + new_takes(1, 3000), 3, 1, least_copies: 3)
+  studio = play("crash n1\n" + new_takes(1, 3000), Setup { copies: 3 }, 1)
   expect studio.narrators.unanswered() == 3000 and studio.now <= 1m
 }
 
 // They overtake each other on the long chain, so only a few are acknowledged at each retry.
 test "a story that's slowly getting somewhere plays to its end" {
   story = "crash n1\nwait 2s\n" + "upload ann/ch1/take1\n".repeat(200) + "wait 2s\nrestart n1"
-  expect answers_to(story, 1, copies: 100, nodes: 100)
+  expect answers_to(story, 1, Setup { nodes: 100, copies: 100 })
     == List.filled(200, Text("ann/ch1/take1 is acknowledged")) + ["audit     no rule was broken"]
 }
 
 test "a story waits for a node that's cut off to finish catching up" {
-  studio = play(new_takes(1, 6000) + "wait 5s\nadd\nwait 120ms\ncut n2", 1, 1)
+  studio = play(new_takes(1, 6000) + "wait 5s\nadd\nwait 120ms\ncut n2", Setup { nodes: 1 }, 1)
   expect reports.summary(studio, []).has("disks     n1 has 6,000 takes, n2 has 6,000 takes")
 }
 
@@ -697,7 +704,7 @@ test "a story ends within a minute of its last event, and a longer wait would ch
   set_time_limit(120s)
   var rng = random.stream(seed, 1)
   nodes = rng.between(1, 4)
-  var studio = Studio(nodes, random.new(seed), rng.between(1, nodes))
+  var studio = Studio(Setup { nodes, copies: rng.between(1, nodes) }, random.new(seed))
   for _ in 0..12 {
     for step in draw_steps(edit rng, studio.roster.current.size).lines() {
       perform(edit studio, step.words().list()) catch _ {}  // A bad step does nothing.

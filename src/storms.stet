@@ -4,16 +4,14 @@ import cli
 import random { Rng }
 import ./chains { NodeId }
 import ./networks { Conditions, Delay, Percent }
+import ./setups { Count, Setup }
 import ./statuses { Event }
 import ./studios { Studio }
 import ./takes { TakeId }
 
-pub type Count = Int where 1 <= it <= 1 << 56  // any Size but 0
-
 pub data Settings {
-  seed: Int = 1,          // the same seed and options give the same run
-  nodes: Count = 3,       // how many nodes the chain starts with
-  copies: Count = 1,      // how many copies a take needs before it's acknowledged
+  seed: Int = 1,  // the same seed and options give the same run
+  setup: Setup,
   narrators: Count = 3,   // how many narrators there are
   takes: Size = 100,      // how many takes they upload in all
   duration: Delay = 60s,  // how long the storm lasts, in simulated time
@@ -23,7 +21,7 @@ pub data Settings {
   repeat: Percent = 5,    // the percentage that arrive twice
   late: Percent = 2,      // the percentage that take 100 times as long
   delay: Delay = 20ms,    // the longest that any other message takes
-} where copies <= nodes, "--copies is above --nodes"
+}
 
 pub Settings is cli.Cli
 
@@ -45,7 +43,7 @@ pub fn run(settings: Settings) -> Studio {
 
 fn storm(settings: Settings) -> Studio {
   var rng = random.stream(settings.seed, 0), victims = Map<Size, NodeId>()
-  var studio = Studio(settings.nodes, random.stream(settings.seed, 1), settings.copies)
+  var studio = Studio(settings.setup, random.stream(settings.seed, 1))
   studio.network.conditions = Conditions {
     loss: settings.loss,
     repeat: settings.repeat,

@@ -3,6 +3,8 @@ import ./reports
 type Few = Int where 1 <= it <= 5
 type Doublings = Int where 0 <= it <= 20
 
+const defaults = Settings { setup: Setup {} }
+
 fn expect_all_kept(settings: Settings) {
   studio = run(settings)
   expect studio.audit.violations.keys() == []
@@ -13,7 +15,7 @@ fn expect_all_kept(settings: Settings) {
   coordinator = studio.cluster.coordinator
   lapsed = coordinator.asked.count((node, _) => studio.statuses[node] is :destroyed)
   expect coordinator.retiring == [] and coordinator.retired.size + lapsed == settings.retire
-  expect survivors.size == settings.nodes + lapsed
+  expect survivors.size == settings.setup.nodes + lapsed
   for node in survivors {
     expect node.shelf.ids.size == settings.takes
     expect node.shelf.ids.all(id => node.shelf.get(id) == takes.Take.made_up(id))
@@ -21,7 +23,7 @@ fn expect_all_kept(settings: Settings) {
 }
 
 test "the rules hold through a storm" (seed: Int, nodes: Few) {
-  expect_all_kept(Settings { seed, nodes, takes: 30, duration: 15s, faults: 10 })
+  expect_all_kept(Settings { seed, setup: Setup { nodes }, takes: 30, duration: 15s, faults: 10 })
 }
 
 test "the rules hold through a storm, however many copies a take needs" (
@@ -29,12 +31,12 @@ test "the rules hold through a storm, however many copies a take needs" (
   a: Few,
   b: Few,
 ) {
-  nodes = max(a, b)
-  expect_all_kept(Settings { seed, nodes, copies: min(a, b), takes: 20, duration: 10s, faults: 8 })
+  setup = Setup { nodes: max(a, b), copies: min(a, b) }
+  expect_all_kept(Settings { seed, setup, takes: 20, duration: 10s, faults: 8 })
 }
 
 test "the rules hold while nodes retire" (seed: Int, a: Few, b: Few, retire: Few, late: Percent) {
-  settings = Settings { seed, nodes: max(a, b), copies: min(a, b), retire, late }
+  settings = Settings { seed, setup: Setup { nodes: max(a, b), copies: min(a, b) }, retire, late }
   expect_all_kept(Settings { ..settings, takes: 10, duration: 6s, faults: 12 })
 }
 
@@ -45,7 +47,8 @@ test "the rules hold on any network" (
   repeat: Percent,
   late: Percent,
 ) {
-  expect_all_kept(Settings { seed, nodes, loss, repeat, late, takes: 10, duration: 8s, faults: 4 })
+  setup = Setup { nodes }
+  expect_all_kept(Settings { seed, setup, loss, repeat, late, takes: 10, duration: 8s, faults: 4 })
 }
 
 // Every storm leaves an up-to-date node and then heals, so none may be reported as broken.
@@ -56,32 +59,34 @@ test "a chain recovers however long the storm's letters take" (
   late: Percent,
   doublings: Doublings,
 ) {
-  expect_all_kept(Settings { seed, nodes, takes, late, delay: 1ms * 2.pow(doublings) })
+  setup = Setup { nodes }
+  expect_all_kept(Settings { seed, setup, takes, late, delay: 1ms * 2.pow(doublings) })
 }
 
 test "a chain recovers after the last late heartbeat of a destroyed node" {
-  expect_all_kept(Settings { seed: 62, takes: 4, delay: 300ms, late: 100 })
+  expect_all_kept(Settings { ..defaults, seed: 62, takes: 4, delay: 300ms, late: 100 })
 }
 
 test "the rules hold while nodes catch up on many pages" {
-  expect_all_kept(Settings { seed: each(1..=3), takes: 600, duration: 20s, faults: 12 })
+  expect_all_kept(Settings { ..defaults, seed: each(1..=3), takes: 600, duration: 20s, faults: 12 })
 }
 
 test "a storm has every kind of fault but a wipe, and its seed repeats it" {
-  studio = run(Settings {})
+  studio = run(defaults)
   expect Event.all.all(event => studio.tally.events.has(event) == (event is not :wipe))
   expect studio.network.lost > 0 and studio.network.repeated > 0 and studio.narrators.retries() > 0
   expect studio.tally.not_found > 0 and studio.narrators.uploads > 100
-  expect run(Settings {}).timeline == studio.timeline
-  expect run(Settings { seed: 2 }).timeline != studio.timeline
+  expect run(defaults).timeline == studio.timeline
+  expect run(Settings { ..defaults, seed: 2 }).timeline != studio.timeline
 }
 
 test "most uploads are acknowledged while the storm is still blowing" {
-  expect storm(Settings { seed: each(1..=3) }).tally.saved > 80
+  expect storm(Settings { ..defaults, seed: each(1..=3) }).tally.saved > 80
 }
 
 test "repeated letters don't multiply down a long chain" {
-  studio = run(Settings { nodes: 30, repeat: 100, loss: 0, faults: 0, takes: 5, duration: 3s })
+  setup = Setup { nodes: 30 }
+  studio = run(Settings { setup, repeat: 100, loss: 0, faults: 0, takes: 5, duration: 3s })
   expect studio.is_settled() and studio.network.sent < 10_000
 }
 
@@ -94,7 +99,7 @@ test "the summary counts the acknowledgments that the timeline has during the st
   loss: Percent,
   repeat: Percent,
 ) {
-  settings = Settings { seed, loss, repeat, takes: 30, duration: 3s, faults: 2 }
+  settings = Settings { ..defaults, seed, loss, repeat, takes: 30, duration: 3s, faults: 2 }
   studio = run(settings)
   heard = studio.timeline.filter(entry => entry.text.ends_with("is acknowledged"))
   during = heard.count(entry => entry.at <= settings.duration)
@@ -109,7 +114,18 @@ test "the summary counts each of the storm's messages that would arrive after th
   doublings: Doublings,
 ) {
   delay = 1ms * 2.pow(doublings)
-  settings = Settings { seed, loss, repeat, delay, late: 20, takes: 5, duration: 3s, faults: 2 }
+  settings = Settings {
+    ..defaults,
+    seed,
+    loss,
+    repeat,
+    delay,
+    late: 20,
+    takes: 5,
+    duration: 3s,
+    faults: 2,
+  }
+
   posted = storm(settings).cluster.next_ticket
   studio = run(settings)
   var network = copy studio.network, to_come = Set<Size>()

@@ -7,6 +7,7 @@ import ./mail { Answer, Letter }
 import ./narration { Narrators }
 import ./networks { Conditions, Network }
 import ./rosters { Roster }
+import ./setups { Setup }
 import ./statuses { Event, Status, status_after }
 import ./takes { NarratorId, Take, TakeId }
 import ./timelines { Entry }
@@ -56,14 +57,14 @@ pub data Tally {
 // How far a run had got when its storm ended.
 pub data Healing { saved: Int, next_ticket: Ticket }
 
-pub fn Studio.new(nodes: Size, take rng: Rng, least_copies: Size = 1) -> Studio {
-  cluster = Cluster(nodes, least_copies)
+pub fn Studio.new(setup: Setup, take rng: Rng) -> Studio {
+  cluster = Cluster(setup.nodes, least_copies: setup.copies)
   var studio = Studio {
     network: Network(rng),
-    roster: Roster(nodes),
-    statuses: List.filled(nodes, Status.running),
+    roster: Roster(setup.nodes),
+    statuses: List.filled(setup.nodes, Status.running),
     narrators: Narrators(cluster.coordinator.chain),
-    audit: Audit(cluster.coordinator.chain, least_copies),
+    audit: Audit(cluster.coordinator.chain, least_copies: setup.copies),
     cluster,
   }
 

@@ -7,7 +7,7 @@ const second = TakeId { narrator: 0, chapter: 1, number: 2 }
 
 // Three nodes on a healthy network, which have saved the first take.
 fn with_one_take(seed: Int) -> Studio {
-  var studio = Studio(3, random.new(seed))
+  var studio = Studio(Setup {}, random.new(seed))
   studio.upload(first)
   studio.wait(2s)
   expect studio.tally.saved == 1
@@ -213,7 +213,7 @@ test "no late heartbeat lets a node retire, or brings a retired one back" (seed:
 test "every take can be read while fewer disks were lost than it had copies" (seed: Int) {
   var rng = random.stream(seed, 1)
   copies = rng.between(1, 3)
-  var studio = Studio(3, random.new(seed), copies)
+  var studio = Studio(Setup { copies }, random.new(seed))
   studio.network.conditions = networks.Conditions { loss: 10, repeat: 10, late: 10 }
   for number in 0..60 {
     node = rng.choice(studio.remaining()) else panic("no node is left")
@@ -260,7 +260,7 @@ test "an upload gets through once, whenever and wherever a wipe interrupts it" (
 // The letters to and from a node's old disks are still arriving as it's wiped again.
 test "however late the letters, wipes that spare one copy lose no take" (seed: Int) {
   var rng = random.stream(seed, 1)
-  var studio = Studio(3, random.new(seed), rng.between(1, 3))
+  var studio = Studio(Setup { copies: rng.between(1, 3) }, random.new(seed))
   studio.network.conditions = networks.Conditions { loss: 10, repeat: 30, late: 20 }
   for number in 0..30 {
     studio.upload(TakeId { ..first, number })
@@ -290,7 +290,7 @@ test "with no faults, a request takes no longer than its letters, however early 
 ) {
   var rng = random.stream(seed, 1)
   nodes = rng.between(1, 8)
-  var studio = Studio(nodes, random.new(seed), rng.between(1, nodes))
+  var studio = Studio(Setup { nodes, copies: rng.between(1, nodes) }, random.new(seed))
   if each(false, true) { studio.wait(rng.below(8) * rng.below(20) * 1ms) }
   studio.upload(first)
   studio.download(1, second)

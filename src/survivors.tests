@@ -3,7 +3,7 @@ import ./samples { read_of, sample }
 // The proofs cover the calls that return, and these tests show that there are such calls.
 
 fn with_one_take() -> Cluster {
-  var cluster = Cluster(3)
+  var cluster = Cluster(3, least_copies: 1)
   for node in 0..3 { cluster.tick_node(node) }
   drain(edit cluster)
   cluster.submit(:upload(0, sample(1)))
