@@ -77,7 +77,7 @@ pub fn Audit.see_restart(edit self, node: NodeId) { @saved_at_start[node] = @sav
 pub fn Audit.see(edit self, nodes: [Node], sender: NodeId?, letter: Letter) {
   match letter {
     :to_node(_, :upload(recording)) => _ = @uploaded.get_or_insert(recording.id, recording)
-    :to_node(_, :download(wanted)) => _ = @was_saved.get_or_insert(wanted, @saved.has(wanted.id))
+    :to_node(_, :read(wanted)) => _ = @was_saved.get_or_insert(wanted, @saved.has(wanted.id))
     :order_for_narrators(chain) => if chain.epoch > @epoch {
       @epoch = chain.epoch
       @chains[chain.epoch] = chain

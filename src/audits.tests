@@ -19,7 +19,7 @@ fn after_one_save() -> Scene {
   }
 
   scene.see(:order_for_narrators(chain_of(2, [0])))
-  scene.see(:to_node(0, :download(read_of(1))))
+  scene.see(:to_node(0, :read(read_of(1))))
   scene.see(:to_node(0, :upload(sample(1))))
   _ = scene.nodes[0].receive(:fetched([sample(1)]))
   expect scene.see(:answer(:saved(id, 2))) == []
@@ -44,7 +44,7 @@ test "the audit catches a copy that hasn't caught up" {
 test "the audit catches a denial, unless the read began before the save" {
   var scene = after_one_save()
   later = Read { ..read_of(1), number: 1 }
-  for wanted in [read_of(1), later] { scene.see(:to_node(0, :download(wanted))) }
+  for wanted in [read_of(1), later] { scene.see(:to_node(0, :read(wanted))) }
   expect scene.see(:answer(:no_such_take(read_of(1)))) == []
   expect scene.see(:answer(:no_such_take(later))) == [:denied(id)]
 }

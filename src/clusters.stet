@@ -11,12 +11,12 @@ import ./worlds { Record, World }
 pub type Ticket = Size
 
 // What a narrator can send.
-pub type Request = upload(NodeId, Take) | download(NodeId, Read) | which_chain
+pub type Request = upload(NodeId, Take) | read(NodeId, Read) | which_chain
 
 pub fn Request.letter(self) -> Letter {
   match self {
     :upload(node, recording) => :to_node(node, :upload(recording))
-    :download(node, wanted) => :to_node(node, :download(wanted))
+    :read(node, wanted) => :to_node(node, :read(wanted))
     :which_chain => :to_coordinator(:which_chain)
   }
 }
@@ -151,12 +151,12 @@ pub fn Cluster.wipe(edit self, node: NodeId) {
   claim every at, each in old @nodes { identical(@nodes[at], each) }
   claim @record.started_in(old @nodes.size, @nodes[old @nodes.size].boot)
     == old @coordinator.chain.epoch
-  claim @coordinator.has_replaced(old @coordinator, node, old @nodes.size)
+  claim @coordinator.has_wiped(old @coordinator, node, old @nodes.size)
 
   blank = @nodes.size
   @add_node()
   spec earlier = @world()
-  letters = @coordinator.replace(node, blank)
+  letters = @coordinator.wipe(node, blank)
   spec later = world_of(@nodes, @coordinator, @record)
   proof worlds.coordinator_step_is_sound(earlier, later, none, letters)
   @post(letters)
@@ -252,7 +252,7 @@ pub fn Cluster.deliver(edit self, ticket: Ticket) {
   require @in_flight.has(ticket)
   claim if (old @in_flight)[ticket] is :answer(:saved(id, _)) { @record.acknowledged.has(id) }
   claim if (old @in_flight)[ticket] is not :answer(_) { identical(@record, old @record) }
-  claim if (old @in_flight)[ticket] is :to_node(node, :download(wanted)) {
+  claim if (old @in_flight)[ticket] is :to_node(node, :read(wanted)) {
     if (old @nodes)[node].serves_reads()
         and (old @nodes)[node].shelf.audio.get(wanted.id) is some(audio) {
       @is_carrying(:answer(:found(wanted, audio)))

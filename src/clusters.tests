@@ -19,11 +19,11 @@ test "an upload is acknowledged, and can then be read" {
   var cluster = Cluster(3, least_copies: 1)
   for node in 0..3 { cluster.tick_node(node) }
   cluster.drain(_ => true)
-  cluster.submit(:download(2, read_of(1)))
+  cluster.submit(:read(2, read_of(1)))
   expect cluster.drain(_ => true) == [:no_such_take(read_of(1))]
   cluster.submit(:upload(0, sample(1)))
   expect cluster.drain(_ => true) == [:saved(sample(1).id, 1)]
-  cluster.submit(:download(2, read_of(1)))
+  cluster.submit(:read(2, read_of(1)))
   expect cluster.drain(_ => true) == [:found(read_of(1), sample(1).audio)]
 }
 
@@ -37,12 +37,12 @@ test "a wiped tail denies nothing, and gets its takes back under a new id" {
   cluster.wipe(1)
   expect cluster.nodes[0].shelf.ids == [sample(1).id] and cluster.nodes[2].shelf.ids == []
   for _ in 0..2 {
-    cluster.submit(:download(2, read_of(1)))
+    cluster.submit(:read(2, read_of(1)))
     cluster.tick_node(2)
     expect cluster.drain(node => node != 1) == []
   }
 
-  cluster.submit(:download(2, read_of(1)))
+  cluster.submit(:read(2, read_of(1)))
   expect cluster.drain(node => node != 1) == [:found(read_of(1), sample(1).audio)]
 }
 
@@ -116,7 +116,7 @@ fn expect_served_alone(take cluster: Cluster, survivor: NodeId, saved: Set<TakeI
 
   expect cluster.coordinator.chain.member(survivor)?.is_copy == true
   for id in saved {
-    cluster.submit(:download(survivor, read_of(id.number)))
+    cluster.submit(:read(survivor, read_of(id.number)))
     expect cluster.drain(node => node == survivor)
       == [:found(read_of(id.number), sample(id.number).audio)]
   }

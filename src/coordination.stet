@@ -98,10 +98,10 @@ pub fn Coordinator.has_dismissed(self, node: NodeId) -> Bool {
 
 // The node's machine has a blank disk, and is now the node `blank`. The old node goes at once and
 // for good, or that machine could count as two copies.
-pub fn Coordinator.replace(edit self, node: NodeId, blank: NodeId) -> List<Letter> {
+pub fn Coordinator.wipe(edit self, node: NodeId, blank: NodeId) -> List<Letter> {
   require not @asked.has(blank)
   claim @has_handled(old self, none, result) and identical(@first_saves, old @first_saves)
-  claim @has_replaced(old self, node, blank)
+  claim @has_wiped(old self, node, blank)
 
   @hand_over_request(node, blank)
   was_member = @chain.member(node) is not none

@@ -128,7 +128,7 @@ test "a node that's catching up isn't one of a new take's copies" {
 }
 
 // Hears an answer to that roll call, and returns who has retired.
-fn Coordinator.hear_answer(edit self, node: NodeId, roll_call: RollCall) -> List<NodeId> {
+fn Coordinator.hear_roll_call(edit self, node: NodeId, roll_call: RollCall) -> List<NodeId> {
   _ = @receive(:heartbeat(Heartbeat { node, boot: 0, complete_before: 0, roll_call }))
   @retired.keys()
 }
@@ -139,43 +139,43 @@ test "a node retires once enough others have answered its roll call, and never r
   expect coordinator.receive(heartbeat_from(1)) is [:to_node(1, :announcement(news))]
     and news.roll_call == 1
 
-  expect coordinator.hear_answer(0, 1) == [] and coordinator.hear_answer(1, 1) == []
-  expect coordinator.hear_answer(1, 0) == []  // This one was delayed, and takes nothing back.
-  expect coordinator.hear_answer(2, 0) == [] and coordinator.order() == [0, 1, 2]
-  expect coordinator.hear_answer(2, 1) == [0] and coordinator.retiring == []
+  expect coordinator.hear_roll_call(0, 1) == [] and coordinator.hear_roll_call(1, 1) == []
+  expect coordinator.hear_roll_call(1, 0) == []  // This one was delayed, and takes nothing back.
+  expect coordinator.hear_roll_call(2, 0) == [] and coordinator.order() == [0, 1, 2]
+  expect coordinator.hear_roll_call(2, 1) == [0] and coordinator.retiring == []
   expect coordinator.receive(heartbeat_from(0)) == [] and coordinator.order() == [1, 2]
 }
 
 test "each request has its own roll call, and those that are ready go in the order asked" {
   var coordinator = Coordinator(4, least_copies: 1)
   for node in [2, 0, 1] { coordinator.ask_to_retire(node) }
-  expect coordinator.hear_answer(1, 3) == []
-  expect coordinator.hear_answer(3, 2) == [2, 0] and coordinator.retiring == [1]
-  expect coordinator.hear_answer(3, 3) == [2, 0, 1] and coordinator.order() == [3]
+  expect coordinator.hear_roll_call(1, 3) == []
+  expect coordinator.hear_roll_call(3, 2) == [2, 0] and coordinator.retiring == [1]
+  expect coordinator.hear_roll_call(3, 3) == [2, 0, 1] and coordinator.order() == [3]
 }
 
 test "a node that's catching up, or has been removed, is no help to one that's retiring" {
   var coordinator = Coordinator(3, least_copies: 2)
   _ = coordinator.receive(:reached_tail(sample(1).id, 1))
   coordinator.ask_to_retire(0)
-  expect coordinator.hear_answer(1, 1) == [] and coordinator.hear_answer(3, 1) == []
+  expect coordinator.hear_roll_call(1, 1) == [] and coordinator.hear_roll_call(3, 1) == []
   coordinator.pass(11, [0, 2])
-  expect coordinator.hear_answer(2, 1) == []
+  expect coordinator.hear_roll_call(2, 1) == []
 }
 
 test "a node whose request has lapsed doesn't retire, and is no help to another" {
   var coordinator = Coordinator(3, least_copies: 1)
   for node in 0..2 { coordinator.ask_to_retire(node) }
-  expect coordinator.hear_answer(1, 2) == []
+  expect coordinator.hear_roll_call(1, 2) == []
   coordinator.drop_request(1)
-  expect coordinator.hear_answer(1, 2) == [] and coordinator.hear_answer(2, 0) == []
-  expect coordinator.hear_answer(2, 2) == [0] and coordinator.retiring == []
+  expect coordinator.hear_roll_call(1, 2) == [] and coordinator.hear_roll_call(2, 0) == []
+  expect coordinator.hear_roll_call(2, 2) == [0] and coordinator.retiring == []
 }
 
 test "a wiped node leaves the chain at once, and no late letter of its own counts" {
   var coordinator = Coordinator(2, least_copies: 1)
   _ = coordinator.receive(:reached_tail(sample(1).id, 1))
-  letters = coordinator.replace(1, 2)
+  letters = coordinator.wipe(1, 2)
   expect coordinator.order() == [0] and letters == coordinator.announcements()
   expect coordinator.receive(heartbeat_from(1, complete_before: 2)) == []
   expect coordinator.receive(:reached_tail(sample(2).id, 1)) == []
@@ -187,23 +187,23 @@ test "a wiped node leaves the chain at once, and no late letter of its own count
 test "wiping a node that was removed changes no order, and keeps its old disk out" {
   var coordinator = Coordinator(2, least_copies: 1)
   coordinator.pass(11, [0])
-  expect coordinator.replace(1, 2) == [] and coordinator.receive(heartbeat_from(1)) == []
+  expect coordinator.wipe(1, 2) == [] and coordinator.receive(heartbeat_from(1)) == []
   expect coordinator.order() == [0] and coordinator.chain.epoch == 2
 }
 
 test "a wiped node's two disks aren't two successors to one that's retiring" {
   var coordinator = Coordinator(3, least_copies: 2)
   coordinator.ask_to_retire(0)
-  expect coordinator.hear_answer(1, 1) == []
-  _ = coordinator.replace(1, 3)
-  expect coordinator.hear_answer(3, 1) == [] and coordinator.hear_answer(1, 1) == []
-  expect coordinator.hear_answer(2, 1) == [0]
+  expect coordinator.hear_roll_call(1, 1) == []
+  _ = coordinator.wipe(1, 3)
+  expect coordinator.hear_roll_call(3, 1) == [] and coordinator.hear_roll_call(1, 1) == []
+  expect coordinator.hear_roll_call(2, 1) == [0]
 }
 
 test "a wiped node keeps its request to retire, its roll call and its turn" {
   var coordinator = Coordinator(4, least_copies: 1)
   for node in [2, 0, 1] { coordinator.ask_to_retire(node) }
-  _ = coordinator.replace(0, 4)
-  expect coordinator.retiring == [2, 4, 1] and coordinator.hear_answer(4, 3) == []
-  expect coordinator.hear_answer(3, 2) == [2, 4] and coordinator.retiring == [1]
+  _ = coordinator.wipe(0, 4)
+  expect coordinator.retiring == [2, 4, 1] and coordinator.hear_roll_call(4, 3) == []
+  expect coordinator.hear_roll_call(3, 2) == [2, 4] and coordinator.retiring == [1]
 }

@@ -132,12 +132,7 @@ pub spec fn Coordinator.has_heard(self, earlier: Coordinator, beat: Heartbeat) -
 }
 
 // One node is wiped, and the others keep their places. The blank one has its request to retire.
-pub spec fn Coordinator.has_replaced(
-  self,
-  earlier: Coordinator,
-  node: NodeId,
-  blank: NodeId,
-) -> Bool {
+pub spec fn Coordinator.has_wiped(self, earlier: Coordinator, node: NodeId, blank: NodeId) -> Bool {
   (every other: NodeId {
     @wiped.has(other) == (other == node or earlier.wiped.has(other))
   })

@@ -43,7 +43,7 @@ pub data Read { reader: NarratorId, number: Size, id: TakeId }
 pub type ForNode =
   | announcement(Announcement)
   | upload(Take)
-  | download(Read)
+  | read(Read)
   | store(Hop)
   | stored(TakeId, Epoch)  // the next node's receipt for a Hop
   | list(asker: NodeId, from: Size)

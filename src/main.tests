@@ -105,7 +105,7 @@ test "a run that leaves a request unanswered hasn't passed" {
   var studio = storms.run(Settings { setup: Setup { nodes: 1 }, takes: 0, faults: 0, duration: 1s })
   expect has_passed(studio)
   studio.inflict(:crash, 0)
-  studio.download(0, takes.TakeId { narrator: 0, chapter: 1, number: 1 })
+  studio.read(0, takes.TakeId { narrator: 0, chapter: 1, number: 1 })
   studio.finish()
   expect not has_passed(studio)
 }

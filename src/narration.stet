@@ -10,7 +10,7 @@ const retry_after = 500ms
 // A queue's further jobs wait their turn, so that an outage doesn't end in a flood of retries.
 const max_open_jobs = 64
 
-type Job = upload(Take, made_at: Duration) | download(Read, first_asked: NodeId?)
+type Job = upload(Take, made_at: Duration) | read(Read, first_asked: NodeId?)
 data OpenJob { job: Job, retry_at: Duration }
 
 // A queue numbers its jobs in the order that they join it.
@@ -27,8 +27,8 @@ type Queue {
   claim @gaps == @waiting.count(job => job is none)
 
 pub type Narrators {
-  pub readonly uploads: Size = 0,
-  pub readonly reads: Size = 0,
+  pub readonly uploads_made: Size = 0,
+  pub readonly reads_made: Size = 0,
   // From an upload to its acknowledgment, with its time in the queue.
   pub readonly longest_upload: Duration? = none,
   chain: Chain,
@@ -37,7 +37,7 @@ pub type Narrators {
   // New takes may wait for copies without end, and mustn't hold up what needs only one.
   new_takes: Queue = Queue {},
   repeats: Queue = Queue {},
-  downloads: Queue = Queue {},
+  reads: Queue = Queue {},
 
   // The turns in `new_takes` of each take that isn't yet acknowledged.
   turns: Map<TakeId, List<Turn>> = Map(),
@@ -66,7 +66,7 @@ spec fn Queue.is_uploading(self, recording: Take) -> Bool {
 pub spec fn Narrators.is_uploading(self, recording: Take) -> Bool {
   @new_takes.is_uploading(recording)
     or @repeats.is_uploading(recording)
-    or @downloads.is_uploading(recording)
+    or @reads.is_uploading(recording)
 }
 
 pub spec fn Narrators.uploads_only_made_up(self) -> Bool {
@@ -77,9 +77,9 @@ pub spec fn Narrators.uploads_only_made_up(self) -> Bool {
 
 pub fn Narrators.new(chain: Chain) -> Narrators { Narrators { chain } }
 
-pub fn Narrators.unanswered(self) -> Int { @new_takes.size() + @repeats.size() + @downloads.size() }
+pub fn Narrators.unanswered(self) -> Int { @new_takes.size() + @repeats.size() + @reads.size() }
 
-pub fn Narrators.retries(self) -> Int { @new_takes.retries + @repeats.retries + @downloads.retries }
+pub fn Narrators.retries(self) -> Int { @new_takes.retries + @repeats.retries + @reads.retries }
 
 pub fn Narrators.upload(edit self, take recording: Take, now: Duration) {
   id = recording.id
@@ -90,13 +90,13 @@ pub fn Narrators.upload(edit self, take recording: Take, now: Duration) {
     @turns.get_or_insert(id, []).push(turn)
   }
 
-  @uploads += 1
+  @uploads_made += 1
 }
 
 // A reader who is mistaken about the tail sends the first attempt to `first_asked`.
-pub fn Narrators.download(edit self, reader: NarratorId, id: TakeId, first_asked: NodeId? = none) {
-  @downloads.add(:download(Read { reader, number: @reads, id }, first_asked))
-  @reads += 1
+pub fn Narrators.read(edit self, reader: NarratorId, id: TakeId, first_asked: NodeId? = none) {
+  @reads.add(:read(Read { reader, number: @reads_made, id }, first_asked))
+  @reads_made += 1
 }
 
 pub fn Narrators.hear_order(edit self, chain: Chain) {
@@ -108,7 +108,7 @@ pub fn Narrators.hear_answer(edit self, answer: Answer, now: Duration) -> Bool {
   claim @unanswered() == (old self).unanswered() - (if result { 1 } else { 0 })
   claim if answer is :saved(id, _) { @acknowledged.has(id) }
 
-  :saved(id, _) = answer else return @downloads.close(answer) is not none
+  :saved(id, _) = answer else return @reads.close(answer) is not none
   @note_acknowledged(id)
   job = @new_takes.close(answer) else @repeats.close(answer)
   some(:upload(_, made_at)) = job else return false
@@ -153,7 +153,7 @@ pub fn Narrators.requests(edit self, now: Duration) -> List<Request> {
   retries = @retries()
   var requests = @new_takes.requests(@chain, now)
   requests += @repeats.requests(@chain, now)
-  requests += @downloads.requests(@chain, now)
+  requests += @reads.requests(@chain, now)
   if @retries() > retries { requests.push(:which_chain) }  // The order may have changed.
   requests
 }
@@ -218,14 +218,14 @@ fn Queue.requests(edit self, chain: Chain, now: Duration) -> List<Request> {
 fn Job.request(self, chain: Chain, is_retry: Bool) -> Request? {
   match self {
     :upload(recording, _) => :upload((try chain.members.first()).node, recording)
-    :download(wanted, some(node)) if not is_retry => :download(node, wanted)
-    :download(wanted, _) => :download((try chain.members.last()).node, wanted)
+    :read(wanted, some(node)) if not is_retry => :read(node, wanted)
+    :read(wanted, _) => :read((try chain.members.last()).node, wanted)
   }
 }
 
 fn Job.is_answered_by(self, answer: Answer) -> Bool {
   match answer {
     :saved(id, _) => self is :upload(recording, _) and recording.id == id
-    :found(wanted, _) | :no_such_take(wanted) => self is :download(asked, _) and asked == wanted
+    :found(wanted, _) | :no_such_take(wanted) => self is :read(asked, _) and asked == wanted
   }
 }

@@ -19,20 +19,20 @@ test "an upload is retried unchanged, at the newest head, until it's acknowledge
 
 test "a late answer to an earlier read doesn't answer a later one" {
   var narrators = Narrators(chain_of(1, [0, 1, 2]))
-  narrators.download(1, sample(1).id)
-  expect narrators.requests(0s) == [:download(2, read_of(1))]
+  narrators.read(1, sample(1).id)
+  expect narrators.requests(0s) == [:read(2, read_of(1))]
   expect narrators.hear_answer(:no_such_take(read_of(1)), 0s)
 
-  narrators.download(1, sample(1).id)
+  narrators.read(1, sample(1).id)
   _ = narrators.requests(1s)
   expect not narrators.hear_answer(:no_such_take(read_of(1)), 1s)
 }
 
 test "a read that first goes to the wrong node is retried at the tail" {
   var narrators = Narrators(chain_of(2, [0, 1]))
-  narrators.download(1, sample(1).id, first_asked: 2)
-  expect narrators.requests(0s) == [:download(2, read_of(1))]
-  expect narrators.requests(500ms) == [:download(1, read_of(1)), :which_chain]
+  narrators.read(1, sample(1).id, first_asked: 2)
+  expect narrators.requests(0s) == [:read(2, read_of(1))]
+  expect narrators.requests(500ms) == [:read(1, read_of(1)), :which_chain]
   expect narrators.hear_answer(:found(read_of(1), sample(1).audio), 1s)
 }
 
@@ -61,8 +61,8 @@ test "reads and repeats don't wait behind new takes, nor reads behind repeats" {
   expect narrators.requests(0s).size == max_open_jobs
   for _ in 0..200 { narrators.upload(sample(1), 0s) }
   expect narrators.requests(0s) == List.filled(max_open_jobs, Request.upload(0, sample(1)))
-  narrators.download(1, sample(1).id)
-  expect narrators.requests(0s) == [:download(0, read_of(1))]
+  narrators.read(1, sample(1).id)
+  expect narrators.requests(0s) == [:read(0, read_of(1))]
 }
 
 test "an upload's time runs from when it was made, and the longest is kept" {
@@ -117,5 +117,5 @@ test "each upload of an acknowledged take is acknowledged once, whatever else is
   }
 
   for number in 0..4 { expect heard[number] == 0 or heard[number] == made[number] }
-  expect narrators.unanswered() == narrators.uploads - heard.sum()
+  expect narrators.unanswered() == narrators.uploads_made - heard.sum()
 }

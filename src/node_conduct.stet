@@ -85,10 +85,9 @@ pub spec fn Node.may_send(self, message: ForNode?, letter: Letter) -> Bool {
       and @has_relayed(message, hop.recording.id, hop.epoch, hop.position - 1)
     :to_coordinator(:reached_tail(id, epoch)) =>
       @is_caught_up() and @has_relayed(message, id, epoch, @chain.members.size - 1)
-    :answer(:found(request, audio)) => message == some(:download(request))
-      and @serves_reads()
-      and @shelf.audio.get(request.id) == audio
-    :to_coordinator(:not_here(request, epoch)) => message == some(:download(request))
+    :answer(:found(request, audio)) =>
+      message == some(:read(request)) and @serves_reads() and @shelf.audio.get(request.id) == audio
+    :to_coordinator(:not_here(request, epoch)) => message == some(:read(request))
       and @serves_reads()
       and epoch == @chain.epoch
       and not @shelf.has(request.id)

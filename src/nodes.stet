@@ -84,7 +84,7 @@ pub fn Node.heartbeat(self) -> Letter {
 pub fn Node.receive(edit self, message: ForNode) -> List<Letter> {
   claim @has_handled(old self, message, result) and @boot == old @boot
   claim if message is :announcement(news) { @has_heard(old self, news) }
-  claim if message is :download(request) {
+  claim if message is :read(request) {
     if not @serves_reads() {
       result.is_empty()
     } else if @shelf.audio.get(request.id) is some(audio) {
@@ -103,7 +103,7 @@ pub fn Node.receive(edit self, message: ForNode) -> List<Letter> {
       @uploads_heard += 1
       @pass_on(Hop { recording, epoch: @chain.epoch, position: 0, attempt: @uploads_heard })
     }
-    :download(request) => @answer(request)
+    :read(request) => @answer(request)
     :store(hop) => @pass_on(hop)
     :stored(id, epoch) => {
       @awaiting_receipt.retain(letter => not letter.carries(id, epoch))
@@ -167,7 +167,7 @@ fn Node.pass_on(edit self, hop: Hop) -> List<Letter> {
 }
 
 fn Node.answer(self, request: Read) -> List<Letter> {
-  claim every letter in result { @may_send(some(:download(request)), letter) }
+  claim every letter in result { @may_send(some(:read(request)), letter) }
 
   is_tail = @chain.is_at(@chain.members.size - 1, @id)
   if not (is_tail and @has_checked_in and @is_caught_up()) { return [] }

@@ -178,9 +178,9 @@ test "the tail gives out a take that it has, and refers one that it lacks to the
   var head = member(0), tail = member(2)
   _ = head.receive(:upload(sample(1)))
   _ = tail.receive(hop_to(2))
-  expect tail.receive(:download(read_of(1))) == [:answer(:found(read_of(1), sample(1).audio))]
-  expect tail.receive(:download(read_of(2))) == [:to_coordinator(:not_here(read_of(2), 1))]
-  expect head.receive(:download(read_of(1))) == []
+  expect tail.receive(:read(read_of(1))) == [:answer(:found(read_of(1), sample(1).audio))]
+  expect tail.receive(:read(read_of(2))) == [:to_coordinator(:not_here(read_of(2), 1))]
+  expect head.receive(:read(read_of(1))) == []
 }
 
 test "after a crash, a node answers no reads until the coordinator has answered it" {
@@ -188,16 +188,16 @@ test "after a crash, a node answers no reads until the coordinator has answered 
   _ = tail.receive(hop_to(2))
   tail.restart()
   _ = tail.receive(:announcement(Announcement { chain: tail.chain, boot: 0 }))
-  expect tail.receive(:download(read_of(1))) == []
+  expect tail.receive(:read(read_of(1))) == []
   tail.adopt(tail.chain)
-  expect tail.receive(:download(read_of(1))) is [:answer(:found(_, _))]
+  expect tail.receive(:read(read_of(1))) is [:answer(:found(_, _))]
 }
 
 test "a node that's behind answers no reads" {
   var node = member(0)
   node.shelf.store(sample(1))
   node.adopt(Chain { epoch: 4, members: [Member { node: 0, present_from: 3, is_copy: false }] })
-  expect node.receive(:download(read_of(each(1, 2)))) == []
+  expect node.receive(:read(read_of(each(1, 2)))) == []
 }
 
 test "a heartbeat answers the latest roll call that the node has heard" {

@@ -33,8 +33,11 @@ pub fn summary(studio: Studio, problems: [Text]) -> List<Text> {
   }
 
   lines += [
-    "reads     "
-      + counts([(narrators.reads, "made"), (tally.found, "found"), (tally.not_found, "not found")]),
+    "reads     " + counts([
+      (narrators.reads_made, "made"),
+      (tally.found, "found"),
+      (tally.not_found, "not found"),
+    ]),
     "retries   {narrators.retries().with_commas()}",
     "chain     {order}, after {(chain.epoch - 1).with_noun("change", "changes")}",
     "disks     {disks(studio)}",
@@ -82,7 +85,7 @@ fn messages(studio: Studio) -> Text {
 }
 
 fn uploads(studio: Studio) -> Text {
-  text = counts([(studio.narrators.uploads, "made"), (studio.tally.saved, "acknowledged")])
+  text = counts([(studio.narrators.uploads_made, "made"), (studio.tally.saved, "acknowledged")])
   healing = studio.healing else return text
   "{text}, {healing.saved.with_commas()} during the storm"
 }

@@ -32,7 +32,7 @@ pub fn Roster.add(edit self) -> NodeId {
 }
 
 // Gives the node's machine a new node in its place.
-pub fn Roster.replace(edit self, node: NodeId) {
+pub fn Roster.wipe(edit self, node: NodeId) {
   require @is_current(node)
 
   label = @labels[node]

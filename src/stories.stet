@@ -31,7 +31,7 @@ fn perform(edit studio: Studio, words: [Str]) {
     ["upload", name] => studio.upload(take_named(name))
     ["read", name, "by", reader] => {
       narrator = parse_narrator(reader) else fail expected("a narrator, such as ann or bo")
-      studio.download(narrator, take_named(name))
+      studio.read(narrator, take_named(name))
     }
     ["wait", length] => studio.wait(parse_wait(length))
     ["add"] => studio.add_node()

@@ -30,13 +30,13 @@ const longest_outage = 4s
 const rejoining_time = 200ms  // about how long a node takes to get back in and catch up
 
 // Takes and faults are numbered from 0.
-type Cue = upload(Size) | download(Size) | strike(Size) | repair(Size) | ask_victim(Size) | retire
+type Cue = upload(Size) | read(Size) | strike(Size) | repair(Size) | ask_victim(Size) | retire
 
 pub fn run(settings: Settings) -> Studio {
   var studio = storm(settings)
   studio.heal()
   studio.settle()
-  for number in 0..settings.takes { studio.download(0, settings.take_id(number)) }
+  for number in 0..settings.takes { studio.read(0, settings.take_id(number)) }
   studio.finish()
   studio
 }
@@ -55,14 +55,14 @@ fn storm(settings: Settings) -> Studio {
     studio.wait(at - studio.now)
     match cue {
       :upload(number) => studio.upload(settings.take_id(number))
-      :download(number) => studio.download(rng.below(settings.narrators), settings.take_id(number))
+      :read(number) => studio.read(rng.below(settings.narrators), settings.take_id(number))
       :strike(fault) => if strike(edit studio, edit rng) is some(node) { victims[fault] = node }
       :repair(fault) => if edit victims.get(fault) is some(node) {
         node = repair(edit studio, node)
       }
       :ask_victim(fault) => if victims.get(fault) is some(node)
           and studio.last_acknowledged is some(id) {
-        studio.download(rng.below(settings.narrators), id, first_asked: node)
+        studio.read(rng.below(settings.narrators), id, first_asked: node)
       }
       :retire => replace_a_node(edit studio, edit rng)
     }
@@ -80,8 +80,8 @@ fn plan(settings: Settings, edit rng: Rng) -> List<(Duration, Cue)> {
     cues.push((at, :upload(number)))
 
     // One read races the upload, and another comes at any time, perhaps before it.
-    cues.push((min(at + up_to(1s, edit rng), end), :download(number)))
-    cues.push((up_to(end, edit rng), :download(number)))
+    cues.push((min(at + up_to(1s, edit rng), end), :read(number)))
+    cues.push((up_to(end, edit rng), :read(number)))
 
     // An anxious narrator uploads it again, whether or not it was acknowledged.
     if rng.below(10) == 0 { cues.push((at + up_to(end - at, edit rng), :upload(number))) }

@@ -9,7 +9,8 @@ fn expect_all_kept(settings: Settings) {
   studio = run(settings)
   expect studio.audit.violations.keys() == []
   expect studio.is_settled()
-  expect studio.tally.saved == studio.narrators.uploads and studio.tally.found >= settings.takes
+  expect studio.tally.saved == studio.narrators.uploads_made
+    and studio.tally.found >= settings.takes
 
   survivors = studio.cluster.nodes.filter(node => studio.statuses[node.id] is :running)
   coordinator = studio.cluster.coordinator
@@ -75,7 +76,7 @@ test "a storm has every kind of fault but a wipe, and its seed repeats it" {
   studio = run(defaults)
   expect Event.all.all(event => studio.tally.events.has(event) == (event is not :wipe))
   expect studio.network.lost > 0 and studio.network.repeated > 0 and studio.narrators.retries() > 0
-  expect studio.tally.not_found > 0 and studio.narrators.uploads > 100
+  expect studio.tally.not_found > 0 and studio.narrators.uploads_made > 100
   expect run(defaults).timeline == studio.timeline
   expect run(Settings { ..defaults, seed: 2 }).timeline != studio.timeline
 }

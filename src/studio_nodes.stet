@@ -27,7 +27,7 @@ pub fn Studio.inflict(edit self, event: Event, node: NodeId) {
       @lose_disk(node)
       @cluster.drop_request(node)
     }
-    :wipe => @swap_disk(node, status)
+    :wipe => @wipe(node, status)
   }
 }
 
@@ -42,9 +42,9 @@ spec fn Studio.keeps_disks_and_names(self, earlier: Studio) -> Bool {
 }
 
 // The old disk is destroyed, and the node carries on with a blank one, which has that status.
-fn Studio.swap_disk(edit self, node: NodeId, status: Status) {
+fn Studio.wipe(edit self, node: NodeId, status: Status) {
   @lose_disk(node)
-  @roster.replace(node)
+  @roster.wipe(node)
   @cluster.wipe(node)
   @track_blank_disk(status)
   @follow_up(none)

@@ -78,9 +78,9 @@ pub fn Studio.upload(edit self, id: TakeId) {
   @submit_requests()
 }
 
-pub fn Studio.download(edit self, reader: NarratorId, id: TakeId, first_asked: NodeId? = none) {
-  @timeline.push(timelines.download(@now, @roster, reader, id, first_asked))
-  @narrators.download(reader, id, first_asked)
+pub fn Studio.read(edit self, reader: NarratorId, id: TakeId, first_asked: NodeId? = none) {
+  @timeline.push(timelines.read(@now, @roster, reader, id, first_asked))
+  @narrators.read(reader, id, first_asked)
   @submit_requests()
 }
 

@@ -16,7 +16,7 @@ fn with_one_take(seed: Int) -> Studio {
 
 fn Studio.can_read(edit self, id: TakeId) -> Bool {
   found = @tally.found
-  @download(1, id)
+  @read(1, id)
   @wait(3s)
   expect @audit.violations.is_empty()
   @tally.found == found + 1
@@ -118,7 +118,7 @@ test "a removed tail gives out what it has, and can't deny what a later chain sa
 
   // Its letters reach the coordinator again, but the new order hasn't reached it yet.
   studio.inflict(:reconnect, 2)
-  for id in [first, second] { studio.download(1, id, first_asked: 2) }
+  for id in [first, second] { studio.read(1, id, first_asked: 2) }
   studio.wait(15ms)
   expect studio.cluster.nodes[2].chain.epoch == 1
   expect studio.tally.found == 1 and studio.tally.not_found == 0
@@ -168,7 +168,7 @@ test "a node has to catch up just if it was wiped or missed a first acknowledgme
         model.waiting_uploads.push(id)
       }
       6..=7 => {
-        studio.download(1, id)
+        studio.read(1, id)
         model.waiting_reads += 1
       }
       else => if rng.choice(events) is some(event)
@@ -242,7 +242,7 @@ test "every take can be read while fewer disks were lost than it had copies" (se
   }
 
   saved = studio.cluster.coordinator.first_saves.keys()
-  for id in saved { studio.download(1, id) }
+  for id in saved { studio.read(1, id) }
   studio.finish()
   expect studio.tally.found == saved.size and studio.audit.violations.is_empty()
 }
@@ -265,7 +265,7 @@ test "however late the letters, wipes that spare one copy lose no take" (seed: I
   for number in 0..30 {
     studio.upload(TakeId { ..first, number })
     node = studio.roster.current[rng.below(3)]
-    studio.download(1, studio.last_acknowledged else first, first_asked: node)
+    studio.read(1, studio.last_acknowledged else first, first_asked: node)
     if studio.cluster.coordinator.chain.without(node).any(member => member.is_copy) {
       disks = studio.cluster.nodes.map(each => each.shelf.ids)
       studio.inflict(:wipe, node)
@@ -293,7 +293,7 @@ test "with no faults, a request takes no longer than its letters, however early 
   var studio = Studio(Setup { nodes, copies: rng.between(1, nodes) }, random.new(seed))
   if each(false, true) { studio.wait(rng.below(8) * rng.below(20) * 1ms) }
   studio.upload(first)
-  studio.download(1, second)
+  studio.read(1, second)
   studio.wait(15ms)
   expect studio.tally.not_found == 1
 

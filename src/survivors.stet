@@ -23,7 +23,7 @@ pub fn read_from_survivor(edit cluster: Cluster, node: NodeId, wanted: Read) {
   exchange_heartbeat(edit cluster, node)
   prove cluster.coordinator.chain.members.last()?.node == node
   prove cluster.nodes[node].id == node and cluster.nodes[node].is_caught_up()
-  request = Request.download(node, wanted)
+  request = Request.read(node, wanted)
   cluster.submit(request)
   cluster.deliver(ticket_of(cluster, letter => letter == request.letter()) else return)
 }

@@ -17,7 +17,7 @@ pub fn upload(at: Duration, id: TakeId) -> Entry {
   Entry { at, text: "{narrator_name(id.narrator)} uploads {take_name(id)}" }
 }
 
-pub fn download(
+pub fn read(
   at: Duration,
   roster: Roster,
   reader: NarratorId,

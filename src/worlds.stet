@@ -39,7 +39,7 @@ pub spec fn Record.has_only(self, recording: Take) -> Bool {
 pub spec fn Record.after_sending(self, letter: Letter) -> Record {
   match letter {
     :to_node(_, :upload(recording)) => Record { ..self, uploaded: @uploaded.with_key(recording) }
-    :to_node(_, :download(request)) if not @acknowledged.has(request.id) => Record {
+    :to_node(_, :read(request)) if not @acknowledged.has(request.id) => Record {
       ..self,
       early_reads: @early_reads.with_key(request),
     }
@@ -107,7 +107,7 @@ pub spec fn World.is_true_for_node(self, message: ForNode) -> Bool {
     :announcement(news) =>
       @coordinator.has_announced(news.chain) and news.roll_call <= @coordinator.asked.size
     :upload(recording) => @record.uploaded.has(recording)
-    :download(request) => @record.early_reads.has(request) or @record.acknowledged.has(request.id)
+    :read(request) => @record.early_reads.has(request) or @record.acknowledged.has(request.id)
     :store(hop) => @record.uploaded.has(hop.recording)
       and @has_reached(hop.recording.id, hop.epoch, hop.position)
       and (if hop.position > 0 and @members(hop.epoch).first() is some(head) {
