@@ -1,6 +1,6 @@
 // Watches every letter of a run, and checks the rules in NOTES.md against what's really on the
 // disks. It takes no node's word for being up to date.
-import ./chains { Chain, Epoch, NodeId }
+import ./chains { Chain, Epoch, DiskId }
 import ./mail { Letter, Read }
 import ./names { node_name, take_name }
 import ./nodes { Node }
@@ -8,11 +8,11 @@ import ./rosters { Roster }
 import ./takes { Take, TakeId }
 
 pub type Violation =
-  | acknowledged_early(TakeId, NodeId)
-  | copy_lacks(TakeId, NodeId)
+  | acknowledged_early(TakeId, DiskId)
+  | copy_lacks(TakeId, DiskId)
   | denied(TakeId)
-  | answered_while_behind(TakeId, NodeId)
-  | extra_take(TakeId, NodeId)
+  | answered_while_behind(TakeId, DiskId)
+  | extra_take(TakeId, DiskId)
   | wrong_audio(TakeId)
   | too_few_copies(TakeId, Size)
   | no_survivor(destroyed: Size)
@@ -71,10 +71,10 @@ pub fn Audit.add_node(edit self) {
   @saved_at_start.push(@saved.size)
 }
 
-pub fn Audit.see_restart(edit self, node: NodeId) { @saved_at_start[node] = @saved.size }
+pub fn Audit.see_restart(edit self, node: DiskId) { @saved_at_start[node] = @saved.size }
 
 // Checks a letter as it's sent. `sender` is none unless a node sent it.
-pub fn Audit.see(edit self, nodes: [Node], sender: NodeId?, letter: Letter) {
+pub fn Audit.see(edit self, nodes: [Node], sender: DiskId?, letter: Letter) {
   match letter {
     :to_node(_, :upload(recording)) => _ = @uploaded.get_or_insert(recording.id, recording)
     :to_node(_, :read(wanted)) => _ = @was_saved.get_or_insert(wanted, @saved.has(wanted.id))
@@ -114,7 +114,7 @@ pub fn Audit.check_disks(edit self, nodes: [Node]) {
 
 // Checks that too few losses haven't cost a take. `survivors` are the remaining nodes that pass for
 // up to date, and one of them really has to have every take.
-pub fn Audit.check_survivors(edit self, nodes: [Node], survivors: [NodeId], destroyed: Size) {
+pub fn Audit.check_survivors(edit self, nodes: [Node], survivors: [DiskId], destroyed: Size) {
   if @saved.is_empty() or destroyed >= @least_copies { return }
   for node in survivors {
     if @oldest_missing(nodes[node]) is none { return }

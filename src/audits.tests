@@ -6,7 +6,7 @@ data Scene { audit: Audit, nodes: List<Node> }
 
 const id = sample(1).id
 
-fn Scene.see(edit self, letter: Letter, sender: NodeId? = none) -> ignorable List<Violation> {
+fn Scene.see(edit self, letter: Letter, sender: DiskId? = none) -> ignorable List<Violation> {
   @audit.see(@nodes, sender, letter)
   @audit.violations.keys()
 }
@@ -104,7 +104,7 @@ test "the audit catches takes that are lost or stranded before enough nodes were
   scene.audit.check_survivors(scene.nodes, [], destroyed: 1)
   expect scene.audit.violations.is_empty()
 
-  survivors: List<NodeId> = if each(false, true) { [1] } else { [] }
+  survivors: List<DiskId> = if each(false, true) { [1] } else { [] }
   scene.audit.check_survivors(scene.nodes, survivors, destroyed: 0)
   expect scene.audit.violations.keys() == [:no_survivor(0)]
 }

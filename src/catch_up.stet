@@ -4,7 +4,7 @@ part of nodes
 
 const page_size = 64
 
-pub fn Node.compared_with(self, source: NodeId) -> Size { @compared.get(source) else 0 }
+pub fn Node.compared_with(self, source: DiskId) -> Size { @compared.get(source) else 0 }
 
 // Goes up with each page that the node gets through, and when it has finished.
 pub fn Node.catch_up_progress(self) -> Int { @compared.values().sum() + @complete_before }
@@ -17,7 +17,7 @@ fn Node.request_listing(self) -> List<Letter> {
   [:to_node(source.node, :list(@id, @compared_with(source.node)))]
 }
 
-fn Node.list(self, asker: NodeId, from: Size) -> List<Letter> {
+fn Node.list(self, asker: DiskId, from: Size) -> List<Letter> {
   claim every letter in result { @may_send(some(:list(asker, from)), letter) }
 
   if not @is_caught_up() or from > @shelf.ids.size { return [] }
@@ -47,7 +47,7 @@ fn Node.compare(edit self, listing: Listing) -> List<Letter> {
   [@heartbeat()]
 }
 
-fn Node.fetch(self, asker: NodeId, ids: List<TakeId>) -> List<Letter> {
+fn Node.fetch(self, asker: DiskId, ids: List<TakeId>) -> List<Letter> {
   claim every letter in result { @may_send(some(:fetch(asker, ids)), letter) }
 
   [:to_node(asker, :fetched(ids.filter_map(id => @shelf.get(id))))]

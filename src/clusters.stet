@@ -1,6 +1,6 @@
 // The nodes, the coordinator and the letters between them. Its methods are all that can happen to
 // them, and the caller chooses the order: there's no time or chance here.
-import ./chains { NodeId }
+import ./chains { DiskId }
 import ./coordination { Coordinator }
 import ./mail { Heartbeat, Letter, Read }
 import ./nodes { Node }
@@ -11,7 +11,7 @@ import ./worlds { Record, World }
 pub type Ticket = Size
 
 // What a narrator can send.
-pub type Request = upload(NodeId, Take) | read(NodeId, Read) | which_chain
+pub type Request = upload(DiskId, Take) | read(DiskId, Read) | which_chain
 
 pub fn Request.letter(self) -> Letter {
   match self {
@@ -22,7 +22,7 @@ pub fn Request.letter(self) -> Letter {
 }
 
 pub type Cluster {
-  pub readonly nodes: List<Node>,  // each at the position of its id
+  pub readonly nodes: List<Node>,  // one for each disk that there has been, at its id
   pub readonly coordinator: Coordinator,
   pub readonly in_flight: Map<Ticket, Letter> = Map(),
   pub readonly next_ticket: Ticket = 0,
@@ -56,7 +56,7 @@ spec fn Cluster.has_acknowledged(self, wanted: TakeId) -> Bool {
 // A retry never costs a copy. A step that puts a node out of date also sends the acknowledgment of
 // a new take, from a chain that the node isn't in.
 spec fn Cluster.spares_nodes_that_miss_only_repeats(self, earlier: Cluster) -> Bool {
-  every node: NodeId {
+  every node: DiskId {
     if earlier.world().is_up_to_date(node) and not @world().is_up_to_date(node) {
       any _, letter in @in_flight {
         letter is :answer(:saved(id, epoch))
@@ -117,7 +117,7 @@ pub fn Cluster.new(founders: Size, least_copies: Size) -> Cluster {
 
 // True if the node could count as a copy with no help from another, whether or not it's in the
 // chain.
-pub fn Cluster.is_up_to_date(self, id: NodeId) -> Bool {
+pub fn Cluster.is_up_to_date(self, id: DiskId) -> Bool {
   claim result == @world().is_up_to_date(id)
 
   node = @nodes[id]
@@ -143,26 +143,26 @@ pub fn Cluster.add_node(edit self) {
   proof worlds.stays_sound(earlier, world_of(@nodes, @coordinator, @record))
 }
 
-// Swaps the node's disk for a blank one. An id names a disk too, so its machine carries on as a new
-// node, and nothing that was said to or by the old one can be taken for the new one's.
-pub fn Cluster.wipe(edit self, node: NodeId) {
-  require node < @nodes.size
+// Adds a blank Node for the new disk, and tells the coordinator. The old disk's Node stays in
+// `nodes` as it was.
+pub fn Cluster.wipe(edit self, disk: DiskId) {
+  require disk < @nodes.size
   claim @nodes.size == old @nodes.size + 1 and @nodes[old @nodes.size].is_blank()
   claim every at, each in old @nodes { identical(@nodes[at], each) }
   claim @record.started_in(old @nodes.size, @nodes[old @nodes.size].boot)
     == old @coordinator.chain.epoch
-  claim @coordinator.has_wiped(old @coordinator, node, old @nodes.size)
+  claim @coordinator.has_wiped(old @coordinator, disk, old @nodes.size)
 
   blank = @nodes.size
   @add_node()
   spec earlier = @world()
-  letters = @coordinator.wipe(node, blank)
+  letters = @coordinator.wipe(disk, blank)
   spec later = world_of(@nodes, @coordinator, @record)
   proof worlds.coordinator_step_is_sound(earlier, later, none, letters)
   @post(letters)
 }
 
-pub fn Cluster.restart(edit self, node: NodeId) {
+pub fn Cluster.restart(edit self, node: DiskId) {
   claim @has_just_started(node)
 
   @note_start(node, @nodes[node].boot + 1)
@@ -171,11 +171,11 @@ pub fn Cluster.restart(edit self, node: NodeId) {
   proof worlds.node_step_is_sound(earlier, world_of(@nodes, @coordinator, @record), node, none, [])
 }
 
-pub spec fn Cluster.has_just_started(self, node: NodeId) -> Bool {
+pub spec fn Cluster.has_just_started(self, node: DiskId) -> Bool {
   node < @nodes.size and @record.started_in(node, @nodes[node].boot) == @coordinator.chain.epoch
 }
 
-fn Cluster.note_start(edit self, node: NodeId, boot: Size) {
+fn Cluster.note_start(edit self, node: DiskId, boot: Size) {
   proved require node >= @nodes.size or boot > @nodes[node].boot
   claim @record.started_in(node, boot) == @coordinator.chain.epoch
 
@@ -184,7 +184,7 @@ fn Cluster.note_start(edit self, node: NodeId, boot: Size) {
   proof worlds.stays_sound(earlier, world_of(@nodes, @coordinator, @record))
 }
 
-pub fn Cluster.tick_node(edit self, node: NodeId) {
+pub fn Cluster.tick_node(edit self, node: DiskId) {
   claim identical(@world(), (old self).world()) and @is_carrying(@nodes[node].heartbeat())
 
   letters = @nodes[node].tick()
@@ -206,7 +206,7 @@ pub fn Cluster.tick_coordinator(edit self) {
   @post(letters)
 }
 
-pub fn Cluster.ask_to_retire(edit self, node: NodeId) {
+pub fn Cluster.ask_to_retire(edit self, node: DiskId) {
   require not @coordinator.asked.has(node)
   claim identical(@nodes, old @nodes) and @coordinator.chain == old @coordinator.chain
 
@@ -219,7 +219,7 @@ pub fn Cluster.ask_to_retire(edit self, node: NodeId) {
   proof worlds.coordinator_step_is_sound(earlier, world_of(@nodes, @coordinator, @record), none, [])
 }
 
-pub fn Cluster.drop_request(edit self, node: NodeId) {
+pub fn Cluster.drop_request(edit self, node: DiskId) {
   spec earlier = @world()
   @coordinator.drop_request(node)
   proof worlds.coordinator_step_is_sound(earlier, world_of(@nodes, @coordinator, @record), none, [])

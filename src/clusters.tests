@@ -3,7 +3,7 @@ import ./mail { Answer }
 import ./samples { read_of, sample }
 
 // Delivers every letter in the order that it was sent, and returns the answers to narrators.
-fn Cluster.drain(edit self, is_running: fn(NodeId) -> Bool) -> ignorable List<Answer> {
+fn Cluster.drain(edit self, is_running: fn(DiskId) -> Bool) -> ignorable List<Answer> {
   var answers = List<Answer>()
   while @in_flight.keys().min() is some(ticket) {
     is_lost = @in_flight[ticket] is :to_node(node, _) and not is_running(node)
@@ -86,7 +86,7 @@ test "after any order of events, any one copy can serve every acknowledged take"
 // test goes by the letters that are sent, and not by what the coordinator remembers.
 test "after any order of events, a copy that has missed only repeats can serve alone" (seed: Int) {
   var cluster = Cluster(3, least_copies: 1), rng = random.new(seed), saved = Set<TakeId>()
-  var orders = Map<Size, List<NodeId>>(), up_to_date = Set<NodeId>()
+  var orders = Map<Size, List<DiskId>>(), up_to_date = Set<DiskId>()
   for step in 0..1500 {
     chain = cluster.coordinator.chain
     orders[chain.epoch] = chain.members.map(member => member.node)
@@ -107,7 +107,7 @@ test "after any order of events, a copy that has missed only repeats can serve a
   for survivor in up_to_date { expect_served_alone(cluster, survivor, saved) }
 }
 
-fn expect_served_alone(take cluster: Cluster, survivor: NodeId, saved: Set<TakeId>) {
+fn expect_served_alone(take cluster: Cluster, survivor: DiskId, saved: Set<TakeId>) {
   for _ in 0..15 {
     cluster.tick_node(survivor)
     cluster.tick_coordinator()

@@ -1,6 +1,6 @@
 // The coordinator, which decides the order of the chain. It never crashes, but its letters cross
 // the same network as everyone else's.
-import ./chains { Chain, Epoch, Member, NodeId }
+import ./chains { Chain, Epoch, Member, DiskId }
 import ./mail { Announcement, ForCoordinator, Heartbeat, Letter, RollCall }
 import ./takes { TakeId }
 
@@ -19,15 +19,15 @@ pub type Coordinator {
   pub readonly first_saves: Map<TakeId, Epoch> = Map(),
   // No new take has been acknowledged in this epoch or a later one.
   pub readonly unused_from: Epoch = 0,
-  contacts: Map<NodeId, Contact> = Map(),
+  contacts: Map<DiskId, Contact> = Map(),
 
   // Every node that was ever asked to retire, with the roll call that this started.
-  pub readonly asked: Map<NodeId, RollCall> = Map(),
-  pub readonly retiring: List<NodeId> = [],   // those that are waiting, in the order asked
-  pub readonly retired: Set<NodeId> = Set(),  // in the order that they went
+  pub readonly asked: Map<DiskId, RollCall> = Map(),
+  pub readonly retiring: List<DiskId> = [],   // those that are waiting, in the order asked
+  pub readonly retired: Set<DiskId> = Set(),  // in the order that they went
 
-  // The nodes whose disks were pulled. Each one's machine carries on as a new node.
-  pub readonly wiped: Set<NodeId> = Set(),
+  // The disks that were wiped. Each one's node carries on with a new id.
+  pub readonly wiped: Set<DiskId> = Set(),
 
   // Every epoch's chain.
   pub readonly history: ProofOnly<List<Chain>> = proof_only([Chain {}]),
@@ -80,7 +80,7 @@ pub fn Coordinator.new(founders: Size, least_copies: Size) -> Coordinator {
   claim every member in result.chain.members { member.node < founders and member.present_from == 0 }
   claim every node in 0..founders { result.chain.has(node) }
   claim result.has_announced(Chain {}) and result.first_saves.is_empty()
-  claim every node: NodeId {
+  claim every node: DiskId {
     result.boot_of(node) is none and result.roll_call_of(node) == 0
   }
 
@@ -92,21 +92,21 @@ pub fn Coordinator.new(founders: Size, least_copies: Size) -> Coordinator {
 }
 
 // True if the node may never be in the chain again, however late its heartbeats are.
-pub fn Coordinator.has_dismissed(self, node: NodeId) -> Bool {
+pub fn Coordinator.has_dismissed(self, node: DiskId) -> Bool {
   @retired.has(node) or @wiped.has(node)
 }
 
-// The node's machine has a blank disk, and is now the node `blank`. The old node goes at once and
-// for good, or that machine could count as two copies.
-pub fn Coordinator.wipe(edit self, node: NodeId, blank: NodeId) -> List<Letter> {
+// A node has the disk `blank` in place of `disk`. The old one goes at once and for good, or that
+// node could count as two copies.
+pub fn Coordinator.wipe(edit self, disk: DiskId, blank: DiskId) -> List<Letter> {
   require not @asked.has(blank)
   claim @has_handled(old self, none, result) and identical(@first_saves, old @first_saves)
-  claim @has_wiped(old self, node, blank)
+  claim @has_wiped(old self, disk, blank)
 
-  @hand_over_request(node, blank)
-  was_member = @chain.member(node) is not none
-  if was_member { @reorder(@chain.without(node)) }
-  @wiped.add(node)
+  @hand_over_request(disk, blank)
+  was_member = @chain.member(disk) is not none
+  if was_member { @reorder(@chain.without(disk)) }
+  @wiped.add(disk)
   if was_member { @announcements() } else { [] }
 }
 
@@ -244,7 +244,7 @@ fn Coordinator.announcements(self) -> List<Letter> {
   @chain.members.map(member => @announcement(member.node)) + [:order_for_narrators(@chain)]
 }
 
-fn Coordinator.announcement(self, node: NodeId) -> Letter {
+fn Coordinator.announcement(self, node: DiskId) -> Letter {
   :to_node(node, :announcement(Announcement {
     chain: @chain,
     boot: @contacts.get(node)?.boot,

@@ -1,13 +1,13 @@
 import ./samples { read_of, sample }
 
-fn Coordinator.order(self) -> List<NodeId> { @chain.members.map(member => member.node) }
+fn Coordinator.order(self) -> List<DiskId> { @chain.members.map(member => member.node) }
 
-fn heartbeat_from(node: NodeId, complete_before: Epoch = 0) -> ForCoordinator {
+fn heartbeat_from(node: DiskId, complete_before: Epoch = 0) -> ForCoordinator {
   :heartbeat(Heartbeat { node, boot: 0, complete_before })
 }
 
 // Lets some ticks pass in which only these nodes are heard. Returns the letters of the last one.
-fn Coordinator.pass(edit self, ticks: Size, heard: [NodeId]) -> ignorable List<Letter> {
+fn Coordinator.pass(edit self, ticks: Size, heard: [DiskId]) -> ignorable List<Letter> {
   var letters = List<Letter>()
   for _ in 0..ticks {
     for node in heard { _ = @receive(heartbeat_from(node)) }
@@ -128,7 +128,7 @@ test "a node that's catching up isn't one of a new take's copies" {
 }
 
 // Hears an answer to that roll call, and returns who has retired.
-fn Coordinator.hear_roll_call(edit self, node: NodeId, roll_call: RollCall) -> List<NodeId> {
+fn Coordinator.hear_roll_call(edit self, node: DiskId, roll_call: RollCall) -> List<DiskId> {
   _ = @receive(:heartbeat(Heartbeat { node, boot: 0, complete_before: 0, roll_call }))
   @retired.keys()
 }

@@ -25,11 +25,11 @@ pub spec fn Coordinator.has_saved(self, id: TakeId, epoch: Int) -> Bool {
   @first_saves.get(id) is some(first) and first <= epoch
 }
 
-pub spec fn Coordinator.boot_of(self, node: NodeId) -> Size? { @contacts.get(node)?.boot }
+pub spec fn Coordinator.boot_of(self, node: DiskId) -> Size? { @contacts.get(node)?.boot }
 
 // Every member and boot number that's new here came in a heartbeat. A founder starts at boot 0.
 spec fn Coordinator.has_learned(self, earlier: Coordinator, message: ForCoordinator?) -> Bool {
-  every node: NodeId {
+  every node: DiskId {
     if message is some(:heartbeat(beat)) and beat.node == node and not earlier.has_dismissed(node) {
       @boot_of(node) == beat.boot
     } else {
@@ -91,7 +91,7 @@ spec fn Coordinator.has_heard_roll_calls(
   earlier: Coordinator,
   message: ForCoordinator?,
 ) -> Bool {
-  every node: NodeId {
+  every node: DiskId {
     @roll_call_of(node) == earlier.roll_call_of(node)
       or (message is some(:heartbeat(beat))
         and beat.node == node
@@ -119,7 +119,7 @@ pub spec fn Coordinator.has_heard(self, earlier: Coordinator, beat: Heartbeat) -
   @chain.has(beat.node)
     and @retired.has(beat.node) == earlier.retired.has(beat.node)
     and @silence(beat.node) == 0
-    and (every other: NodeId {
+    and (every other: DiskId {
       if other != beat.node and @chain.has(other) {
         earlier.chain.has(other) and @silence(other) == earlier.silence(other)
       }
@@ -131,24 +131,24 @@ pub spec fn Coordinator.has_heard(self, earlier: Coordinator, beat: Heartbeat) -
     and (if earlier.unused_from <= beat.complete_before { @chain.counts_as_copy(beat.node) })
 }
 
-// One node is wiped, and the others keep their places. The blank one has its request to retire.
-pub spec fn Coordinator.has_wiped(self, earlier: Coordinator, node: NodeId, blank: NodeId) -> Bool {
-  (every other: NodeId {
-    @wiped.has(other) == (other == node or earlier.wiped.has(other))
+// One disk is wiped, and the others keep their places. The blank one has its request to retire.
+pub spec fn Coordinator.has_wiped(self, earlier: Coordinator, disk: DiskId, blank: DiskId) -> Bool {
+  (every other: DiskId {
+    @wiped.has(other) == (other == disk or earlier.wiped.has(other))
   })
     and @wiped.size <= earlier.wiped.size + 1
     and (every member in earlier.chain.members {
-      member.node == node or @chain.members.has(member)
+      member.node == disk or @chain.members.has(member)
     })
-    and @asked.get(blank) == earlier.asked.get(node)
+    and @asked.get(blank) == earlier.asked.get(disk)
     and @retiring.size == earlier.retiring.size
     and every turn, waiting in earlier.retiring {
-      @retiring[turn] == (if waiting == node { blank } else { waiting })
+      @retiring[turn] == (if waiting == disk { blank } else { waiting })
     }
 }
 
 // How many ticks have passed since that member was last heard.
-pub spec fn Coordinator.silence(self, node: NodeId) -> Int {
+pub spec fn Coordinator.silence(self, node: DiskId) -> Int {
   @contacts.get(node)?.silent_ticks else 0
 }
 
@@ -156,7 +156,7 @@ pub spec fn Coordinator.silence(self, node: NodeId) -> Int {
 pub spec fn Coordinator.has_ticked(self, earlier: Coordinator) -> Bool {
   identical(@first_saves, earlier.first_saves)
     and identical(@retired, earlier.retired)
-    and every node: NodeId {
+    and every node: DiskId {
       @chain.has(node) == (earlier.chain.has(node) and earlier.silence(node) < max_silent_ticks)
         and (if @chain.has(node) { @silence(node) == earlier.silence(node) + 1 })
     }

@@ -1,5 +1,5 @@
 // What's true of every Cluster, and so after any series of steps, with any number of nodes.
-import ./chains { Epoch, NodeId }
+import ./chains { Epoch, DiskId }
 import ./clusters { Cluster }
 import ./studios { Studio }
 import ./survivors
@@ -52,7 +52,7 @@ pub proof fn every_copy_has_every_acknowledged_take(cluster: Cluster) {
 }
 
 // This doesn't depend on whom the coordinator counts. Cluster claims that such a node stays so.
-pub proof fn an_up_to_date_node_has_every_acknowledged_take(cluster: Cluster, node: NodeId) {
+pub proof fn an_up_to_date_node_has_every_acknowledged_take(cluster: Cluster, node: DiskId) {
   require cluster.world().is_up_to_date(node)
   claim every id, _ in cluster.coordinator.first_saves {
     cluster.world().audio_on(node, id) is some(audio)
@@ -80,10 +80,10 @@ pub proof fn a_first_acknowledgment_has_enough_copies(cluster: Cluster) {
 
 // Whichever nodes are destroyed or wiped, if they're too few, another is up to date and hasn't
 // retired. So it has every acknowledged take, and `read_from_survivor` gets any of them from it.
-pub proof fn too_few_losses_leave_a_survivor(cluster: Cluster, destroyed: [NodeId]) {
+pub proof fn too_few_losses_leave_a_survivor(cluster: Cluster, destroyed: [DiskId]) {
   require destroyed.size + cluster.coordinator.wiped.size < cluster.coordinator.least_copies
   require not cluster.coordinator.first_saves.is_empty()
-  claim any node: NodeId {
+  claim any node: DiskId {
     not destroyed.has(node) and survivors.is_survivor(cluster, node)
   }
 
@@ -96,7 +96,7 @@ pub proof fn too_few_losses_leave_a_survivor(cluster: Cluster, destroyed: [NodeI
 
 // Cluster claims that a node retires only with enough successors, and that its roll call was new
 // to every node when it was asked. So each of them has run since.
-pub proof fn a_successor_has_heard_the_roll_call(cluster: Cluster, node: NodeId) {
+pub proof fn a_successor_has_heard_the_roll_call(cluster: Cluster, node: DiskId) {
   claim every member in cluster.coordinator.successors(node) {
     cluster.coordinator.asked.get(node) is some(roll_call)
       and cluster.world().roll_call_heard_by(member.node) >= roll_call
@@ -110,7 +110,7 @@ pub proof fn a_retired_node_is_not_in_the_chain(cluster: Cluster) {
 
 // No late letter can make a node answer reads before it has every take that was saved while it was
 // away. `Node.receive` claims that it answers only if it `serves_reads`.
-pub proof fn a_returning_node_answers_only_once_it_has_caught_up(cluster: Cluster, node: NodeId) {
+pub proof fn a_returning_node_answers_only_once_it_has_caught_up(cluster: Cluster, node: DiskId) {
   require node < cluster.nodes.size, cluster.nodes[node].serves_reads()
   claim every id: TakeId, epoch: Epoch {
     if cluster.coordinator.has_saved(id, epoch)
@@ -179,11 +179,11 @@ pub proof fn simulated_narrators_never_reuse_a_name(studio: Studio, recording: T
   claim studio.cluster.record.has_only(recording)
 }
 
-// So however often it's wiped, one machine is never two of a take's copies, or two successors.
+// So however often it's wiped, one node is never two of a take's copies, or two successors.
 pub proof fn no_name_is_in_the_chain_twice(studio: Studio) {
   claim every a, first in studio.cluster.coordinator.chain.members {
     every b, second in studio.cluster.coordinator.chain.members {
-      a == b or studio.roster.labels[first.node] != studio.roster.labels[second.node]
+      a == b or studio.roster.owners[first.node] != studio.roster.owners[second.node]
     }
   }
 }

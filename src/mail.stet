@@ -1,9 +1,9 @@
 // What the parties say to each other. Any message may be lost, delayed or repeated.
-import ./chains { Chain, Epoch, NodeId }
+import ./chains { Chain, Epoch, DiskId }
 import ./takes { NarratorId, Take, TakeId }
 
 pub type Letter =
-  | to_node(NodeId, ForNode)
+  | to_node(DiskId, ForNode)
   | to_coordinator(ForCoordinator)
   | order_for_narrators(Chain)  // They share one notice board.
   | answer(Answer)
@@ -22,7 +22,7 @@ pub data Hop {
 pub type RollCall = Size
 
 pub data Heartbeat {
-  node: NodeId,
+  node: DiskId,
   boot: Size,  // counts the node's restarts
   complete_before: Epoch,
   roll_call: RollCall = 0,  // the latest that the node has heard
@@ -35,7 +35,7 @@ pub data Announcement {
 }
 
 // One page of the ids on an up-to-date node's shelf, starting at the position `from`.
-pub data Listing { source: NodeId, epoch: Epoch, from: Size, ids: List<TakeId>, is_last: Bool }
+pub data Listing { source: DiskId, epoch: Epoch, from: Size, ids: List<TakeId>, is_last: Bool }
 
 // One request for a take. A retry has the same number, and a later request has another.
 pub data Read { reader: NarratorId, number: Size, id: TakeId }
@@ -46,9 +46,9 @@ pub type ForNode =
   | read(Read)
   | store(Hop)
   | stored(TakeId, Epoch)  // the next node's receipt for a Hop
-  | list(asker: NodeId, from: Size)
+  | list(asker: DiskId, from: Size)
   | listing(Listing)
-  | fetch(asker: NodeId, ids: List<TakeId>)
+  | fetch(asker: DiskId, ids: List<TakeId>)
   | fetched(List<Take>)
 
 pub type ForCoordinator =
@@ -66,7 +66,7 @@ pub fn Letter.carries(self, id: TakeId, epoch: Epoch) -> Bool {
 }
 
 // True if this letter tells the node of that chain, in answer to a heartbeat of that boot.
-pub fn Letter.announces(self, chain: Chain, node: NodeId, boot: Size) -> Bool {
+pub fn Letter.announces(self, chain: Chain, node: DiskId, boot: Size) -> Bool {
   self is :to_node(to, :announcement(news))
     and to == node
     and news.chain == chain

@@ -1,11 +1,11 @@
 // What people call the nodes, narrators and takes.
-import ./chains { Chain, NodeId }
+import ./chains { Chain, DiskId }
 import ./rosters { Roster }
 import ./takes { NarratorId, TakeId }
 
 const cast: List<Text> = ["ann", "bo", "cy", "di", "ed", "flo", "gus", "hal"]
 
-pub fn node_name(roster: Roster, node: NodeId) -> Text { "n{roster.labels[node] + 1}" }
+pub fn node_name(roster: Roster, node: DiskId) -> Text { "n{roster.owners[node] + 1}" }
 
 // After hal come ann2, bo2 and so on.
 pub fn narrator_name(narrator: NarratorId) -> Text {
@@ -26,10 +26,10 @@ pub fn order_text(roster: Roster, chain: Chain) -> Text {
     .join(" > ")
 }
 
-// Returns the node that has this name now.
-pub fn parse_node(roster: Roster, name: Str) -> NodeId? {
+// Returns the disk that the node with this name has now.
+pub fn parse_node(roster: Roster, name: Str) -> DiskId? {
   number = try parse_numbered(name, "n")
-  roster.current.get(number - 1)
+  roster.current_disks.get(number - 1)
 }
 
 pub fn parse_narrator(name: Str) -> NarratorId? { cast.find_where(each => each == name) }

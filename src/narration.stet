@@ -1,6 +1,6 @@
 // The narrators' side: they send uploads to the head and reads to the tail, and retry each one
 // until it's answered.
-import ./chains { Chain, NodeId }
+import ./chains { Chain, DiskId }
 import ./clusters { Request }
 import ./mail { Answer, Read }
 import ./takes { NarratorId, Take, TakeId }
@@ -10,7 +10,7 @@ const retry_after = 500ms
 // A queue's further jobs wait their turn, so that an outage doesn't end in a flood of retries.
 const max_open_jobs = 64
 
-type Job = upload(Take, made_at: Duration) | read(Read, first_asked: NodeId?)
+type Job = upload(Take, made_at: Duration) | read(Read, first_asked: DiskId?)
 data OpenJob { job: Job, retry_at: Duration }
 
 // A queue numbers its jobs in the order that they join it.
@@ -94,7 +94,7 @@ pub fn Narrators.upload(edit self, take recording: Take, now: Duration) {
 }
 
 // A reader who is mistaken about the tail sends the first attempt to `first_asked`.
-pub fn Narrators.read(edit self, reader: NarratorId, id: TakeId, first_asked: NodeId? = none) {
+pub fn Narrators.read(edit self, reader: NarratorId, id: TakeId, first_asked: DiskId? = none) {
   @reads.add(:read(Read { reader, number: @reads_made, id }, first_asked))
   @reads_made += 1
 }

@@ -12,12 +12,13 @@ pub spec fn Node.follows(self, earlier: Node) -> Bool {
     and @shelf.follows(earlier.shelf)
 }
 
+// It's as a node is when it's added or wiped: it holds nothing, and has heard from nobody.
 pub spec fn Node.is_blank(self) -> Bool {
-  @is_unused() and @chain == Chain {} and not @has_checked_in
+  @holds_at_most_an_order() and @chain == Chain {} and not @has_checked_in
 }
 
-// It has no take, and knows of nothing but perhaps a chain.
-pub spec fn Node.is_unused(self) -> Bool {
+// That goes for a blank node, and for one of the first chain, which starts with its order.
+pub spec fn Node.holds_at_most_an_order(self) -> Bool {
   @complete_before == 0
     and @roll_call == 0
     and @shelf.audio.is_empty()
@@ -32,7 +33,7 @@ pub spec fn Node.has_learned(self, earlier: Node, message: ForNode?) -> Bool {
     and (@roll_call == earlier.roll_call
       or (message is some(:announcement(news)) and @roll_call == news.roll_call))
     and @knows_complete_before(earlier, message)
-    and (every source: NodeId { @knows_compared(earlier, message, source) })
+    and (every source: DiskId { @knows_compared(earlier, message, source) })
     and (every id, audio in @shelf.audio {
       earlier.shelf.audio.get(id) == audio or brings(message, Take { id, audio })
     })
@@ -60,7 +61,7 @@ spec fn Node.knows_complete_before(self, earlier: Node, message: ForNode?) -> Bo
       and @compared_with(page.source) == page.from + page.ids.size)
 }
 
-spec fn Node.knows_compared(self, earlier: Node, message: ForNode?, source: NodeId) -> Bool {
+spec fn Node.knows_compared(self, earlier: Node, message: ForNode?, source: DiskId) -> Bool {
   @compared_with(source) == earlier.compared_with(source)
     or (message is some(:listing(page))
       and page.source == source

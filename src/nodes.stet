@@ -1,6 +1,6 @@
 // The rules that each storage node follows. A node has no clock and no network of its own: it's
 // handed messages and ticks, and returns the letters to send.
-import ./chains { Chain, Epoch, NodeId }
+import ./chains { Chain, Epoch, DiskId }
 import ./mail { Announcement, ForNode, Heartbeat, Hop, Letter, Listing, Read, RollCall }
 import ./shelves { Shelf }
 import ./takes { Take, TakeId }
@@ -9,13 +9,13 @@ part catch_up, node_conduct
 
 pub type Node {
   // These are on disk, and are written before the letters that depend on them are sent.
-  pub readonly id: NodeId,
+  pub readonly id: DiskId,
   pub readonly shelf: Shelf = Shelf(),
   pub readonly chain: Chain = Chain {},
   // The shelf has every take that was acknowledged in an epoch before this one.
   pub readonly complete_before: Epoch = 0,
   // How many takes from the start of each other node's shelf are known to be on this one.
-  pub readonly compared: Map<NodeId, Size> = Map(),
+  pub readonly compared: Map<DiskId, Size> = Map(),
   pub readonly boot: Size = 0,
   pub readonly roll_call: RollCall = 0,
   uploads_heard: Size = 0,
@@ -23,11 +23,12 @@ pub type Node {
   // These are lost in a crash.
   pub readonly awaiting_receipt: List<Letter> = [],
   forwarded: Map<TakeId, Size> = Map(),  // each take's latest attempt in this epoch
-  // the coordinator has answered a heartbeat of this boot, or this is a founder's first
+  // The coordinator has answered a heartbeat that the node sent since it last started. A node of
+  // the first chain counts as checked in until it first restarts.
   pub readonly has_checked_in: Bool = false,
 }
 
-pub fn Node.new(id: NodeId) -> Node {
+pub fn Node.new(id: DiskId) -> Node {
   claim result.id == id and result.boot == 0 and result.is_blank()
 
   Node { id }
@@ -35,7 +36,7 @@ pub fn Node.new(id: NodeId) -> Node {
 
 // A node of the first chain. It's set up together with the coordinator, so it knows the order and
 // has no need to check in.
-pub fn Node.founder(id: NodeId, take first: Chain) -> Node {
+pub fn Node.founder(id: DiskId, take first: Chain) -> Node {
   Node { id, chain: first, has_checked_in: true }
 }
 

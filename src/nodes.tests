@@ -6,7 +6,7 @@ fn Node.adopt(edit self, chain: Chain) {
 }
 
 // One of the nodes of the chain 0, 1, 2 in epoch 1.
-fn member(id: NodeId) -> Node {
+fn member(id: DiskId) -> Node {
   var node = Node(id)
   node.adopt(chain_of(1, [0, 1, 2]))
   node

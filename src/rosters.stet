@@ -1,41 +1,42 @@
-// Which machine each node is. People go by a machine's label, and the protocol by a node's id.
-import ./chains { NodeId }
+// Which disk each node has. People know a node by its number, which a wipe leaves as it is, and the
+// protocol knows it by its disk's id, which a wipe changes.
+import ./chains { DiskId }
 
-// The machines are numbered from 0, in the order that they were added.
-pub type Label = Size
+// The nodes are numbered from 0, in the order that they were added, so n1 is 0.
+pub type NodeNumber = Size
 
 pub type Roster {
-  pub readonly labels: List<Label>,    // at the position of each node's id
-  pub readonly current: List<NodeId>,  // the node that each machine is now, by its label
+  pub readonly owners: List<NodeNumber>,     // the node that each disk is or was in, by its id
+  pub readonly current_disks: List<DiskId>,  // each node's latest disk, by its number
 }
-  claim every label in @labels { label < @current.size }
-  claim every label, node in @current { node < @labels.size and @labels[node] == label }
+  claim every owner in @owners { owner < @current_disks.size }
+  claim every number, disk in @current_disks { disk < @owners.size and @owners[disk] == number }
 
-// True unless the node's machine has since become another.
-pub fn Roster.is_current(self, node: NodeId) -> Bool {
-  @labels.get(node) is some(label) and @current[label] == node
+// True unless the disk's node has since been given another.
+pub fn Roster.is_current(self, disk: DiskId) -> Bool {
+  @owners.get(disk) is some(owner) and @current_disks[owner] == disk
 }
 
 pub fn Roster.new(founders: Size) -> Roster {
   Roster {
-    labels: List.filled_by(founders, node => Label(node)),
-    current: List.filled_by(founders, label => NodeId(label)),
+    owners: List.filled_by(founders, disk => NodeNumber(disk)),
+    current_disks: List.filled_by(founders, number => DiskId(number)),
   }
 }
 
-// Adds a machine with the next label, and returns its node.
-pub fn Roster.add(edit self) -> NodeId {
-  node = @labels.size
-  @labels.push(@current.size)
-  @current.push(node)
-  node
+// Adds a node with the next number, and returns its disk.
+pub fn Roster.add(edit self) -> DiskId {
+  disk = @owners.size
+  @owners.push(@current_disks.size)
+  @current_disks.push(disk)
+  disk
 }
 
-// Gives the node's machine a new node in its place.
-pub fn Roster.wipe(edit self, node: NodeId) {
-  require @is_current(node)
+// Gives that disk's node a new one in its place.
+pub fn Roster.wipe(edit self, disk: DiskId) {
+  require @is_current(disk)
 
-  label = @labels[node]
-  @current[label] = @labels.size
-  @labels.push(label)
+  owner = @owners[disk]
+  @current_disks[owner] = @owners.size
+  @owners.push(owner)
 }

@@ -1,5 +1,5 @@
 // Values that the tests of several modules share.
-import ./chains { Chain, Epoch, Member, NodeId }
+import ./chains { Chain, Epoch, Member, DiskId }
 import ./mail { Read }
 import ./takes { Take, TakeId }
 
@@ -9,6 +9,6 @@ pub fn sample(number: Size) -> Take {
 
 pub fn read_of(number: Size) -> Read { Read { reader: 1, number: 0, id: sample(number).id } }
 
-pub fn chain_of(epoch: Epoch, order: [NodeId]) -> Chain {
+pub fn chain_of(epoch: Epoch, order: [DiskId]) -> Chain {
   Chain { epoch, members: order.map(node => Member { node }) }
 }

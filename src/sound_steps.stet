@@ -17,7 +17,7 @@ pub proof fn copy_has(world: World, member: Member, id: TakeId) {
   claim member.node < world.nodes.size and world.nodes[member.node].shelf.has(id)
 }
 
-pub proof fn returned_node_has(world: World, node: NodeId, id: TakeId, epoch: Epoch) {
+pub proof fn returned_node_has(world: World, node: DiskId, id: TakeId, epoch: Epoch) {
   require world.is_sound(), node < world.nodes.size, world.nodes[node].serves_reads()
   require world.coordinator.has_saved(id, epoch)
   require epoch <= world.record.started_in(node, world.nodes[node].boot)
@@ -62,7 +62,7 @@ proof fn comparison_advances(
   earlier: Node,
   node: Node,
   message: ForNode?,
-  source: NodeId,
+  source: DiskId,
 ) {
   require world.has_compared(earlier, source),
     node.follows(earlier),
@@ -82,7 +82,7 @@ proof fn node_learns_truth(world: World, earlier: Node, node: Node, message: For
   claim world.is_right(node)
 
   unfold world.is_right(earlier)
-  prove every source: NodeId { world.has_compared(node, source) } by {
+  prove every source: DiskId { world.has_compared(node, source) } by {
     comparison_advances(world, earlier, node, message, source)
   }
 }
@@ -92,7 +92,7 @@ pub proof fn starts_sound(world: World) {
   require world.coordinator.first_saves.is_empty(), world.knows_only_the_past()
   require every at, node in world.nodes {
     node.id == at
-      and node.is_unused()
+      and node.holds_at_most_an_order()
       and node.chain == world.coordinator.chain
       and node.chain.has(at)
   }
@@ -145,7 +145,7 @@ pub proof fn stays_sound(earlier: World, later: World) {
 pub spec fn World.is_after_node_step(
   self,
   earlier: World,
-  at: NodeId,
+  at: DiskId,
   message: ForNode?,
   letters: [Letter],
 ) -> Bool {
@@ -163,7 +163,7 @@ pub spec fn World.is_after_node_step(
 pub proof fn node_step_is_sound(
   earlier: World,
   later: World,
-  at: NodeId,
+  at: DiskId,
   message: ForNode?,
   letters: [Letter],
 ) {
@@ -185,7 +185,7 @@ pub proof fn node_step_is_sound(
   }
 }
 
-pub proof fn tick_sends_truth(world: World, at: NodeId, letter: Letter) {
+pub proof fn tick_sends_truth(world: World, at: DiskId, letter: Letter) {
   require world.is_sound(), at < world.nodes.size
   require world.nodes[at].awaiting_receipt.has(letter) or world.nodes[at].may_send(none, letter)
   claim world.is_true(letter)

@@ -1,7 +1,7 @@
 // A story is a run that someone has written out, with one step on each line.
 import random
 import time
-import ./chains { NodeId }
+import ./chains { DiskId }
 import ./names { node_name, parse_narrator, parse_node, parse_take }
 import ./setups { Setup }
 import ./statuses { Event, status_after }
@@ -45,7 +45,7 @@ fn perform(edit studio: Studio, words: [Str]) {
   }
 }
 
-fn inflict(edit studio: Studio, event: Event, node: NodeId) {
+fn inflict(edit studio: Studio, event: Event, node: DiskId) {
   status = studio.statuses[node]
   if status_after(event, status) is none {
     fail BadStep {
@@ -56,7 +56,7 @@ fn inflict(edit studio: Studio, event: Event, node: NodeId) {
   studio.inflict(event, node)
 }
 
-fn retire(edit studio: Studio, node: NodeId) {
+fn retire(edit studio: Studio, node: DiskId) {
   if not studio.is_staying(node) {
     status = studio.statuses[node]
     state = if status.has_disk { "already waiting to retire" } else { status.text }
@@ -66,8 +66,8 @@ fn retire(edit studio: Studio, node: NodeId) {
   studio.ask_to_retire(node)
 }
 
-fn node_named(studio: Studio, name: Str) -> NodeId {
-  count = studio.roster.current.size
+fn node_named(studio: Studio, name: Str) -> DiskId {
+  count = studio.roster.current_disks.size
   parse_node(studio.roster, name) else fail expected("a node from n1 to n{count}")
 }
 

@@ -692,7 +692,7 @@ fn draw_steps(edit rng: random.Rng, nodes: Size) -> Text {
 }
 
 // The answers, the retirements, who counts as a copy, who is up to date, and what each disk holds.
-fn outcome(studio: Studio) -> (Int, List<NodeId>, List<NodeId>, List<Int>) {
+fn outcome(studio: Studio) -> (Int, List<DiskId>, List<DiskId>, List<Int>) {
   copies = studio.cluster.coordinator.chain.members.filter(member => member.is_copy)
   disks = studio.cluster.nodes.map(node => Int(node.shelf.ids.size))
   (reports.answers(studio).size, copies.map(member => member.node), studio.survivors(), disks)
@@ -706,7 +706,7 @@ test "a story ends within a minute of its last event, and a longer wait would ch
   nodes = rng.between(1, 4)
   var studio = Studio(Setup { nodes, copies: rng.between(1, nodes) }, random.new(seed))
   for _ in 0..12 {
-    for step in draw_steps(edit rng, studio.roster.current.size).lines() {
+    for step in draw_steps(edit rng, studio.roster.current_disks.size).lines() {
       perform(edit studio, step.words().list()) catch _ {}  // A bad step does nothing.
     }
 

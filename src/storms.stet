@@ -2,7 +2,7 @@
 // nodes come back, and every take is read once more.
 import cli
 import random { Rng }
-import ./chains { NodeId }
+import ./chains { DiskId }
 import ./networks { Conditions, Delay, Percent }
 import ./setups { Count, Setup }
 import ./statuses { Event }
@@ -42,7 +42,7 @@ pub fn run(settings: Settings) -> Studio {
 }
 
 fn storm(settings: Settings) -> Studio {
-  var rng = random.stream(settings.seed, 0), victims = Map<Size, NodeId>()
+  var rng = random.stream(settings.seed, 0), victims = Map<Size, DiskId>()
   var studio = Studio(settings.setup, random.stream(settings.seed, 1))
   studio.network.conditions = Conditions {
     loss: settings.loss,
@@ -122,7 +122,7 @@ fn Settings.take_id(self, number: Size) -> TakeId {
 }
 
 // Returns the node that it struck, or none if no node was running.
-fn strike(edit studio: Studio, edit rng: Rng) -> NodeId? {
+fn strike(edit studio: Studio, edit rng: Rng) -> DiskId? {
   // A tail that's removed without knowing it is the hardest case for rule 3, and would be rare if
   // it were left to chance.
   tail = studio.cluster.coordinator.chain.members.last()?.node
@@ -145,7 +145,7 @@ fn strike(edit studio: Studio, edit rng: Rng) -> NodeId? {
 
 // The spec promises nothing once the last up-to-date node is gone, so a storm spares its disk. A
 // node that's waiting to retire won't do, as the victim may already have shown that it's running.
-fn has_another_copy(studio: Studio, node: NodeId) -> Bool {
+fn has_another_copy(studio: Studio, node: DiskId) -> Bool {
   studio.cluster.coordinator.chain.members.any(member => {
     member.is_copy and member.node != node and studio.is_staying(member.node)
   })
@@ -158,7 +158,7 @@ fn replace_a_node(edit studio: Studio, edit rng: Rng) {
 }
 
 // Returns the node that now runs in that one's place.
-fn repair(edit studio: Studio, node: NodeId) -> NodeId {
+fn repair(edit studio: Studio, node: DiskId) -> DiskId {
   match studio.statuses[node] {
     :crashed => studio.inflict(:restart, node)
     :cut_off => studio.inflict(:reconnect, node)

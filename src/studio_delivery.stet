@@ -37,14 +37,14 @@ fn Studio.deliver(edit self, ticket: Ticket) {
 
 // Call this after each step of the cluster, to act on any new order, retirement or letter. `actor`
 // is the node that took the step, if a node did.
-fn Studio.follow_up(edit self, actor: NodeId?) {
+fn Studio.follow_up(edit self, actor: DiskId?) {
   if @cluster.coordinator.chain.epoch != @noted_epoch { @note_order() }
   if @cluster.coordinator.retired.size != @switched_off { @switch_off_retired() }
   @send_letters(actor)
 }
 
 // Gives the network the letters that the last step posted.
-fn Studio.send_letters(edit self, actor: NodeId?) {
+fn Studio.send_letters(edit self, actor: DiskId?) {
   is_cut_off = actor is some(node) and @statuses[node] is :cut_off
   for ticket in @next_unsent..@cluster.next_ticket {
     @audit.see(@cluster.nodes, actor, @cluster.in_flight[ticket])

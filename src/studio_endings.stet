@@ -15,7 +15,7 @@ pub fn Studio.is_settled(self) -> Bool {
 fn Studio.is_quiet(self) -> Bool {
   @is_settled()
     and not @cluster.coordinator.is_about_to_remove()
-    and not @roster.current.any(node => {
+    and not @roster.current_disks.any(node => {
       @statuses[node].is_up and @cluster.nodes[node].awaits_reply()
     })
 }
@@ -28,7 +28,7 @@ fn Studio.progress(self) -> Progress {
     unanswered: @narrators.unanswered(),
     retiring: @cluster.coordinator.retiring.size,
     epoch: @cluster.coordinator.chain.epoch,
-    caught_up: @roster.current.sum(node => @cluster.nodes[node].catch_up_progress()),
+    caught_up: @roster.current_disks.sum(node => @cluster.nodes[node].catch_up_progress()),
   }
 }
 

@@ -1,13 +1,13 @@
 // What can happen to a studio's nodes: faults, wipes, new nodes and retirements.
 part of studios
 
-pub fn Studio.inflict(edit self, event: Event, node: NodeId) {
+pub fn Studio.inflict(edit self, event: Event, node: DiskId) {
   require node < @statuses.size
   claim if event is :wipe { @keeps_disks_and_names(old self) }
   claim if event is :wipe and (old @statuses)[node] is not :retired {
     blank = old @cluster.nodes.size
     @roster.is_current(blank)
-      and @roster.labels[blank] == @roster.labels[node]
+      and @roster.owners[blank] == @roster.owners[node]
       and @cluster.nodes[blank].is_blank()
   }
 
@@ -37,15 +37,15 @@ spec fn Studio.keeps_disks_and_names(self, earlier: Studio) -> Bool {
     and (every at, node in earlier.cluster.nodes {
       identical(@cluster.nodes[at].shelf, node.shelf)
     })
-    and earlier.roster.labels.is_prefix_of(@roster.labels)
-    and @roster.current.size == earlier.roster.current.size
+    and earlier.roster.owners.is_prefix_of(@roster.owners)
+    and @roster.current_disks.size == earlier.roster.current_disks.size
 }
 
 // The old disk is destroyed, and the node carries on with a blank one, which has that status.
-fn Studio.wipe(edit self, node: NodeId, status: Status) {
-  @lose_disk(node)
-  @roster.wipe(node)
-  @cluster.wipe(node)
+fn Studio.wipe(edit self, disk: DiskId, status: Status) {
+  @lose_disk(disk)
+  @roster.wipe(disk)
+  @cluster.wipe(disk)
   @track_blank_disk(status)
   @follow_up(none)
 }
@@ -64,18 +64,18 @@ fn Studio.track_blank_disk(edit self, status: Status) {
 }
 
 // Every loss is counted here, whether the node is destroyed or wiped.
-fn Studio.lose_disk(edit self, node: NodeId) {
+fn Studio.lose_disk(edit self, disk: DiskId) {
   @audit_survivors()  // One more loss could excuse what's already wrong.
-  @statuses[node] = :destroyed
+  @statuses[disk] = :destroyed
   @tally.lost_disks += 1
 }
 
 // True if the node is neither destroyed nor asked to retire.
-pub fn Studio.is_staying(self, node: NodeId) -> Bool {
+pub fn Studio.is_staying(self, node: DiskId) -> Bool {
   @statuses[node] is not :destroyed and not @cluster.coordinator.asked.has(node)
 }
 
-pub fn Studio.ask_to_retire(edit self, node: NodeId) {
+pub fn Studio.ask_to_retire(edit self, node: DiskId) {
   require node < @statuses.size and @is_staying(node)
 
   @timeline.push(timelines.request_to_retire(@now, @roster, node))
@@ -94,12 +94,12 @@ fn Studio.switch_off_retired(edit self) {
 }
 
 // The nodes that still have their disks, even if they've crashed or are cut off, in order of name.
-pub fn Studio.remaining(self) -> List<NodeId> {
-  @roster.current.filter(node => @statuses[node].has_disk)
+pub fn Studio.remaining(self) -> List<DiskId> {
+  @roster.current_disks.filter(node => @statuses[node].has_disk)
 }
 
 // Those of them that are up to date.
-pub fn Studio.survivors(self) -> List<NodeId> {
+pub fn Studio.survivors(self) -> List<DiskId> {
   @remaining().filter(node => @cluster.is_up_to_date(node))
 }
 

@@ -1,7 +1,7 @@
 // A simulated studio: a cluster, its narrators and a network, run on one simulated clock.
 import random { Rng }
 import ./audits { Audit }
-import ./chains { Epoch, NodeId }
+import ./chains { Epoch, DiskId }
 import ./clusters { Cluster, Ticket }
 import ./mail { Answer, Letter }
 import ./narration { Narrators }
@@ -21,7 +21,7 @@ pub type Studio {
   pub readonly now: Duration = 0s,
   pub readonly cluster: Cluster,
   pub readonly roster: Roster,
-  pub readonly statuses: List<Status>,
+  pub readonly statuses: List<Status>,  // by disk
   pub readonly narrators: Narrators,
   pub readonly audit: Audit,
   pub readonly timeline: List<Entry> = [],
@@ -40,10 +40,10 @@ pub type Studio {
   claim every recording: Take {
     if @cluster.record.uploaded.has(recording) { recording.is_made_up() }
   }
-  // The coordinator knows of every disk that was pulled.
-  claim @roster.labels.size == @cluster.nodes.size
-  claim every node in 0..@roster.labels.size {
-    @roster.is_current(node) or @cluster.coordinator.wiped.has(node)
+  // The coordinator knows of every disk that was wiped.
+  claim @roster.owners.size == @cluster.nodes.size
+  claim every disk in 0..@roster.owners.size {
+    @roster.is_current(disk) or @cluster.coordinator.wiped.has(disk)
   }
 
 pub data Tally {
@@ -78,7 +78,7 @@ pub fn Studio.upload(edit self, id: TakeId) {
   @submit_requests()
 }
 
-pub fn Studio.read(edit self, reader: NarratorId, id: TakeId, first_asked: NodeId? = none) {
+pub fn Studio.read(edit self, reader: NarratorId, id: TakeId, first_asked: DiskId? = none) {
   @timeline.push(timelines.read(@now, @roster, reader, id, first_asked))
   @narrators.read(reader, id, first_asked)
   @submit_requests()
@@ -110,7 +110,7 @@ pub fn Studio.wait(edit self, length: Duration) {
 }
 
 fn Studio.tick(edit self) {
-  for node in copy @roster.current {
+  for node in copy @roster.current_disks {
     if @statuses[node].is_up {
       @cluster.tick_node(node)
       @follow_up(node)

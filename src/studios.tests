@@ -1,6 +1,6 @@
 import random
 import ./names { order_text }
-import ./rosters { Label }
+import ./rosters { NodeNumber }
 
 const first = TakeId { narrator: 0, chapter: 1, number: 1 }
 const second = TakeId { narrator: 0, chapter: 1, number: 2 }
@@ -129,14 +129,14 @@ test "a removed tail gives out what it has, and can't deny what a later chain sa
 
 // Who is up to date, in NOTES.md's words, if all is quiet between one step and the next.
 data Model {
-  up_to_date: Set<Label>,
+  up_to_date: Set<NodeNumber>,
   acknowledged: Set<TakeId>,
   waiting_uploads: List<TakeId> = [],
   waiting_reads: Size = 0,
 }
 
 // Returns the nodes that count as copies.
-fn Model.settle(edit self, running: Set<Label>) -> Set<Label> {
+fn Model.settle(edit self, running: Set<NodeNumber>) -> Set<NodeNumber> {
   if not @up_to_date.has_any(running) { return Set() }
   @up_to_date.add_all(running)
   for id in @waiting_uploads {
@@ -149,8 +149,8 @@ fn Model.settle(edit self, running: Set<Label>) -> Set<Label> {
   running
 }
 
-fn Studio.labels_of(self, nodes: [NodeId]) -> Set<Label> {
-  Set.of(nodes.map(node => @roster.labels[node]))
+fn Studio.owners_of(self, nodes: [DiskId]) -> Set<NodeNumber> {
+  Set.of(nodes.map(node => @roster.owners[node]))
 }
 
 test "a node has to catch up just if it was wiped or missed a first acknowledgment" (seed: Int) {
@@ -158,8 +158,8 @@ test "a node has to catch up just if it was wiped or missed a first acknowledgme
   var model = Model { up_to_date: Set.of([0, 1, 2]), acknowledged: Set.of([first]) }
   for _ in 0..40 {
     id = TakeId { ..first, number: rng.between(1, 4) }
-    label = rng.below(studio.roster.current.size)
-    node = studio.roster.current[label]
+    owner = rng.below(studio.roster.current_disks.size)
+    node = studio.roster.current_disks[owner]
     events = Event.all.filter(event => status_after(event, studio.statuses[node]) is not none)
     match rng.below(20) {
       0 => studio.add_node()
@@ -174,18 +174,18 @@ test "a node has to catch up just if it was wiped or missed a first acknowledgme
       else => if rng.choice(events) is some(event)
           and (event is not :destroy | :wipe or rng.chance(0.1)) {
         studio.inflict(event, node)
-        if event is :wipe { model.up_to_date.retain(other => other != label) }
+        if event is :wipe { model.up_to_date.retain(other => other != owner) }
       }
     }
 
     studio.wait(2s)
     running = studio.cluster.nodes.map(each => each.id).filter(n => studio.statuses[n] is :running)
     copies = studio.cluster.coordinator.chain.members.filter(member => member.is_copy)
-    expect studio.labels_of(copies.map(member => member.node))
-      == model.settle(studio.labels_of(running))
+    expect studio.owners_of(copies.map(member => member.node))
+      == model.settle(studio.owners_of(running))
     expect studio.narrators.unanswered() == model.waiting_uploads.size + model.waiting_reads
-    expect studio.labels_of(studio.survivors())
-      == model.up_to_date.intersection(studio.labels_of(studio.remaining()))
+    expect studio.owners_of(studio.survivors())
+      == model.up_to_date.intersection(studio.owners_of(studio.remaining()))
   }
 
   expect studio.audit.violations.is_empty()
@@ -254,7 +254,8 @@ test "an upload gets through once, whenever and wherever a wipe interrupts it" (
   studio.inflict(:wipe, each(0..3))
   studio.finish()
   expect studio.tally.saved == 2 and studio.audit.violations.is_empty()
-  expect studio.roster.current.map(node => studio.cluster.nodes[node].shelf.ids.size) == [2, 2, 2]
+  expect studio.roster.current_disks.map(node => studio.cluster.nodes[node].shelf.ids.size)
+    == [2, 2, 2]
 }
 
 // The letters to and from a node's old disks are still arriving as it's wiped again.
@@ -264,7 +265,7 @@ test "however late the letters, wipes that spare one copy lose no take" (seed: I
   studio.network.conditions = networks.Conditions { loss: 10, repeat: 30, late: 20 }
   for number in 0..30 {
     studio.upload(TakeId { ..first, number })
-    node = studio.roster.current[rng.below(3)]
+    node = studio.roster.current_disks[rng.below(3)]
     studio.read(1, studio.last_acknowledged else first, first_asked: node)
     if studio.cluster.coordinator.chain.without(node).any(member => member.is_copy) {
       disks = studio.cluster.nodes.map(each => each.shelf.ids)
@@ -274,13 +275,13 @@ test "however late the letters, wipes that spare one copy lose no take" (seed: I
 
     studio.wait(rng.below(4) * rng.below(4) * 60ms)
     members = studio.cluster.coordinator.chain.members
-    expect members.all(member => studio.roster.current.has(member.node))
+    expect members.all(member => studio.roster.current_disks.has(member.node))
   }
 
   studio.network.conditions = networks.Conditions {}
   studio.finish()
   expect studio.is_settled() and studio.audit.violations.is_empty()
-  expect studio.roster.current.map(node => studio.cluster.nodes[node].shelf.ids.size)
+  expect studio.roster.current_disks.map(node => studio.cluster.nodes[node].shelf.ids.size)
     == [30, 30, 30]
 }
 

@@ -1,19 +1,19 @@
 // Why one up-to-date node is enough. Each function here takes any Cluster, whatever has happened to
 // it, and plays out a calm spell in which only one node and the coordinator hear each other. The
 // command doesn't call them: they're here for their claims.
-import ./chains { NodeId }
+import ./chains { DiskId }
 import ./clusters { Cluster, Request }
 import ./coordination { max_silent_ticks }
 import ./mail { Letter, Read }
 import ./worlds
 
 // The node is up to date, and hasn't been wiped or retired, though it may be waiting to retire.
-pub spec fn is_survivor(cluster: Cluster, node: NodeId) -> Bool {
+pub spec fn is_survivor(cluster: Cluster, node: DiskId) -> Bool {
   cluster.world().is_up_to_date(node) and not cluster.coordinator.has_dismissed(node)
 }
 
 // However few of the others are left, one up-to-date node gives out any acknowledged take.
-pub fn read_from_survivor(edit cluster: Cluster, node: NodeId, wanted: Read) {
+pub fn read_from_survivor(edit cluster: Cluster, node: DiskId, wanted: Read) {
   proved require is_survivor(cluster, node), cluster.record.acknowledged.has(wanted.id)
   claim (old cluster).world().audio_on(node, wanted.id) is some(audio)
     and cluster.is_carrying(:answer(:found(wanted, audio)))
@@ -29,7 +29,7 @@ pub fn read_from_survivor(edit cluster: Cluster, node: NodeId, wanted: Read) {
 }
 
 // If the node was removed, the first heartbeat only lets it back in.
-pub fn count_as_copy(edit cluster: Cluster, node: NodeId) {
+pub fn count_as_copy(edit cluster: Cluster, node: DiskId) {
   proved require is_survivor(cluster, node)
   claim cluster.coordinator.chain.counts_as_copy(node)
 
@@ -38,21 +38,21 @@ pub fn count_as_copy(edit cluster: Cluster, node: NodeId) {
 }
 
 // The node is still a survivor, and its disk has lost nothing.
-spec fn carries_on(cluster: Cluster, earlier: Cluster, node: NodeId) -> Bool {
+spec fn carries_on(cluster: Cluster, earlier: Cluster, node: DiskId) -> Bool {
   is_survivor(cluster, node)
     and node < cluster.nodes.size
     and node < earlier.nodes.size
     and cluster.nodes[node].shelf.follows(earlier.nodes[node].shelf)
 }
 
-fn outlast_the_others(edit cluster: Cluster, node: NodeId) {
+fn outlast_the_others(edit cluster: Cluster, node: DiskId) {
   proved require is_survivor(cluster, node)
   claim carries_on(cluster, old cluster, node)
-  claim every other: NodeId { other == node or not cluster.coordinator.chain.has(other) }
+  claim every other: DiskId { other == node or not cluster.coordinator.chain.has(other) }
 
   for ticks in 0..max_silent_ticks + 1 {
     invariant carries_on(cluster, old cluster, node)
-    invariant every other: NodeId {
+    invariant every other: DiskId {
       if other != node and cluster.coordinator.chain.has(other) {
         ticks <= cluster.coordinator.silence(other) and ticks <= max_silent_ticks
       }
@@ -64,7 +64,7 @@ fn outlast_the_others(edit cluster: Cluster, node: NodeId) {
 }
 
 // The node's heartbeat reaches the coordinator, and the answer gets back.
-fn exchange_heartbeat(edit cluster: Cluster, node: NodeId) {
+fn exchange_heartbeat(edit cluster: Cluster, node: DiskId) {
   proved require is_survivor(cluster, node)
   claim carries_on(cluster, old cluster, node) and is_only_one_heard(cluster, old cluster, node)
   claim cluster.nodes[node].chain == cluster.coordinator.chain
@@ -77,8 +77,8 @@ fn exchange_heartbeat(edit cluster: Cluster, node: NodeId) {
   hear_order(edit cluster, node)
 }
 
-spec fn is_only_one_heard(cluster: Cluster, earlier: Cluster, node: NodeId) -> Bool {
-  cluster.coordinator.chain.has(node) and every other: NodeId {
+spec fn is_only_one_heard(cluster: Cluster, earlier: Cluster, node: DiskId) -> Bool {
+  cluster.coordinator.chain.has(node) and every other: DiskId {
     if other != node and cluster.coordinator.chain.has(other) {
       earlier.coordinator.chain.has(other)
         and cluster.coordinator.silence(other) == earlier.coordinator.silence(other)
@@ -86,13 +86,13 @@ spec fn is_only_one_heard(cluster: Cluster, earlier: Cluster, node: NodeId) -> B
   }
 }
 
-spec fn is_answered(cluster: Cluster, node: NodeId) -> Bool {
+spec fn is_answered(cluster: Cluster, node: DiskId) -> Bool {
   node < cluster.nodes.size and any _, letter in cluster.in_flight {
     letter.announces(cluster.coordinator.chain, node, cluster.nodes[node].boot)
   }
 }
 
-fn send_heartbeat(edit cluster: Cluster, node: NodeId) {
+fn send_heartbeat(edit cluster: Cluster, node: DiskId) {
   proved require is_survivor(cluster, node)
   claim carries_on(cluster, old cluster, node) and is_only_one_heard(cluster, old cluster, node)
   claim is_answered(cluster, node)
@@ -106,7 +106,7 @@ fn send_heartbeat(edit cluster: Cluster, node: NodeId) {
   cluster.deliver(ticket_of(cluster, letter => letter == heartbeat) else return)
 }
 
-fn hear_order(edit cluster: Cluster, node: NodeId) {
+fn hear_order(edit cluster: Cluster, node: DiskId) {
   proved require is_survivor(cluster, node), is_answered(cluster, node)
   claim carries_on(cluster, old cluster, node)
     and identical(cluster.coordinator, (old cluster).coordinator)

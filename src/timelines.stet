@@ -1,5 +1,5 @@
 // What happened in a run, in the words that are printed.
-import ./chains { Chain, NodeId }
+import ./chains { Chain, DiskId }
 import ./mail { Answer }
 import ./names { narrator_name, node_name, order_text, take_name }
 import ./rosters { Roster }
@@ -22,7 +22,7 @@ pub fn read(
   roster: Roster,
   reader: NarratorId,
   id: TakeId,
-  first_asked: NodeId?,
+  first_asked: DiskId?,
 ) -> Entry {
   asks = if first_asked is some(node) { "asks {node_name(roster, node)}" } else { "asks" }
   Entry { at, text: "{narrator_name(reader)} {asks} for {take_name(id)}" }
@@ -49,19 +49,19 @@ table event_text(event: Event) -> Str {
   :wipe      => "gets a blank disk"
 }
 
-pub fn node_event(at: Duration, roster: Roster, node: NodeId, event: Event) -> Entry {
+pub fn node_event(at: Duration, roster: Roster, node: DiskId, event: Event) -> Entry {
   Entry { at, text: "{node_name(roster, node)} {event_text(event)}" }
 }
 
-pub fn new_node(at: Duration, roster: Roster, node: NodeId) -> Entry {
+pub fn new_node(at: Duration, roster: Roster, node: DiskId) -> Entry {
   Entry { at, text: "{node_name(roster, node)} starts with a blank disk" }
 }
 
-pub fn request_to_retire(at: Duration, roster: Roster, node: NodeId) -> Entry {
+pub fn request_to_retire(at: Duration, roster: Roster, node: DiskId) -> Entry {
   Entry { at, text: "{node_name(roster, node)} is asked to retire" }
 }
 
 // A retirement counts as an answer, to whoever asked for it.
-pub fn retirement(at: Duration, roster: Roster, node: NodeId) -> Entry {
+pub fn retirement(at: Duration, roster: Roster, node: DiskId) -> Entry {
   Entry { at, text: "{node_name(roster, node)} is retired", is_answer: true }
 }

@@ -4,7 +4,7 @@ part of worlds
 // It has caught up, and since then no take was first acknowledged by a chain that it isn't in. The
 // coordinator may have removed it, and it may have crashed or retired. If it was cut off, it may
 // have caught up on chains that it never heard of.
-pub spec fn World.is_up_to_date(self, node: NodeId) -> Bool {
+pub spec fn World.is_up_to_date(self, node: DiskId) -> Bool {
   opaque
   node < @nodes.size and every _, epoch in @coordinator.first_saves {
     epoch < @nodes[node].complete_before
@@ -13,14 +13,14 @@ pub spec fn World.is_up_to_date(self, node: NodeId) -> Bool {
   }
 }
 
-pub spec fn World.had_member(self, epoch: Epoch, node: NodeId) -> Bool {
+pub spec fn World.had_member(self, epoch: Epoch, node: DiskId) -> Bool {
   any member in @members(epoch) { member.node == node }
 }
 
 // Nothing puts a node out of date but a take's first acknowledgment, by a chain that it isn't in.
 pub spec fn World.keeps_up_to_date(self, earlier: World) -> Bool {
   opaque
-  every node: NodeId {
+  every node: DiskId {
     if earlier.is_up_to_date(node) and not @is_up_to_date(node) {
       any id, epoch in @coordinator.first_saves {
         not earlier.coordinator.first_saves.has(id) and not @had_member(epoch, node)
@@ -36,14 +36,14 @@ pub spec fn World.has_keepers(self) -> Bool {
 }
 
 // However it was removed and let back in, it's asked to catch up on no epoch that's new to it.
-proof fn is_asked_for_nothing_new(world: World, node: NodeId, epoch: Epoch, member: Member) {
+proof fn is_asked_for_nothing_new(world: World, node: DiskId, epoch: Epoch, member: Member) {
   require world.is_sound(), world.is_up_to_date(node), world.members(epoch).has(member)
   claim member.present_from <= world.nodes[node].complete_before
     or (world.nodes[node].is_caught_up()
       and member.present_from <= world.nodes[node].chain.epoch + 1)
 }
 
-pub proof fn up_to_date_node_has(world: World, node: NodeId, id: TakeId) {
+pub proof fn up_to_date_node_has(world: World, node: DiskId, id: TakeId) {
   require world.is_sound(), world.is_up_to_date(node), world.coordinator.first_saves.has(id)
   claim world.audio_on(node, id) is not none
 
@@ -66,7 +66,7 @@ pub proof fn copy_is_up_to_date(world: World, member: Member) {
 proof fn node_step_keeps_up_to_date(
   earlier: World,
   later: World,
-  at: NodeId,
+  at: DiskId,
   message: ForNode?,
   letters: [Letter],
 ) {

@@ -2,7 +2,7 @@
 //
 // A world is *sound* if all that its nodes believe, and all that its letters say, is true. Each of
 // those facts stays true once it's true, which is why a letter may arrive at any time, or twice.
-import ./chains { Chain, Epoch, Member, NodeId }
+import ./chains { Chain, Epoch, Member, DiskId }
 import ./coordination { Coordinator }
 import ./mail { Answer, ForCoordinator, ForNode, Letter, Listing, Read }
 import ./nodes { Node }
@@ -16,15 +16,16 @@ pub spec data Record {
   acknowledged: SpecMap<TakeId, Epoch> = SpecMap<TakeId, Epoch>(),
   // The reads that were sent before their take was acknowledged.
   early_reads: SpecSet<Read> = SpecSet<Read>(),
-  // The coordinator's epoch at each boot of each node, apart from a founder's first.
-  starts: SpecMap<(NodeId, Size), Epoch> = SpecMap<(NodeId, Size), Epoch>(),
+  // The coordinator's epoch at each boot of each node. The first chain's nodes have no entry for
+  // the boot that they begin the run with.
+  starts: SpecMap<(DiskId, Size), Epoch> = SpecMap<(DiskId, Size), Epoch>(),
 }
 
-pub spec fn Record.started_in(self, node: NodeId, boot: Size) -> Epoch {
+pub spec fn Record.started_in(self, node: DiskId, boot: Size) -> Epoch {
   @starts.get((node, boot)) else 0
 }
 
-pub spec fn Record.after_starting(self, node: NodeId, boot: Size, epoch: Epoch) -> Record {
+pub spec fn Record.after_starting(self, node: DiskId, boot: Size, epoch: Epoch) -> Record {
   Record { ..self, starts: @starts.with_entry((node, boot), epoch) }
 }
 
@@ -60,12 +61,12 @@ pub spec fn World.members(self, epoch: Epoch) -> [Member] {
   if epoch < @coordinator.history.size { @coordinator.history[epoch].members } else { [] }
 }
 
-spec fn World.has_stored(self, node: NodeId, epoch: Epoch, id: TakeId) -> Bool {
+spec fn World.has_stored(self, node: DiskId, epoch: Epoch, id: TakeId) -> Bool {
   node < @nodes.size and epoch <= @nodes[node].chain.epoch and @nodes[node].shelf.has(id)
 }
 
 // What's on that node's disk under that name.
-pub spec fn World.audio_on(self, node: NodeId, id: TakeId) -> List<u8>? {
+pub spec fn World.audio_on(self, node: DiskId, id: TakeId) -> List<u8>? {
   if node < @nodes.size { @nodes[node].shelf.audio.get(id) } else { none }
 }
 
@@ -119,16 +120,16 @@ pub spec fn World.is_true_for_node(self, message: ForNode) -> Bool {
   }
 }
 
-spec fn World.has_booted(self, node: NodeId, boot: Size) -> Bool {
+spec fn World.has_booted(self, node: DiskId, boot: Size) -> Bool {
   node < @nodes.size and boot <= @nodes[node].boot
 }
 
 // This chain wasn't yet replaced when that boot of the node began.
-spec fn World.is_news(self, chain: Chain, node: NodeId, boot: Size) -> Bool {
+spec fn World.is_news(self, chain: Chain, node: DiskId, boot: Size) -> Bool {
   @has_booted(node, boot) and @record.started_in(node, boot) <= chain.epoch
 }
 
-pub spec fn World.is_meant_for(self, node: NodeId, message: ForNode) -> Bool {
+pub spec fn World.is_meant_for(self, node: DiskId, message: ForNode) -> Bool {
   if message is :announcement(news) {
     news.chain.has(node) and (if news.boot is some(boot) { @is_news(news.chain, node, boot) })
   }
@@ -157,7 +158,7 @@ pub spec fn World.is_true(self, letter: Letter) -> Bool {
   }
 }
 
-spec fn World.has_compared(self, node: Node, source: NodeId) -> Bool {
+spec fn World.has_compared(self, node: Node, source: DiskId) -> Bool {
   opaque
   count = node.compared_with(source)
   count == 0
@@ -174,7 +175,7 @@ pub spec fn World.is_right(self, node: Node) -> Bool {
     and (if node.has_checked_in { @is_news(node.chain, node.id, node.boot) })
     and node.roll_call <= @coordinator.asked.size
     and @is_complete(node, node.complete_before)
-    and (every source: NodeId { @has_compared(node, source) })
+    and (every source: DiskId { @has_compared(node, source) })
     and (every id, audio in node.shelf.audio { @record.uploaded.has(Take { id, audio }) })
     and (every letter in node.awaiting_receipt { @is_true(letter) })
 }
@@ -183,13 +184,13 @@ pub spec fn World.has_caught_up(self, member: Member) -> Bool {
   member.node < @nodes.size and member.present_from <= @nodes[member.node].complete_before
 }
 
-pub spec fn World.roll_call_heard_by(self, node: NodeId) -> Int {
+pub spec fn World.roll_call_heard_by(self, node: DiskId) -> Int {
   if node < @nodes.size { @nodes[node].roll_call } else { 0 }
 }
 
 // The coordinator has heard of no node, boot or answer to a roll call that's yet to come.
 pub spec fn World.knows_only_the_past(self) -> Bool {
-  every node: NodeId {
+  every node: DiskId {
     (if @coordinator.chain.has(node) { node < @nodes.size })
       and (if @coordinator.boot_of(node) is some(boot) { @has_booted(node, boot) })
       and @coordinator.roll_call_of(node) <= @roll_call_heard_by(node)
@@ -217,7 +218,7 @@ pub spec fn World.follows(self, earlier: World) -> Bool {
     and @record.uploaded.has_all(earlier.record.uploaded)
     and @record.early_reads.has_all(earlier.record.early_reads)
     and (every id, _ in earlier.record.acknowledged { @record.acknowledged.has(id) })
-    and (every node: NodeId, boot: Size {
+    and (every node: DiskId, boot: Size {
       if earlier.has_booted(node, boot) {
         @record.started_in(node, boot) == earlier.record.started_in(node, boot)
       }
