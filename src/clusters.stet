@@ -121,8 +121,8 @@ pub fn Cluster.is_up_to_date(self, id: DiskId) -> Bool {
   claim result == @world().is_up_to_date(id)
 
   node = @nodes[id]
-  @coordinator.unused_from <= node.complete_before
-    or (node.is_caught_up() and @coordinator.unused_from <= node.chain.epoch + 1)
+  @coordinator.catch_up_to <= node.complete_before
+    or (node.is_caught_up() and @coordinator.catch_up_to <= node.chain.epoch + 1)
 }
 
 // There's one more node, which is blank, and the others are just as they were.

@@ -17,8 +17,9 @@ pub type Coordinator {
   pub readonly chain: Chain = Chain {},
   // The epoch of each take's first acknowledgment. Any other is a repeat.
   pub readonly first_saves: Map<TakeId, Epoch> = Map(),
-  // No new take has been acknowledged in this epoch or a later one.
-  pub readonly unused_from: Epoch = 0,
+  // A node that joins the chain counts as a copy only once it has the takes of every epoch before
+  // this one, which is the one after the latest first acknowledgment.
+  pub readonly catch_up_to: Epoch = 0,
   contacts: Map<DiskId, Contact> = Map(),
 
   // Every node that was ever asked to retire, with the roll call that this started.
@@ -36,9 +37,9 @@ pub type Coordinator {
 }
   claim @history.size == @chain.epoch + 1 and @history[@chain.epoch] == @chain
   claim chains.are_distinct(@chain.members)
-  claim every _, epoch in @first_saves { epoch < @unused_from }
-  claim @unused_from <= @chain.epoch + 1
-  claim @unused_from == 0 or is_used(@first_saves, @unused_from - 1)
+  claim every _, epoch in @first_saves { epoch < @catch_up_to }
+  claim @catch_up_to <= @chain.epoch + 1
+  claim @catch_up_to == 0 or has_first_save_in(@first_saves, @catch_up_to - 1)
   // Each member's `present_from` means what it says.
   claim every later in 0..@history.size {
     every member in @history[later].members {
@@ -50,7 +51,7 @@ pub type Coordinator {
   // And it's no later than it has to be: only a new take leaves a node behind.
   claim every chain in @history {
     every member in chain.members {
-      member.present_from == 0 or is_used(@first_saves, member.present_from - 1)
+      member.present_from == 0 or has_first_save_in(@first_saves, member.present_from - 1)
     }
   }
   // And it never goes down.
@@ -71,7 +72,7 @@ pub type Coordinator {
   claim chains.are_distinct(@keepers) and every keeper in @keepers { not @retired.has(keeper.node) }
   claim @first_saves.is_empty() or @keepers.size >= @least_copies
 
-spec fn is_used(first_saves: Map<TakeId, Epoch>, epoch: Int) -> Bool {
+spec fn has_first_save_in(first_saves: Map<TakeId, Epoch>, epoch: Int) -> Bool {
   any _, saved_in in first_saves { saved_in == epoch }
 }
 
@@ -168,20 +169,34 @@ pub fn Coordinator.receive(edit self, message: ForCoordinator) -> List<Letter> {
     :which_chain => [:order_for_narrators(@chain)]
     :reached_tail(id, epoch) => {
       if epoch != @chain.epoch { return [] }
-      if not @first_saves.has(id) {
-        if @chain.copy_count() < @least_copies { return [] }  // The narrator will retry.
-        @first_saves[id] = epoch
-        @unused_from = epoch + 1
-        @keepers = proof_only(@chain.members.filter(member => member.is_copy))
-      }
-
-      [:answer(:saved(id, epoch))]
+      @acknowledge(id)
     }
     :not_here(request, epoch) => {
       if epoch != @chain.epoch { return [] }
       [:answer(:no_such_take(request))]
     }
   }
+}
+
+// The take has passed every member of the present chain. A repeat is always acknowledged, and a new
+// take only if there are enough copies.
+fn Coordinator.acknowledge(edit self, id: TakeId) -> List<Letter> {
+  if not @first_saves.has(id) {
+    if @chain.copy_count() < @least_copies { return [] }  // The narrator will retry.
+    @note_first_acknowledgment(id)
+  }
+
+  [:answer(:saved(id, @chain.epoch))]
+}
+
+// Most of the rules rest on this step. From here on, the take has to be kept, the chain's copies
+// are counted on to keep it, and every node that's outside the chain is out of date.
+fn Coordinator.note_first_acknowledgment(edit self, id: TakeId) {
+  proved require not @first_saves.has(id), @chain.copy_count() >= @least_copies
+
+  @first_saves[id] = @chain.epoch
+  @catch_up_to = @chain.epoch + 1
+  @keepers = proof_only(@chain.members.filter(member => member.is_copy))
 }
 
 // A heartbeat is answered, which makes up for any announcement that was lost.
@@ -208,7 +223,7 @@ fn Coordinator.admit(edit self, heartbeat: Heartbeat) {
   roll_call = max(@roll_call_of(heartbeat.node), heartbeat.roll_call)
   @contacts[heartbeat.node] = Contact { boot: heartbeat.boot, roll_call }
   known = @chain.member(heartbeat.node)
-  present_from = known?.present_from else @unused_from
+  present_from = known?.present_from else @catch_up_to
   is_copy = present_from <= heartbeat.complete_before
   if known is some(member) and (member.is_copy or not is_copy) { return }
 
@@ -223,9 +238,9 @@ fn Coordinator.reorder(edit self, take members: List<Member>) {
   proved require chains.are_distinct(members)
   proved require every member in members { not @has_dismissed(member.node) }
 
-  // A member keeps its `present_from`, and a newcomer has to catch up on every epoch that was used.
+  // A member keeps its `present_from`, and a newcomer has to catch up on every take so far.
   proved require every member in members {
-    member.present_from == @unused_from or any known in @chain.members {
+    member.present_from == @catch_up_to or any known in @chain.members {
       known.node == member.node and known.present_from == member.present_from
     }
   }

@@ -128,7 +128,7 @@ pub spec fn Coordinator.has_heard(self, earlier: Coordinator, beat: Heartbeat) -
     and (every member in earlier.chain.members {
       if shows_caught_up(some(:heartbeat(beat)), member) { @chain.counts_as_copy(beat.node) }
     })
-    and (if earlier.unused_from <= beat.complete_before { @chain.counts_as_copy(beat.node) })
+    and (if earlier.catch_up_to <= beat.complete_before { @chain.counts_as_copy(beat.node) })
 }
 
 // One disk is wiped, and the others keep their places. The blank one has its request to retire.
