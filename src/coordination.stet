@@ -22,6 +22,7 @@ pub type Coordinator {
   pub readonly catch_up_to: Epoch = 0,
   contacts: Map<DiskId, Contact> = Map(),
 
+  pub readonly latest_roll_call: RollCall = 0,  // Only a request to retire starts another.
   // Every node that was ever asked to retire, with the roll call that this started.
   pub readonly asked: Map<DiskId, RollCall> = Map(),
   pub readonly retiring: List<DiskId> = [],   // those that are waiting, in the order asked
@@ -66,6 +67,7 @@ pub type Coordinator {
     @history[epoch].members.count(member => member.is_copy) >= @least_copies
   }
   claim every node in @retiring { @asked.has(node) }
+  claim every _, roll_call in @asked { roll_call <= @latest_roll_call }
   claim every member in @chain.members {
     not @retired.has(member.node) and not @wiped.has(member.node)
   }
@@ -102,7 +104,7 @@ pub fn Coordinator.has_dismissed(self, node: DiskId) -> Bool {
 pub fn Coordinator.wipe(edit self, disk: DiskId, blank: DiskId) -> List<Letter> {
   require not @asked.has(blank)
   claim @has_handled(old self, none, result) and identical(@first_saves, old @first_saves)
-  claim @has_wiped(old self, disk, blank)
+  claim @has_wiped(old self, disk, blank) and @latest_roll_call == old @latest_roll_call
 
   @hand_over_request(disk, blank)
   was_member = @chain.member(disk) is not none
@@ -263,6 +265,6 @@ fn Coordinator.announcement(self, node: DiskId) -> Letter {
   :to_node(node, :announcement(Announcement {
     chain: @chain,
     boot: @contacts.get(node)?.boot,
-    roll_call: @asked.size,
+    roll_call: @latest_roll_call,
   }))
 }

@@ -207,3 +207,11 @@ test "a wiped node keeps its request to retire, its roll call and its turn" {
   expect coordinator.retiring == [2, 4, 1] and coordinator.hear_roll_call(4, 3) == []
   expect coordinator.hear_roll_call(3, 2) == [2, 4] and coordinator.retiring == [1]
 }
+
+test "a wipe starts no roll call" {
+  var coordinator = Coordinator(3, least_copies: 2)
+  coordinator.ask_to_retire(0)
+  _ = coordinator.wipe(0, 3)
+  expect coordinator.receive(heartbeat_from(1)) is [:to_node(1, :announcement(news))]
+    and news.roll_call == 1
+}

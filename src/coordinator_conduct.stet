@@ -11,7 +11,7 @@ pub spec fn Coordinator.follows(self, earlier: Coordinator) -> Bool {
     and @least_copies == earlier.least_copies
     and @retired.has_all(earlier.retired)
     and @wiped.has_all(earlier.wiped)
-    and @asked.size >= earlier.asked.size
+    and @latest_roll_call >= earlier.latest_roll_call
     and (every node, roll_call in earlier.asked { @asked.get(node) == roll_call })
     and earlier.history.is_prefix_of(@history)
     and (every id, epoch in earlier.first_saves { @first_saves.get(id) == epoch })
@@ -46,7 +46,7 @@ pub spec fn Coordinator.may_send(self, message: ForCoordinator?, letter: Letter)
     :to_node(node, :announcement(news)) => news.chain == @chain
       and @chain.has(node)
       and news.boot == @boot_of(node)
-      and news.roll_call == @asked.size
+      and news.roll_call == @latest_roll_call
     :order_for_narrators(chain) => chain == @chain
     :answer(:saved(id, epoch)) =>
       message == some(:reached_tail(id, epoch)) and @has_saved(id, epoch)

@@ -4,9 +4,10 @@ part of coordination
 pub fn Coordinator.ask_to_retire(edit self, node: DiskId) {
   require not @asked.has(node)
   claim @has_handled(old self, none, []) and identical(@first_saves, old @first_saves)
-  claim @asked.get(node) == old @asked.size + 1
+  claim @latest_roll_call == old @latest_roll_call + 1 and @asked.get(node) == @latest_roll_call
 
-  @asked[node] = @asked.size + 1
+  @latest_roll_call += 1
+  @asked[node] = @latest_roll_call
   @retiring.push(node)
 }
 
@@ -58,6 +59,7 @@ spec fn Coordinator.has_let_go(self, earlier: Coordinator) -> Bool {
     and identical(@first_saves, earlier.first_saves)
     and identical(@contacts, earlier.contacts)
     and identical(@asked, earlier.asked)
+    and @latest_roll_call == earlier.latest_roll_call
     and (every member in @chain.members { earlier.chain.members.has(member) })
     and (every member in earlier.chain.members {
       @asked.has(member.node) or @chain.members.has(member)

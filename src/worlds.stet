@@ -106,7 +106,7 @@ pub spec fn World.is_true_for_node(self, message: ForNode) -> Bool {
   opaque
   match message {
     :announcement(news) =>
-      @coordinator.has_announced(news.chain) and news.roll_call <= @coordinator.asked.size
+      @coordinator.has_announced(news.chain) and news.roll_call <= @coordinator.latest_roll_call
     :upload(recording) => @record.uploaded.has(recording)
     :read(request) => @record.early_reads.has(request) or @record.acknowledged.has(request.id)
     :store(hop) => @record.uploaded.has(hop.recording)
@@ -173,7 +173,7 @@ pub spec fn World.is_right(self, node: Node) -> Bool {
   @coordinator.has_announced(node.chain)
     and (node.chain.epoch == 0 or node.chain.has(node.id))
     and (if node.has_checked_in { @is_news(node.chain, node.id, node.boot) })
-    and node.roll_call <= @coordinator.asked.size
+    and node.roll_call <= @coordinator.latest_roll_call
     and @is_complete(node, node.complete_before)
     and (every source: DiskId { @has_compared(node, source) })
     and (every id, audio in node.shelf.audio { @record.uploaded.has(Take { id, audio }) })
