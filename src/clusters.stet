@@ -29,9 +29,9 @@ pub type Cluster {
   pub readonly record: ProofOnly<Record> = proof_only(Record {}),
 }
   // The guarantees in guarantees.stet follow from these three.
-  claim world_of(@nodes, @coordinator, @record).is_sound()
-  claim world_of(@nodes, @coordinator, @record).has_keepers()
-  claim every _, letter in @in_flight { world_of(@nodes, @coordinator, @record).is_true(letter) }
+  claim @world().is_sound()
+  claim @world().has_keepers()
+  claim every _, letter in @in_flight { @world().is_true(letter) }
   claim every method { @world().follows((old self).world()) }
   // No step but a first acknowledgment that it misses puts a node out of date.
   claim every method { @world().keeps_up_to_date((old self).world()) }
@@ -41,7 +41,11 @@ pub type Cluster {
   claim every method except [wipe] { identical(@coordinator.wiped, old @coordinator.wiped) }
   claim every method except [add_node, wipe] { @nodes.size == old @nodes.size }
 
-pub spec fn Cluster.world(self) -> World { world_of(@nodes, @coordinator, @record) }
+// This has no claims of its own, so a method may call it halfway through a step, before the claims
+// above hold again.
+pub spec fn Cluster.world(self) -> World {
+  World { nodes: @nodes, coordinator: @coordinator, record: @record }
+}
 
 pub spec fn Cluster.is_carrying(self, letter: Letter) -> Bool {
   any _, carried in @in_flight { carried == letter }
@@ -95,10 +99,6 @@ pub spec fn Cluster.has_answered(self, earlier: Cluster, beat: Heartbeat) -> Boo
     and identical(@nodes, earlier.nodes)
 }
 
-spec fn world_of(nodes: [Node], coordinator: Coordinator, record: Record) -> World {
-  World { nodes, coordinator, record }
-}
-
 pub fn Cluster.new(founders: Size, least_copies: Size) -> Cluster {
   claim result.coordinator.least_copies == least_copies and result.nodes.size == founders
 
@@ -111,7 +111,7 @@ pub fn Cluster.new(founders: Size, least_copies: Size) -> Cluster {
   nodes = List.filled_by(founders, id => Node.founder(id, coordinator.chain))
 
   // Nothing has been saved, so empty disks are up to date.
-  proof worlds.starts_sound(world_of(nodes, coordinator, Record {}))
+  proof worlds.starts_sound(World { nodes, coordinator, record: Record {} })
   Cluster { nodes, coordinator }
 }
 
@@ -125,11 +125,13 @@ pub fn Cluster.is_up_to_date(self, id: DiskId) -> Bool {
     or (node.is_caught_up() and @coordinator.catch_up_to <= node.chain.epoch + 1)
 }
 
-// There's one more node, which is blank, and the others are just as they were.
+// There's one more node, which started blank in the earlier epoch, and the others are just as they
+// were.
 pub spec fn Cluster.has_added_node(self, earlier: Cluster) -> Bool {
-  @nodes.size == earlier.nodes.size + 1
-    and @has_just_started(earlier.nodes.size)
-    and @nodes[earlier.nodes.size].is_blank()
+  added = earlier.nodes.size
+  @nodes.size == added + 1
+    and @record.started_in(added, @nodes[added].boot) == earlier.coordinator.chain.epoch
+    and @nodes[added].is_blank()
     and every at, node in earlier.nodes { identical(@nodes[at], node) }
 }
 
@@ -140,25 +142,21 @@ pub fn Cluster.add_node(edit self) {
   @note_start(@nodes.size, 0)
   spec earlier = @world()
   @nodes.push(Node(@nodes.size))
-  proof worlds.stays_sound(earlier, world_of(@nodes, @coordinator, @record))
+  proof worlds.stays_sound(earlier, @world())
 }
 
 // Adds a blank Node for the new disk, and tells the coordinator. The old disk's Node stays in
 // `nodes` as it was.
 pub fn Cluster.wipe(edit self, disk: DiskId) {
   require disk < @nodes.size
-  claim @nodes.size == old @nodes.size + 1 and @nodes[old @nodes.size].is_blank()
-  claim every at, each in old @nodes { identical(@nodes[at], each) }
-  claim @record.started_in(old @nodes.size, @nodes[old @nodes.size].boot)
-    == old @coordinator.chain.epoch
-  claim @coordinator.has_wiped(old @coordinator, disk, old @nodes.size)
+  claim @has_added_node(old self)
+    and @coordinator.has_wiped(old @coordinator, disk, old @nodes.size)
 
   blank = @nodes.size
   @add_node()
   spec earlier = @world()
   letters = @coordinator.wipe(disk, blank)
-  spec later = world_of(@nodes, @coordinator, @record)
-  proof worlds.coordinator_step_is_sound(earlier, later, none, letters)
+  proof worlds.coordinator_step_is_sound(earlier, @world(), none, letters)
   @post(letters)
 }
 
@@ -168,7 +166,7 @@ pub fn Cluster.restart(edit self, node: DiskId) {
   @note_start(node, @nodes[node].boot + 1)
   spec earlier = @world()
   @nodes[node].restart()
-  proof worlds.node_step_is_sound(earlier, world_of(@nodes, @coordinator, @record), node, none, [])
+  proof worlds.node_step_is_sound(earlier, @world(), node, none, [])
 }
 
 pub spec fn Cluster.has_just_started(self, node: DiskId) -> Bool {
@@ -181,7 +179,7 @@ fn Cluster.note_start(edit self, node: DiskId, boot: Size) {
 
   spec earlier = @world()
   @record = proof_only(@record.after_starting(node, boot, @coordinator.chain.epoch))
-  proof worlds.stays_sound(earlier, world_of(@nodes, @coordinator, @record))
+  proof worlds.stays_sound(earlier, @world())
 }
 
 pub fn Cluster.tick_node(edit self, node: DiskId) {
@@ -201,8 +199,7 @@ pub fn Cluster.tick_coordinator(edit self) {
 
   spec earlier = @world()
   letters = @coordinator.tick()
-  spec later = world_of(@nodes, @coordinator, @record)
-  proof worlds.coordinator_step_is_sound(earlier, later, none, letters)
+  proof worlds.coordinator_step_is_sound(earlier, @world(), none, letters)
   @post(letters)
 }
 
@@ -216,13 +213,13 @@ pub fn Cluster.ask_to_retire(edit self, node: DiskId) {
 
   spec earlier = @world()
   @coordinator.ask_to_retire(node)
-  proof worlds.coordinator_step_is_sound(earlier, world_of(@nodes, @coordinator, @record), none, [])
+  proof worlds.coordinator_step_is_sound(earlier, @world(), none, [])
 }
 
 pub fn Cluster.drop_request(edit self, node: DiskId) {
   spec earlier = @world()
   @coordinator.drop_request(node)
-  proof worlds.coordinator_step_is_sound(earlier, world_of(@nodes, @coordinator, @record), none, [])
+  proof worlds.coordinator_step_is_sound(earlier, @world(), none, [])
 }
 
 pub fn Cluster.submit(edit self, request: Request) {
@@ -243,7 +240,7 @@ pub fn Cluster.submit(edit self, request: Request) {
   letter = request.letter()
   spec earlier = @world()
   @record = proof_only(@record.after_sending(letter))
-  proof worlds.stays_sound(earlier, world_of(@nodes, @coordinator, @record))
+  proof worlds.stays_sound(earlier, @world())
   @post([letter])
 }
 
@@ -273,20 +270,18 @@ pub fn Cluster.deliver(edit self, ticket: Ticket) {
   match @in_flight[ticket] {
     :to_node(node, message) => {
       replies = @nodes[node].receive(message)
-      spec later = world_of(@nodes, @coordinator, @record)
-      proof worlds.node_step_is_sound(earlier, later, node, message, replies)
+      proof worlds.node_step_is_sound(earlier, @world(), node, message, replies)
       @post(replies)
     }
     :to_coordinator(message) => {
       replies = @coordinator.receive(message)
-      spec later = world_of(@nodes, @coordinator, @record)
-      proof worlds.coordinator_step_is_sound(earlier, later, message, replies)
+      proof worlds.coordinator_step_is_sound(earlier, @world(), message, replies)
       @post(replies)
       proof only_new_takes_cost_copies(old self, self)
     }
     :answer(answer) => {
       @record = proof_only(@record.after_hearing(answer))
-      proof worlds.stays_sound(earlier, world_of(@nodes, @coordinator, @record))
+      proof worlds.stays_sound(earlier, @world())
     }
     :order_for_narrators(_) => {}
   }
