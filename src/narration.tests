@@ -1,4 +1,5 @@
 import random
+import ./jobs { max_open_jobs, retry_after }
 import ./samples { chain_of, read_of, sample }
 
 test "an upload is retried unchanged, at the newest head, until it's acknowledged" {
