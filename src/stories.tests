@@ -1,3 +1,4 @@
+import ./plays { answers_to, last_order, new_takes, summary_line, unhurried }
 import ./reports
 
 fn problem_in(story: Str) -> Text {
@@ -30,24 +31,16 @@ test problem_in {
 }
 
 test "with every up-to-date node destroyed, a read waits and the take isn't denied" (seed: Int) {
-  studio = play(
-    "upload ann/ch1/take1\nwait 2s\ndestroy n1\nadd\nread ann/ch1/take1 by bo",
-    Setup { nodes: 1 },
-    seed,
-  )
+  story = unhurried(["upload ann/ch1/take1", "destroy n1, add, read ann/ch1/take1 by bo"])
+  studio = play(story, Setup { nodes: 1 }, seed)
   expect studio.tally.saved == 1 and studio.narrators.unanswered() == 1
   expect studio.audit.violations.is_empty()
 }
 
-fn last_order(story: Str) -> Text {
-  studio = play(story, Setup {}, 1)
-  names.order_text(studio.roster, studio.cluster.coordinator.chain)
-}
-
 test "a node that's cut off stays so through a crash and a restart" {
-  story = "cut n3\ncrash n3\nrestart n3\nwait 2s\n"
-  expect last_order(story) == "n1 > n2"
-  expect last_order(story + "reconnect n3") == "n1 > n2 > n3"
+  faults = "cut n3, crash n3, restart n3"
+  expect last_order(unhurried([faults, ""])) == "n1 > n2"
+  expect last_order(unhurried([faults, "reconnect n3"])) == "n1 > n2 > n3"
 }
 
 // Each step changes one thing about a node, and is refused just when there's nothing to change.
@@ -77,25 +70,13 @@ test "a node is in the chain just while it's up and has its link" (events: List<
   }
 }
 
-// What `play --answers` prints.
-fn answers_to(story: Str, seed: Int, setup: Setup = Setup {}) -> List<Text> {
-  studio = play(story, setup, seed)
-  reports.answers(studio) + reports.verdict(studio, reports.broken_rules(studio))
-}
-
 test "a node that was away only for a retry gives out the take" (seed: Int) {
-  story = """
-    upload ann/ch1/take1
-    wait 2s
-    crash n1
-    wait 2s
-    upload ann/ch1/take1
-    wait 2s
-    destroy n2
-    destroy n3
-    restart n1
-    read ann/ch1/take1 by bo
-    """
+  story = unhurried([
+    "upload ann/ch1/take1",
+    "crash n1",
+    "upload ann/ch1/take1",
+    "destroy n2, destroy n3, restart n1, read ann/ch1/take1 by bo",
+  ])
 
   expect answers_to(story, seed) == [
     "ann/ch1/take1 is acknowledged",
@@ -108,27 +89,17 @@ test "a node that was away only for a retry gives out the take" (seed: Int) {
 test "a node that was away only for a retry takes uploads, and brings another up to date" (
   seed: Int,
 ) {
-  story = """
-    upload ann/ch1/take1
-    wait 2s
-    crash n3
-    wait 2s
-    upload ann/ch1/take1
-    wait 2s
-    destroy n1
-    destroy n2
-    restart n3
-    wait 2s
-    upload ann/ch1/take2
-    wait 2s
-    add
-    wait 2s
-    destroy n3
-    wait 2s
-    read ann/ch1/take1 by bo
-    wait 2s
-    read ann/ch1/take2 by bo
-    """
+  story = unhurried([
+    "upload ann/ch1/take1",
+    "crash n3",
+    "upload ann/ch1/take1",
+    "destroy n1, destroy n2, restart n3",
+    "upload ann/ch1/take2",
+    "add",
+    "destroy n3",
+    "read ann/ch1/take1 by bo",
+    "read ann/ch1/take2 by bo",
+  ])
 
   expect answers_to(story, seed) == [
     "ann/ch1/take1 is acknowledged",
@@ -141,23 +112,15 @@ test "a node that was away only for a retry takes uploads, and brings another up
 }
 
 test "a node that was cut off only for a retry answers reads" (seed: Int) {
-  story = """
-    upload ann/ch1/take1
-    wait 2s
-    upload ann/ch1/take2
-    wait 2s
-    cut n1
-    wait 2s
-    upload ann/ch1/take2
-    wait 2s
-    destroy n2
-    destroy n3
-    reconnect n1
-    wait 2s
-    read ann/ch1/take2 by bo
-    wait 2s
-    read ann/ch1/take3 by bo
-    """
+  story = unhurried([
+    "upload ann/ch1/take1",
+    "upload ann/ch1/take2",
+    "cut n1",
+    "upload ann/ch1/take2",
+    "destroy n2, destroy n3, reconnect n1",
+    "read ann/ch1/take2 by bo",
+    "read ann/ch1/take3 by bo",
+  ])
 
   expect answers_to(story, seed) == [
     "ann/ch1/take1 is acknowledged",
@@ -170,21 +133,13 @@ test "a node that was cut off only for a retry answers reads" (seed: Int) {
 }
 
 test "a retry is a repeat even to a tail that didn't first acknowledge the take" (seed: Int) {
-  story = """
-    upload ann/ch1/take1
-    wait 2s
-    add
-    wait 2s
-    crash n1
-    crash n2
-    crash n3
-    wait 2s
-    upload ann/ch1/take1
-    wait 2s
-    destroy n4
-    restart n2
-    read ann/ch1/take1 by bo
-    """
+  story = unhurried([
+    "upload ann/ch1/take1",
+    "add",
+    "crash n1, crash n2, crash n3",
+    "upload ann/ch1/take1",
+    "destroy n4, restart n2, read ann/ch1/take1 by bo",
+  ])
 
   expect answers_to(story, seed) == [
     "ann/ch1/take1 is acknowledged",
@@ -195,20 +150,13 @@ test "a retry is a repeat even to a tail that didn't first acknowledge the take"
 }
 
 test "a node that missed a new take after a retry answers no read" (seed: Int) {
-  story = """
-    upload ann/ch1/take1
-    wait 2s
-    crash n1
-    wait 2s
-    upload ann/ch1/take1
-    wait 2s
-    upload ann/ch1/take2
-    wait 2s
-    destroy n2
-    destroy n3
-    restart n1
-    read ann/ch1/take2 by bo
-    """
+  story = unhurried([
+    "upload ann/ch1/take1",
+    "crash n1",
+    "upload ann/ch1/take1",
+    "upload ann/ch1/take2",
+    "destroy n2, destroy n3, restart n1, read ann/ch1/take2 by bo",
+  ])
 
   expect answers_to(story, seed) == [
     "ann/ch1/take1 is acknowledged",
@@ -222,23 +170,15 @@ test "a node that missed a new take after a retry answers no read" (seed: Int) {
 }
 
 test "a node that missed a new take before its retry answers no read" (seed: Int) {
-  story = """
-    upload ann/ch1/take1
-    wait 2s
-    crash n1
-    wait 2s
-    upload ann/ch1/take2
-    wait 2s
-    crash n2
-    wait 2s
-    upload ann/ch1/take2
-    wait 2s
-    destroy n3
-    restart n1
-    read ann/ch1/take2 by bo
-    wait 2s
-    read ann/ch1/take1 by bo
-    """
+  story = unhurried([
+    "upload ann/ch1/take1",
+    "crash n1",
+    "upload ann/ch1/take2",
+    "crash n2",
+    "upload ann/ch1/take2",
+    "destroy n3, restart n1, read ann/ch1/take2 by bo",
+    "read ann/ch1/take1 by bo",
+  ])
 
   expect answers_to(story, seed) == [
     "ann/ch1/take1 is acknowledged",
@@ -250,27 +190,17 @@ test "a node that missed a new take before its retry answers no read" (seed: Int
 }
 
 test "a node that missed a new take catches up from one that missed only its retry" (seed: Int) {
-  story = """
-    upload ann/ch1/take1
-    wait 2s
-    crash n1
-    wait 2s
-    upload ann/ch1/take2
-    wait 2s
-    crash n2
-    wait 2s
-    upload ann/ch1/take2
-    wait 2s
-    destroy n3
-    restart n1
-    read ann/ch1/take2 by bo
-    wait 2s
-    restart n2
-    wait 2s
-    destroy n2
-    wait 2s
-    read ann/ch1/take1 by bo
-    """
+  story = unhurried([
+    "upload ann/ch1/take1",
+    "crash n1",
+    "upload ann/ch1/take2",
+    "crash n2",
+    "upload ann/ch1/take2",
+    "destroy n3, restart n1, read ann/ch1/take2 by bo",
+    "restart n2",
+    "destroy n2",
+    "read ann/ch1/take1 by bo",
+  ])
 
   expect answers_to(story, seed) == [
     "ann/ch1/take1 is acknowledged",
@@ -283,27 +213,17 @@ test "a node that missed a new take catches up from one that missed only its ret
 }
 
 test "a new take waits for a second copy, while reads and repeats go on" (seed: Int) {
-  story = """
-    upload ann/ch1/take1
-    wait 2s
-    crash n2
-    crash n3
-    wait 2s
-    upload ann/ch1/take2
-    wait 2s
-    read ann/ch1/take1 by bo
-    wait 2s
-    upload ann/ch1/take1
-    wait 2s
-    destroy n1
-    restart n2
-    wait 2s
-    read ann/ch1/take1 by cy
-    wait 2s
-    restart n3
-    wait 2s
-    read ann/ch1/take2 by bo
-    """
+  story = unhurried([
+    "upload ann/ch1/take1",
+    "crash n2, crash n3",
+    "upload ann/ch1/take2",
+    "read ann/ch1/take1 by bo",
+    "upload ann/ch1/take1",
+    "destroy n1, restart n2",
+    "read ann/ch1/take1 by cy",
+    "restart n3",
+    "read ann/ch1/take2 by bo",
+  ])
 
   expect answers_to(story, seed, Setup { copies: 2 }) == [
     "ann/ch1/take1 is acknowledged",
@@ -317,9 +237,13 @@ test "a new take waits for a second copy, while reads and repeats go on" (seed: 
 }
 
 test "reads and repeats get past 200 uploads that are waiting for copies" {
-  uploads = List.filled_by(200, n => "upload cy/ch2/take{n + 1}\n").join("")
-  story = "upload ann/ch1/take1\nwait 2s\ncrash n3\nwait 2s\n{uploads}wait 2s\n"
-    + "read ann/ch1/take1 by bo\nwait 2s\nread ann/ch1/take2 by bo\n"
+  story = unhurried([
+    "upload ann/ch1/take1",
+    "crash n3",
+    new_takes(1, 200),
+    "read ann/ch1/take1 by bo",
+    "read ann/ch1/take2 by bo",
+  ])
 
   answers: List<Text> = [
     "ann/ch1/take1 is acknowledged",
@@ -330,13 +254,8 @@ test "reads and repeats get past 200 uploads that are waiting for copies" {
   verdict: List<Text> = ["audit     no rule was broken", "waiting   200 requests had no answer"]
   seed = each(1..=3)
   expect answers_to(story, seed, Setup { copies: 3 }) == answers + verdict
-  expect answers_to(story + "wait 2s\nupload ann/ch1/take1", seed, Setup { copies: 3 })
+  expect answers_to(unhurried([story, "upload ann/ch1/take1"]), seed, Setup { copies: 3 })
     == answers + ["ann/ch1/take1 is acknowledged"] + verdict
-}
-
-// cy uploads the takes with those numbers.
-fn new_takes(first: Int, last: Int) -> Text {
-  List.filled_by(last - first + 1, at => "upload cy/ch2/take{first + at}\n").join("")
 }
 
 // On 20 nodes, ann's take is past the head and not yet acknowledged when the head crashes.
@@ -370,31 +289,32 @@ test "a repeat gets past 64 uploads of one new take, which are then acknowledged
       + ["audit     no rule was broken"]
 }
 
-fn saves_line(story: Str, copies: Size) -> Text? {
-  reports.summary(play(story, Setup { copies }, 1), [])
-    .first_where(line => line.starts_with("saves"))
-}
-
 test "the summary weighs the fewest copies against the longest wait" {
-  story = "crash n2\ncrash n3\nwait 2s\nupload ann/ch1/take1\nwait 4s\n"
-  expect saves_line(story + "restart n2", 1)?.starts_with("saves     on 1 copy or more, within 0.0")
-    == true
-  expect saves_line(story + "restart n2", 2)
-      ?.starts_with("saves     on 2 copies or more, within 4.5")
-    == true
-  expect saves_line(story, 2) is none
+  outage = unhurried(["crash n2, crash n3", "upload ann/ch1/take1, wait 4s"])
+  (copies, start) = each(
+    (1, "saves     on 1 copy or more, within 0.0"),
+    (2, "saves     on 2 copies or more, within 4.5"),
+  )
+
+  studio = play(outage + "restart n2", Setup { copies }, 1)
+  expect summary_line(studio, "saves")?.starts_with(start) == true
+  expect summary_line(play(outage, Setup { copies: 2 }, 1), "saves") is none
 }
 
 test "takes are listed in the order of their first acknowledgments" (seed: Int) {
-  uploads =
-    ["bo/ch2/take1", "ann/ch1/take1", "bo/ch2/take1"].map(name => "upload {name}\nwait 2s\n")
-  expect answers_to(uploads.join("") + "destroy n1\ndestroy n2\ndestroy n3", seed)[3..]
+  story = unhurried([
+    "upload bo/ch2/take1",
+    "upload ann/ch1/take1",
+    "upload bo/ch2/take1",
+    "destroy n1, destroy n2, destroy n3",
+  ])
+
+  expect answers_to(story, seed)[3..]
     == ["audit     no rule was broken", "lost      bo/ch2/take1", "lost      ann/ch1/take1"]
 }
 
 test "no take is listed while an up-to-date node is only crashed or cut off" (seed: Int) {
-  story =
-    "upload ann/ch1/take1\nwait 2s\n{each("crash", "cut")} n1\nwait 2s\ndestroy n2\ndestroy n3"
+  story = unhurried(["upload ann/ch1/take1", each("crash n1", "cut n1"), "destroy n2, destroy n3"])
   expect answers_to(story, seed)
     == ["ann/ch1/take1 is acknowledged", "audit     no rule was broken"]
 }
@@ -402,24 +322,13 @@ test "no take is listed while an up-to-date node is only crashed or cut off" (se
 // n4 joins while the node that it asks is down, and is cut off. So the last chain that it heard of
 // is older than the second take, which it fetches all the same.
 test "no take is listed while a node that caught up without the coordinator is left" (seed: Int) {
-  story = """
-    upload ann/ch1/take1
-    wait 2s
-    crash n1
-    add
-    wait 200ms
-    cut n4
-    wait 2s
-    upload ann/ch1/take2
-    wait 2s
-    restart n1
-    wait 2s
-    destroy n1
-    destroy n2
-    destroy n3
-    read ann/ch1/take2 by bo
-
-    """
+  story = unhurried([
+    "upload ann/ch1/take1",
+    "crash n1, add, wait 200ms, cut n4",
+    "upload ann/ch1/take2",
+    "restart n1",
+    "destroy n1, destroy n2, destroy n3, read ann/ch1/take2 by bo",
+  ])
 
   expect answers_to(story, seed)[2..]
     == ["audit     no rule was broken", "waiting   1 request had no answer"]
@@ -428,22 +337,14 @@ test "no take is listed while a node that caught up without the coordinator is l
 }
 
 test "the summary names what's stranded, what's lost and who is waiting to retire" (seed: Int) {
-  story = """
-    upload ann/ch1/take1
-    wait 2s
-    crash n2
-    crash n3
-    wait 2s
-    upload ann/ch1/take2
-    wait 2s
-    destroy n1
-    restart n2
-    restart n3
-    wait 2s
-    retire n2
-    wait 2s
-    read ann/ch1/take1 by bo
-    """
+  story = unhurried([
+    "upload ann/ch1/take1",
+    "crash n2, crash n3",
+    "upload ann/ch1/take2",
+    "destroy n1, restart n2, restart n3",
+    "retire n2",
+    "read ann/ch1/take1 by bo",
+  ])
 
   expect answers_to(story, seed) == [
     "ann/ch1/take1 is acknowledged",
@@ -457,21 +358,14 @@ test "the summary names what's stranded, what's lost and who is waiting to retir
 }
 
 test "a node counts as a copy until another can take its place" (seed: Int) {
-  story = """
-    upload ann/ch1/take1
-    wait 2s
-    retire n1
-    wait 2s
-    upload ann/ch1/take2
-    wait 2s
-    add
-    wait 2s
-    crash n1
-    destroy n2
-    destroy n3
-    wait 2s
-    read ann/ch1/take2 by bo
-    """
+  story = unhurried([
+    "upload ann/ch1/take1",
+    "retire n1",
+    "upload ann/ch1/take2",
+    "add",
+    "crash n1, destroy n2, destroy n3",
+    "read ann/ch1/take2 by bo",
+  ])
 
   expect answers_to(story, seed, Setup { copies: 3 }) == [
     "ann/ch1/take1 is acknowledged",
@@ -483,15 +377,11 @@ test "a node counts as a copy until another can take its place" (seed: Int) {
 }
 
 test "a node that failed just before the request is no help to one that's retiring" (seed: Int) {
-  story = """
-    upload ann/ch1/take1
-    wait 2s
-    destroy n2
-    crash n3
-    retire n1
-    wait 2s
-    read ann/ch1/take1 by bo
-    """
+  story = unhurried([
+    "upload ann/ch1/take1",
+    "destroy n2, crash n3, retire n1",
+    "read ann/ch1/take1 by bo",
+  ])
 
   expect answers_to(story, seed) == [
     "ann/ch1/take1 is acknowledged",
@@ -502,23 +392,14 @@ test "a node that failed just before the request is no help to one that's retiri
 }
 
 test "nodes retire in the order asked, even if crashed, and their disks go with them" (seed: Int) {
-  story = """
-    upload ann/ch1/take1
-    wait 2s
-    crash n2
-    retire n2
-    retire n1
-    wait 2s
-    read ann/ch1/take1 by bo
-    wait 2s
-    add
-    wait 2s
-    restart n2
-    destroy n3
-    destroy n4
-    wait 2s
-    read ann/ch1/take1 by cy
-    """
+  story = unhurried([
+    "upload ann/ch1/take1",
+    "crash n2, retire n2, retire n1",
+    "read ann/ch1/take1 by bo",
+    "add",
+    "restart n2, destroy n3, destroy n4",
+    "read ann/ch1/take1 by cy",
+  ])
 
   expect answers_to(story, seed, Setup { copies: 2 }) == [
     "ann/ch1/take1 is acknowledged",
@@ -532,9 +413,9 @@ test "nodes retire in the order asked, even if crashed, and their disks go with 
 }
 
 test "a step that names a retired node does nothing" {
-  story = "upload ann/ch1/take1\nretire n1\nwait 2s\n"
-  studio = play(story + "{each(Event.all).name} n1\nwait 2s", Setup {}, 1)
-  expected = play(story + "wait 2s", Setup {}, 1)
+  start = "upload ann/ch1/take1, retire n1"
+  studio = play(unhurried([start, "{each(Event.all).name} n1", ""]), Setup {}, 1)
+  expected = play(unhurried([start, "", ""]), Setup {}, 1)
   expect studio.timeline == expected.timeline and studio.statuses == [:retired, :running, :running]
   expect reports.summary(studio, []) == reports.summary(expected, [])
   expect reports.summary(studio, []).has("disks     n2 has 1 take, n3 has 1 take")
@@ -542,16 +423,23 @@ test "a step that names a retired node does nothing" {
 
 test "a story waits for a retirement, unless its node is destroyed first" (seed: Int) {
   expect answers_to("cut n1\nretire n1", seed) == ["n1 is retired", "audit     no rule was broken"]
-  expect answers_to("retire n1\ndestroy n1\nwait 2s", seed) == ["audit     no rule was broken"]
+  expect answers_to("retire n1\ndestroy n1", seed) == ["audit     no rule was broken"]
 }
 
-// A story in which all is quiet between one step and the next.
-fn unhurried(steps: Str) -> Text { steps.replace(", ", "\nwait 2s\n") + "\nwait 2s\n" }
-
 test "a wiped node gets the takes back, and can then be the only one left" (seed: Int) {
-  steps = each("wipe n2", "wipe n2, wipe n2", "crash n2, wipe n2, restart n2")
-  story = "upload ann/ch1/take1, {steps}, destroy n1, destroy n3, read ann/ch1/take1 by bo"
-  expect answers_to(unhurried(story), seed) == [
+  wipes = each(
+    "wipe n2",
+    unhurried(["wipe n2", "wipe n2"]),
+    unhurried(["crash n2", "wipe n2", "restart n2"]),
+  )
+  story = unhurried([
+    "upload ann/ch1/take1",
+    wipes,
+    "destroy n1",
+    "destroy n3",
+    "read ann/ch1/take1 by bo",
+  ])
+  expect answers_to(story, seed) == [
     "ann/ch1/take1 is acknowledged",
     "bo gets ann/ch1/take1, 99 bytes",
     "audit     no rule was broken",
@@ -560,10 +448,17 @@ test "a wiped node gets the takes back, and can then be the only one left" (seed
 
 test "a wiped node stays crashed or cut off, and is no copy until it's back" (seed: Int) {
   (leave, come_back) = each(("crash", "restart"), ("cut", "reconnect"))
-  story = "upload ann/ch1/take1, {leave} n2, wipe n2, upload ann/ch1/take2, "
-    + "read ann/ch1/take1 by bo, {come_back} n2, read ann/ch1/take2 by bo"
+  story = unhurried([
+    "upload ann/ch1/take1",
+    "{leave} n2",
+    "wipe n2",
+    "upload ann/ch1/take2",
+    "read ann/ch1/take1 by bo",
+    "{come_back} n2",
+    "read ann/ch1/take2 by bo",
+  ])
 
-  expect answers_to(unhurried(story), seed, Setup { nodes: 2, copies: 2 }) == [
+  expect answers_to(story, seed, Setup { nodes: 2, copies: 2 }) == [
     "ann/ch1/take1 is acknowledged",
     "bo gets ann/ch1/take1, 99 bytes",
     "ann/ch1/take2 is acknowledged",
@@ -573,22 +468,23 @@ test "a wiped node stays crashed or cut off, and is no copy until it's back" (se
 }
 
 test "the only node can be wiped before a take is saved, and not after" (seed: Int) {
-  story = "wipe n1, wipe n1, upload ann/ch1/take1, read ann/ch1/take1 by bo"
+  story = unhurried(["wipe n1", "wipe n1", "upload ann/ch1/take1", "read ann/ch1/take1 by bo"])
   answers: List<Text> = [
     "ann/ch1/take1 is acknowledged",
     "bo gets ann/ch1/take1, 99 bytes",
     "audit     no rule was broken",
   ]
 
-  expect answers_to(unhurried(story), seed, Setup { nodes: 1 }) == answers
-  expect answers_to(unhurried("{story}, wipe n1, read ann/ch1/take1 by cy"), seed, Setup {
-    nodes: 1,
-  }) == answers + ["lost      ann/ch1/take1", "waiting   1 request had no answer"]
+  expect answers_to(story, seed, Setup { nodes: 1 }) == answers
+  wiped_again = unhurried([story, "wipe n1", "read ann/ch1/take1 by cy"])
+  expect answers_to(wiped_again, seed, Setup { nodes: 1 })
+    == answers + ["lost      ann/ch1/take1", "waiting   1 request had no answer"]
 }
 
 test "wiping the last up-to-date node loses or strands its takes" (seed: Int) {
-  story = "upload ann/ch1/take1, crash n2, upload ann/ch1/take2, crash n1, wipe n1"
-  expect answers_to(unhurried(story), seed, Setup { nodes: 2 }) == [
+  story =
+    unhurried(["upload ann/ch1/take1", "crash n2", "upload ann/ch1/take2", "crash n1", "wipe n1"])
+  expect answers_to(story, seed, Setup { nodes: 2 }) == [
     "ann/ch1/take1 is acknowledged",
     "ann/ch1/take2 is acknowledged",
     "audit     no rule was broken",
@@ -598,10 +494,18 @@ test "wiping the last up-to-date node loses or strands its takes" (seed: Int) {
 }
 
 test "a node that's wiped while it waits to retire still goes" (seed: Int) {
-  story = "upload ann/ch1/take1, crash n2, retire n2, wipe n2, read ann/ch1/take1 by bo, "
-    + "add, wipe n2, read ann/ch1/take1 by bo"
+  story = unhurried([
+    "upload ann/ch1/take1",
+    "crash n2",
+    "retire n2",
+    "wipe n2",
+    "read ann/ch1/take1 by bo",
+    "add",
+    "wipe n2",
+    "read ann/ch1/take1 by bo",
+  ])
 
-  expect answers_to(unhurried(story), seed, Setup { nodes: 2, copies: 2 }) == [
+  expect answers_to(story, seed, Setup { nodes: 2, copies: 2 }) == [
     "ann/ch1/take1 is acknowledged",
     "bo gets ann/ch1/take1, 99 bytes",
     "n2 is retired",
@@ -612,30 +516,38 @@ test "a node that's wiped while it waits to retire still goes" (seed: Int) {
 
 test "a wiped node keeps its turn to retire" (seed: Int) {
   // Both are asked at once, or n1 would take n2's place.
-  story = "upload ann/ch1/take1, retire n2\nretire n1, wipe n2, wipe n2"
-  expect answers_to(unhurried(story), seed, Setup { copies: 2 })[1..]
+  story = unhurried(["upload ann/ch1/take1", "retire n2, retire n1", "wipe n2", "wipe n2"])
+  expect answers_to(story, seed, Setup { copies: 2 })[1..]
     == ["audit     no rule was broken", "retiring  n2", "retiring  n1"]
-  expect answers_to(unhurried("{story}, add"), seed, Setup { copies: 2 })[1..]
+  expect answers_to(unhurried([story, "add"]), seed, Setup { copies: 2 })[1..]
     == ["n2 is retired", "n1 is retired", "audit     no rule was broken"]
-  expect answers_to(unhurried("{story}, destroy n2, add"), seed, Setup { copies: 2 })[1..]
+  expect answers_to(unhurried([story, "destroy n2", "add"]), seed, Setup { copies: 2 })[1..]
     == ["n1 is retired", "audit     no rule was broken"]
 }
 
 test "a wiped node doesn't pass for two successors" (seed: Int) {
-  story = unhurried("upload ann/ch1/take1, retire n1, wipe n2")
+  story = unhurried(["upload ann/ch1/take1", "retire n1", "wipe n2"])
   expect answers_to(story, seed, Setup { nodes: 2, copies: 2 })[1..]
     == ["audit     no rule was broken", "retiring  n1"]
 }
 
 test "a wipe uses up no name" (seed: Int) {
-  story = "upload ann/ch1/take1, crash n2, wipe n2, restart n2, add, retire n4, retire n2"
-  expect answers_to(unhurried(story), seed)[1..]
+  story = unhurried([
+    "upload ann/ch1/take1",
+    "crash n2",
+    "wipe n2",
+    "restart n2",
+    "add",
+    "retire n4",
+    "retire n2",
+  ])
+  expect answers_to(story, seed)[1..]
     == ["n4 is retired", "n2 is retired", "audit     no rule was broken"]
 }
 
 test "the timeline and the summary call a wiped node by its name" {
-  studio =
-    play("upload ann/ch1/take1\nwait 2s\nwipe n2\nwait 2s\ncrash n1\nwipe n1\nadd", Setup {}, 1)
+  story = unhurried(["upload ann/ch1/take1", "wipe n2", "crash n1, wipe n1, add"])
+  studio = play(story, Setup {}, 1)
   expect studio.timeline.filter(entry => entry.at == 2s).map(entry => entry.text)
     == ["n2 gets a blank disk", "chain 2 is n1 > n3"]
   expect studio.timeline.filter(entry => entry.at > 2s).map(entry => entry.text) == [
@@ -662,7 +574,7 @@ test "a stuck story ends within a minute, however many uploads are waiting" {
 
 // They overtake each other on the long chain, so only a few are acknowledged at each retry.
 test "a story that's slowly getting somewhere plays to its end" {
-  story = "crash n1\nwait 2s\n" + "upload ann/ch1/take1\n".repeat(200) + "wait 2s\nrestart n1"
+  story = unhurried(["crash n1", "upload ann/ch1/take1\n".repeat(200), "restart n1"])
   expect answers_to(story, 1, Setup { nodes: 100, copies: 100 })
     == List.filled(200, Text("ann/ch1/take1 is acknowledged")) + ["audit     no rule was broken"]
 }

@@ -1,4 +1,4 @@
-import ./reports
+import ./plays { summary_line }
 
 type Few = Int where 1 <= it <= 5
 type Doublings = Int where 0 <= it <= 20
@@ -89,10 +89,6 @@ test "repeated letters don't multiply down a long chain" {
   setup = Setup { nodes: 30 }
   studio = run(Settings { setup, repeat: 100, loss: 0, faults: 0, takes: 5, duration: 3s })
   expect studio.is_settled() and studio.network.sent < 10_000
-}
-
-fn summary_line(studio: Studio, heading: Str) -> Text? {
-  reports.summary(studio, []).first_where(line => line.starts_with(heading))
 }
 
 test "the summary counts the acknowledgments that the timeline has during the storm" (
