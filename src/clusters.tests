@@ -3,13 +3,13 @@ import ./mail { Answer }
 import ./samples { read_of, sample }
 
 // Delivers every letter in the order that it was sent, and returns the answers to narrators.
-fn Cluster.drain(edit self, is_running: fn(DiskId) -> Bool) -> ignorable List<Answer> {
+pub fn drain(edit cluster: Cluster, is_running: fn(DiskId) -> Bool) -> ignorable List<Answer> {
   var answers = List<Answer>()
-  while @in_flight.keys().min() is some(ticket) {
-    is_lost = @in_flight[ticket] is :to_node(node, _) and not is_running(node)
-    if not is_lost { @deliver(ticket) }
-    if @in_flight[ticket] is :answer(answer) { answers.push(answer) }
-    @discard(ticket)
+  while cluster.in_flight.keys().min() is some(ticket) {
+    is_lost = cluster.in_flight[ticket] is :to_node(node, _) and not is_running(node)
+    if not is_lost { cluster.deliver(ticket) }
+    if cluster.in_flight[ticket] is :answer(answer) { answers.push(answer) }
+    cluster.discard(ticket)
   }
 
   answers
@@ -17,33 +17,29 @@ fn Cluster.drain(edit self, is_running: fn(DiskId) -> Bool) -> ignorable List<An
 
 test "an upload is acknowledged, and can then be read" {
   var cluster = Cluster(3, least_copies: 1)
-  for node in 0..3 { cluster.tick_node(node) }
-  cluster.drain(_ => true)
   cluster.submit(:read(2, read_of(1)))
-  expect cluster.drain(_ => true) == [:no_such_take(read_of(1))]
+  expect drain(edit cluster, _ => true) == [:no_such_take(read_of(1))]
   cluster.submit(:upload(0, sample(1)))
-  expect cluster.drain(_ => true) == [:saved(sample(1).id, 1)]
+  expect drain(edit cluster, _ => true) == [:saved(sample(1).id, 1)]
   cluster.submit(:read(2, read_of(1)))
-  expect cluster.drain(_ => true) == [:found(read_of(1), sample(1).audio)]
+  expect drain(edit cluster, _ => true) == [:found(read_of(1), sample(1).audio)]
 }
 
 test "a wiped tail denies nothing, and gets its takes back under a new id" {
   var cluster = Cluster(2, least_copies: 1)
-  for node in 0..2 { cluster.tick_node(node) }
-  cluster.drain(_ => true)
   cluster.submit(:upload(0, sample(1)))
-  expect cluster.drain(_ => true) == [:saved(sample(1).id, 1)]
+  expect drain(edit cluster, _ => true) == [:saved(sample(1).id, 1)]
 
   cluster.wipe(1)
   expect cluster.nodes[0].shelf.ids == [sample(1).id] and cluster.nodes[2].shelf.ids == []
   for _ in 0..2 {
     cluster.submit(:read(2, read_of(1)))
     cluster.tick_node(2)
-    expect cluster.drain(node => node != 1) == []
+    expect drain(edit cluster, node => node != 1) == []
   }
 
   cluster.submit(:read(2, read_of(1)))
-  expect cluster.drain(node => node != 1) == [:found(read_of(1), sample(1).audio)]
+  expect drain(edit cluster, node => node != 1) == [:found(read_of(1), sample(1).audio)]
 }
 
 // Takes one step at random, with no regard for what timers would allow. Returns any take that it
@@ -111,13 +107,13 @@ fn expect_served_alone(take cluster: Cluster, survivor: DiskId, saved: Set<TakeI
   for _ in 0..15 {
     cluster.tick_node(survivor)
     cluster.tick_coordinator()
-    cluster.drain(node => node == survivor)
+    drain(edit cluster, node => node == survivor)
   }
 
   expect cluster.coordinator.chain.member(survivor)?.is_copy == true
   for id in saved {
     cluster.submit(:read(survivor, read_of(id.number)))
-    expect cluster.drain(node => node == survivor)
+    expect drain(edit cluster, node => node == survivor)
       == [:found(read_of(id.number), sample(id.number).audio)]
   }
 }

@@ -1,13 +1,12 @@
+import ./clusters { drain }
 import ./samples { read_of, sample }
 
 // The proofs cover the calls that return, and these tests show that there are such calls.
 
 fn with_one_take() -> Cluster {
   var cluster = Cluster(3, least_copies: 1)
-  for node in 0..3 { cluster.tick_node(node) }
-  drain(edit cluster)
   cluster.submit(:upload(0, sample(1)))
-  drain(edit cluster)
+  expect drain(edit cluster, _ => true) == [:saved(sample(1).id, 1)]
   cluster
 }
 
@@ -17,13 +16,6 @@ fn deserted() -> Cluster {
   for _ in 0..11 { cluster.tick_coordinator() }
   expect cluster.coordinator.chain.members == []
   cluster
-}
-
-fn drain(edit cluster: Cluster) {
-  while cluster.in_flight.keys().min() is some(ticket) {
-    cluster.deliver(ticket)
-    cluster.discard(ticket)
-  }
 }
 
 test "a removed node that missed nothing is let in by one heartbeat, and counted by the next" {
