@@ -30,13 +30,6 @@ test problem_in {
   "retire n1\nwipe n1\nretire n1"         => "3: can't retire n1, which is already waiting to retire"
 }
 
-test "with every up-to-date node destroyed, a read waits and the take isn't denied" (seed: Int) {
-  story = unhurried(["upload ann/ch1/take1", "destroy n1, add, read ann/ch1/take1 by bo"])
-  studio = play(story, Setup { nodes: 1 }, seed)
-  expect studio.tally.saved == 1 and studio.narrators.unanswered() == 1
-  expect studio.audit.violations.is_empty()
-}
-
 test "a node that's cut off stays so through a crash and a restart" {
   faults = "cut n3, crash n3, restart n3"
   expect last_order(unhurried([faults, ""])) == "n1 > n2"

@@ -1,74 +1,7 @@
 import random
 import ./names { order_text }
+import ./plays { can_read, first, second, with_one_take }
 import ./rosters { NodeNumber }
-
-const first = TakeId { narrator: 0, chapter: 1, number: 1 }
-const second = TakeId { narrator: 0, chapter: 1, number: 2 }
-
-// Three nodes on a healthy network, which have saved the first take.
-fn with_one_take(seed: Int) -> Studio {
-  var studio = Studio(Setup {}, random.new(seed))
-  studio.upload(first)
-  studio.wait(2s)
-  expect studio.tally.saved == 1
-  studio
-}
-
-fn Studio.can_read(edit self, id: TakeId) -> Bool {
-  found = @tally.found
-  @read(1, id)
-  @wait(3s)
-  expect @audit.violations.is_empty()
-  @tally.found == found + 1
-}
-
-test "any one node is enough to read an acknowledged take" (seed: Int) {
-  var studio = with_one_take(seed)
-  survivor = each(0..3)
-  for node in 0..3 {
-    if node != survivor { studio.inflict(:destroy, node) }
-  }
-
-  expect studio.can_read(first)
-}
-
-test "an upload gets through once, whenever and wherever a crash interrupts it" (seed: Int) {
-  var studio = with_one_take(seed)
-  node = each(0..3)
-  studio.upload(second)
-  studio.wait(each(0..8) * 2ms)
-  studio.inflict(:crash, node)
-  studio.wait(each(1ms, 3s))
-  studio.inflict(:restart, node)
-  studio.wait(3s)
-  expect studio.tally.saved == 2
-  expect studio.cluster.nodes.all(stored => stored.shelf.ids == [first, second])
-}
-
-test "a node that's behind stays silent until an up-to-date one returns" (seed: Int) {
-  var studio = with_one_take(seed)
-  studio.inflict(:crash, 2)
-  studio.upload(second)
-  studio.wait(3s)
-  for node in 0..2 { studio.inflict(:crash, node) }
-  studio.inflict(:restart, 2)
-  expect not studio.can_read(second) and studio.tally.not_found == 0
-
-  studio.inflict(:restart, 0)
-  studio.wait(3s)
-  expect studio.tally.found == 1
-  studio.inflict(:destroy, 0)
-  expect studio.can_read(second)
-}
-
-test "a removed node that missed nothing can be the only survivor" (seed: Int) {
-  var studio = with_one_take(seed)
-  studio.inflict(:crash, 0)
-  studio.wait(3s)
-  for node in 1..3 { studio.inflict(:destroy, node) }
-  studio.inflict(:restart, 0)
-  expect studio.can_read(first)
-}
 
 test "a node that holds a take, but was away for its first acknowledgment, is behind" (seed: Int) {
   var studio = with_one_take(seed)
@@ -82,22 +15,11 @@ test "a node that holds a take, but was away for its first acknowledgment, is be
   expect studio.tally.saved == 2
   studio.inflict(:crash, 2)
   studio.inflict(:restart, 0)
-  expect not studio.can_read(second) and studio.tally.not_found == 0
+  expect not can_read(edit studio, second) and studio.tally.not_found == 0
 
   studio.inflict(:restart, 2)
   studio.wait(3s)
   expect studio.tally.found == 1
-}
-
-test "a take outlives all of the nodes that first stored it" (seed: Int) {
-  var studio = with_one_take(seed)
-  for node in 0..3 {
-    studio.inflict(:destroy, node)
-    studio.add_node()
-    studio.wait(2s)
-  }
-
-  expect studio.can_read(first)
 }
 
 test "a node that's cut off is removed without knowing it" (seed: Int) {
@@ -106,25 +28,6 @@ test "a node that's cut off is removed without knowing it" (seed: Int) {
   studio.wait(1s)
   expect order_text(studio.roster, studio.cluster.coordinator.chain) == "n1 > n2"
   expect order_text(studio.roster, studio.cluster.nodes[2].chain) == "n1 > n2 > n3"
-}
-
-test "a removed tail gives out what it has, and can't deny what a later chain saved" (seed: Int) {
-  var studio = with_one_take(seed)
-  studio.inflict(:cut, 2)
-  studio.wait(1s)
-  studio.upload(second)
-  studio.wait(2s)
-  expect studio.last_acknowledged == second and not studio.cluster.nodes[2].shelf.has(second)
-
-  // Its letters reach the coordinator again, but the new order hasn't reached it yet.
-  studio.inflict(:reconnect, 2)
-  for id in [first, second] { studio.read(1, id, first_asked: 2) }
-  studio.wait(15ms)
-  expect studio.cluster.nodes[2].chain.epoch == 1
-  expect studio.tally.found == 1 and studio.tally.not_found == 0
-
-  studio.wait(1s)
-  expect studio.tally.found == 2 and studio.audit.violations.is_empty()
 }
 
 // Who is up to date, in NOTES.md's words, if all is quiet between one step and the next.
@@ -193,7 +96,7 @@ test "a node has to catch up just if it was wiped or missed a first acknowledgme
 
 test "no late heartbeat lets a node retire, or brings a retired one back" (seed: Int) {
   var studio = with_one_take(seed)
-  studio.network.conditions = networks.Conditions { repeat: 50, late: 50, max_delay: 20ms }
+  studio.network.conditions = Conditions { repeat: 50, late: 50, max_delay: 20ms }
   studio.wait(2s)
   for node in 1..3 { studio.inflict(:crash, node) }
   studio.ask_to_retire(0)
@@ -206,7 +109,7 @@ test "no late heartbeat lets a node retire, or brings a retired one back" (seed:
     if studio.statuses[0] is :retired { expect studio.cluster.coordinator.chain.member(0) is none }
   }
 
-  expect studio.statuses[0] is :retired and studio.can_read(first)
+  expect studio.statuses[0] is :retired and can_read(edit studio, first)
 }
 
 // Unlike a storm, this spares no copy. Steps come too fast for the coordinator to keep up.
@@ -214,7 +117,7 @@ test "every take can be read while fewer disks were lost than it had copies" (se
   var rng = random.stream(seed, 1)
   copies = rng.between(1, 3)
   var studio = Studio(Setup { copies }, random.new(seed))
-  studio.network.conditions = networks.Conditions { loss: 10, repeat: 10, late: 10 }
+  studio.network.conditions = Conditions { loss: 10, repeat: 10, late: 10 }
   for number in 0..60 {
     node = rng.choice(studio.remaining()) else panic("no node is left")
     event = rng.choice(Event.all) else panic("there are events")
@@ -234,7 +137,7 @@ test "every take can be read while fewer disks were lost than it had copies" (se
     studio.wait(rng.below(4) * rng.below(4) * 60ms)
   }
 
-  studio.network.conditions = networks.Conditions {}
+  studio.network.conditions = Conditions {}
   for node in studio.remaining() {
     for event in [Event.restart, Event.reconnect] {
       if status_after(event, studio.statuses[node]) is not none { studio.inflict(event, node) }
@@ -262,7 +165,7 @@ test "an upload gets through once, whenever and wherever a wipe interrupts it" (
 test "however late the letters, wipes that spare one copy lose no take" (seed: Int) {
   var rng = random.stream(seed, 1)
   var studio = Studio(Setup { copies: rng.between(1, 3) }, random.new(seed))
-  studio.network.conditions = networks.Conditions { loss: 10, repeat: 30, late: 20 }
+  studio.network.conditions = Conditions { loss: 10, repeat: 30, late: 20 }
   for number in 0..30 {
     studio.upload(TakeId { ..first, number })
     node = studio.roster.current_disks[rng.below(3)]
@@ -278,7 +181,7 @@ test "however late the letters, wipes that spare one copy lose no take" (seed: I
     expect members.all(member => studio.roster.current_disks.has(member.node))
   }
 
-  studio.network.conditions = networks.Conditions {}
+  studio.network.conditions = Conditions {}
   studio.finish()
   expect studio.is_settled() and studio.audit.violations.is_empty()
   expect studio.roster.current_disks.map(node => studio.cluster.nodes[node].shelf.ids.size)
