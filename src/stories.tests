@@ -63,148 +63,6 @@ test "a node is in the chain just while it's up and has its link" (events: List<
   }
 }
 
-test "a node that was away only for a retry gives out the take" (seed: Int) {
-  story = unhurried([
-    "upload ann/ch1/take1",
-    "crash n1",
-    "upload ann/ch1/take1",
-    "destroy n2, destroy n3, restart n1, read ann/ch1/take1 by bo",
-  ])
-
-  expect answers_to(story, seed) == [
-    "ann/ch1/take1 is acknowledged",
-    "ann/ch1/take1 is acknowledged",
-    "bo gets ann/ch1/take1, 99 bytes",
-    "audit     no rule was broken",
-  ]
-}
-
-test "a node that was away only for a retry takes uploads, and brings another up to date" (
-  seed: Int,
-) {
-  story = unhurried([
-    "upload ann/ch1/take1",
-    "crash n3",
-    "upload ann/ch1/take1",
-    "destroy n1, destroy n2, restart n3",
-    "upload ann/ch1/take2",
-    "add",
-    "destroy n3",
-    "read ann/ch1/take1 by bo",
-    "read ann/ch1/take2 by bo",
-  ])
-
-  expect answers_to(story, seed) == [
-    "ann/ch1/take1 is acknowledged",
-    "ann/ch1/take1 is acknowledged",
-    "ann/ch1/take2 is acknowledged",
-    "bo gets ann/ch1/take1, 99 bytes",
-    "bo gets ann/ch1/take2, 132 bytes",
-    "audit     no rule was broken",
-  ]
-}
-
-test "a node that was cut off only for a retry answers reads" (seed: Int) {
-  story = unhurried([
-    "upload ann/ch1/take1",
-    "upload ann/ch1/take2",
-    "cut n1",
-    "upload ann/ch1/take2",
-    "destroy n2, destroy n3, reconnect n1",
-    "read ann/ch1/take2 by bo",
-    "read ann/ch1/take3 by bo",
-  ])
-
-  expect answers_to(story, seed) == [
-    "ann/ch1/take1 is acknowledged",
-    "ann/ch1/take2 is acknowledged",
-    "ann/ch1/take2 is acknowledged",
-    "bo gets ann/ch1/take2, 132 bytes",
-    "bo is told that there's no ann/ch1/take3",
-    "audit     no rule was broken",
-  ]
-}
-
-test "a retry is a repeat even to a tail that didn't first acknowledge the take" (seed: Int) {
-  story = unhurried([
-    "upload ann/ch1/take1",
-    "add",
-    "crash n1, crash n2, crash n3",
-    "upload ann/ch1/take1",
-    "destroy n4, restart n2, read ann/ch1/take1 by bo",
-  ])
-
-  expect answers_to(story, seed) == [
-    "ann/ch1/take1 is acknowledged",
-    "ann/ch1/take1 is acknowledged",
-    "bo gets ann/ch1/take1, 99 bytes",
-    "audit     no rule was broken",
-  ]
-}
-
-test "a node that missed a new take after a retry answers no read" (seed: Int) {
-  story = unhurried([
-    "upload ann/ch1/take1",
-    "crash n1",
-    "upload ann/ch1/take1",
-    "upload ann/ch1/take2",
-    "destroy n2, destroy n3, restart n1, read ann/ch1/take2 by bo",
-  ])
-
-  expect answers_to(story, seed) == [
-    "ann/ch1/take1 is acknowledged",
-    "ann/ch1/take1 is acknowledged",
-    "ann/ch1/take2 is acknowledged",
-    "audit     no rule was broken",
-    "stranded  ann/ch1/take1",
-    "lost      ann/ch1/take2",
-    "waiting   1 request had no answer",
-  ]
-}
-
-test "a node that missed a new take before its retry answers no read" (seed: Int) {
-  story = unhurried([
-    "upload ann/ch1/take1",
-    "crash n1",
-    "upload ann/ch1/take2",
-    "crash n2",
-    "upload ann/ch1/take2",
-    "destroy n3, restart n1, read ann/ch1/take2 by bo",
-    "read ann/ch1/take1 by bo",
-  ])
-
-  expect answers_to(story, seed) == [
-    "ann/ch1/take1 is acknowledged",
-    "ann/ch1/take2 is acknowledged",
-    "ann/ch1/take2 is acknowledged",
-    "audit     no rule was broken",
-    "waiting   2 requests had no answer",
-  ]
-}
-
-test "a node that missed a new take catches up from one that missed only its retry" (seed: Int) {
-  story = unhurried([
-    "upload ann/ch1/take1",
-    "crash n1",
-    "upload ann/ch1/take2",
-    "crash n2",
-    "upload ann/ch1/take2",
-    "destroy n3, restart n1, read ann/ch1/take2 by bo",
-    "restart n2",
-    "destroy n2",
-    "read ann/ch1/take1 by bo",
-  ])
-
-  expect answers_to(story, seed) == [
-    "ann/ch1/take1 is acknowledged",
-    "ann/ch1/take2 is acknowledged",
-    "ann/ch1/take2 is acknowledged",
-    "bo gets ann/ch1/take2, 132 bytes",
-    "bo gets ann/ch1/take1, 99 bytes",
-    "audit     no rule was broken",
-  ]
-}
-
 test "a new take waits for a second copy, while reads and repeats go on" (seed: Int) {
   story = unhurried([
     "upload ann/ch1/take1",

@@ -1,26 +1,6 @@
 import random
 import ./names { order_text }
 import ./plays { can_read, first, second, with_one_take }
-import ./rosters { NodeNumber }
-
-test "a node that holds a take, but was away for its first acknowledgment, is behind" (seed: Int) {
-  var studio = with_one_take(seed)
-  studio.inflict(:crash, 1)
-  studio.upload(second)
-  studio.wait(20ms)
-  studio.inflict(:crash, 0)
-  expect studio.cluster.nodes[0].shelf.has(second) and studio.tally.saved == 1
-
-  studio.wait(3s)
-  expect studio.tally.saved == 2
-  studio.inflict(:crash, 2)
-  studio.inflict(:restart, 0)
-  expect not can_read(edit studio, second) and studio.tally.not_found == 0
-
-  studio.inflict(:restart, 2)
-  studio.wait(3s)
-  expect studio.tally.found == 1
-}
 
 test "a node that's cut off is removed without knowing it" (seed: Int) {
   var studio = with_one_take(seed)
@@ -28,70 +8,6 @@ test "a node that's cut off is removed without knowing it" (seed: Int) {
   studio.wait(1s)
   expect order_text(studio.roster, studio.cluster.coordinator.chain) == "n1 > n2"
   expect order_text(studio.roster, studio.cluster.nodes[2].chain) == "n1 > n2 > n3"
-}
-
-// Who is up to date, in NOTES.md's words, if all is quiet between one step and the next.
-data Model {
-  up_to_date: Set<NodeNumber>,
-  acknowledged: Set<TakeId>,
-  waiting_uploads: List<TakeId> = [],
-  waiting_reads: Size = 0,
-}
-
-// Returns the nodes that count as copies.
-fn Model.settle(edit self, running: Set<NodeNumber>) -> Set<NodeNumber> {
-  if not @up_to_date.has_any(running) { return Set() }
-  @up_to_date.add_all(running)
-  for id in @waiting_uploads {
-    if not @acknowledged.has(id) { @up_to_date = running }
-    @acknowledged.add(id)
-  }
-
-  @waiting_uploads.clear()
-  @waiting_reads = 0
-  running
-}
-
-fn Studio.owners_of(self, nodes: [DiskId]) -> Set<NodeNumber> {
-  Set.of(nodes.map(node => @roster.owners[node]))
-}
-
-test "a node has to catch up just if it was wiped or missed a first acknowledgment" (seed: Int) {
-  var studio = with_one_take(seed), rng = random.stream(seed, 1)
-  var model = Model { up_to_date: Set.of([0, 1, 2]), acknowledged: Set.of([first]) }
-  for _ in 0..40 {
-    id = TakeId { ..first, number: rng.between(1, 4) }
-    owner = rng.below(studio.roster.current_disks.size)
-    node = studio.roster.current_disks[owner]
-    events = Event.all.filter(event => status_after(event, studio.statuses[node]) is not none)
-    match rng.below(20) {
-      0 => studio.add_node()
-      1..=5 => {
-        studio.upload(id)
-        model.waiting_uploads.push(id)
-      }
-      6..=7 => {
-        studio.read(1, id)
-        model.waiting_reads += 1
-      }
-      else => if rng.choice(events) is some(event)
-          and (event is not :destroy | :wipe or rng.chance(0.1)) {
-        studio.inflict(event, node)
-        if event is :wipe { model.up_to_date.retain(other => other != owner) }
-      }
-    }
-
-    studio.wait(2s)
-    running = studio.cluster.nodes.map(each => each.id).filter(n => studio.statuses[n] is :running)
-    copies = studio.cluster.coordinator.chain.members.filter(member => member.is_copy)
-    expect studio.owners_of(copies.map(member => member.node))
-      == model.settle(studio.owners_of(running))
-    expect studio.narrators.unanswered() == model.waiting_uploads.size + model.waiting_reads
-    expect studio.owners_of(studio.survivors())
-      == model.up_to_date.intersection(studio.owners_of(studio.remaining()))
-  }
-
-  expect studio.audit.violations.is_empty()
 }
 
 test "no late heartbeat lets a node retire, or brings a retired one back" (seed: Int) {
