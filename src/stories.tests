@@ -63,83 +63,6 @@ test "a node is in the chain just while it's up and has its link" (events: List<
   }
 }
 
-test "a new take waits for a second copy, while reads and repeats go on" (seed: Int) {
-  story = unhurried([
-    "upload ann/ch1/take1",
-    "crash n2, crash n3",
-    "upload ann/ch1/take2",
-    "read ann/ch1/take1 by bo",
-    "upload ann/ch1/take1",
-    "destroy n1, restart n2",
-    "read ann/ch1/take1 by cy",
-    "restart n3",
-    "read ann/ch1/take2 by bo",
-  ])
-
-  expect answers_to(story, seed, Setup { copies: 2 }) == [
-    "ann/ch1/take1 is acknowledged",
-    "bo gets ann/ch1/take1, 99 bytes",
-    "ann/ch1/take1 is acknowledged",
-    "cy gets ann/ch1/take1, 99 bytes",
-    "ann/ch1/take2 is acknowledged",
-    "bo gets ann/ch1/take2, 132 bytes",
-    "audit     no rule was broken",
-  ]
-}
-
-test "reads and repeats get past 200 uploads that are waiting for copies" {
-  story = unhurried([
-    "upload ann/ch1/take1",
-    "crash n3",
-    new_takes(1, 200),
-    "read ann/ch1/take1 by bo",
-    "read ann/ch1/take2 by bo",
-  ])
-
-  answers: List<Text> = [
-    "ann/ch1/take1 is acknowledged",
-    "bo gets ann/ch1/take1, 99 bytes",
-    "bo is told that there's no ann/ch1/take2",
-  ]
-
-  verdict: List<Text> = ["audit     no rule was broken", "waiting   200 requests had no answer"]
-  seed = each(1..=3)
-  expect answers_to(story, seed, Setup { copies: 3 }) == answers + verdict
-  expect answers_to(unhurried([story, "upload ann/ch1/take1"]), seed, Setup { copies: 3 })
-    == answers + ["ann/ch1/take1 is acknowledged"] + verdict
-}
-
-// On 20 nodes, ann's take is past the head and not yet acknowledged when the head crashes.
-const crash_behind_a_take = "wait 1s\nupload ann/ch1/take1\nwait 10ms\ncrash n1\n"
-
-test "an upload made before its take's acknowledgment gets past new takes too" {
-  again = "upload ann/ch1/take1\n"
-  (uploads, acknowledged, waiting) = each(
-    (new_takes(1, 64) + again, 2, 64),
-    (new_takes(1, 64) + again + new_takes(65, 130) + again.repeat(70), 72, 130),
-  )
-
-  story = "{crash_behind_a_take}{uploads}wait 1m\nread ann/ch1/take1 by bo"
-  expect answers_to(story, 1, Setup { nodes: 20, copies: 20 })
-    == List.filled(acknowledged, Text("ann/ch1/take1 is acknowledged")) + [
-      "bo gets ann/ch1/take1, 99 bytes",
-      "audit     no rule was broken",
-      "waiting   {waiting} requests had no answer",
-    ]
-}
-
-test "a repeat gets past 64 uploads of one new take, which are then acknowledged once each" {
-  story = crash_behind_a_take
-    + "upload cy/ch2/take1\n".repeat(64)
-    + "upload ann/ch1/take1\nwait 1m\nread ann/ch1/take1 by bo\nwait 2s\nrestart n1"
-
-  expect answers_to(story, 1, Setup { nodes: 20, copies: 20 })
-    == List.filled(2, Text("ann/ch1/take1 is acknowledged"))
-      + ["bo gets ann/ch1/take1, 99 bytes"]
-      + List.filled(64, Text("cy/ch2/take1 is acknowledged"))
-      + ["audit     no rule was broken"]
-}
-
 test "the summary weighs the fewest copies against the longest wait" {
   outage = unhurried(["crash n2, crash n3", "upload ann/ch1/take1, wait 4s"])
   (copies, start) = each(

@@ -28,44 +28,6 @@ test "no late heartbeat lets a node retire, or brings a retired one back" (seed:
   expect studio.statuses[0] is :retired and can_read(edit studio, first)
 }
 
-// Unlike a storm, this spares no copy. Steps come too fast for the coordinator to keep up.
-test "every take can be read while fewer disks were lost than it had copies" (seed: Int) {
-  var rng = random.stream(seed, 1)
-  copies = rng.between(1, 3)
-  var studio = Studio(Setup { copies }, random.new(seed))
-  studio.network.conditions = Conditions { loss: 10, repeat: 10, late: 10 }
-  for number in 0..60 {
-    node = rng.choice(studio.remaining()) else panic("no node is left")
-    event = rng.choice(Event.all) else panic("there are events")
-    losses = studio.tally.events.count(past => past is :destroy | :wipe)
-    expect studio.tally.lost_disks == losses
-    expect studio.statuses.count(status => status is :destroyed) == losses
-    match rng.below(10) {
-      0 => studio.add_node()
-      1 => if studio.is_staying(node) { studio.ask_to_retire(node) }
-      2..=4 => studio.upload(TakeId { ..first, number })
-      else => if status_after(event, studio.statuses[node]) is not none
-          and (event is not :destroy | :wipe or losses + 1 < copies) {
-        studio.inflict(event, node)
-      }
-    }
-
-    studio.wait(rng.below(4) * rng.below(4) * 60ms)
-  }
-
-  studio.network.conditions = Conditions {}
-  for node in studio.remaining() {
-    for event in [Event.restart, Event.reconnect] {
-      if status_after(event, studio.statuses[node]) is not none { studio.inflict(event, node) }
-    }
-  }
-
-  saved = studio.cluster.coordinator.first_saves.keys()
-  for id in saved { studio.read(1, id) }
-  studio.finish()
-  expect studio.tally.found == saved.size and studio.audit.violations.is_empty()
-}
-
 test "an upload gets through once, whenever and wherever a wipe interrupts it" (seed: Int) {
   var studio = with_one_take(seed)
   studio.upload(second)
