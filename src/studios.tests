@@ -1,6 +1,6 @@
 import random
 import ./names { order_text }
-import ./plays { first, second, with_one_take }
+import ./plays { answers_to, first, second, with_one_take }
 
 test "a node that's cut off is removed without knowing it" (seed: Int) {
   var studio = with_one_take(seed)
@@ -25,4 +25,18 @@ test "with no faults, a request takes no longer than its letters, however early 
 
   studio.wait((nodes - 1) * 5ms)
   expect studio.tally.saved == 1 and studio.narrators.retries() == 0
+}
+
+test "the first chain serves an upload or a read at time 0" (seed: Int) {
+  expect answers_to("upload ann/ch1/take1\nwait 100ms\nread ann/ch1/take1 by bo", seed) == [
+    "ann/ch1/take1 is acknowledged",
+    "bo gets ann/ch1/take1, 99 bytes",
+    "audit     no rule was broken",
+  ]
+
+  expect answers_to("read ann/ch1/take1 by bo\nwait 100ms\nupload ann/ch1/take1", seed) == [
+    "bo is told that there's no ann/ch1/take1",
+    "ann/ch1/take1 is acknowledged",
+    "audit     no rule was broken",
+  ]
 }
