@@ -1,6 +1,6 @@
 // Watches every letter of a run, and checks the rules in NOTES.md against what's really on the
 // disks. It takes no node's word for being up to date.
-import ./chains { Chain, Epoch, DiskId }
+import ./chains { Chain, DiskId, Epoch }
 import ./mail { Letter, Read }
 import ./names { node_name, take_name }
 import ./nodes { Node }

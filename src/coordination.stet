@@ -1,6 +1,6 @@
 // The coordinator, which decides the order of the chain. It never crashes, but its letters cross
 // the same network as everyone else's.
-import ./chains { Chain, Epoch, Member, DiskId }
+import ./chains { Chain, DiskId, Epoch, Member }
 import ./mail { Announcement, ForCoordinator, Heartbeat, Letter, RollCall }
 import ./takes { TakeId }
 

@@ -17,6 +17,14 @@ fn Coordinator.pass(edit self, ticks: Size, heard: [DiskId]) -> ignorable List<L
   letters
 }
 
+// Hears an answer to that roll call, and returns who has retired.
+fn Coordinator.hear_roll_call(edit self, node: DiskId, roll_call: RollCall) -> List<DiskId> {
+  _ = @receive(:heartbeat(Heartbeat { node, boot: 0, complete_before: 0, roll_call }))
+  @retired.keys()
+}
+
+// The order of the chain, and who counts as a copy.
+
 test "a silent node is removed, and the new order is announced" {
   var coordinator = Coordinator(3, least_copies: 1)
   expect coordinator.pass(10, [0, 2]) == []
@@ -42,14 +50,6 @@ test "a heartbeat is answered with the order, and with its own boot number" {
 test "narrators can ask for the order" {
   var coordinator = Coordinator(2, least_copies: 1)
   expect coordinator.receive(:which_chain) == [:order_for_narrators(coordinator.chain)]
-}
-
-test "an acknowledgment is passed on only in its own epoch" {
-  var coordinator = Coordinator(2, least_copies: 1)
-  id = sample(1).id
-  coordinator.pass(11, [0])
-  expect coordinator.receive(:reached_tail(id, 1)) == []
-  expect coordinator.receive(:reached_tail(id, 2)) == [:answer(:saved(id, 2))]
 }
 
 test "a node that missed a take waits at the head, and counts as a copy once it has caught up" {
@@ -79,6 +79,23 @@ test "a node that missed nothing counts as a copy, even if no other is left" {
   expect coordinator.chain.members == [Member { node: 0, present_from: 2, is_copy: true }]
 }
 
+// Answers to narrators.
+
+test "a tail that has been removed can't tell anyone that a take doesn't exist" {
+  var coordinator = Coordinator(2, least_copies: 1)
+  expect coordinator.receive(:not_here(read_of(1), 1)) == [:answer(:no_such_take(read_of(1)))]
+  coordinator.pass(11, [0])
+  expect coordinator.receive(:not_here(read_of(1), 1)) == []
+}
+
+test "an acknowledgment is passed on only in its own epoch" {
+  var coordinator = Coordinator(2, least_copies: 1)
+  id = sample(1).id
+  coordinator.pass(11, [0])
+  expect coordinator.receive(:reached_tail(id, 1)) == []
+  expect coordinator.receive(:reached_tail(id, 2)) == [:answer(:saved(id, 2))]
+}
+
 test "a repeated acknowledgment is passed on, and leaves no node behind" {
   var coordinator = Coordinator(2, least_copies: 1)
   id = sample(1).id
@@ -96,13 +113,6 @@ test "an acknowledgment that came too late doesn't make the next one a repeat" {
   for epoch in 1..=2 { _ = coordinator.receive(:reached_tail(id, epoch)) }
   _ = coordinator.receive(heartbeat_from(0, complete_before: 2))
   expect coordinator.chain.member(0) == Member { node: 0, present_from: 3, is_copy: false }
-}
-
-test "a tail that has been removed can't tell anyone that a take doesn't exist" {
-  var coordinator = Coordinator(2, least_copies: 1)
-  expect coordinator.receive(:not_here(read_of(1), 1)) == [:answer(:no_such_take(read_of(1)))]
-  coordinator.pass(11, [0])
-  expect coordinator.receive(:not_here(read_of(1), 1)) == []
 }
 
 test "a new take waits for enough copies and leaves no node behind, but a repeat needs only one" {
@@ -127,11 +137,7 @@ test "a node that's catching up isn't one of a new take's copies" {
   expect coordinator.receive(:reached_tail(id, 4)) == [:answer(:saved(id, 4))]
 }
 
-// Hears an answer to that roll call, and returns who has retired.
-fn Coordinator.hear_roll_call(edit self, node: DiskId, roll_call: RollCall) -> List<DiskId> {
-  _ = @receive(:heartbeat(Heartbeat { node, boot: 0, complete_before: 0, roll_call }))
-  @retired.keys()
-}
+// Retiring.
 
 test "a node retires once enough others have answered its roll call, and never rejoins" {
   var coordinator = Coordinator(3, least_copies: 2)
@@ -171,6 +177,8 @@ test "a node whose request has lapsed doesn't retire, and is no help to another"
   expect coordinator.hear_roll_call(1, 2) == [] and coordinator.hear_roll_call(2, 0) == []
   expect coordinator.hear_roll_call(2, 2) == [0] and coordinator.retiring == []
 }
+
+// Wiping.
 
 test "a wiped node leaves the chain at once, and no late letter of its own counts" {
   var coordinator = Coordinator(2, least_copies: 1)

@@ -1,5 +1,5 @@
 // What's true of every Cluster, and so after any series of steps, with any number of nodes.
-import ./chains { Epoch, DiskId }
+import ./chains { DiskId, Epoch }
 import ./clusters { Cluster }
 import ./studios { Studio }
 import ./survivors

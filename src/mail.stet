@@ -1,5 +1,5 @@
 // What the parties say to each other. Any message may be lost, delayed or repeated.
-import ./chains { Chain, Epoch, DiskId }
+import ./chains { Chain, DiskId, Epoch }
 import ./takes { NarratorId, Take, TakeId }
 
 pub type Letter =

@@ -1,6 +1,6 @@
 // The rules that each storage node follows. A node has no clock and no network of its own: it's
 // handed messages and ticks, and returns the letters to send.
-import ./chains { Chain, Epoch, DiskId }
+import ./chains { Chain, DiskId, Epoch }
 import ./mail { Announcement, ForNode, Heartbeat, Hop, Letter, Listing, Read, RollCall }
 import ./shelves { Shelf }
 import ./takes { Take, TakeId }

@@ -1,5 +1,5 @@
 // Values that the tests of several modules share.
-import ./chains { Chain, Epoch, Member, DiskId }
+import ./chains { Chain, DiskId, Epoch, Member }
 import ./mail { Read }
 import ./takes { Take, TakeId }
 

@@ -35,8 +35,8 @@ fn Studio.deliver(edit self, ticket: Ticket) {
   }
 }
 
-// Call this after each step of the cluster, to act on any new order, retirement or letter. `actor`
-// is the node that took the step, if a node did.
+// Acts on any new order, retirement or letter, so call it after each step of the cluster that can
+// post a letter. `actor` is the node that took the step, if a node did.
 fn Studio.follow_up(edit self, actor: DiskId?) {
   if @cluster.coordinator.chain.epoch != @noted_epoch { @note_order() }
   if @cluster.coordinator.retired.size != @switched_off { @switch_off_retired() }

@@ -1,9 +1,9 @@
 // A simulated studio: a cluster, its narrators and a network, run on one simulated clock.
 import random { Rng }
 import ./audits { Audit }
-import ./chains { Epoch, DiskId }
+import ./chains { DiskId, Epoch }
 import ./clusters { Cluster, Ticket }
-import ./mail { Answer, Letter }
+import ./mail { Answer }
 import ./narration { Narrators }
 import ./networks { Conditions, Network }
 import ./rosters { Roster }

@@ -2,7 +2,7 @@
 //
 // A world is *sound* if all that its nodes believe, and all that its letters say, is true. Each of
 // those facts stays true once it's true, which is why a letter may arrive at any time, or twice.
-import ./chains { Chain, Epoch, Member, DiskId }
+import ./chains { Chain, DiskId, Epoch, Member }
 import ./coordination { Coordinator }
 import ./mail { Answer, ForCoordinator, ForNode, Letter, Listing, Read }
 import ./nodes { Node }
