@@ -3,6 +3,7 @@ import server/scenarios { CommandResult, run_command }
 import ./takes
 
 const rejoin_story: Str = embed "../stories/rejoin.txt"
+const readme: Str = embed "../README.md"
 const recordings = embed "../test/recorded/"
 const doom_story = "upload ann/ch1/take1\nwait 1s\ndestroy n1\nread ann/ch1/take1 by bo"
 
@@ -210,5 +211,16 @@ test "a refusal says why, and prints nothing else" with scenarios {
 
   with_tool(() => {
     expect run_command(command) == CommandResult { exit_code: 2, stderr: "keeper: {problem}\n" }
+  })
+}
+
+fn readme_shows(text: Str) -> Bool {
+  readme.contains("\n\n" + text.lines().map(line => "    {line}\n").join("") + "\n")
+}
+
+test "README.md's examples run as shown" with scenarios {
+  with_tool(() => {
+    expect readme_shows(run_command("run").stdout)
+    expect readme_shows(rejoin_story) and readme_shows(run_command("play rejoin --answers").stdout)
   })
 }

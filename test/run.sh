@@ -14,6 +14,12 @@ set -eu
 "$PROGRAM" run --takes 50000 --narrators 40 --duration 10m --faults 100 > out
 test "$(grep -o 'has 50,000 takes' out | wc -l)" -eq 3
 
+# A run that no machine has the memory for stops as README.md says.
+code=0
+"$PROGRAM" run --takes 1000000000000000 2> out || code=$?
+test "$code" -eq 102
+grep -q 'out of memory' out
+
 # A node may be wiped any number of times, before the takes are saved and after.
 awk 'BEGIN {
   for (i = 1; i <= 20000; i++) print "wipe n2\nupload ann/ch1/take" i
