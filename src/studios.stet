@@ -58,6 +58,8 @@ pub data Tally {
 pub data Healing { saved: Int, next_ticket: Ticket }
 
 pub fn Studio.new(setup: Setup, take rng: Rng) -> Studio {
+  require setup.copies <= setup.nodes
+
   cluster = Cluster(setup.nodes, least_copies: setup.copies)
   var studio = Studio {
     network: Network(rng),
