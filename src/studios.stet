@@ -112,7 +112,8 @@ pub fn Studio.wait(edit self, length: Duration) {
 }
 
 fn Studio.tick(edit self) {
-  for node in copy @roster.current_disks {
+  for number in 0..@roster.current_disks.size {
+    node = @roster.current_disks[number]
     if @statuses[node].is_up {
       @cluster.tick_node(node)
       @follow_up(node)
